@@ -1,0 +1,22 @@
+// Short ways for tests to build trains.
+import ./train { AxleGroup, Coupling, Deck, Item, Span, Vehicle }
+import ./units { Length, Weight }
+
+pub fn group(center: Length, limit: Weight = 20_000) -> AxleGroup {
+  AxleGroup { name: "group", limit, center, span: Span { from: center, to: center } }
+}
+
+pub fn item(weight: Weight, from: Length, to: Length, deck: (Length, Length)) -> Item {
+  span = Span { from: deck.0, to: deck.1 }
+  Item { name: "item", weight, span: Span { from, to }, deck: Deck { number: 0, span } }
+}
+
+pub fn vehicle(
+  coupling: Coupling,
+  tare: Weight,
+  center: Length,
+  groups: [AxleGroup],
+  cargo: [Item] = [],
+) -> Vehicle {
+  Vehicle { name: "vehicle", tare, center, coupling, groups: copy groups, cargo: copy cargo }
+}

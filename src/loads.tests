@@ -1,0 +1,55 @@
+import ./builders { group, item, vehicle }
+
+fn weighed(vehicles: [Vehicle]) -> List<Bearing> {
+  weigh(Train { vehicles: copy vehicles }) else panic("these loads are in range")
+}
+
+fn axle_loads(vehicles: [Vehicle]) -> List<Int> {
+  weighed(vehicles).flat_map(bearing => bearing.axles.map(load => Int(load)))
+}
+
+// Alone, it has 6000 kg on its front wheels and 2000 kg on its rear ones.
+fn truck() -> Vehicle { vehicle(:leading, 8000, 2000, [group(1000), group(5000)]) }
+
+test "a truck shares its weight by the lever rule" { expect axle_loads([truck()]) == [6000, 2000] }
+
+test "weight passes forward through two fifth wheels" {
+  cargo = [item(10_000, 19_000, 21_000, (12_000, 24_000))]
+  lead = vehicle(:carrying(4000), 6000, 9000, [group(14_000)])
+  rear = vehicle(:carrying(13_000), 5000, 19_000, [group(23_000)], cargo)
+
+  // The rear trailer puts 2000 + 3000 kg on the lead, which puts 3000 + 500 kg on the truck.
+  expect weighed([truck(), lead, rear]).map(bearing => Int(bearing.coupling)) == [0, 3500, 5000]
+  expect axle_loads([truck(), lead, rear]) == [6875, 4625, 7500, 10_000]
+}
+
+test "a dolly keeps its trailer's weight off the truck" {
+  dolly = vehicle(:pulling_only, 2000, 9000, [group(9000)])
+  trailer = vehicle(:carrying(9000), 6000, 14_000, [group(19_000)])
+  expect axle_loads([truck(), dolly, trailer]) == [6000, 2000, 5000, 3000]
+}
+
+test "a trailer with wheels at both ends carries itself" {
+  trailer = vehicle(:pulling_only, 3000, 12_000, [group(8000), group(14_000)])
+  expect axle_loads([truck(), trailer]) == [6000, 2000, 1000, 2000]
+}
+
+test "an odd half kilogram goes to the rear, and isn't counted twice" {
+  expect axle_loads([vehicle(:leading, 1001, 500, [group(0), group(1000)])]) == [500, 501]
+}
+
+test "cargo far behind the wheels lifts the front" {
+  cargo = [item(4000, 5000, 7000, (0, 7000))]
+  tail_heavy = vehicle(:leading, 1000, 2000, [group(0), group(4000)], cargo)
+  expect axle_loads([tail_heavy]) == [-1500, 6500]
+}
+
+test "a lone group tips once its load is over half a meter away" {
+  (center, tips) = each((8499, true), (8500, false), (9500, false), (9501, true))
+  expect weighed([truck(), vehicle(:pulling_only, 2000, center, [group(9000)])])[1].tips == tips
+}
+
+test "a load that's out of range is refused" {
+  lever = vehicle(:leading, 1_000_000_000, 10_000_000, [group(0), group(1)])
+  expect weigh(Train { vehicles: [lever] }) is none
+}

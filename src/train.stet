@@ -1,0 +1,46 @@
+// A road train, as measured from its sketch. Every position is a distance from the front.
+import ./units { Length, Weight }
+
+pub data Span { from: Length, to: Length } where from <= to
+
+// The span runs from the group's first axle to its last.
+pub data AxleGroup { name: Text, limit: Weight, center: Length, span: Span }
+
+// Decks at different heights may have the same span, so each also has a number.
+pub data Deck { number: Size, span: Span }
+
+// An item's weight acts at the middle of its span.
+pub data Item { name: Text, weight: Weight, span: Span, deck: Deck }
+
+// How a vehicle is joined to the one ahead of it.
+pub type Coupling =
+  | leading  // It's the truck, so there's nothing ahead.
+  | pulling_only
+  | carrying(kingpin: Length)
+
+pub data Vehicle {
+  name: Text,
+  tare: Weight,
+  center: Length,  // This is where the tare acts.
+  coupling: Coupling,
+  groups: List<AxleGroup>,
+  cargo: List<Item>,
+} where can_stand(coupling, groups)
+
+// The vehicles are in order from the front.
+pub data Train { vehicles: List<Vehicle> }
+  where vehicles.size > 0 and vehicles[0].coupling is :leading
+
+// Whether statics alone can share a load between these supports. With three, the shares would
+// depend on the springs. Only a towed vehicle, such as a dolly, may stand on a single one.
+pub fn can_stand(coupling: Coupling, groups: [AxleGroup]) -> Bool {
+  has_two_groups = groups.size == 2 and groups[0].center < groups[1].center
+  match coupling {
+    :leading => has_two_groups
+    :pulling_only => has_two_groups or groups.size == 1
+    :carrying(kingpin) => groups.size == 1 and kingpin < groups[0].center
+  }
+}
+
+// The vehicle plus its cargo.
+pub fn Vehicle.weight(self) -> Int { @tare + @cargo.sum(item => item.weight) }
