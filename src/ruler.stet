@@ -1,0 +1,99 @@
+// Reads dimension lines, such as `|<-- 3.8 m -->|<- 9 m ->|`, and turns columns into positions.
+import ./mistakes { Mistake, Place }
+import ./units { Length, max_millimeters, parse_length }
+
+// The distance from the tick at `place` to the tick in column `last`.
+pub data Dimension { place: Place, last: Int, length: Length }
+
+data Tick { column: Int, position: Length }
+
+// The ticks are in order of both column and position.
+pub type Ruler { ticks: List<Tick> } where ticks.size >= 2
+
+// A row of the drawing may also start with a bar, but it has digits only inside cargo's brackets.
+pub fn is_dimension_line(line: Str) -> Bool {
+  line.trim_start().starts_with("|") and not line.has('[') and line.bytes.any(c => c.is_digit())
+}
+
+pub fn read_dimensions(line: Str, row: Int) -> List<Dimension> {
+  var dimensions = List<Dimension>(), start = line.find_or_end('|')
+  while start < line.size {
+    place = Place { row, column: start }
+    (between, rest) = line[start + 1..].cut('|')
+    start += between.size + 1
+    if between.is_blank() { continue }
+    if rest is none { fail place.mistake("this dimension needs a | at its end") }
+    length = parse_length(between.trim_chars(arrow_parts))
+      else fail place.mistake("expected a length such as 3.8 m, in whole millimeters up to 10 km")
+    dimensions.push(Dimension { place, last: start, length })
+  }
+
+  dimensions
+}
+
+const arrow_parts = ascii_set("<-> ")
+
+// Ties all the dimensions together by the ticks that they share. The leftmost tick is position 0.
+pub fn Ruler.new(dimensions: [Dimension]) -> Ruler {
+  leftmost = dimensions.min_by(dimension => dimension.place.column)
+    else fail Mistake { place: none, reason: "the sketch has no dimension line, like |<- 3 m ->|" }
+  var ticks = List<Tick>()
+  for (place, position) in locate_ticks(leftmost.place, dimensions) {
+    if ticks.last() is some(previous) and position <= previous.position {
+      fail place.mistake("the dimensions put this tick at or ahead of one to its left")
+    }
+
+    if position > max_millimeters { fail place.mistake("the dimensions add up to over 10 km") }
+    ticks.push(Tick { column: place.column, position })
+  }
+
+  Ruler { ticks }
+}
+
+// Returns each tick and its distance behind `origin`, from left to right.
+fn locate_ticks(origin: Place, dimensions: [Dimension]) -> List<(Place, Int)> {
+  var known = Map.of_pairs([(origin.column, (origin, 0))]), waiting = copy dimensions
+  while not waiting.is_empty() {
+    var loose = List<Dimension>()
+    for dimension in waiting {
+      Dimension { place, last, length } = dimension
+      match (known.get(place.column).map(tick => tick.1), known.get(last).map(tick => tick.1)) {
+        (some(from), none) => known[last] = (place.in_column(last), from + length)
+        (none, some(to)) => known[place.column] = (place, to - length)
+        (none, none) => loose.push(dimension)
+        (some(from), some(to)) => if to - from != length {
+          fail place.mistake("this says {length} mm, but the other dimensions give {to - from} mm")
+        }
+      }
+    }
+
+    if loose.size == waiting.size {
+      fail loose[0].place.mistake("no chain of dimensions ties this one to the leftmost tick")
+    }
+
+    waiting = loose
+  }
+
+  known.values().sorted_by(((place, _)) => place.column)
+}
+
+pub fn Ruler.position(self, place: Place) -> Length { @middle(place, place.column) }
+
+// Returns the position halfway from `first` to the column `last`. Between two ticks, the sketch is
+// taken to be to scale. Beyond the outer ones there's no scale to go by.
+pub fn Ruler.middle(self, first: Place, last: Int) -> Length {
+  if first.column < @ticks[0].column { fail first.mistake(out_of_reach) }
+  if last > @ticks[@ticks.size - 1].column { fail first.in_column(last).mistake(out_of_reach) }
+
+  half_columns = first.column + last
+  next = max(@ticks.partition_point(tick => 2 * tick.column < half_columns), 1)
+  (left, right) = (@ticks[next - 1], @ticks[next])
+  offset = (right.position - left.position).mul_div(
+    half_columns - 2 * left.column,
+    2 * (right.column - left.column),
+    :half_up,
+  ) else panic("an offset is no longer than its dimension")
+  left.position + offset
+}
+
+const out_of_reach = "the dimension lines have to reach this far"

@@ -1,0 +1,57 @@
+fn ruler_of(lines: [Str]) -> Ruler {
+  var dimensions = List<Dimension>()
+  for row, line in lines { dimensions.append(read_dimensions(line, row)) }
+  Ruler(dimensions)
+}
+
+fn positions(lines: [Str], columns: [Int]) -> List<Int> {
+  ruler = ruler_of(lines)
+  columns.map(column => Int(ruler.position(Place { row: 0, column })))
+}
+
+fn refusal(lines: [Str]) -> Text {
+  _ = ruler_of(lines) catch mistake { return mistake.message() }
+  "accepted"
+}
+
+test "each stretch between ticks has its own scale" {
+  expect positions(["  |<- 1 m ->|30m|"], [2, 3, 12, 13, 16]) == [0, 100, 1000, 8500, 31_000]
+}
+
+test "a middle may fall between two columns" {
+  expect ruler_of(["|<- 1 m ->|"]).middle(Place { row: 0, column: 2 }, 3) == 250
+}
+
+test "lines are tied together by shared ticks, in any order" {
+  details = "|1m|      |2m|"
+  overall = "|<-- 10 m -->|"
+  lines = each([details, overall], [overall, details])
+  expect positions(lines, [0, 3, 10, 13]) == [0, 1000, 8000, 10_000]
+}
+
+test "dimensions that don't fit together are refused" {
+  expect refusal(["|1m|2m|", "| 4 m |"])
+    == "line 2, column 1: this says 4000 mm, but the other dimensions give 3000 mm"
+  expect refusal(["|1m|  |2m|"])
+    == "line 1, column 7: no chain of dimensions ties this one to the leftmost tick"
+  expect refusal(["|5m|", "| 4 m |"])
+    == "line 2, column 7: the dimensions put this tick at or ahead of one to its left"
+  expect refusal(["| 4 m |", "   |5m|"]).contains("at or ahead of")
+  expect refusal(["|0m|"]).contains("at or ahead of")
+  expect refusal(["|6000m|6000m|"]) == "line 1, column 13: the dimensions add up to over 10 km"
+}
+
+test "a dimension that's missing or unreadable is refused" {
+  expect refusal([]).contains("no dimension line")
+  expect refusal(["|1m|<--->|"]).starts_with("line 1, column 4: expected a length")
+  expect refusal(["|1m|<- 2 m"]) == "line 1, column 4: this dimension needs a | at its end"
+}
+
+test "nothing is measured beyond the outer ticks" {
+  expect positions([" |1m|"], [each(0, 5)]) fails Mistake { .. }
+}
+
+test "a cab's outline isn't a dimension line" {
+  expect is_dimension_line("  |<- 2 m ->|")
+  expect not is_dimension_line(each("|__|", "|__| [hay: 5 t]", "====="))
+}
