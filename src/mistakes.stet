@@ -11,6 +11,10 @@ pub fn Place.above(self) -> Place { Place { ..self, row: @row - 1 } }
 
 pub fn Place.below(self) -> Place { Place { ..self, row: @row + 1 } }
 
+pub fn Place.left(self) -> Place { @in_column(@column - 1) }
+
+pub fn Place.right(self) -> Place { @in_column(@column + 1) }
+
 pub fn Place.in_column(self, column: Int) -> Place { Place { ..self, column } }
 
 pub fn Mistake.message(self) -> Text {
