@@ -8,7 +8,7 @@ pub fn group(center: Length, limit: Weight = 20_000) -> AxleGroup {
 
 pub fn item(weight: Weight, from: Length, to: Length, deck: (Length, Length)) -> Item {
   span = Span { from: deck.0, to: deck.1 }
-  Item { name: "item", weight, span: Span { from, to }, deck: Deck { number: 0, span } }
+  Item { name: "item", weight, span: Span { from, to }, deck: Deck { level: 0, span } }
 }
 
 pub fn vehicle(

@@ -6,8 +6,8 @@ pub data Span { from: Length, to: Length } where from <= to
 // The span runs from the group's first axle to its last.
 pub data AxleGroup { name: Text, limit: Weight, center: Length, span: Span }
 
-// Decks at different heights may have the same span, so each also has a number.
-pub data Deck { number: Size, span: Span }
+// A vehicle may have one deck above another. Cargo is only in the way of cargo on its own level.
+pub data Deck { level: Int, span: Span }
 
 // An item's weight acts at the middle of its span.
 pub data Item { name: Text, weight: Weight, span: Span, deck: Deck }

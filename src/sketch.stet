@@ -1,0 +1,195 @@
+// Puts a sketch's drawing, dimensions and legend together into a train.
+import unicode
+import ./drawing { Drawing, Extent, Part }
+import ./legend { Legend, ListedVehicle, read_label }
+import ./mistakes { Mistake, Place }
+import ./ruler { Dimension, Ruler, is_dimension_line, read_dimensions }
+import ./train { AxleGroup, Coupling, Deck, Item, Span, Train, Vehicle, can_stand }
+import ./units { Length }
+
+type Sketch { drawing: Drawing, ruler: Ruler, legend: Legend }
+
+// What's been found on one frame so far.
+type Findings {
+  center: Length? = none,
+  coupling: Coupling? = none,
+  wheels: List<Part> = [],
+  cargo: List<Item> = [],
+}
+
+pub fn read_train(text: Str) -> Train {
+  sketch = read_sketch(text.trim_prefix("\u{feff}"))
+  extents = sketch.drawing.extents
+  listed = sketch.legend.vehicles
+  if extents.is_empty() {
+    fail Mistake { place: none, reason: "the sketch has no vehicle, whose frame is drawn as ##==" }
+  }
+
+  if extents.size != listed.size {
+    place = extents.get(listed.size)?.place else listed[extents.size].label.place
+    fail place.mistake(
+      "the sketch has {extents.size.with_noun("frame", "frames")} "
+        + "but {listed.size.with_noun("vehicle line", "vehicle lines")}"
+    )
+  }
+
+  var findings = List.filled(extents.size, Findings {})
+  findings[0].coupling = :leading
+  for part in sketch.drawing.parts { sketch.attach(part, edit findings) }
+  sketch.check_listed_cargo()
+
+  var vehicles = List<Vehicle>()
+  for at, found in findings {
+    vehicles.push(sketch.vehicle(extents[at], listed[at], found))
+  }
+
+  Train { vehicles }
+}
+
+fn read_sketch(text: Str) -> Sketch {
+  var legend = Legend {}, dimensions = List<Dimension>(), drawn = List<Str>()
+  for row, line in text.lines() {
+    drawn.push("")
+    if line.trim_start().starts_with("//") { continue }
+    check_printable(line.trim_end(), row)
+    if legend.read_line(line, row) { continue }
+    if is_dimension_line(line) {
+      dimensions.append(read_dimensions(line, row))
+    } else {
+      drawn[row] = line.trim_end()
+    }
+  }
+
+  Sketch { drawing: Drawing(drawn), ruler: Ruler(dimensions), legend }
+}
+
+// A tab's width depends on the editor, and other control characters could garble the report.
+fn check_printable(line: Str, row: Int) {
+  (before, rest) = unicode.split_prefix_where(line, c => not c.is_unsafe_to_print())
+  if not rest.is_empty() {
+    place = Place { row, column: unicode.display_width(before) }
+    fail place.mistake("use spaces here, and not a tab or another control character")
+  }
+}
+
+// Adds a part to the vehicle that it belongs to.
+fn Sketch.attach(self, part: Part, edit findings: [Findings]) {
+  place = part.place
+  end = place.in_column(part.last)
+  match part.kind {
+    :blank | :outline | :deck | :chassis => {}
+    :center => {
+      edit found = findings[@drawing.frame_at(place) else panic("a * is part of a frame")]
+      if found.center is not none { fail place.mistake("this vehicle already has a *") }
+      found.center = @ruler.position(place)
+    }
+    :wheels => {
+      frame = @drawing.frame_over(place)
+      if frame is some(at) and frame == @drawing.frame_over(end) {
+        findings[at].wheels.push(part)
+      } else {
+        fail place.mistake("these wheels have to be under one vehicle's frame")
+      }
+    }
+    :kingpin => {
+      at = trailer_of(@drawing.frame_at(place.below()), @drawing.frame_at(place.above()))
+        else fail place.mistake("a V needs a trailer just above, and the vehicle ahead just below")
+      findings[at].couple(:carrying(@ruler.position(place)), place)
+    }
+    :drawbar => {
+      at = trailer_of(@drawing.frame_at(place.left()), @drawing.frame_at(end.right()))
+        else fail place.mistake("a drawbar has to touch one vehicle and then the next")
+      findings[at].couple(:pulling_only, place)
+    }
+    :cargo => {
+      item = @item(part)
+      at = @drawing.frame_at(place.below()) else panic("a deck is part of a frame")
+      findings[at].cargo.push(item)
+    }
+  }
+}
+
+// Returns the vehicle behind, if a coupling's two ends are on consecutive ones.
+fn trailer_of(ahead: Size?, behind: Size?) -> Size? {
+  if (try ahead) + 1 == (try behind) { behind } else { none }
+}
+
+fn Findings.couple(edit self, coupling: Coupling, place: Place) {
+  if @coupling is not none {
+    fail place.mistake("these two vehicles already have a coupling")
+  }
+
+  @coupling = coupling
+}
+
+fn Sketch.span(self, place: Place, last: Int) -> Span {
+  Span { from: @ruler.position(place), to: @ruler.position(place.in_column(last)) }
+}
+
+fn between_brackets(part: Part) -> Str { unicode.trim(part.text[1..part.text.size - 1]) }
+
+fn Sketch.item(self, part: Part) -> Item {
+  text = between_brackets(part)
+  label = @legend.cargo.get(text) else read_label(text, part.place)
+  found = @drawing.deck_around(part.place.below())
+  if found is some(deck) and part.last <= deck.last {
+    return Item {
+      name: label.name,
+      weight: label.weight,
+      span: @span(part.place, part.last),
+      deck: Deck { level: deck.place.row, span: @span(deck.place, deck.last) },
+    }
+  }
+
+  fail part.place.mistake(
+    "all of {label.name} has to stand on a deck (===) with no trailer over it"
+  )
+}
+
+// A listed item that isn't drawn would be left out of the loads.
+fn Sketch.check_listed_cargo(self) {
+  var drawn = Set<Text>()
+  for part in @drawing.parts {
+    if part.kind is :cargo { drawn.add(between_brackets(part)) }
+  }
+
+  for name, label in @legend.cargo {
+    if not drawn.has(name) { fail label.place.mistake("the drawing has no [{name}]") }
+  }
+}
+
+fn Sketch.vehicle(self, extent: Extent, listed: ListedVehicle, found: Findings) -> Vehicle {
+  name = listed.label.name
+  coupling = found.coupling
+    else fail extent.place.mistake("{name} needs a coupling to the vehicle ahead, V or ---")
+  if found.wheels.size != listed.limits.size {
+    fail listed.label.place.mistake(
+      "{name} has {found.wheels.size.with_noun("axle group", "axle groups")} "
+        + "but {listed.limits.size.with_noun("limit", "limits")}"
+    )
+  }
+
+  var groups = List<AxleGroup>()
+  for at, wheels in found.wheels.sorted_by(part => part.place.column) {
+    groups.push(AxleGroup {
+      name: listed.limits[at].name,
+      limit: listed.limits[at].weight,
+      center: @ruler.middle(wheels.place, wheels.last),
+      span: @span(wheels.place, wheels.last),
+    })
+  }
+
+  if not can_stand(coupling, groups) {
+    fail extent.place.mistake("{name} has to stand on {supports_needed(coupling)}")
+  }
+
+  body = @span(extent.place, extent.last)
+  center = found.center else (body.from + body.to) / 2
+  Vehicle { name, tare: listed.label.weight, center, coupling, groups, cargo: found.cargo }
+}
+
+table supports_needed(coupling: Coupling) -> Str {
+  :leading      => "two axle groups, one behind the other"
+  :pulling_only => "one axle group, or two with one behind the other"
+  :carrying(_)  => "its V and one axle group behind that"
+}

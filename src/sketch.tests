@@ -1,0 +1,123 @@
+// A column is 500 mm.
+const road_train = """
+  // A truck, a semi-trailer, a dolly and another semi-trailer.
+            [hay: 5 t]           [A]
+   _    =================#     ===*=======
+  /_|    V               #      V
+  ##*########            #----#####
+   O    O-O         O-O-O       O      OO
+  |<--------------- 20 m ---------------->|
+
+  vehicle truck: 8 t
+    limit steer: 6 t
+    limit drive: 16 t
+  vehicle lead: 6 t
+    limit tri: 20 t
+  vehicle dolly: 2 t
+    limit single: 9 t
+  vehicle rear: 5 t
+    limit tandem: 16 t
+  cargo A: 900 kg
+  """
+
+// Returns why the sketch above is refused after one change.
+fn refusal(from: Str, to: Str) -> Text {
+  expect road_train.count(from) == 1
+  _ = read_train(road_train.replace(from, to)) catch mistake { return mistake.message() }
+  "accepted"
+}
+
+test "each vehicle gets its coupling, its center and its wheels" {
+  vehicles = read_train(road_train).vehicles
+  expect vehicles.map(vehicle => vehicle.coupling)
+    == [:leading, :carrying(3500), :pulling_only, :carrying(15_000)]
+  expect vehicles.map(vehicle => Int(vehicle.center)) == [1000, 7250, 15_000, 16_000]
+  expect vehicles.flat_map(vehicle => vehicle.groups.map(g => "{g.name} {g.limit} at {g.center}"))
+    == [
+      "steer 6000 at 500",
+      "drive 16000 at 3500",
+      "tri 20000 at 10000",
+      "single 9000 at 15000",
+      "tandem 16000 at 18750",
+    ]
+}
+
+test "each item gets its weight, its place and its deck" {
+  vehicles = read_train(road_train).vehicles
+  lead_deck = Deck { level: 2, span: Span { from: 3000, to: 11_000 } }
+  rear_deck = Deck { level: 2, span: Span { from: 14_500, to: 19_500 } }
+  expect vehicles[1].cargo
+    == [Item { name: "hay", weight: 5000, span: Span { from: 5000, to: 9500 }, deck: lead_deck }]
+  expect vehicles[3].cargo
+    == [Item { name: "A", weight: 900, span: Span { from: 15_500, to: 16_500 }, deck: rear_deck }]
+}
+
+test "a byte-order mark, CR LF and trailing blanks change nothing" {
+  expect read_train("\u{feff}" + road_train.replace("\n", " \t\r\n")) == read_train(road_train)
+}
+
+test "frames, wheels and cargo have to match the legend" {
+  expect refusal("cargo A", "vehicle spare: 1 t\ncargo A")
+    == "line 18, column 1: the sketch has 4 frames but 5 vehicle lines"
+  expect refusal("vehicle rear: 5 t", "")
+    == "line 3, column 30: the sketch has 4 frames but 3 vehicle lines"
+  expect refusal("O-O-O", "O-O O") == "line 12, column 1: lead has 2 axle groups but 1 limit"
+  expect refusal("cargo A", "cargo B: 1 t\ncargo A") == "line 18, column 1: the drawing has no [B]"
+  expect refusal("cargo A: 900 kg", "").starts_with("line 2, column 32: expected a name, a colon")
+}
+
+test "a coupling has to join one vehicle to the next, once" {
+  expect refusal("#----#", "#--- #")
+    == "line 5, column 25: a drawbar has to touch one vehicle and then the next"
+  expect refusal("#----#", "#    #")
+    == "line 5, column 29: dolly needs a coupling to the vehicle ahead, V or ---"
+  expect refusal("/_|    V ", "/_|    VV")
+    == "line 4, column 9: these two vehicles already have a coupling"
+  expect refusal("/_|    V", "/_| V   ").starts_with("line 4, column 5: a V needs a trailer")
+}
+
+test "a vehicle has to stand on supports that statics can solve" {
+  three_groups = "#####\nO O O\n|4m |\nvehicle a: 1 t\n" + "limit b: 1 t\n".repeat(3)
+  expect read_train(three_groups) fails Mistake {
+    reason: "a has to stand on two axle groups, one behind the other",
+    ..,
+  }
+
+  wheels_ahead_of_kingpin = """
+      ====
+      O  V
+    ######
+    O    O
+    |5 m |
+    vehicle truck: 1 t
+      limit steer: 1 t
+      limit drive: 1 t
+    vehicle semi: 1 t
+      limit single: 1 t
+    """
+  expect read_train(wheels_ahead_of_kingpin) fails Mistake {
+    reason: "semi has to stand on its V and one axle group behind that",
+    ..,
+  }
+}
+
+test "wheels have to be under one vehicle" {
+  expect refusal("O-O-O       O", "O-O-O  O     ")
+    == "line 6, column 26: these wheels have to be under one vehicle's frame"
+  expect refusal("O      OO", "O-------O")
+    == "line 6, column 31: these wheels have to be under one vehicle's frame"
+}
+
+test "cargo has to stand wholly on a deck" {
+  expect refusal("[hay: 5 t]    ", "    [hay: 5 t]")
+    == "line 2, column 15: all of hay has to stand on a deck (===) with no trailer over it"
+  expect refusal("// A truck,", "           [A]\n//").contains("all of A has to stand on a deck")
+}
+
+test "other slips are refused too" {
+  expect refusal("##*##", "#**##") == "line 5, column 3: this vehicle already has a *"
+  expect refusal("/_|    V", "/_|\tV").starts_with("line 4, column 4: use spaces here")
+  expect refusal("---------------->|", "-------------->|")
+    == "line 3, column 40: the dimension lines have to reach this far"
+  expect read_train("|1m|") fails Mistake { place: none, .. }
+}
