@@ -1,0 +1,108 @@
+// Writes out what was measured from the sketch, and the loads that follow from it.
+import unicode
+import ./loads { Bearing, Load }
+import ./train { Train }
+import ./units { Weight, meters }
+
+pub data Report { text: Text, is_all_clear: Bool }
+
+pub fn report(train: Train, bearings: [Bearing]) -> Report {
+  found = problems(train, bearings)
+  sections = [
+    cargo_table(train),
+    coupling_table(train, bearings),
+    axle_table(train, bearings),
+    totals(train),
+    if found.is_empty() { "Every axle group is within its limit.\n" } else { found.join("") },
+  ]
+  text = sections.filter(section => not section.is_empty()).join("\n")
+  Report { text, is_all_clear: found.is_empty() }
+}
+
+fn cargo_table(train: Train) -> Text {
+  var rows: List<List<Text>> = [["Cargo", "On", "From", "To", "Weight"]]
+  for vehicle in train.vehicles {
+    for item in vehicle.cargo {
+      span = item.span
+      rows.push([item.name, vehicle.name, meters(span.from), meters(span.to), "{item.weight} kg"])
+    }
+  }
+
+  if rows.size == 1 { return "" }
+  unicode.format_table(rows, [:left, :left, :right, :right, :right])
+}
+
+fn coupling_table(train: Train, bearings: [Bearing]) -> Text {
+  var rows: List<List<Text>> = [["Coupling", "At", "Passes on"]]
+  for at in 1..train.vehicles.size {
+    (ahead, vehicle) = (train.vehicles[at - 1], train.vehicles[at])
+    load = "{bearings[at].coupling} kg"
+    rows.push(
+      if vehicle.coupling is :carrying(kingpin) {
+        ["{vehicle.name} rests on {ahead.name}", meters(kingpin), load]
+      } else {
+        ["{vehicle.name} is only pulled by {ahead.name}", "", load]
+      }
+    )
+  }
+
+  if rows.size == 1 { return "" }
+  unicode.format_table(rows, [:left, :right, :right])
+}
+
+fn axle_table(train: Train, bearings: [Bearing]) -> Text {
+  var rows: List<List<Text>> = [["Vehicle", "Axle group", "At", "Load", "Limit"]]
+  for at, vehicle in train.vehicles {
+    for index, group in vehicle.groups {
+      load = bearings[at].axles[index]
+      rows.push([
+        vehicle.name,
+        group.name,
+        meters(group.center),
+        "{load} kg",
+        "{group.limit} kg",
+        verdict(load, group.limit),
+      ])
+    }
+  }
+
+  rows.push(["Total", "", "", "{bearings.sum(bearing => bearing.axles.sum())} kg"])
+  unicode.format_table(rows, [:left, :left, :right, :right, :right])
+}
+
+fn verdict(load: Load, limit: Weight) -> Text {
+  if load < 0 { return "LIFTS" }
+  if load > limit { "OVER by {load - limit} kg" } else { "{limit - load} kg to spare" }
+}
+
+fn totals(train: Train) -> Text {
+  tare = train.vehicles.sum(vehicle => vehicle.tare)
+  total = train.vehicles.sum(vehicle => vehicle.weight())
+  "Vehicles {tare} kg + cargo {total - tare} kg = {total} kg\n"
+}
+
+// Returns a line for each thing that makes the train unfit to drive.
+fn problems(train: Train, bearings: [Bearing]) -> List<Text> {
+  var lines = List<Text>()
+  for at, vehicle in train.vehicles {
+    bearing = bearings[at]
+    if bearing.coupling < 0 {
+      lines.push("Unstable: {vehicle.name} pulls up on its coupling by {-bearing.coupling} kg.\n")
+    }
+
+    if bearing.tips {
+      lines.push("Unstable: {vehicle.name} isn't balanced over its only axle group.\n")
+    }
+
+    for index, group in vehicle.groups {
+      load = bearing.axles[index]
+      name = "{group.name} on {vehicle.name}"
+      if load < 0 { lines.push("Unstable: {name} lifts off the road.\n") }
+      if load > group.limit {
+        lines.push("Overload: {name} is {load - group.limit} kg over.\n")
+      }
+    }
+  }
+
+  lines
+}
