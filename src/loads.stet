@@ -70,6 +70,12 @@ spec fn burden_on(at: Int, vehicles: [Vehicle], bearings: [Bearing]) -> Burden {
   }
 }
 
+pub spec fn are_loads_of(train: Train, bearings: [Bearing]) -> Bool {
+  bearings.size == train.vehicles.size and every at, vehicle in train.vehicles {
+    holds_up(bearings[at], vehicle, burden_on(at, train.vehicles, bearings))
+  }
+}
+
 // The lever rule. The rear load is rounded and the front takes the rest, so no kilogram is lost.
 fn share(weight: i128, moment: i128, front_at: Length, rear_at: Length) -> (Load, Load)? {
   require front_at < rear_at
@@ -107,11 +113,7 @@ fn bear(vehicle: Vehicle, burden: Burden) -> Bearing? {
 
 // Returns a Bearing for each vehicle, or none if a load is out of range.
 pub fn weigh(train: Train) -> List<Bearing>? {
-  claim if result is some(bearings) {
-    bearings.size == train.vehicles.size and every at, vehicle in train.vehicles {
-      holds_up(bearings[at], vehicle, burden_on(at, train.vehicles, bearings))
-    }
-  }
+  claim if result is some(bearings) { are_loads_of(train, bearings) }
 
   // The axle loads add up exactly to the vehicles plus their cargo.
   claim if result is some(bearings) { axle_total(bearings) == train.vehicles.sum(laden_weight) }

@@ -1,0 +1,112 @@
+// Decides whether it's safe to slide an item along its deck, and what the loads would then be.
+import ./loads { Bearing, are_loads_of, weigh }
+import ./train { Item, Span, Train, Vehicle }
+
+// The offset is in millimeters, and is negative toward the front.
+pub data Slide { vehicle: Size, item: Size, offset: Int }
+
+pub data Outcome { slide: Slide, moved: Train, bearings: List<Bearing> }
+
+// All of the deck that the item sweeps over is its own, and is free of other cargo.
+spec fn has_clear_path(cargo: [Item], index: Int, offset: Int) -> Bool {
+  item = cargo[index]
+  from = item.span.from + min(offset, 0)
+  to = item.span.to + max(offset, 0)
+  item.deck.span.from <= from and to <= item.deck.span.to and every at, other in cargo {
+    at == index
+      or other.deck.level != item.deck.level
+      or other.span.to <= from
+      or to <= other.span.from
+  }
+}
+
+spec fn differs_only_by(slide: Slide, train: Train, moved: Train) -> Bool {
+  moved.vehicles.size == train.vehicles.size and every at, was in train.vehicles {
+    now = moved.vehicles[at]
+    now.tare == was.tare
+      and now.center == was.center
+      and now.coupling == was.coupling
+      and now.groups == was.groups
+      and now.cargo.size == was.cargo.size
+      and every index, item in was.cargo {
+        offset = if at == slide.vehicle and index == slide.item { slide.offset } else { 0 }
+        now.cargo[index].weight == item.weight
+          and now.cargo[index].span.from == item.span.from + offset
+          and now.cargo[index].span.to == item.span.to + offset
+      }
+  }
+}
+
+// Whatever is overloaded or lifts afterward was already at least as bad, and nothing starts to tip.
+spec fn is_unharmed(vehicle: Vehicle, before: Bearing, after: Bearing) -> Bool {
+  before.axles.size == vehicle.groups.size
+    and after.axles.size == vehicle.groups.size
+    and (if after.tips { before.tips })
+    and (if after.coupling < 0 { before.coupling <= after.coupling })
+    and every at, group in vehicle.groups {
+      (if after.axles[at] > group.limit { before.axles[at] >= after.axles[at] })
+        and (if after.axles[at] < 0 { before.axles[at] <= after.axles[at] })
+    }
+}
+
+pub spec fn is_safe(outcome: Outcome, train: Train, before: [Bearing]) -> Bool {
+  slide = outcome.slide
+  slide.vehicle < train.vehicles.size
+    and slide.item < train.vehicles[slide.vehicle].cargo.size
+    and has_clear_path(train.vehicles[slide.vehicle].cargo, slide.item, slide.offset)
+    and differs_only_by(slide, train, outcome.moved)
+    and are_loads_of(outcome.moved, outcome.bearings)
+    and before.size == train.vehicles.size
+    and every at, vehicle in train.vehicles {
+      is_unharmed(vehicle, before[at], outcome.bearings[at])
+    }
+}
+
+// Returns where an item would end up, unless it would leave its deck or hit something on the way.
+fn destination(cargo: [Item], index: Size, offset: Int) -> Span? {
+  require index < cargo.size
+  claim (result is not none) == has_clear_path(cargo, index, offset)
+  claim if result is some(end) {
+    end.from == cargo[index].span.from + offset and end.to == cargo[index].span.to + offset
+  }
+
+  Item { span, deck, .. } = cargo[index]
+  if min(offset, 0) < deck.span.from - span.from or max(offset, 0) > deck.span.to - span.to {
+    return none
+  }
+
+  end = Span { from: span.from + offset, to: span.to + offset }
+  for at, other in cargo {
+    overlaps = other.span.from < max(span.to, end.to) and min(span.from, end.from) < other.span.to
+    if at != index and other.deck.level == deck.level and overlaps { return none }
+  }
+
+  end
+}
+
+fn is_no_worse(vehicle: Vehicle, before: Bearing, after: Bearing) -> Bool {
+  require before.axles.size == vehicle.groups.size, after.axles.size == vehicle.groups.size
+  claim result == is_unharmed(vehicle, before, after)
+
+  if after.tips and not before.tips { return false }
+  if after.coupling < min(before.coupling, 0) { return false }
+  every at, group in vehicle.groups {
+    min(before.axles[at], 0) <= after.axles[at] <= max(before.axles[at], group.limit)
+  }
+}
+
+// Returns none unless the slide is safe. `before` has the loads as they are now.
+pub fn try_slide(train: Train, before: [Bearing], slide: Slide) -> Outcome? {
+  require before.size == train.vehicles.size
+  claim if result is some(outcome) { outcome.slide == slide and is_safe(outcome, train, before) }
+
+  end = try destination(train.vehicles[slide.vehicle].cargo, slide.item, slide.offset)
+  var moved = train
+  moved.vehicles[slide.vehicle].cargo[slide.item].span = end
+  bearings = try weigh(moved)
+  for at, vehicle in train.vehicles {
+    if not is_no_worse(vehicle, before[at], bearings[at]) { return none }
+  }
+
+  Outcome { slide, moved, bearings }
+}

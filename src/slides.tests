@@ -1,0 +1,62 @@
+import ./builders { group, item, vehicle }
+import ./train { Deck }
+import ./units { Weight }
+
+const deck = (1000, 9000)
+
+// Whether the first item of a vehicle may slide.
+fn may_slide(vehicles: [Vehicle], at: Size, offset: Int) -> Bool {
+  train = Train { vehicles: copy vehicles }
+  before = weigh(train) else panic("these loads are in range")
+  try_slide(train, before, Slide { vehicle: at, item: 0, offset }) is not none
+}
+
+// It has 1000 kg on each group when empty. A 4000 kg item moves a kilogram for each millimeter.
+fn truck(cargo: [Item], rear_limit: Weight = 20_000) -> Vehicle {
+  vehicle(:leading, 2000, 4000, [group(2000), group(6000, rear_limit)], cargo)
+}
+
+test "an item may slide to either end of its deck, and no farther" {
+  (offset, is_allowed) = each((-2001, false), (-2000, true), (4000, true), (4001, false))
+  expect may_slide([truck([item(100, 3000, 5000, deck)])], 0, offset) == is_allowed
+}
+
+test "an item may touch other cargo, but not overlap it or jump over it" {
+  cargo = [item(100, 3000, 4000, deck), item(100, 5000, 6000, deck)]
+  (offset, is_allowed) = each((1000, true), (1001, false), (4000, false))
+  expect may_slide([truck(cargo)], 0, offset) == is_allowed
+}
+
+test "cargo on another level isn't in the way" {
+  upstairs = Deck { level: 1, span: Span { from: 1000, to: 9000 } }
+  cargo = [item(100, 3000, 4000, deck), Item { ..item(100, 5000, 6000, deck), deck: upstairs }]
+  expect may_slide([truck(cargo)], 0, 2000)
+}
+
+test "a slide may fill a group to its limit, but not overload it" {
+  loaded = truck([item(4000, 3000, 5000, deck)], rear_limit: 3500)
+  expect may_slide([loaded], 0, 500) and not may_slide([loaded], 0, 501)
+}
+
+test "a slide may ease an overload, but not add to it" {
+  overloaded = truck([item(4000, 3000, 5000, deck)], rear_limit: 2000)
+  expect may_slide([overloaded], 0, -1) and not may_slide([overloaded], 0, 1)
+}
+
+test "a slide may not lift a group off the road" {
+  loaded = truck([item(4000, 3000, 5000, deck)])
+  expect may_slide([loaded], 0, 3000) and not may_slide([loaded], 0, 3001)
+}
+
+test "a slide may not overload the vehicle ahead, or pull up on it" {
+  cargo = [item(4000, 7000, 9000, (5000, 20_000))]
+  train = [truck([], rear_limit: 3500), vehicle(:carrying(6000), 0, 8000, [group(10_000)], cargo)]
+  expect may_slide(train, 1, -500) and not may_slide(train, 1, -501)
+  expect may_slide(train, 1, 2000) and not may_slide(train, 1, 2001)
+}
+
+test "a slide may not tip a vehicle that stands on one group" {
+  cargo = [item(1000, 11_000, 13_000, (10_000, 20_000))]
+  train = [truck([]), vehicle(:pulling_only, 0, 12_000, [group(12_000)], cargo)]
+  expect may_slide(train, 1, 500) and not may_slide(train, 1, 501)
+}
