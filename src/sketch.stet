@@ -133,10 +133,15 @@ fn Sketch.item(self, part: Part) -> Item {
   label = @legend.cargo.get(text) else read_label(text, part.place)
   found = @drawing.deck_around(part.place.below())
   if found is some(deck) and part.last <= deck.last {
+    span = @span(part.place, part.last)
+    if span.from == span.to {
+      fail part.place.mistake("the dimensions give {label.name} no length")
+    }
+
     return Item {
       name: label.name,
       weight: label.weight,
-      span: @span(part.place, part.last),
+      span,
       deck: Deck { level: deck.place.row, span: @span(deck.place, deck.last) },
     }
   }

@@ -114,6 +114,10 @@ test "cargo has to stand wholly on a deck" {
   expect refusal("// A truck,", "           [A]\n//").contains("all of A has to stand on a deck")
 }
 
+test "cargo that's shorter than a millimeter is refused" {
+  expect refusal("- 20 m -", "- 1 mm -") == "line 2, column 11: the dimensions give hay no length"
+}
+
 test "other slips are refused too" {
   expect refusal("##*##", "#**##") == "line 5, column 3: this vehicle already has a *"
   expect refusal("/_|    V", "/_|\tV").starts_with("line 4, column 4: use spaces here")

@@ -9,8 +9,9 @@ pub data AxleGroup { name: Text, limit: Weight, center: Length, span: Span }
 // A vehicle may have one deck above another. Cargo is only in the way of cargo on its own level.
 pub data Deck { level: Int, span: Span }
 
-// An item's weight acts at the middle of its span.
-pub data Item { name: Text, weight: Weight, span: Span, deck: Deck }
+// An item's weight acts at the middle of its span. It has to have a length, or two items could be
+// at one point, and neither would be in the other's way.
+pub data Item { name: Text, weight: Weight, span: Span, deck: Deck } where span.from < span.to
 
 // How a vehicle is joined to the one ahead of it.
 pub type Coupling =

@@ -1,0 +1,110 @@
+// Searches for the one slide that cures the most overloads.
+//
+// As an item slides one way, each load only rises or only falls, even after rounding. So the safe
+// distances run from 0 up to some limit, and what's cured on the way stays cured. That lets the
+// search bisect. It only keeps what `try_slide` accepts, so safety doesn't depend on this.
+import ./loads { Bearing }
+import ./slides { Outcome, Slide, is_safe, try_slide }
+import ./train { Item, Train }
+
+// Sliding the item by either amount, or by any in between, cures the same overloads.
+pub data Suggestion { shortest: Outcome, farthest: Outcome, cure_count: Int }
+
+spec fn cures_an_overload(train: Train, before: [Bearing], after: [Bearing]) -> Bool {
+  any at, vehicle in train.vehicles {
+    any index, group in vehicle.groups {
+      at < before.size
+        and at < after.size
+        and index < before[at].axles.size
+        and index < after[at].axles.size
+        and after[at].axles[index] <= group.limit < before[at].axles[index]
+    }
+  }
+}
+
+spec fn is_good(outcome: Outcome, train: Train, before: [Bearing]) -> Bool {
+  is_safe(outcome, train, before) and cures_an_overload(train, before, outcome.bearings)
+}
+
+fn count_cures(train: Train, before: [Bearing], after: [Bearing]) -> Int {
+  claim if result > 0 { cures_an_overload(train, before, after) }
+
+  var count = 0
+  for at, vehicle in train.vehicles {
+    for index, group in vehicle.groups {
+      if after[at].axles[index] <= group.limit < before[at].axles[index] { count += 1 }
+    }
+  }
+
+  count
+}
+
+// Returns the longest safe slide that goes part of the way to `too_far`, which isn't safe.
+fn farthest_slide(train: Train, before: [Bearing], too_far: Slide) -> Outcome? {
+  claim if result is some(outcome) { is_safe(outcome, train, before) }
+
+  var farthest: Outcome? = none, safe = 0, unsafe = too_far.offset
+  while (unsafe - safe).abs() > 1 {
+    offset = (safe + unsafe) / 2
+    if try_slide(train, before, Slide { ..too_far, offset }) is some(outcome) {
+      farthest = outcome
+      safe = offset
+    } else {
+      unsafe = offset
+    }
+  }
+
+  farthest
+}
+
+// Returns the range of slides that cure as much as `farthest` does, if that cures anything.
+fn shorten(train: Train, before: [Bearing], farthest: Outcome) -> Suggestion? {
+  proved require is_safe(farthest, train, before)
+  claim if result is some(found) {
+    is_good(found.shortest, train, before) and is_good(found.farthest, train, before)
+  }
+
+  cure_count = count_cures(train, before, farthest.bearings)
+  if cure_count <= 0 { return none }
+
+  var shortest = farthest, too_short = 0
+  while (shortest.slide.offset - too_short).abs() > 1 {
+    offset = (too_short + shortest.slide.offset) / 2
+    if try_slide(train, before, Slide { ..farthest.slide, offset }) is some(outcome)
+        and count_cures(train, before, outcome.bearings) == cure_count {
+      shortest = outcome
+    } else {
+      too_short = offset
+    }
+  }
+
+  Suggestion { shortest, farthest, cure_count }
+}
+
+// Lower is better: more cures, then a shorter slide, then a lighter item.
+fn Suggestion.rank(self, train: Train) -> (Int, Int, Int) {
+  slide = @shortest.slide
+  (-@cure_count, slide.offset.abs(), train.vehicles[slide.vehicle].cargo[slide.item].weight)
+}
+
+// Returns none if no slide safely cures an overload. `before` has the loads as they are now.
+pub fn suggest(train: Train, before: [Bearing]) -> Suggestion? {
+  claim if result is some(found) {
+    is_good(found.shortest, train, before) and is_good(found.farthest, train, before)
+  }
+
+  var best: Suggestion? = none
+  for vehicle, carrier in train.vehicles {
+    for item, Item { deck, .. } in carrier.cargo {
+      off_the_deck = deck.span.to - deck.span.from + 1
+      for offset in [-off_the_deck, off_the_deck] {
+        farthest = farthest_slide(train, before, Slide { vehicle, item, offset }) else continue
+        found = shorten(train, before, farthest) else continue
+        if best is some(other) and other.rank(train) <= found.rank(train) { continue }
+        best = found
+      }
+    }
+  }
+
+  best
+}
