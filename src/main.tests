@@ -53,6 +53,19 @@ const road_train_report = """
 
   Overload: tri-axle on lead trailer is 2822 kg over.
 
+  Slide steel (now at 9.480 m on lead trailer) forward by between 1.129 m and 1.440 m.
+  After sliding it 1.129 m:
+
+  Vehicle       Axle group        At      Load     Limit
+  prime mover   steer        1.000 m   5999 kg   6500 kg  501 kg to spare
+  prime mover   drive        4.800 m  13501 kg  16500 kg  2999 kg to spare
+  lead trailer  tri-axle    12.000 m  20000 kg  20000 kg  0 kg to spare
+  dolly         tandem      19.600 m  11560 kg  16500 kg  4940 kg to spare
+  rear trailer  tri-axle    27.600 m   8340 kg  20000 kg  11660 kg to spare
+  Total                               59400 kg
+
+  Every axle group is within its limit.
+
   """
 
 test "a legal truck exits with 0, from a file or standard input" with scenarios {
@@ -63,7 +76,7 @@ test "a legal truck exits with 0, from a file or standard input" with scenarios 
   })
 }
 
-test "an overloaded road train exits with 1" with scenarios {
+test "an overloaded road train exits with 1, and gets a suggestion" with scenarios {
   with_tool(() => {
     expect run_command("train") == CommandResult { exit_code: 1, stdout: road_train_report }
   })
@@ -73,6 +86,30 @@ test "a load that's exactly at its limit is legal" with scenarios {
   with_tool(() => {
     expect run_command("", input: rigid_truck.replace("13 t", "9746 kg")).exit_code == 0
     expect run_command("", input: rigid_truck.replace("13 t", "9745 kg")).exit_code == 1
+  })
+}
+
+test "a slide may go back, and may have no leeway" with scenarios {
+  with_tool(() => {
+    sketch = rigid_truck.replace("steer: 7 t", "steer: 5200 kg").replace("13 t", "9801 kg")
+    expect run_command("", input: sketch).stdout
+      .contains("Slide bricks (now at 3.941 m on truck) back by exactly 0.034 m.\n")
+  })
+}
+
+test "an overload that the slide leaves is listed again" with scenarios {
+  with_tool(() => {
+    run = run_command("", input: road_train.replace("tandem: 16500", "tandem: 2000"))
+    expect run.stdout.contains("Slide steel")
+    expect run.stdout.ends_with("59400 kg\n\nOverload: tandem on dolly is 9560 kg over.\n")
+  })
+}
+
+test "it says so if no slide helps" with scenarios {
+  with_tool(() => {
+    run = run_command("", input: rigid_truck.replace("13 t", "7 t"))
+    expect run.exit_code == 1
+    expect run.stdout.ends_with("over.\n\nNo slide of one item safely cures an overload.\n")
   })
 }
 

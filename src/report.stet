@@ -1,5 +1,6 @@
 // Writes out what was measured from the sketch, and the loads that follow from it.
 import unicode
+import ./advice { suggest }
 import ./loads { Bearing, Load }
 import ./train { Train }
 import ./units { Weight, meters }
@@ -7,16 +8,16 @@ import ./units { Weight, meters }
 pub data Report { text: Text, is_all_clear: Bool }
 
 pub fn report(train: Train, bearings: [Bearing]) -> Report {
-  found = problems(train, bearings)
   sections = [
     cargo_table(train),
     coupling_table(train, bearings),
     axle_table(train, bearings),
     totals(train),
-    if found.is_empty() { "Every axle group is within its limit.\n" } else { found.join("") },
+    summary(train, bearings),
+    advice(train, bearings),
   ]
   text = sections.filter(section => not section.is_empty()).join("\n")
-  Report { text, is_all_clear: found.is_empty() }
+  Report { text, is_all_clear: problems(train, bearings).is_empty() }
 }
 
 fn cargo_table(train: Train) -> Text {
@@ -81,6 +82,11 @@ fn totals(train: Train) -> Text {
   "Vehicles {tare} kg + cargo {total - tare} kg = {total} kg\n"
 }
 
+fn summary(train: Train, bearings: [Bearing]) -> Text {
+  lines = problems(train, bearings)
+  if lines.is_empty() { "Every axle group is within its limit.\n" } else { lines.join("") }
+}
+
 // Returns a line for each thing that makes the train unfit to drive.
 fn problems(train: Train, bearings: [Bearing]) -> List<Text> {
   var lines = List<Text>()
@@ -105,4 +111,28 @@ fn problems(train: Train, bearings: [Bearing]) -> List<Text> {
   }
 
   lines
+}
+
+fn has_overload(train: Train, bearings: [Bearing]) -> Bool {
+  any at, vehicle in train.vehicles {
+    any index, group in vehicle.groups { bearings[at].axles[index] > group.limit }
+  }
+}
+
+fn advice(train: Train, bearings: [Bearing]) -> Text {
+  if not has_overload(train, bearings) { return "" }
+  found = suggest(train, bearings) else return "No slide of one item safely cures an overload.\n"
+  outcome = found.shortest
+  slide = outcome.slide
+  vehicle = train.vehicles[slide.vehicle]
+  item = vehicle.cargo[slide.item]
+  direction = if slide.offset < 0 { "forward" } else { "back" }
+  (least, most) = (meters(slide.offset.abs()), meters(found.farthest.slide.offset.abs()))
+  distance = if least == most { "exactly {least}" } else { "between {least} and {most}" }
+
+  // Items may share a name, so this says where the item is too.
+  place = "now at {meters(item.span.from)} on {vehicle.name}"
+  "Slide {item.name} ({place}) {direction} by {distance}.\n"
+    + "After sliding it {least}:\n\n"
+    + "{axle_table(outcome.moved, outcome.bearings)}\n{summary(outcome.moved, outcome.bearings)}"
 }
