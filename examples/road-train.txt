@@ -1,4 +1,4 @@
-// A prime mover, a semi-trailer, a dolly and a second semi-trailer.
+; A prime mover, a semi-trailer, a dolly and a second semi-trailer.
 
    ___     [hay: 6 t]   [steel: 18 t]              [wool: 9 t][P][P]
   /_| |  ==============================#        ==============================

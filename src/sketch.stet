@@ -50,7 +50,7 @@ fn read_sketch(text: Str) -> Sketch {
   var legend = Legend {}, dimensions = List<Dimension>(), drawn = List<Str>()
   for row, line in text.lines() {
     drawn.push("")
-    if line.trim_start().starts_with("//") { continue }
+    if line.trim_start().starts_with(";") { continue }
     check_printable(line.trim_end(), row)
     if legend.read_line(line, row) { continue }
     if is_dimension_line(line) {

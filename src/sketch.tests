@@ -1,6 +1,6 @@
 // A column is 500 mm.
 const road_train = """
-  // A truck, a semi-trailer, a dolly and another semi-trailer.
+  ; A truck, a semi-trailer, a dolly and another semi-trailer.
             [hay: 5 t]           [A]
    _    =================#     ===*=======
   /_|    V               #      V
@@ -50,6 +50,11 @@ test "each item gets its weight, its place and its deck" {
     == [Item { name: "hay", weight: 5000, span: Span { from: 5000, to: 9500 }, deck: lead_deck }]
   expect vehicles[3].cargo
     == [Item { name: "A", weight: 900, span: Span { from: 15_500, to: 16_500 }, deck: rear_deck }]
+}
+
+test "a row that starts with a sloping windshield keeps its cargo" {
+  expect read_train(road_train.replace("          [hay", " //       [hay"))
+    == read_train(road_train)
 }
 
 test "a byte-order mark, CR LF and trailing blanks change nothing" {
@@ -111,7 +116,7 @@ test "wheels have to be under one vehicle" {
 test "cargo has to stand wholly on a deck" {
   expect refusal("[hay: 5 t]    ", "    [hay: 5 t]")
     == "line 2, column 15: all of hay has to stand on a deck (===) with no trailer over it"
-  expect refusal("// A truck,", "           [A]\n//").contains("all of A has to stand on a deck")
+  expect refusal("; A truck,", "           [A]\n;").contains("all of A has to stand on a deck")
 }
 
 test "cargo that's shorter than a millimeter is refused" {
