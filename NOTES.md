@@ -17,3 +17,19 @@
 6. If sliding one item can safely cure an overload, I'm told how.
 7. Nothing that I drew or listed is silently left out: a sketch that can't be read is refused, with
    the place and the reason.
+
+## Other rules
+- Each vehicle's rear support is rounded to the nearest kilogram, with a half going up, and its front
+  support takes the rest. The rounded coupling load is what the vehicle ahead carries.
+- Positions are in whole millimeters from the leftmost tick. An axle group acts at its middle column.
+- A load that's exactly at its limit is legal.
+- A negative load on an axle group or a coupling is printed as it is, and reported as unstable. No
+  slide is suggested for that alone, and a slide never starts it, adds to it, or tips a vehicle.
+- Of the slides that cure the most overloads, the shortest is suggested, and then the lightest item.
+- A deck ends at a `#`, under an outline that stands on it, and where another vehicle overhangs it.
+- A vehicle may have decks at several heights. Cargo can't be stacked, so draw a stack as one item.
+- Cargo may touch other cargo. An item that the dimensions give no length is refused.
+- A vehicle on three supports is refused, since its loads would depend on its springs.
+- Dimensions that disagree, even by a millimeter, are refused. So is a `cargo` line that isn't drawn.
+- Numbers have no commas, and are never rounded as they're read. So that the arithmetic stays exact,
+  a weight is at most a million tonnes, a load a billion tonnes, and a sketch 10 km.
