@@ -89,8 +89,7 @@ Proved of any loads that are worked out, for every train:
 - A pulling-only coupling passes on nothing: the axles behind it carry exactly what's behind it.
 - A vehicle on two supports shares its load by the lever rule, to the nearest kilogram.
 
-Checked for each slide that's tried, by a check that's proved right, and which both ends of a
-suggested range are proved to have passed:
+The search checks each slide as it runs, and it's proved that at both ends of a suggested range:
 - The item stays on its deck and clear of other cargo, all the way.
 - An overload is cured, no new one is created, and none gets worse.
 - No axle group or coupling starts to lift, or lifts more.

@@ -133,6 +133,8 @@ pub fn weigh(train: Train) -> List<Bearing>? {
   var burden = Burden { load: 0, at: 0 }
   for at, vehicle in reverse vehicles {
     invariant bearings.size == vehicles.size and burden == burden_on(at - 1, vehicles, bearings)
+
+    // A vehicle's loads depend only on what's behind it, so those that are done stay right.
     invariant every done in at..vehicles.size {
       holds_up(bearings[done], vehicles[done], burden_on(done, vehicles, bearings))
     }
