@@ -17,6 +17,9 @@
 6. If sliding one item can safely cure an overload, I'm told how.
 7. Nothing that I drew or listed is silently left out: a sketch that can't be read is refused, with
    the place and the reason.
+8. Items that I drew touching have no gap between them and never overlap, unless I measured a gap,
+   which is kept.
+9. I'm never told to slide an item toward one that it touches.
 
 ## Other rules
 - Each vehicle's rear support is rounded to the nearest kilogram, with a half going up, and its front
@@ -28,7 +31,9 @@
 - Of the slides that cure the most overloads, the shortest is suggested, and then the lightest item.
 - A deck ends at a `#`, under an outline that stands on it, and where another vehicle overhangs it.
 - A vehicle may have decks at several heights. Cargo can't be stacked, so draw a stack as one item.
-- Cargo may touch other cargo. An item that the dimensions give no length is refused.
+- A `|` is a tick only if a dimension starts or ends at it, so a stray one doesn't move a bracket.
+- Only cargo touches cargo: a bracket beside a `#` or an outline stays at its own column.
+- An item that the dimensions give no length, even once it meets those that it touches, is refused.
 - A vehicle on three supports is refused, since its loads would depend on its springs.
 - Dimensions that disagree, even by a millimeter, are refused. So is a `cargo` line that isn't drawn.
 - Numbers have no commas, and are never rounded as they're read. So that the arithmetic stays exact,

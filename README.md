@@ -37,8 +37,8 @@ Vehicle       Axle group        At      Load     Limit
 prime mover   steer        1.000 m   5999 kg   6500 kg  501 kg to spare
 prime mover   drive        4.800 m  10679 kg  16500 kg  5821 kg to spare
 lead trailer  tri-axle    12.000 m  22822 kg  20000 kg  OVER by 2822 kg
-dolly         tandem      19.600 m  11560 kg  16500 kg  4940 kg to spare
-rear trailer  tri-axle    27.600 m   8340 kg  20000 kg  11660 kg to spare
+dolly         tandem      19.600 m  11462 kg  16500 kg  5038 kg to spare
+rear trailer  tri-axle    27.600 m   8438 kg  20000 kg  11562 kg to spare
 Total                               59400 kg
 
 Vehicles 24000 kg + cargo 35400 kg = 59400 kg
@@ -75,6 +75,15 @@ Draw the truck facing left, with spaces and not tabs. examples/rigid-truck.txt i
 They have to reach from the front of the drawing to its tail. The sketch needn't be to scale, since
 each stretch between ticks has its own, so put a tick under whatever you've measured. Further lines
 can add ticks, if they're tied to the others by a tick in the same column.
+
+**Items touch** where a `]` is directly followed by a `[` on the same row, as in `[P][P]`. One ends
+exactly where the other begins, so neither can slide toward the other.
+- If neither bracket has a tick in its column, they meet halfway between the two columns, to the
+  nearest millimeter, with a half going up.
+- If just one has a tick, they meet at that tick.
+- If both have ticks, you've measured a gap, and each stays at its own tick.
+
+Every other bracket is measured at its own column.
 
 **The legend** has a `vehicle` line for each frame, from the front, with its empty weight in kg or t.
 Below each goes a `limit` line for each of its axle groups, also from the front.

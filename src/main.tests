@@ -32,21 +32,21 @@ const road_train_report = """
   Cargo  On                From        To    Weight
   hay    lead trailer   4.800 m   8.040 m   6000 kg
   steel  lead trailer   9.480 m  14.000 m  18000 kg
-  wool   rear trailer  20.000 m  24.000 m   9000 kg
-  P      rear trailer  24.400 m  25.200 m   1200 kg
-  P      rear trailer  25.600 m  26.400 m   1200 kg
+  wool   rear trailer  20.000 m  24.200 m   9000 kg
+  P      rear trailer  24.200 m  25.400 m   1200 kg
+  P      rear trailer  25.400 m  26.400 m   1200 kg
 
   Coupling                                    At  Passes on
   lead trailer rests on prime mover      4.800 m    7678 kg
   dolly is only pulled by lead trailer                 0 kg
-  rear trailer rests on dolly           19.600 m    9060 kg
+  rear trailer rests on dolly           19.600 m    8962 kg
 
   Vehicle       Axle group        At      Load     Limit
   prime mover   steer        1.000 m   5999 kg   6500 kg  501 kg to spare
   prime mover   drive        4.800 m  10679 kg  16500 kg  5821 kg to spare
   lead trailer  tri-axle    12.000 m  22822 kg  20000 kg  OVER by 2822 kg
-  dolly         tandem      19.600 m  11560 kg  16500 kg  4940 kg to spare
-  rear trailer  tri-axle    27.600 m   8340 kg  20000 kg  11660 kg to spare
+  dolly         tandem      19.600 m  11462 kg  16500 kg  5038 kg to spare
+  rear trailer  tri-axle    27.600 m   8438 kg  20000 kg  11562 kg to spare
   Total                               59400 kg
 
   Vehicles 24000 kg + cargo 35400 kg = 59400 kg
@@ -60,8 +60,8 @@ const road_train_report = """
   prime mover   steer        1.000 m   5999 kg   6500 kg  501 kg to spare
   prime mover   drive        4.800 m  13501 kg  16500 kg  2999 kg to spare
   lead trailer  tri-axle    12.000 m  20000 kg  20000 kg  0 kg to spare
-  dolly         tandem      19.600 m  11560 kg  16500 kg  4940 kg to spare
-  rear trailer  tri-axle    27.600 m   8340 kg  20000 kg  11660 kg to spare
+  dolly         tandem      19.600 m  11462 kg  16500 kg  5038 kg to spare
+  rear trailer  tri-axle    27.600 m   8438 kg  20000 kg  11562 kg to spare
   Total                               59400 kg
 
   Every axle group is within its limit.
@@ -101,7 +101,7 @@ test "an overload that the slide leaves is listed again" with scenarios {
   with_tool(() => {
     run = run_command("", input: road_train.replace("tandem: 16500", "tandem: 2000"))
     expect run.stdout.contains("Slide steel")
-    expect run.stdout.ends_with("59400 kg\n\nOverload: tandem on dolly is 9560 kg over.\n")
+    expect run.stdout.ends_with("59400 kg\n\nOverload: tandem on dolly is 9462 kg over.\n")
   })
 }
 

@@ -96,4 +96,17 @@ pub fn Ruler.middle(self, first: Place, last: Int) -> Length {
   left.position + offset
 }
 
+// Returns the position of an edge that's drawn at `place`, and touches another in the next column
+// to its left or right. A tick outranks the scale, so two ticks keep the gap that they measure.
+pub fn Ruler.touching_edge(self, place: Place, other: Place) -> Length {
+  own = @position(place)
+  if @has_tick(place.column) { return own }
+  if @has_tick(other.column) { return @position(other) }
+  @middle(place.in_column(min(place.column, other.column)), max(place.column, other.column))
+}
+
+fn Ruler.has_tick(self, column: Int) -> Bool {
+  @ticks.get(@ticks.partition_point(tick => tick.column < column))?.column == column
+}
+
 const out_of_reach = "the dimension lines have to reach this far"

@@ -126,6 +126,15 @@ fn Sketch.span(self, place: Place, last: Int) -> Span {
   Span { from: @ruler.position(place), to: @ruler.position(place.in_column(last)) }
 }
 
+// Returns where an item ends. `beyond` is the cell just outside its bracket.
+fn Sketch.item_end(self, bracket: Place, beyond: Place) -> Length {
+  if @drawing.cell(beyond) is :cargo {
+    @ruler.touching_edge(bracket, beyond)
+  } else {
+    @ruler.position(bracket)
+  }
+}
+
 fn between_brackets(part: Part) -> Str { unicode.trim(part.text[1..part.text.size - 1]) }
 
 fn Sketch.item(self, part: Part) -> Item {
@@ -133,7 +142,8 @@ fn Sketch.item(self, part: Part) -> Item {
   label = @legend.cargo.get(text) else read_label(text, part.place)
   found = @drawing.deck_around(part.place.below())
   if found is some(deck) and part.last <= deck.last {
-    span = @span(part.place, part.last)
+    (front, rear) = (part.place, part.place.in_column(part.last))
+    span = Span { from: @item_end(front, front.left()), to: @item_end(rear, rear.right()) }
     if span.from == span.to {
       fail part.place.mistake("the dimensions give {label.name} no length")
     }

@@ -123,6 +123,37 @@ test "cargo that's shorter than a millimeter is refused" {
   expect refusal("- 20 m -", "- 1 mm -") == "line 2, column 11: the dimensions give hay no length"
 }
 
+// Returns the ends of each item, on a truck whose deck is 12 columns long.
+fn item_ends(cargo: Str, dimensions: Str) -> List<(Int, Int)> {
+  legend = "vehicle truck: 1 t\nlimit steer: 9 t\nlimit drive: 9 t\ncargo P: 1 t"
+  train = read_train("{cargo}\n============\nO          O\n{dimensions}\n{legend}")
+  train.vehicles[0].cargo.map(item => (Int(item.span.from), Int(item.span.to)))
+}
+
+test "a bar that measures nothing isn't a tick for items that touch" {
+  expect item_ends("   [P][P]", "|  1100 mm |\n|4cm||") == [(30, 267), (267, 646)]
+}
+
+test "a bracket beside an outline stays at its own column" {
+  expect item_ends("  |[P]|", "|  1100 mm |") == [(300, 500)]
+}
+
+test "an item's length is judged once it meets those that it touches" {
+  // Columns 0 and 2 both round to 0 mm, and the meeting at column 2.5 to 1 mm.
+  expect item_ends("[P][   P   ]", "|2mm      |\n|   3 mm   |") == [(0, 1), (1, 3)]
+  expect item_ends("[P][   P   ]", "|   2 mm   |") fails Mistake {
+    reason: "the dimensions give P no length",
+    ..,
+  }
+}
+
+test "a ] that's out of reach is refused at its own column, even if it touches" {
+  expect item_ends("   [P][P]", "|1m|") fails Mistake {
+    place: some(Place { row: 0, column: 5 }),
+    ..,
+  }
+}
+
 test "other slips are refused too" {
   expect refusal("##*##", "#**##") == "line 5, column 3: this vehicle already has a *"
   expect refusal("/_|    V", "/_|\tV").starts_with("line 4, column 4: use spaces here")
