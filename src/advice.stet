@@ -26,6 +26,17 @@ spec fn is_good(outcome: Outcome, train: Train, before: [Bearing]) -> Bool {
   is_safe(outcome, train, before) and cures_an_overload(train, before, outcome.bearings)
 }
 
+// The item has cargo right against the end that it would slide toward.
+spec fn pushes_a_neighbor(slide: Slide, train: Train) -> Bool {
+  cargo = train.vehicles[slide.vehicle].cargo
+  item = cargo[slide.item]
+  any other in cargo {
+    other.deck.level == item.deck.level
+      and ((slide.offset > 0 and other.span.from == item.span.to)
+        or (slide.offset < 0 and other.span.to == item.span.from))
+  }
+}
+
 fn count_cures(train: Train, before: [Bearing], after: [Bearing]) -> Int {
   claim if result > 0 { cures_an_overload(train, before, after) }
 
@@ -91,6 +102,11 @@ fn Suggestion.rank(self, train: Train) -> (Int, Int, Int) {
 pub fn suggest(train: Train, before: [Bearing]) -> Suggestion? {
   claim if result is some(found) {
     is_good(found.shortest, train, before) and is_good(found.farthest, train, before)
+  }
+
+  claim if result is some(found) {
+    not pushes_a_neighbor(found.shortest.slide, train)
+      and not pushes_a_neighbor(found.farthest.slide, train)
   }
 
   var best: Suggestion? = none

@@ -105,6 +105,20 @@ pub fn Ruler.touching_edge(self, place: Place, other: Place) -> Length {
   @middle(place.in_column(min(place.column, other.column)), max(place.column, other.column))
 }
 
+// Edges that touch are at one position, unless both have ticks. Then each is at its own.
+pub proof fn touching_edges_meet(ruler: Ruler, left: Place, right: Place) {
+  require left.row == right.row, left.column + 1 == right.column
+
+  claim if ruler.touching_edge(left, right) returns end
+      and ruler.touching_edge(right, left) returns start {
+    if ruler.has_tick(left.column) and ruler.has_tick(right.column) {
+      end == ruler.position(left) and start == ruler.position(right)
+    } else {
+      end == start
+    }
+  }
+}
+
 fn Ruler.has_tick(self, column: Int) -> Bool {
   @ticks.get(@ticks.partition_point(tick => tick.column < column))?.column == column
 }
