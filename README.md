@@ -98,8 +98,8 @@ Proved of any loads that are worked out, for every train:
 - A pulling-only coupling passes on nothing: the axles behind it carry exactly what's behind it.
 - A vehicle on two supports shares its load by the lever rule, to the nearest kilogram.
 
-Proved of two brackets that are found to touch: they're measured at one position, unless both have
-ticks.
+Proved of measuring two touching brackets: whenever both get a position, it's the same one, unless
+both have ticks.
 
 The search checks each slide as it runs, and it's proved that at both ends of a suggested range:
 - The item stays on its deck and clear of other cargo, all the way.
@@ -109,8 +109,8 @@ The search checks each slide as it runs, and it's proved that at both ends of a 
 
 Only tested:
 - Reading the sketch, which includes finding the ends of each deck, and printing the report.
-- Finding which brackets touch and which have ticks, where they meet, and that a measured gap is
-  kept. Generated decks are compared with a model.
+- Finding which brackets touch and which have ticks, where they meet, that the items' ends are put
+  there, and that a measured gap is kept. Generated decks are compared with a model.
 - That every sensible train gets its loads, and spotting a vehicle that tips over its only axle group.
 - That a cure is found whenever there is one, that it's the best, and that the distances between the
   two ends of its range work too. The search is compared with trying every millimeter.
