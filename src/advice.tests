@@ -1,6 +1,6 @@
 import ./builders { group, item, vehicle }
 import ./loads { weigh }
-import ./train { Span, Vehicle }
+import ./train { Deck, Span, Vehicle }
 import ./units { Weight }
 
 // Returns the shortest slide, and the farthest one's offset.
@@ -44,7 +44,43 @@ test "curing two overloads beats a shorter slide that cures one" {
   expect advice([truck([], 1900, 1900), semi, dog])?.0 == Slide { vehicle: 1, item: 0, offset: 399 }
 }
 
-// These trains are only centimeters long, so that the model can try every millimeter.
+test "a slide may run the whole length of a deck" {
+  length = each(13_600, 10_000_000)
+  ends = [item(4000, 0, 1000, (0, length)), item(4000, length - 1000, length, (0, length))]
+  axles = [group(500, 1000), group(length - 500, 1000)]
+  for at, parcel in ends {
+    var loaded = vehicle(:leading, 0, 0, axles, [parcel])
+    loaded.groups[1 - at].limit = 4000
+    direction = if at == 0 { 1 } else { -1 }
+
+    // Three quarters of the weight has to move, less the half kilogram that rounding takes.
+    (shortest, farthest) = advice([loaded]) else panic("a slide cures it")
+    travel = length - 1000
+    expect (direction * shortest.offset - travel * 5999 / 8000) is 0 | 1
+    expect farthest == direction * travel
+  }
+}
+
+test "any one of a full deck of pallets is found" {
+  // Only one pallet weighs anything, and each has 20 mm ahead of it.
+  heavy = each(0..40)
+  pallets = List.filled_by(40, at => {
+    item(if at == heavy { 4000 } else { 0 }, 2020 + 100 * at, 2100 + 100 * at, (2000, 6000))
+  })
+
+  rear_load = 1060 + 100 * heavy
+  expect advice([truck(pallets, 9000, rear_load - 5)])
+    == (Slide { vehicle: 0, item: heavy, offset: -5 }, -20)
+}
+
+test "of two slides that are as short, the lighter item's is suggested" {
+  // The rear group has 3000 + 1001.5 kg, so a millimeter is enough for either item.
+  (heavy, light) = (item(4000, 3000, 5000, deck), item(1000, 5506, 6506, deck))
+  expect advice([truck([heavy, light], 9000, 4001)])?.0 == Slide { vehicle: 0, item: 1, offset: -1 }
+  expect advice([truck([light, heavy], 9000, 4001)])?.0 == Slide { vehicle: 0, item: 0, offset: -1 }
+}
+
+// Lengths are in steps. With a step of a millimeter, the model can try every slide of many items.
 type Gap = Int where 0 <= it <= 12
 type Kilograms = Int where 0 <= it <= 60
 type Slack = Int where -12 <= it <= 20
@@ -62,18 +98,34 @@ data Plan {
   slack: [Slack; 2],
 }
 
-// Builds a train whose limits are close to its loads, so that a slide often decides.
-fn train_of(plans: [Plan]) -> Train {
+// Lays parcels out from the front of a deck, which is 50 steps long unless they need more.
+fn load_deck(parcels: [Parcel], level: Int, start: Int, step: Int) -> List<Item> {
+  length = max(parcels.sum(parcel => parcel.gap + parcel.length), 50) * step
+  floor = Deck { level, span: Span { from: start, to: start + length } }
+  var cargo = List<Item>(), end = start
+  for parcel in parcels {
+    from = end + parcel.gap * step
+    end = from + parcel.length * step
+    cargo.push(Item {
+      name: "item",
+      weight: parcel.weight,
+      span: Span { from, to: end },
+      deck: floor,
+    })
+  }
+
+  cargo
+}
+
+// Builds a train whose limits are close to its loads, so that a slide often decides. Each vehicle
+// has its own parcels, and those of `upper_decks` above them.
+fn train_of(plans: [Plan], step: Int = 1, upper_decks: [[Parcel; 10]] = []) -> Train {
   var vehicles = List<Vehicle>(), start = 0
   for plan in plans {
-    front = start + plan.overhang
-    rear = front + 15 + plan.wheelbase
-    var cargo = List<Item>(), end = start
-    for parcel in plan.parcels {
-      from = end + parcel.gap
-      end = from + parcel.length
-      cargo.push(item(parcel.weight, from, end, (start, start + 50)))
-    }
+    front = start + plan.overhang * step
+    rear = front + (15 + plan.wheelbase + 40 * upper_decks.size) * step
+    var cargo = load_deck(plan.parcels, 0, start, step)
+    for at, parcels in upper_decks { cargo.append(load_deck(parcels, at + 1, start, step)) }
 
     center = (front + rear) / 2
     vehicles.push(match plan.kind {
@@ -84,7 +136,7 @@ fn train_of(plans: [Plan]) -> Train {
       :dog => vehicle(:pulling_only, plan.tare, center, [group(front), group(rear)], cargo)
     })
 
-    start += 5 + plan.hitch
+    start += (5 + plan.hitch) * step
   }
 
   bearings = weigh(Train { vehicles }) else panic("these loads are in range")
@@ -106,9 +158,15 @@ fn model_slides(train: Train, at: Size, index: Size, step: Int) -> List<(Int, In
     offset += step
     pushed = train.vehicles[at].cargo[index]
     (from, to) = (pushed.span.from + offset, pushed.span.to + offset)
-    other = train.vehicles[at].cargo[1 - index].span
     is_on_deck = pushed.deck.span.from <= from and to <= pushed.deck.span.to
-    if not is_on_deck or (from < other.to and other.from < to) { return found }
+    is_blocked = any place, other in train.vehicles[at].cargo {
+      place != index
+        and other.deck.level == pushed.deck.level
+        and from < other.span.to
+        and other.span.from < to
+    }
+
+    if not is_on_deck or is_blocked { return found }
 
     moved.vehicles[at].cargo[index].span = Span { from, to }
     after = weigh(moved) else panic("these loads are in range")
@@ -127,11 +185,10 @@ fn model_slides(train: Train, at: Size, index: Size, step: Int) -> List<(Int, In
   }
 }
 
-test "the search agrees with trying every millimeter" (plans: [Plan; 4]) {
-  train = train_of(plans)
+fn expect_best_slide(train: Train) {
   var options = List<(Slide, Int)>()
-  for at in 0..plans.size {
-    for index in 0..2 {
+  for at, carrier in train.vehicles {
+    for index in 0..carrier.cargo.size {
       harmless = model_slides(train, at, index, -1) + model_slides(train, at, index, 1)
       for (offset, cures) in harmless {
         if cures > 0 {
@@ -159,4 +216,16 @@ test "the search agrees with trying every millimeter" (plans: [Plan; 4]) {
   last = alike[alike.size - 1].0.offset
   expect found == (best, last)
   expect alike.size == (last - best.offset).abs() + 1
+}
+
+test "the search agrees with trying every millimeter" (plans: [Plan; 4]) {
+  expect_best_slide(train_of(plans))
+}
+
+test "the search agrees on 22 items at three levels" (plans: [Plan; 2], upper: [[Parcel; 10]; 2]) {
+  expect_best_slide(train_of(plans, upper_decks: upper))
+}
+
+test "the search agrees on decks that are 13.6 m long" (plans: [Plan; 3]) {
+  expect_best_slide(train_of(plans, step: 272))
 }
