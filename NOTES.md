@@ -26,7 +26,7 @@ None.
   slide is suggested for that alone, and a slide never starts it, adds to it, or tips a vehicle.
 - A vehicle on one axle group behind a pulling-only coupling (a dolly) can't be balanced by a
   lever. Its group takes all of its weight, and it's reported as tipping if that weight is centered
-  more than 0.5 m beyond the group's outer axles.
+  more than 0.5 m beyond the group's outer axles, or if it's negative.
 - Of the slides that cure the most overloads, the shortest is suggested, and then the lightest item.
 - A deck ends at a `#`, under an outline that stands on it, and where another vehicle overhangs it.
 - A vehicle may have decks at several heights. Cargo can't be stacked, so draw a stack as one item.

@@ -1,5 +1,5 @@
 // Passes weight forward through the couplings, from the last trailer to the truck.
-import ./train { Coupling, Train, Vehicle }
+import ./train { Coupling, Span, Train, Vehicle }
 import ./units { Length }
 
 // A load is negative where a support would have to hold the vehicle down. Levers multiply from one
@@ -38,18 +38,31 @@ spec fn exact_moment(vehicle: Vehicle, burden: Burden) -> Int {
 }
 
 // Two supports balance a moment if they miss it by no more than half a kilogram moved from one to
-// the other would.
+// the other would. Exactly half a kilogram goes to the rear.
 spec fn balances(moment: Int, front: Int, front_at: Int, rear: Int, rear_at: Int) -> Bool {
   miss = 2 * (front * front_at + rear * rear_at) - moment
-  front_at - rear_at <= miss <= rear_at - front_at
+  front_at - rear_at < miss <= rear_at - front_at
+}
+
+// The weight is centered no more than half a meter beyond the outer axles. A negative weight lifts
+// the vehicle, and isn't centered anywhere.
+spec fn is_centered(weight: Int, moment: Int, axles: Span) -> Bool {
+  2 * weight * (axles.from - 500) <= moment <= 2 * weight * (axles.to + 500)
+}
+
+spec fn stands_on_one_group(vehicle: Vehicle) -> Bool {
+  vehicle.coupling is :pulling_only and vehicle.groups.size == 1
 }
 
 spec fn holds_up(bearing: Bearing, vehicle: Vehicle, burden: Burden) -> Bool {
   groups = vehicle.groups
   axles = bearing.axles
+  weight = laden_weight(vehicle) + burden.load
   moment = exact_moment(vehicle, burden)
   axles.size == groups.size
-    and bearing.coupling + axles.sum() == laden_weight(vehicle) + burden.load
+    and bearing.coupling + axles.sum() == weight
+    and bearing.tips
+      == (stands_on_one_group(vehicle) and not is_centered(weight, moment, groups[0].span))
     and if vehicle.coupling is :carrying(kingpin) {
       balances(moment, bearing.coupling, kingpin, axles[0], groups[0].center)
     } else {

@@ -1,4 +1,5 @@
 import ./builders { group, item, vehicle }
+import ./train { AxleGroup }
 
 fn weighed(vehicles: [Vehicle]) -> List<Bearing> {
   weigh(Train { vehicles: copy vehicles }) else panic("these loads are in range")
@@ -47,6 +48,27 @@ test "cargo far behind the wheels lifts the front" {
 test "a lone group tips once its load is over half a meter away" {
   (center, tips) = each((8499, true), (8500, false), (9500, false), (9501, true))
   expect weighed([truck(), vehicle(:pulling_only, 2000, center, [group(9000)])])[1].tips == tips
+}
+
+test "a tandem's half meter starts at its outer axles" {
+  tandem = AxleGroup { ..group(9000), span: Span { from: 8300, to: 9700 } }
+  (center, tips) = each((7799, true), (7800, false), (10_200, false), (10_201, true))
+  expect weighed([truck(), vehicle(:pulling_only, 2000, center, [tandem])])[1].tips == tips
+}
+
+test "a trailer's weight counts toward tipping its dolly" {
+  // The trailer puts 3000 kg on its kingpin, which is three quarters of the dolly's load.
+  (kingpin, tips) = each((9666, false), (9667, true))
+  dolly = vehicle(:pulling_only, 1000, 9000, [group(9000)])
+  trailer = vehicle(:carrying(kingpin), 3000, kingpin, [group(19_000)])
+  expect weighed([truck(), dolly, trailer])[1].tips == tips
+}
+
+test "a dolly that's lifted off the road tips too" {
+  dolly = vehicle(:pulling_only, 1000, 9000, [group(9000)])
+  trailer = vehicle(:carrying(9000), 3000, 13_000, [group(11_000)])
+  expect weighed([truck(), dolly, trailer])[1]
+    == Bearing { coupling: 0, axles: [-2000], tips: true }
 }
 
 test "a load that's out of range is refused" {
