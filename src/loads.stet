@@ -1,5 +1,9 @@
 // Passes weight forward through the couplings, from the last trailer to the truck.
-import ./train { Coupling, Span, Train, Vehicle }
+import ./statics {
+  Statics, balances, can_be_weighed, is_centered, is_in_range, laden_weight, own_moment, solve,
+  statics,
+}
+import ./train { Coupling, Train, Vehicle }
 import ./units { Length }
 
 // A load is negative where a support would have to hold the vehicle down. Levers multiply from one
@@ -24,30 +28,10 @@ fn burden_of(coupling: Coupling, load: Load) -> Burden {
   Burden { load, at: if coupling is :carrying(kingpin) { kingpin } else { 0 } }
 }
 
-spec fn laden_weight(vehicle: Vehicle) -> Int {
-  vehicle.tare + vehicle.cargo.sum(item => item.weight)
-}
-
 spec fn axle_total(bearings: [Bearing]) -> Int { bearings.sum(bearing => bearing.axles.sum()) }
 
-// Moments are about the front of the train. They're doubled, to keep an item's middle whole.
 spec fn exact_moment(vehicle: Vehicle, burden: Burden) -> Int {
-  2 * vehicle.tare * vehicle.center
-    + vehicle.cargo.sum(item => item.weight * (item.span.from + item.span.to))
-    + 2 * burden.load * burden.at
-}
-
-// Two supports balance a moment if they miss it by no more than half a kilogram moved from one to
-// the other would. Exactly half a kilogram goes to the rear.
-spec fn balances(moment: Int, front: Int, front_at: Int, rear: Int, rear_at: Int) -> Bool {
-  miss = 2 * (front * front_at + rear * rear_at) - moment
-  front_at - rear_at < miss <= rear_at - front_at
-}
-
-// The weight is centered no more than half a meter beyond the outer axles. A negative weight lifts
-// the vehicle, and isn't centered anywhere.
-spec fn is_centered(weight: Int, moment: Int, axles: Span) -> Bool {
-  2 * weight * (axles.from - 500) <= moment <= 2 * weight * (axles.to + 500)
+  own_moment(vehicle) + 2 * burden.load * burden.at
 }
 
 spec fn stands_on_one_group(vehicle: Vehicle) -> Bool {
@@ -83,15 +67,25 @@ spec fn burden_on(at: Int, vehicles: [Vehicle], bearings: [Bearing]) -> Burden {
   }
 }
 
+spec fn agrees(bearing: Bearing, loads: Statics) -> Bool {
+  bearing.coupling == loads.coupling
+    and bearing.tips == loads.tips
+    and bearing.axles.first() == loads.front
+    and bearing.axles.last() == loads.rear
+}
+
 pub spec fn are_loads_of(train: Train, bearings: [Bearing]) -> Bool {
   bearings.size == train.vehicles.size and every at, vehicle in train.vehicles {
     holds_up(bearings[at], vehicle, burden_on(at, train.vehicles, bearings))
+      and agrees(bearings[at], statics(train.vehicles, at))
   }
 }
 
 // The lever rule. The rear load is rounded and the front takes the rest, so no kilogram is lost.
 fn share(weight: i128, moment: i128, front_at: Length, rear_at: Length) -> (Load, Load)? {
   require front_at < rear_at
+  proved require -(1 << 90) < weight < 1 << 90, -(1 << 120) < moment < 1 << 120
+  claim never panics
   claim if result is some((front, rear)) {
     front + rear == weight and balances(moment, front, front_at, rear, rear_at)
   }
@@ -102,9 +96,16 @@ fn share(weight: i128, moment: i128, front_at: Length, rear_at: Length) -> (Load
 }
 
 fn bear(vehicle: Vehicle, burden: Burden) -> Bearing? {
+  claim never panics
   claim if result is some(bearing) { holds_up(bearing, vehicle, burden) }
 
-  weight = i128(vehicle.weight()) + burden.load
+  spec loads = solve(vehicle, laden_weight(vehicle) + burden.load, exact_moment(vehicle, burden))
+  claim if result is some(bearing) { agrees(bearing, loads) } else { not is_in_range(loads) }
+
+  // These show that nothing below overflows.
+  proof sum_bounds(vehicle.cargo, item => item.weight, 0, 1 << 30)
+  proof sum_bounds(vehicle.cargo, item => item.weight * (item.span.from + item.span.to), 0, 1 << 55)
+  weight = vehicle.weight() + burden.load
   moment = 2 * i128(vehicle.tare) * vehicle.center
     + vehicle.cargo.sum(item => i128(item.weight) * (item.span.from + item.span.to))
     + 2 * i128(burden.load) * burden.at
@@ -128,6 +129,10 @@ fn bear(vehicle: Vehicle, burden: Burden) -> Bearing? {
 pub fn weigh(train: Train) -> List<Bearing>? {
   claim if result is some(bearings) { are_loads_of(train, bearings) }
 
+  // Every train gets its loads, unless one of them is over a billion tonnes.
+  claim never panics
+  claim (result is not none) == can_be_weighed(train.vehicles)
+
   // The axle loads add up exactly to the vehicles plus their cargo.
   claim if result is some(bearings) { axle_total(bearings) == train.vehicles.sum(laden_weight) }
 
@@ -150,8 +155,13 @@ pub fn weigh(train: Train) -> List<Bearing>? {
     // A vehicle's loads depend only on what's behind it, so those that are done stay right.
     invariant every done in at..vehicles.size {
       holds_up(bearings[done], vehicles[done], burden_on(done, vehicles, bearings))
+        and agrees(bearings[done], statics(vehicles, done))
     }
 
+    // This gives the prover the vehicle to blame if `bear` has no answer.
+    prove statics(vehicles, at)
+      == solve(vehicle, laden_weight(vehicle) + burden.load, exact_moment(vehicle, burden))
+    prove if can_be_weighed(vehicles) { is_in_range(statics(vehicles, at)) }
     bearings[at] = try bear(vehicle, burden)
     burden = burden_of(vehicle.coupling, bearings[at].coupling)
   }

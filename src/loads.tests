@@ -1,5 +1,5 @@
 import ./builders { group, item, vehicle }
-import ./train { AxleGroup }
+import ./train { AxleGroup, Span }
 
 fn weighed(vehicles: [Vehicle]) -> List<Bearing> {
   weigh(Train { vehicles: copy vehicles }) else panic("these loads are in range")
@@ -74,4 +74,13 @@ test "a dolly that's lifted off the road tips too" {
 test "a load that's out of range is refused" {
   lever = vehicle(:leading, 1_000_000_000, 10_000_000, [group(0), group(1)])
   expect weigh(Train { vehicles: [lever] }) is none
+}
+
+test "a load may be a billion tonnes, and no more" {
+  at_the_limit = vehicle(:leading, 1_000_000_000, 1000, [group(0), group(1)])
+  expect axle_loads([at_the_limit]) == [-999_000_000_000, 1_000_000_000_000]
+
+  // This item's middle is over the rear group.
+  one_more = Vehicle { ..at_the_limit, cargo: [item(1, 0, 2, (0, 2))] }
+  expect weigh(Train { vehicles: [one_more] }) is none
 }

@@ -43,5 +43,5 @@ pub fn can_stand(coupling: Coupling, groups: [AxleGroup]) -> Bool {
   }
 }
 
-// The vehicle plus its cargo.
-pub fn Vehicle.weight(self) -> Int { @tare + @cargo.sum(item => item.weight) }
+// The vehicle plus its cargo. No number of items can overflow an i128.
+pub fn Vehicle.weight(self) -> i128 { @tare + @cargo.sum(item => i128(item.weight)) }

@@ -1,0 +1,74 @@
+// Says what a train's loads are, for claims to use. None of this runs. Its numbers have no limit,
+// so it can describe a train that `weigh` refuses, or a slide that the search never tries.
+import ./train { Span, Vehicle }
+
+pub spec fn laden_weight(vehicle: Vehicle) -> Int {
+  vehicle.tare + vehicle.cargo.sum(item => item.weight)
+}
+
+// Moments are about the front of the train. They're doubled, to keep an item's middle whole.
+pub spec fn own_moment(vehicle: Vehicle) -> Int {
+  2 * vehicle.tare * vehicle.center
+    + vehicle.cargo.sum(item => item.weight * (item.span.from + item.span.to))
+}
+
+// Two supports balance a moment if they miss it by no more than half a kilogram moved from one to
+// the other would. Exactly half a kilogram goes to the rear.
+pub spec fn balances(moment: Int, front: Int, front_at: Int, rear: Int, rear_at: Int) -> Bool {
+  miss = 2 * (front * front_at + rear * rear_at) - moment
+  front_at - rear_at < miss <= rear_at - front_at
+}
+
+// The weight is centered no more than half a meter beyond the outer axles. A negative weight lifts
+// the vehicle, and isn't centered anywhere.
+pub spec fn is_centered(weight: Int, moment: Int, axles: Span) -> Bool {
+  2 * weight * (axles.from - 500) <= moment <= 2 * weight * (axles.to + 500)
+}
+
+// `front` and `rear` are on the first and last axle groups, which may be the same one.
+pub spec data Statics { coupling: Int, front: Int, rear: Int, tips: Bool }
+
+spec fn rear_share(weight: Int, moment: Int, front_at: Int, rear_at: Int) -> Int {
+  claim if front_at < rear_at { balances(moment, weight - result, front_at, result, rear_at) }
+
+  base = max(rear_at - front_at, 1)
+  (moment - 2 * weight * front_at + base).floor_div(2 * base)
+}
+
+pub spec fn solve(vehicle: Vehicle, weight: Int, moment: Int) -> Statics {
+  groups = vehicle.groups
+  if vehicle.coupling is :carrying(kingpin) {
+    rear = rear_share(weight, moment, kingpin, groups[0].center)
+    Statics { coupling: weight - rear, front: rear, rear, tips: false }
+  } else if groups.size == 2 {
+    rear = rear_share(weight, moment, groups[0].center, groups[1].center)
+    Statics { coupling: 0, front: weight - rear, rear, tips: false }
+  } else {
+    tips = not is_centered(weight, moment, groups[0].span)
+    Statics { coupling: 0, front: weight, rear: weight, tips }
+  }
+}
+
+spec fn kingpin_behind(vehicles: [Vehicle], at: Int) -> Int {
+  if vehicles.get(at + 1)?.coupling is some(:carrying(kingpin)) { kingpin } else { 0 }
+}
+
+pub spec fn statics(vehicles: [Vehicle], at: Int) -> Statics {
+  decreases vehicles.size - at
+
+  vehicle = vehicles.get(at) else return Statics { coupling: 0, front: 0, rear: 0, tips: false }
+  load = statics(vehicles, at + 1).coupling
+  moment = own_moment(vehicle) + 2 * load * kingpin_behind(vehicles, at)
+  solve(vehicle, laden_weight(vehicle) + load, moment)
+}
+
+// No load is over a billion tonnes, either way.
+pub spec fn is_in_range(loads: Statics) -> Bool {
+  loads.coupling.abs() <= 1_000_000_000_000
+    and loads.front.abs() <= 1_000_000_000_000
+    and loads.rear.abs() <= 1_000_000_000_000
+}
+
+pub spec fn can_be_weighed(vehicles: [Vehicle]) -> Bool {
+  every at in 0..vehicles.size { is_in_range(statics(vehicles, at)) }
+}
