@@ -70,8 +70,7 @@ spec fn burden_on(at: Int, vehicles: [Vehicle], bearings: [Bearing]) -> Burden {
 spec fn agrees(bearing: Bearing, loads: Statics) -> Bool {
   bearing.coupling == loads.coupling
     and bearing.tips == loads.tips
-    and bearing.axles.first() == loads.front
-    and bearing.axles.last() == loads.rear
+    and every index, load in bearing.axles { load == loads.axle(index) }
 }
 
 pub spec fn are_loads_of(train: Train, bearings: [Bearing]) -> Bool {

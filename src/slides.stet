@@ -1,5 +1,6 @@
 // Decides whether it's safe to slide an item along its deck, and what the loads would then be.
 import ./loads { Bearing, are_loads_of, weigh }
+import ./statics { Statics, can_be_weighed, statics }
 import ./train { Item, Span, Train, Vehicle }
 
 // The offset is in millimeters, and is negative toward the front.
@@ -62,6 +63,40 @@ pub spec fn is_safe(outcome: Outcome, train: Train, before: [Bearing]) -> Bool {
     }
 }
 
+// The next four say which slides are allowed, whether or not anything tries them.
+pub spec fn has_room(train: Train, slide: Slide) -> Bool {
+  slide.vehicle < train.vehicles.size
+    and slide.item < train.vehicles[slide.vehicle].cargo.size
+    and has_clear_path(train.vehicles[slide.vehicle].cargo, slide.item, slide.offset)
+}
+
+// The vehicles after the slide.
+pub spec fn slid(train: Train, slide: Slide) -> [Vehicle] {
+  if not has_room(train, slide) { return train.vehicles }
+  vehicle = train.vehicles[slide.vehicle]
+  item = vehicle.cargo[slide.item]
+  span = Span { from: item.span.from + slide.offset, to: item.span.to + slide.offset }
+  cargo = vehicle.cargo.with_item_at(slide.item, Item { ..item, span })
+  train.vehicles.with_item_at(slide.vehicle, Vehicle { ..vehicle, cargo })
+}
+
+spec fn does_no_harm(vehicle: Vehicle, before: Statics, after: Statics) -> Bool {
+  (if after.tips { before.tips })
+    and (if after.coupling < 0 { before.coupling <= after.coupling })
+    and every index, group in vehicle.groups {
+      (if after.axle(index) > group.limit { before.axle(index) >= after.axle(index) })
+        and (if after.axle(index) < 0 { before.axle(index) <= after.axle(index) })
+    }
+}
+
+pub spec fn is_allowed(train: Train, slide: Slide) -> Bool {
+  has_room(train, slide)
+    and can_be_weighed(slid(train, slide))
+    and every at, vehicle in train.vehicles {
+      does_no_harm(vehicle, statics(train.vehicles, at), statics(slid(train, slide), at))
+    }
+}
+
 // Returns where an item would end up, unless it would leave its deck or hit something on the way.
 fn destination(cargo: [Item], index: Size, offset: Int) -> Span? {
   require index < cargo.size
@@ -100,9 +135,14 @@ pub fn try_slide(train: Train, before: [Bearing], slide: Slide) -> Outcome? {
   require before.size == train.vehicles.size
   claim if result is some(outcome) { outcome.slide == slide and is_safe(outcome, train, before) }
 
+  // No slide is turned down without a reason.
+  claim if are_loads_of(train, before) { (result is not none) == is_allowed(train, slide) }
+  claim if result is some(outcome) { outcome.moved.vehicles == slid(train, slide) }
+
   end = try destination(train.vehicles[slide.vehicle].cargo, slide.item, slide.offset)
   var moved = train
   moved.vehicles[slide.vehicle].cargo[slide.item].span = end
+  prove moved.vehicles == slid(train, slide)  // This keeps the proof quick.
   bearings = try weigh(moved)
   for at, vehicle in train.vehicles {
     if not is_no_worse(vehicle, before[at], bearings[at]) { return none }

@@ -28,6 +28,10 @@ pub spec fn is_centered(weight: Int, moment: Int, axles: Span) -> Bool {
 // `front` and `rear` are on the first and last axle groups, which may be the same one.
 pub spec data Statics { coupling: Int, front: Int, rear: Int, tips: Bool }
 
+pub spec fn Statics.axle(self, index: Int) -> Int {
+  if index == 0 { @front } else { @rear }
+}
+
 spec fn rear_share(weight: Int, moment: Int, front_at: Int, rear_at: Int) -> Int {
   claim if front_at < rear_at { balances(moment, weight - result, front_at, result, rear_at) }
 
