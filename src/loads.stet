@@ -1,7 +1,7 @@
 // Passes weight forward through the couplings, from the last trailer to the truck.
 import ./statics {
   Statics, balances, can_be_weighed, is_centered, is_in_range, laden_weight, own_moment, solve,
-  statics,
+  stands_on_one_group, statics,
 }
 import ./train { Coupling, Train, Vehicle }
 import ./units { Length }
@@ -32,10 +32,6 @@ spec fn axle_total(bearings: [Bearing]) -> Int { bearings.sum(bearing => bearing
 
 spec fn exact_moment(vehicle: Vehicle, burden: Burden) -> Int {
   own_moment(vehicle) + 2 * burden.load * burden.at
-}
-
-spec fn stands_on_one_group(vehicle: Vehicle) -> Bool {
-  vehicle.coupling is :pulling_only and vehicle.groups.size == 1
 }
 
 spec fn holds_up(bearing: Bearing, vehicle: Vehicle, burden: Burden) -> Bool {

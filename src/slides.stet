@@ -1,7 +1,12 @@
 // Decides whether it's safe to slide an item along its deck, and what the loads would then be.
 import ./loads { Bearing, are_loads_of, weigh }
-import ./statics { Statics, can_be_weighed, statics }
+import ./statics {
+  Statics, can_be_weighed, differ_in_balance, is_between, lies_between, loads_lie_between,
+  own_moment, statics,
+}
 import ./train { Item, Span, Train, Vehicle }
+
+part proofs/slides
 
 // The offset is in millimeters, and is negative toward the front.
 pub data Slide { vehicle: Size, item: Size, offset: Int }
@@ -95,6 +100,11 @@ pub spec fn is_allowed(train: Train, slide: Slide) -> Bool {
     and every at, vehicle in train.vehicles {
       does_no_harm(vehicle, statics(train.vehicles, at), statics(slid(train, slide), at))
     }
+}
+
+// It moves the same item the same way as `whole`, and no farther.
+pub spec fn Slide.is_part_of(self, whole: Slide) -> Bool {
+  @vehicle == whole.vehicle and @item == whole.item and is_between(0, @offset, whole.offset)
 }
 
 // Returns where an item would end up, unless it would leave its deck or hit something on the way.

@@ -2,6 +2,8 @@
 // so it can describe a train that `weigh` refuses, or a slide that the search never tries.
 import ./train { Span, Vehicle }
 
+part proofs/statics
+
 pub spec fn laden_weight(vehicle: Vehicle) -> Int {
   vehicle.tare + vehicle.cargo.sum(item => item.weight)
 }
@@ -17,6 +19,10 @@ pub spec fn own_moment(vehicle: Vehicle) -> Int {
 pub spec fn balances(moment: Int, front: Int, front_at: Int, rear: Int, rear_at: Int) -> Bool {
   miss = 2 * (front * front_at + rear * rear_at) - moment
   front_at - rear_at < miss <= rear_at - front_at
+}
+
+pub spec fn stands_on_one_group(vehicle: Vehicle) -> Bool {
+  vehicle.coupling is :pulling_only and vehicle.groups.size == 1
 }
 
 // The weight is centered no more than half a meter beyond the outer axles. A negative weight lifts
@@ -75,4 +81,25 @@ pub spec fn is_in_range(loads: Statics) -> Bool {
 
 pub spec fn can_be_weighed(vehicles: [Vehicle]) -> Bool {
   every at in 0..vehicles.size { is_in_range(statics(vehicles, at)) }
+}
+
+pub spec fn is_between(one_end: Int, value: Int, other_end: Int) -> Bool {
+  min(one_end, other_end) <= value <= max(one_end, other_end)
+}
+
+pub spec fn lies_between(start: Statics, midway: Statics, end: Statics) -> Bool {
+  is_between(start.coupling, midway.coupling, end.coupling)
+    and is_between(start.front, midway.front, end.front)
+    and is_between(start.rear, midway.rear, end.rear)
+    and (if midway.tips { start.tips or end.tips })
+}
+
+// The trains are the same, but for where the weight is on the vehicle `moved`.
+pub spec fn differ_in_balance(a: [Vehicle], b: [Vehicle], moved: Int) -> Bool {
+  a.size == b.size and every at, vehicle in a {
+    b[at].coupling == vehicle.coupling
+      and b[at].groups == vehicle.groups
+      and laden_weight(b[at]) == laden_weight(vehicle)
+      and (at == moved or own_moment(b[at]) == own_moment(vehicle))
+  }
 }
