@@ -70,6 +70,8 @@ spec fn agrees(bearing: Bearing, loads: Statics) -> Bool {
 }
 
 pub spec fn are_loads_of(train: Train, bearings: [Bearing]) -> Bool {
+  claim if result { can_be_weighed(train.vehicles) }
+
   bearings.size == train.vehicles.size and every at, vehicle in train.vehicles {
     holds_up(bearings[at], vehicle, burden_on(at, train.vehicles, bearings))
       and agrees(bearings[at], statics(train.vehicles, at))

@@ -1,13 +1,15 @@
 // Writes out what was measured from the sketch, and the loads that follow from it.
 import unicode
 import ./advice { suggest }
-import ./loads { Bearing, Load }
+import ./loads { Bearing, Load, are_loads_of }
 import ./train { Train }
 import ./units { Weight, meters }
 
 pub data Report { text: Text, is_all_clear: Bool }
 
 pub fn report(train: Train, bearings: [Bearing]) -> Report {
+  proved require are_loads_of(train, bearings)
+
   sections = [
     cargo_table(train),
     coupling_table(train, bearings),
@@ -120,6 +122,8 @@ fn has_overload(train: Train, bearings: [Bearing]) -> Bool {
 }
 
 fn advice(train: Train, bearings: [Bearing]) -> Text {
+  proved require are_loads_of(train, bearings)
+
   if not has_overload(train, bearings) { return "" }
   found = suggest(train, bearings) else return "No slide of one item safely cures an overload.\n"
   outcome = found.shortest

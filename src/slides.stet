@@ -61,6 +61,7 @@ pub spec fn is_safe(outcome: Outcome, train: Train, before: [Bearing]) -> Bool {
     and slide.item < train.vehicles[slide.vehicle].cargo.size
     and has_clear_path(train.vehicles[slide.vehicle].cargo, slide.item, slide.offset)
     and differs_only_by(slide, train, outcome.moved)
+    and outcome.moved.vehicles == slid(train, slide)
     and are_loads_of(outcome.moved, outcome.bearings)
     and before.size == train.vehicles.size
     and every at, vehicle in train.vehicles {
@@ -147,7 +148,6 @@ pub fn try_slide(train: Train, before: [Bearing], slide: Slide) -> Outcome? {
 
   // No slide is turned down without a reason.
   claim if are_loads_of(train, before) { (result is not none) == is_allowed(train, slide) }
-  claim if result is some(outcome) { outcome.moved.vehicles == slid(train, slide) }
 
   end = try destination(train.vehicles[slide.vehicle].cargo, slide.item, slide.offset)
   var moved = train
