@@ -2,10 +2,10 @@
 //
 // As an item slides one way, each load only rises or only falls, even after rounding. So the safe
 // distances run from 0 up to some limit, and what's cured on the way stays cured. That lets the
-// search bisect. It only keeps what `try_slide` accepts, so safety doesn't depend on this.
+// search bisect, and `cures_grow_along` proves it.
 import ./loads { Bearing, are_loads_of }
 import ./slides { Outcome, Slide, is_allowed, is_safe, may_stop_short, slid, try_slide }
-import ./statics { can_be_weighed, statics }
+import ./statics { can_be_weighed, is_between, statics }
 import ./train { Item, Train }
 
 part proofs/advice
@@ -54,6 +54,7 @@ spec fn cures_on(train: Train, slide: Slide, at: Int) -> Int {
 
 // The number of overloads that a slide cures.
 spec fn cures(train: Train, slide: Slide) -> Int {
+  opaque
   range_list(0, train.vehicles.size).sum(at => cures_on(train, slide, at))
 }
 
@@ -66,6 +67,48 @@ spec fn is_good_throughout(found: Suggestion, train: Train) -> Bool {
       is_allowed(train, slide) and cures(train, slide) == found.cure_count
     }
   }
+}
+
+// No other distance that way does as well.
+spec fn is_whole_range(found: Suggestion, train: Train) -> Bool {
+  (least, most) = (found.shortest.slide, found.farthest.slide)
+  every slide: Slide {
+    if slide.goes_the_way_of(most) and is_allowed(train, slide) {
+      slide.is_part_of(most) and (least.is_part_of(slide) or cures(train, slide) < found.cure_count)
+    }
+  }
+}
+
+// If the slide is a cure, then something is suggested that's at least as good.
+spec fn is_matched(train: Train, slide: Slide, best: Suggestion?) -> Bool {
+  if is_allowed(train, slide) and cures(train, slide) > 0 {
+    best is some(found) and not is_better(train, slide, found.shortest.slide)
+  }
+}
+
+spec fn weight_of(train: Train, slide: Slide) -> Int {
+  train.vehicles.get(slide.vehicle)?.cargo.get(slide.item)?.weight else 0
+}
+
+// A slide is better if it cures more, or else is shorter, or else moves a lighter item.
+spec fn is_better(train: Train, a: Slide, b: Slide) -> Bool {
+  if cures(train, a) != cures(train, b) { return cures(train, a) > cures(train, b) }
+  if a.offset.abs() != b.offset.abs() { return a.offset.abs() < b.offset.abs() }
+  weight_of(train, a) < weight_of(train, b)
+}
+
+// It would take one of the train's items just off its deck.
+spec fn is_too_far(train: Train, slide: Slide) -> Bool {
+  deck = train.vehicles.get(slide.vehicle)?.cargo.get(slide.item)?.deck else return false
+  slide.offset.abs() == deck.span.to - deck.span.from + 1
+}
+
+spec fn is_sound(found: Suggestion, train: Train, before: [Bearing]) -> Bool {
+  opaque
+  is_good(found.shortest, train, before)
+    and is_good(found.farthest, train, before)
+    and is_good_throughout(found, train)
+    and is_whole_range(found, train)
 }
 
 fn count_cures(train: Train, before: [Bearing], outcome: Outcome) -> Int {
@@ -96,13 +139,34 @@ fn count_cures(train: Train, before: [Bearing], outcome: Outcome) -> Int {
 
 // Returns the longest safe slide that goes part of the way to `too_far`, which isn't safe.
 fn farthest_slide(train: Train, before: [Bearing], too_far: Slide) -> Outcome? {
-  proved require are_loads_of(train, before)
+  proved require are_loads_of(train, before), is_too_far(train, too_far)
   claim if result is some(outcome) {
-    is_safe(outcome, train, before) and is_allowed(train, outcome.slide)
+    is_safe(outcome, train, before)
+      and is_allowed(train, outcome.slide)
+      and outcome.slide.goes_the_way_of(too_far)
+  }
+
+  claim every slide: Slide {
+    if slide.goes_the_way_of(too_far) and is_allowed(train, slide) {
+      result is some(outcome) and slide.is_part_of(outcome.slide)
+    }
   }
 
   var farthest: Outcome? = none, safe = 0, unsafe = too_far.offset
   while (unsafe - safe).abs() > 1 {
+    invariant unsafe.sign() == too_far.offset.sign()
+      and safe != unsafe
+      and is_between(0, safe, unsafe)
+    invariant not is_allowed(train, Slide { ..too_far, offset: unsafe })
+    invariant if farthest is some(outcome) {
+      safe != 0
+        and outcome.slide == Slide { ..too_far, offset: safe }
+        and is_safe(outcome, train, before)
+        and is_allowed(train, outcome.slide)
+    } else {
+      safe == 0
+    }
+
     offset = (safe + unsafe) / 2
     if try_slide(train, before, Slide { ..too_far, offset }) is some(outcome) {
       farthest = outcome
@@ -112,6 +176,7 @@ fn farthest_slide(train: Train, before: [Bearing], too_far: Slide) -> Outcome? {
     }
   }
 
+  proof nothing_beyond(train, Slide { ..too_far, offset: unsafe })
   farthest
 }
 
@@ -123,9 +188,19 @@ fn shorten(train: Train, before: [Bearing], farthest: Outcome) -> Suggestion? {
     is_good(found.shortest, train, before) and is_good(found.farthest, train, before)
   }
 
-  claim if result is some(found) { is_good_throughout(found, train) }
+  claim (result is not none) == (cures(train, farthest.slide) > 0)
+  claim if result is some(found) {
+    found.farthest.slide == farthest.slide
+      and is_good_throughout(found, train)
+      and every slide: Slide {
+        if slide.is_part_of(farthest.slide) and not found.shortest.slide.is_part_of(slide) {
+          cures(train, slide) < found.cure_count
+        }
+      }
+  }
 
-  proof standing_still_cures_nothing(train, Slide { ..farthest.slide, offset: 0 })
+  proof cures_grow_along(train, farthest.slide)
+  proof only_moving_cures(train)
   cure_count = count_cures(train, before, farthest)
   if cure_count <= 0 { return none }
 
@@ -134,6 +209,7 @@ fn shorten(train: Train, before: [Bearing], farthest: Outcome) -> Suggestion? {
     invariant is_good(shortest, train, before) and cures(train, shortest.slide) == cure_count
     invariant shortest.slide.is_part_of(farthest.slide)
     invariant Slide { ..farthest.slide, offset: too_short }.is_part_of(shortest.slide)
+    invariant cures(train, Slide { ..farthest.slide, offset: too_short }) < cure_count
 
     offset = (too_short + shortest.slide.offset) / 2
     if try_slide(train, before, Slide { ..farthest.slide, offset }) is some(outcome)
@@ -144,12 +220,35 @@ fn shorten(train: Train, before: [Bearing], farthest: Outcome) -> Suggestion? {
     }
   }
 
-  proof cures_grow_along(train, farthest.slide)
   Suggestion { shortest, farthest, cure_count }
+}
+
+// Returns the best range for the item and the direction of `too_far`, which isn't safe.
+fn best_toward(train: Train, before: [Bearing], too_far: Slide) -> Suggestion? {
+  proved require are_loads_of(train, before), is_too_far(train, too_far)
+  claim never panics
+  claim terminates
+  claim if result is some(found) { is_sound(found, train, before) }
+  claim every slide: Slide {
+    if slide.goes_the_way_of(too_far) { is_matched(train, slide, result) }
+  }
+
+  farthest = try farthest_slide(train, before, too_far)
+  proof cures_grow_along(train, farthest.slide)
+  shorten(train, before, farthest)
 }
 
 // Lower is better: more cures, then a shorter slide, then a lighter item.
 fn Suggestion.rank(self, train: Train) -> (Int, Int, Int) {
+  proved require is_good_throughout(self, train)
+  claim never panics
+  claim result
+    == (
+      -cures(train, @shortest.slide),
+      @shortest.slide.offset.abs(),
+      weight_of(train, @shortest.slide),
+    )
+
   slide = @shortest.slide
   (-@cure_count, slide.offset.abs(), train.vehicles[slide.vehicle].cargo[slide.item].weight)
 }
@@ -161,20 +260,33 @@ pub fn suggest(train: Train, before: [Bearing]) -> Suggestion? {
     is_good(found.shortest, train, before) and is_good(found.farthest, train, before)
   }
 
-  claim if result is some(found) { is_good_throughout(found, train) }
+  claim if result is some(found) {
+    is_good_throughout(found, train) and is_whole_range(found, train)
+  }
+
+  // If any slide of any item safely cures an overload, one is suggested, and none is better.
+  claim every slide: Slide { is_matched(train, slide, result) }
+  claim never panics
+  claim terminates
 
   claim if result is some(found) {
     not pushes_a_neighbor(found.shortest.slide, train)
       and not pushes_a_neighbor(found.farthest.slide, train)
   }
 
+  proof only_moving_cures(train)
   var best: Suggestion? = none
   for vehicle, carrier in train.vehicles {
+    invariant is_best_so_far(best, train, before, vehicle, 0, 0)
+
     for item, Item { deck, .. } in carrier.cargo {
+      invariant is_best_so_far(best, train, before, vehicle, item, 0)
+
       off_the_deck = deck.span.to - deck.span.from + 1
-      for offset in [-off_the_deck, off_the_deck] {
-        farthest = farthest_slide(train, before, Slide { vehicle, item, offset }) else continue
-        found = shorten(train, before, farthest) else continue
+      for side, offset in [-off_the_deck, off_the_deck] {
+        invariant is_best_so_far(best, train, before, vehicle, item, side)
+
+        found = best_toward(train, before, Slide { vehicle, item, offset }) else continue
         if best is some(other) and other.rank(train) <= found.rank(train) { continue }
         best = found
       }

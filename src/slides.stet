@@ -96,11 +96,16 @@ spec fn does_no_harm(vehicle: Vehicle, before: Statics, after: Statics) -> Bool 
 }
 
 pub spec fn is_allowed(train: Train, slide: Slide) -> Bool {
+  opaque
   has_room(train, slide)
     and can_be_weighed(slid(train, slide))
     and every at, vehicle in train.vehicles {
       does_no_harm(vehicle, statics(train.vehicles, at), statics(slid(train, slide), at))
     }
+}
+
+pub spec fn Slide.goes_the_way_of(self, other: Slide) -> Bool {
+  @vehicle == other.vehicle and @item == other.item and @offset.sign() == other.offset.sign()
 }
 
 // It moves the same item the same way as `whole`, and no farther.

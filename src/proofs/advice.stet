@@ -1,13 +1,13 @@
 // Shows that what a slide cures on its way stays cured.
 part of advice
 
-proof fn standing_still_cures_nothing(train: Train, slide: Slide) {
-  require slide.offset == 0
-  claim cures(train, slide) == 0
-
-  prove slid(train, slide) == train.vehicles
-
-  sum_bounds(range_list(0, train.vehicles.size), at => cures_on(train, slide, at), 0, 0)
+proof fn only_moving_cures(train: Train) {
+  claim every slide: Slide {
+    if slide.offset == 0 { cures(train, slide) == 0 }
+  } by {
+    prove slid(train, slide) == train.vehicles
+    sum_bounds(range_list(0, train.vehicles.size), at => cures_on(train, slide, at), 0, 0)
+  }
 }
 
 proof fn longer_cures_as_much(train: Train, shorter: Slide, longer: Slide) {
@@ -37,5 +37,34 @@ proof fn cures_grow_along(train: Train, whole: Slide) {
     } by {
       longer_cures_as_much(train, shorter, longer)
     }
+  }
+}
+
+proof fn nothing_beyond(train: Train, refused: Slide) {
+  require can_be_weighed(train.vehicles), not is_allowed(train, refused)
+  claim every slide: Slide {
+    if is_allowed(train, slide) { not refused.is_part_of(slide) }
+  } by {
+    if refused.is_part_of(slide) { may_stop_short(train, refused, slide) }
+  }
+}
+
+// The search goes by vehicle, then by item, and tries forward (side 0) before back (side 1).
+spec fn comes_before(slide: Slide, vehicle: Int, item: Int, side: Int) -> Bool {
+  if slide.vehicle != vehicle { return slide.vehicle < vehicle }
+  if slide.item != item { return slide.item < item }
+  side == 2 or (side == 1 and slide.offset < 0)
+}
+
+spec fn is_best_so_far(
+  best: Suggestion?,
+  train: Train,
+  before: [Bearing],
+  vehicle: Int,
+  item: Int,
+  side: Int,
+) -> Bool {
+  (if best is some(found) { is_sound(found, train, before) }) and every slide: Slide {
+    if comes_before(slide, vehicle, item, side) { is_matched(train, slide, best) }
   }
 }
