@@ -2,13 +2,21 @@
 import unicode
 import ./advice { suggest }
 import ./loads { Bearing, Load, are_loads_of }
-import ./train { Train }
+import ./train { Train, Vehicle }
 import ./units { Weight, meters }
 
 pub data Report { text: Text, is_all_clear: Bool }
 
+// Nothing is over its limit, lifts or tips.
+spec fn is_fit(vehicle: Vehicle, bearing: Bearing) -> Bool {
+  bearing.coupling >= 0
+    and not bearing.tips
+    and every index, group in vehicle.groups { 0 <= bearing.axles[index] <= group.limit }
+}
+
 pub fn report(train: Train, bearings: [Bearing]) -> Report {
   proved require are_loads_of(train, bearings)
+  claim result.is_all_clear == every at, vehicle in train.vehicles { is_fit(vehicle, bearings[at]) }
 
   sections = [
     cargo_table(train),
@@ -91,8 +99,16 @@ fn summary(train: Train, bearings: [Bearing]) -> Text {
 
 // Returns a line for each thing that makes the train unfit to drive.
 fn problems(train: Train, bearings: [Bearing]) -> List<Text> {
+  claim if are_loads_of(train, bearings) {
+    result.is_empty() == every at, vehicle in train.vehicles { is_fit(vehicle, bearings[at]) }
+  }
+
   var lines = List<Text>()
   for at, vehicle in train.vehicles {
+    invariant if are_loads_of(train, bearings) {
+      lines.is_empty() == every done in 0..at { is_fit(train.vehicles[done], bearings[done]) }
+    }
+
     bearing = bearings[at]
     if bearing.coupling < 0 {
       lines.push("Unstable: {vehicle.name} pulls up on its coupling by {-bearing.coupling} kg.\n")
@@ -102,7 +118,14 @@ fn problems(train: Train, bearings: [Bearing]) -> List<Text> {
       lines.push("Unstable: {vehicle.name} isn't balanced over its only axle group.\n")
     }
 
+    spec was_clear = lines.is_empty()
     for index, group in vehicle.groups {
+      invariant if bearing.axles.size == vehicle.groups.size {
+        lines.is_empty()
+          == (was_clear
+            and every done in 0..index { 0 <= bearing.axles[done] <= vehicle.groups[done].limit })
+      }
+
       load = bearing.axles[index]
       name = "{group.name} on {vehicle.name}"
       if load < 0 { lines.push("Unstable: {name} lifts off the road.\n") }
