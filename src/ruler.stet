@@ -2,13 +2,20 @@
 import ./mistakes { Mistake, Place }
 import ./units { Length, max_millimeters, parse_length }
 
+part proofs/ruler
+
 // The distance from the tick at `place` to the tick in column `last`.
 pub data Dimension { place: Place, last: Int, length: Length }
 
 data Tick { column: Int, position: Length }
 
-// The ticks are in order of both column and position.
-pub type Ruler { ticks: List<Tick> } where ticks.size >= 2
+pub type Ruler { ticks: List<Tick> } where ticks.size >= 2 and are_in_order(ticks)
+
+fn are_in_order(ticks: [Tick]) -> Bool {
+  every at in 1..ticks.size {
+    ticks[at - 1].column < ticks[at].column and ticks[at - 1].position < ticks[at].position
+  }
+}
 
 // A row of the drawing may also start with a bar, but it has digits only inside cargo's brackets.
 pub fn is_dimension_line(line: Str) -> Bool {
@@ -77,11 +84,30 @@ fn locate_ticks(origin: Place, dimensions: [Dimension]) -> List<(Place, Int)> {
   known.values().sorted_by(((place, _)) => place.column)
 }
 
+// The position is to scale between the two ticks, to the nearest millimeter, with a half going up.
+// Columns are doubled, so that a place halfway between two of them is whole.
+spec fn is_to_scale(position: Int, half_columns: Int, left: Tick, right: Tick) -> Bool {
+  width = right.column - left.column
+  miss = 2 * width * (position - left.position)
+    - (right.position - left.position) * (half_columns - 2 * left.column)
+  2 * left.column <= half_columns <= 2 * right.column and -width < miss <= width
+}
+
+spec fn Ruler.measures(self, half_columns: Int, position: Int) -> Bool {
+  any next in 1..@ticks.size {
+    is_to_scale(position, half_columns, @ticks[next - 1], @ticks[next])
+  }
+}
+
 pub fn Ruler.position(self, place: Place) -> Length { @middle(place, place.column) }
 
 // Returns the position halfway from `first` to the column `last`. Between two ticks, the sketch is
 // taken to be to scale. Beyond the outer ones there's no scale to go by.
 pub fn Ruler.middle(self, first: Place, last: Int) -> Length {
+  require first.column <= last
+  claim succeeds == (@ticks[0].column <= first.column and last <= @ticks[@ticks.size - 1].column)
+  claim if succeeds { @measures(first.column + last, result) }
+
   if first.column < @ticks[0].column { fail first.mistake(out_of_reach) }
   if last > @ticks[@ticks.size - 1].column { fail first.in_column(last).mistake(out_of_reach) }
 
@@ -120,6 +146,8 @@ pub proof fn touching_edges_meet(ruler: Ruler, left: Place, right: Place) {
 }
 
 fn Ruler.has_tick(self, column: Int) -> Bool {
+  claim result == @ticks.any(tick => tick.column == column)
+
   @ticks.get(@ticks.partition_point(tick => tick.column < column))?.column == column
 }
 
