@@ -21,6 +21,7 @@ None.
 - Each vehicle's rear support is rounded to the nearest kilogram, with a half going up, and its front
   support takes the rest. The rounded coupling load is what the vehicle ahead carries.
 - Positions are in whole millimeters from the leftmost tick. An axle group acts at its middle column.
+- A vehicle with no `*` has its weight halfway between its measured ends, rounded toward the front.
 - A load that's exactly at its limit is legal.
 - A negative load on an axle group or a coupling is printed as it is, and reported as unstable. No
   slide is suggested for that alone, and a slide never starts it, adds to it, or tips a vehicle.

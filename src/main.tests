@@ -140,6 +140,23 @@ test "an unstable train exits with 1, even if nothing is overloaded" with scenar
   })
 }
 
+test "a dolly tips half a meter beyond its outer axles, and no sooner" with scenarios {
+  // The dolly's weight is at its *. Its axles are 1.3 m apart, and the * is `reach` from the
+  // nearer.
+  (reach, exit_code) = each((500, 0), (501, 1))
+  (frame, dimensions) = each(
+    ("#####-*##################", "| 5 m |{reach}mm|1.3 m| 2 m |"),
+    ("#####-##################*", "| 5 m | 2 m |1.3 m|{reach}mm|"),
+  )
+  legend =
+    "vehicle truck: 6 t\nlimit steer: 9 t\nlimit drive: 9 t\nvehicle dolly: 2 t\nlimit tandem: 9 t"
+  with_tool(() => {
+    run = run_command("", input: "{frame}\nO   O       O-----O\n{dimensions}\n{legend}")
+    expect run.exit_code == exit_code
+    expect run.stdout.contains("dolly isn't balanced") == (exit_code == 1)
+  })
+}
+
 fn expect_report(sketch: Str, exit_code: u8, stdout: Str) {
   with_tool(() => {
     expect run_command("", input: sketch) == CommandResult { exit_code, stdout }

@@ -1,3 +1,5 @@
+import ./sketcher { Plan, Stretch, sketch_of }
+
 // A column is 500 mm.
 const road_train = """
   ; A truck, a semi-trailer, a dolly and another semi-trailer.
@@ -40,6 +42,17 @@ test "each vehicle gets its coupling, its center and its wheels" {
       "single 9000 at 15000",
       "tandem 16000 at 18750",
     ]
+}
+
+test "an axle group runs from its first axle to its last" {
+  groups = read_train(road_train).vehicles.flat_map(vehicle => copy vehicle.groups)
+  expect groups.map(group => (Int(group.span.from), Int(group.span.to)))
+    == [(500, 500), (3000, 4000), (9000, 11_000), (15_000, 15_000), (18_500, 19_000)]
+}
+
+test "a train is read just as it was drawn" (truck: Plan, towed: [Plan?; 3], scales: [Stretch; 5]) {
+  drawn = sketch_of(truck, towed, scales)
+  expect read_train(drawn.text) == drawn.train
 }
 
 test "each item gets its weight, its place and its deck" {
