@@ -1,6 +1,9 @@
 // These go all the way from a sketch's text to the numbers in its report.
 import ./loads { weigh }
 import ./sketch { read_train }
+import ./sketcher { Drawn, Stretch, sketch_of }
+import ./slides { Slide }
+import ./train { AxleGroup, Item, Span }
 
 fn report_on(sketch: Str) -> Text {
   train = read_train(sketch)
@@ -76,6 +79,161 @@ test "the printed loads match a model, and add up" (truck: Plan, towed: [Plan?; 
   loads = printed_loads(report_on(draw(plans, scale)))
   expect loads == model_loads(plans)
   expect loads.sum() == plans.sum(plan => plan.tare + plan.cargo)
+}
+
+// Returns the lines that aren't blank, with one space between words.
+fn plain_lines(text: Str) -> List<Text> {
+  text.lines().filter(line => not line.is_blank()).map(line => line.words().list().join(" "))
+}
+
+fn in_meters(millimeters: Int) -> Text { "{(F64(millimeters) / 1000.0).to_fixed(3)} m" }
+
+fn loads_of(train: Train) -> List<Bearing> { weigh(train) else panic("these loads are in range") }
+
+fn expected_measurements(train: Train) -> List<Text> {
+  var items = List<Text>(), couplings = List<Text>()
+  bearings = loads_of(train)
+  for at, vehicle in train.vehicles {
+    for Item { name, weight, span, .. } in vehicle.cargo {
+      items.push("{name} v{at} {in_meters(span.from)} {in_meters(span.to)} {weight} kg")
+    }
+
+    match vehicle.coupling {
+      :leading => {}
+      :pulling_only => couplings.push("v{at} is only pulled by v{at - 1} 0 kg")
+      :carrying(kingpin) =>
+        couplings.push("v{at} rests on v{at - 1} {in_meters(kingpin)} {bearings[at].coupling} kg")
+    }
+  }
+
+  if not items.is_empty() { items.insert(0, "Cargo On From To Weight") }
+  if not couplings.is_empty() { couplings.insert(0, "Coupling At Passes on") }
+  items + couplings
+}
+
+// Returns the table of axle groups, and the verdict on it.
+fn expected_loads(train: Train) -> (List<Text>, List<Text>) {
+  var rows: List<Text> = ["Vehicle Axle group At Load Limit"], faults = List<Text>()
+  for at, Bearing { coupling, axles, tips } in loads_of(train) {
+    if coupling < 0 {
+      faults.push("Unstable: v{at} pulls up on its coupling by {-coupling} kg.")
+    }
+
+    if tips {
+      faults.push("Unstable: v{at} isn't balanced over its only axle group.")
+    }
+
+    for index, AxleGroup { name, limit, center, .. } in train.vehicles[at].groups {
+      load = axles[index]
+      var remark = "{limit - load} kg to spare"
+      if load < 0 {
+        remark = "LIFTS"
+        faults.push("Unstable: {name} on v{at} lifts off the road.")
+      } else if load > limit {
+        remark = "OVER by {load - limit} kg"
+        faults.push("Overload: {name} on v{at} is {load - limit} kg over.")
+      }
+
+      rows.push("v{at} {name} {in_meters(center)} {load} kg {limit} kg {remark}")
+    }
+  }
+
+  rows.push("Total {tare_of(train) + cargo_of(train)} kg")
+  if faults.is_empty() { faults.push("Every axle group is within its limit.") }
+  (rows, faults)
+}
+
+fn tare_of(train: Train) -> Int { train.vehicles.sum(vehicle => vehicle.tare) }
+
+fn cargo_of(train: Train) -> Int {
+  train.vehicles.sum(vehicle => vehicle.cargo.sum(item => item.weight))
+}
+
+// Returns the shortest and farthest slides that a reader would take from a line such as "Slide 7
+// (now at 9.480 m on v1) forward by between 1.129 m and 1.440 m."
+fn read_advice(line: Str, train: Train) -> (Slide, Slide)? {
+  words = line.words().list()
+  ["Slide", name, "(now", "at", place, "m", "on", carrier, direction, "by", ..] =
+    words else return none
+  vehicle = try train.vehicles.find_where(vehicle => "{vehicle.name})" == carrier)
+  item = try train.vehicles[vehicle].cargo.find_where(item => {
+    item.name == name and in_meters(item.span.from) == "{place} m"
+  })
+
+  (least, most) = match words[10..] {
+    ["exactly", distance, "m."] => (distance, distance)
+    ["between", low, "m", "and", high, "m."] if low != high => (low, high)
+    else => return none
+  }
+
+  sign = match direction {
+    "forward" => -1
+    "back" => 1
+    else => return none
+  }
+
+  (
+    Slide { vehicle, item, offset: sign * try least.replace(".", "").to_int() },
+    Slide { vehicle, item, offset: sign * try most.replace(".", "").to_int() },
+  )
+}
+
+// Does as the report says, and expects that to help and to do no harm.
+fn follow_advice(train: Train, slide: Slide) -> Train {
+  cargo = train.vehicles[slide.vehicle].cargo
+  Item { span, deck, .. } = cargo[slide.item]
+  end = Span { from: span.from + slide.offset, to: span.to + slide.offset }
+  expect deck.span.from <= end.from and end.to <= deck.span.to
+  for at, other in cargo {
+    if at == slide.item or other.deck.level != deck.level { continue }
+    expect other.span.to <= min(span.from, end.from) or max(span.to, end.to) <= other.span.from
+  }
+
+  var moved = train, cure_count = 0
+  moved.vehicles[slide.vehicle].cargo[slide.item].span = end
+  (before, after) = (loads_of(train), loads_of(moved))
+  for at, vehicle in train.vehicles {
+    for index, group in vehicle.groups {
+      (was, now) = (before[at].axles[index], after[at].axles[index])
+      expect now <= group.limit or now <= was
+      if now <= group.limit < was { cure_count += 1 }
+    }
+  }
+
+  expect cure_count > 0
+  moved
+}
+
+// The loads and the search are proved, so this relies on them, but gives them the train as it was
+// planned and not as it was read.
+test "every line of the report fits the drawing" (
+  truck: sketcher.Plan,
+  towed: [sketcher.Plan?; 3],
+  scales: [Stretch; 5],
+) {
+  Drawn { text, train } = sketch_of(truck, towed, scales)
+  printed = plain_lines(report_on(text))
+  (rows, faults) = expected_loads(train)
+  (tare, cargo) = (tare_of(train), cargo_of(train))
+  var expected = expected_measurements(train) + rows
+  expected.push("Vehicles {tare} kg + cargo {cargo} kg = {tare + cargo} kg")
+  expected.extend(faults)
+
+  if suggest(train, loads_of(train)) is some(found) {
+    line = printed.get(expected.size) else ""
+    (least, most) = read_advice(line, train) else panic("expected a slide, but got: {line}")
+    expect (least, most) == (found.shortest.slide, found.farthest.slide)
+
+    _ = follow_advice(train, most)
+    (rows_after, faults_after) = expected_loads(follow_advice(train, least))
+    expected.push(line)
+    expected.push("After sliding it {in_meters(least.offset.abs())}:")
+    expected.append(rows_after + faults_after)
+  } else if faults.any(fault => fault.starts_with("Overload")) {
+    expected.push("No slide of one item safely cures an overload.")
+  }
+
+  expect printed == expected
 }
 
 const road_train: Str = embed "../examples/road-train.txt"
