@@ -42,6 +42,7 @@ test "a frame may step down, and frames are numbered from the front" {
 test "a deck ends at a chassis, a cab or another vehicle's overhang" {
   expect deck_of(["##==*==##=="], 0, 2) == (2, 6)
   expect deck_of(["===*##"], 0, 0) == (0, 2)
+  expect deck_of(["##*==="], 0, 5) == (3, 5)
   expect deck_of(["/_| [A]  ", "========="], 1, 4) == (3, 8)
   expect deck_of(["    ======", "      V", "========"], 2, 0) == (0, 3)
   expect deck_of(["##=="], 0, 1) is none

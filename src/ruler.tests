@@ -41,6 +41,10 @@ test "dimensions that don't fit together are refused" {
   expect refusal(["|6000m|6000m|"]) == "line 1, column 13: the dimensions add up to over 10 km"
 }
 
+test "a sketch may be exactly 10 km long" {
+  expect positions(["|6000m|4000m|"], [12]) == [10_000_000]
+}
+
 test "a dimension that's missing or unreadable is refused" {
   expect refusal([]).contains("no dimension line")
   expect refusal(["|1m|<--->|"]).starts_with("line 1, column 4: expected a length")

@@ -119,6 +119,25 @@ test "a vehicle has to stand on supports that statics can solve" {
   }
 }
 
+test "two supports that are measured to be at one place are refused" {
+  legend = "vehicle truck: 1 t\nlimit steer: 1 t\nlimit drive: 1 t\n"
+  expect read_train("########\nO O\n| 1 mm |\n{legend}") fails Mistake {
+    reason: "truck has to stand on two axle groups, one behind the other",
+    ..,
+  }
+
+  wheels_at_kingpin = """
+       ====
+       V O
+    ####
+    O O
+    |3m|1mm  |
+    """
+  expect read_train(
+    "{wheels_at_kingpin}\n{legend}vehicle semi: 1 t\nlimit single: 1 t"
+  ) fails Mistake { reason: "semi has to stand on its V and one axle group behind that", .. }
+}
+
 test "wheels have to be under one vehicle" {
   expect refusal("O-O-O       O", "O-O-O  O     ")
     == "line 6, column 26: these wheels have to be under one vehicle's frame"
