@@ -1,7 +1,9 @@
 # Notes
 
 ## Open questions about the spec
-None.
+- May a slide put more weight off center on a dolly that already tips? Today it may, if it cures an
+  overload, and the loads after it still call the dolly unstable. A dolly that's balanced is never
+  made to tip.
 
 ## Rules that must always hold
 1. The axle loads, in whole kilograms, add up exactly to the vehicles plus their cargo.

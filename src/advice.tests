@@ -80,6 +80,16 @@ test "of two slides that are as short, the lighter item's is suggested" {
   expect advice([truck([light, heavy], 9000, 4001)])?.0 == Slide { vehicle: 0, item: 0, offset: -1 }
 }
 
+test "a range stops short of tipping the dolly, unless that already tips" {
+  // The dolly's own 1000 kg is over its wheels. A millimeter puts a kilogram more on its kingpin.
+  (kingpin, farthest) = each((10_000, -500), (20_000, -3000))
+  dolly = vehicle(:pulling_only, 1000, 9000, [group(9000)])
+  cargo = [item(4000, kingpin + 3000, kingpin + 4000, (kingpin, kingpin + 4000))]
+  semi = vehicle(:carrying(kingpin), 0, kingpin, [group(kingpin + 4000, 3400)], cargo)
+  expect advice([truck([], 9000, 9000), dolly, semi])
+    == (Slide { vehicle: 2, item: 0, offset: -100 }, farthest)
+}
+
 // Lengths are in steps. With a step of a millimeter, the model can try every slide of many items.
 type Gap = Int where 0 <= it <= 12
 type Kilograms = Int where 0 <= it <= 60
