@@ -22,7 +22,6 @@ fn count_cures(train: Train, before: [Bearing], outcome: Outcome) -> Int {
   var count = 0
   for at, vehicle in train.vehicles {
     invariant count == range_list(0, at).sum(done => cures_on(train, outcome.slide, done))
-    invariant if count > 0 { cures_an_overload(train, before, after) }
 
     spec ahead = count
     for index, group in vehicle.groups {
@@ -30,7 +29,6 @@ fn count_cures(train: Train, before: [Bearing], outcome: Outcome) -> Int {
         == ahead
           + Int(index > 0 and is_cured(train, outcome.slide, at, 0))
           + Int(index > 1 and is_cured(train, outcome.slide, at, 1))
-      invariant if count > 0 { cures_an_overload(train, before, after) }
 
       if after[at].axles[index] <= group.limit < before[at].axles[index] { count += 1 }
     }
@@ -59,6 +57,8 @@ fn farthest_slide(train: Train, before: [Bearing], too_far: Slide) -> Outcome? {
     invariant unsafe.sign() == too_far.offset.sign()
       and safe != unsafe
       and is_between(0, safe, unsafe)
+
+    // The answer lies between `safe`, which is allowed or is 0, and `unsafe`, which isn't allowed.
     invariant not is_allowed(train, Slide { ..too_far, offset: unsafe })
     invariant if farthest is some(outcome) {
       safe != 0

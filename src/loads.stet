@@ -158,7 +158,6 @@ pub fn weigh(train: Train) -> List<Bearing>? {
     // This gives the prover the vehicle to blame if `bear` has no answer.
     prove statics(vehicles, at)
       == solve(vehicle, laden_weight(vehicle) + burden.load, exact_moment(vehicle, burden))
-    prove if can_be_weighed(vehicles) { is_in_range(statics(vehicles, at)) }
     bearings[at] = try bear(vehicle, burden)
     burden = burden_of(vehicle.coupling, bearings[at].coupling)
   }

@@ -105,10 +105,6 @@ fn problems(train: Train, bearings: [Bearing]) -> List<Text> {
 
   var lines = List<Text>()
   for at, vehicle in train.vehicles {
-    invariant if are_loads_of(train, bearings) {
-      lines.is_empty() == every done in 0..at { is_fit(train.vehicles[done], bearings[done]) }
-    }
-
     bearing = bearings[at]
     if bearing.coupling < 0 {
       lines.push("Unstable: {vehicle.name} pulls up on its coupling by {-bearing.coupling} kg.\n")

@@ -4,9 +4,6 @@ part of advice
 proof fn only_moving_cures(train: Train) {
   claim every slide: Slide {
     if slide.offset == 0 { cures(train, slide) == 0 }
-  } by {
-    prove slid(train, slide) == train.vehicles
-    sum_bounds(range_list(0, train.vehicles.size), at => cures_on(train, slide, at), 0, 0)
   }
 }
 
@@ -32,11 +29,6 @@ proof fn cures_grow_along(train: Train, whole: Slide) {
     }
   } by {
     longer_cures_as_much(train, longer, whole)
-    prove every shorter: Slide {
-      if shorter.is_part_of(longer) { cures(train, shorter) <= cures(train, longer) }
-    } by {
-      longer_cures_as_much(train, shorter, longer)
-    }
   }
 }
 

@@ -7,8 +7,6 @@ pub proof fn ticks_are_kept(ruler: Ruler, place: Place, at: Size) {
   claim if ruler.position(place) returns position { position == ruler.ticks[at].position }
 
   tick = ruler.ticks[at]
-  next = max(at, 1)
-  prove is_to_scale(tick.position, 2 * tick.column, ruler.ticks[next - 1], ruler.ticks[next])
   if ruler.position(place) returns position {
     measure_keeps_order(ruler, 2 * tick.column, position, 2 * tick.column, tick.position)
     measure_keeps_order(ruler, 2 * tick.column, tick.position, 2 * tick.column, position)
@@ -63,9 +61,9 @@ proof fn stretches_keep_order(
 
   ticks = ruler.ticks
   stays_in_stretch(ahead, a, ticks[i - 1], ticks[i])
-  stays_in_stretch(behind, b, ticks[j - 1], ticks[j])
+  stays_in_stretch(behind, b, ticks[j - 1], ticks[j])  // Each is between its own two ticks.
   if i < j { ticks_rise(ruler, i, j - 1) }
-  if j < i { ticks_rise(ruler, j, i - 1) }
+  if j < i { ticks_rise(ruler, j, i - 1) }  // Then both are at the tick that the stretches share.
 }
 
 proof fn measure_keeps_order(ruler: Ruler, a: Int, ahead: Int, b: Int, behind: Int) {

@@ -21,7 +21,6 @@ pub proof fn may_stop_short(train: Train, shorter: Slide, longer: Slide) {
 
   claim is_allowed(train, shorter)
 
-  prove has_room(train, shorter)
   only_the_balance_changes(train, shorter)
   only_the_balance_changes(train, longer)
   moved = longer.vehicle

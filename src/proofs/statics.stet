@@ -86,8 +86,6 @@ proof fn solutions_lie_between(
   } else {
     front_at = if vehicle.coupling is :carrying(kingpin) { kingpin } else { groups[0].center }
     rear_at = groups[groups.size - 1].center
-    moments_lie_between(a, b, c, place, front_at)
-    moments_lie_between(a, b, c, place, rear_at)
     shares_lie_between(a, b, c, front_at, rear_at)
   }
 }
@@ -107,9 +105,6 @@ pub proof fn loads_lie_between(a: [Vehicle], b: [Vehicle], c: [Vehicle], moved: 
     loads_lie_between(a, b, c, moved, at + 1)
     prove kingpin_behind(a, at) == kingpin_behind(b, at) == kingpin_behind(c, at)
     (on_a, on_b, on_c) = (pressure_on(a, at), pressure_on(b, at), pressure_on(c, at))
-    prove statics(a, at) == solve(a[at], on_a.weight, on_a.moment)
-    prove statics(b, at) == solve(a[at], on_b.weight, on_b.moment)
-    prove statics(c, at) == solve(a[at], on_c.weight, on_c.moment)
     solutions_lie_between(a[at], on_a, on_b, on_c, kingpin_behind(a, at))
   }
 }
