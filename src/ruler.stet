@@ -99,7 +99,11 @@ spec fn Ruler.measures(self, half_columns: Int, position: Int) -> Bool {
   }
 }
 
-pub fn Ruler.position(self, place: Place) -> Length { @middle(place, place.column) }
+pub fn Ruler.position(self, place: Place) -> Length {
+  claim if succeeds { @measures(2 * place.column, result) }
+
+  @middle(place, place.column)
+}
 
 // Returns the position halfway from `first` to the column `last`. Between two ticks, the sketch is
 // taken to be to scale. Beyond the outer ones there's no scale to go by.
