@@ -93,24 +93,47 @@ only pulled stands on two groups, or on one, as a dolly does.
 
 ## What's proved, and what's tested
 
-Proved of any loads that are worked out, for every train:
+The proofs of loads and slides start from the train as it was measured, and end at the numbers that
+go into the report. Reading the sketch and wording the report are only tested, except as said below.
+
+Proved of the loads, for every train:
+- It gets its loads, unless one of them would be over a billion tonnes.
 - The axle loads add up exactly to the vehicles plus their cargo.
 - A pulling-only coupling passes on nothing: the axles behind it carry exactly what's behind it.
-- A vehicle on two supports shares its load by the lever rule, to the nearest kilogram.
+- A vehicle on two supports shares its load by the lever rule, to the nearest kilogram, with a half
+  going to the rear.
+- A dolly is found to tip just when its load is negative, or is centered more than 0.5 m beyond its
+  outer axles. No other vehicle is.
+- The train is judged fit to drive just when nothing is over its limit, lifts or tips.
 
-Proved of measuring two touching brackets: whenever both get a position, it's the same one, unless
-both have ticks.
-
-The search checks each slide as it runs, and it's proved that at both ends of a suggested range:
+Proved of a suggested range, whose two ends are one item going one way. At every distance in it:
 - The item stays on its deck and clear of other cargo, all the way.
 - It doesn't move toward an item that was measured to be right against it.
-- An overload is cured, no new one is created, and none gets worse.
-- No axle group or coupling starts to lift, or lifts more.
+- The same number of overloads is cured, at least one. No new one is created, and none gets worse.
+- No axle group or coupling starts to lift, or lifts more, and no vehicle starts to tip.
+
+Proved of the search:
+- It always finishes, and if any slide of one item safely cures an overload, it finds a range.
+- No safe slide is better than that range's shortest: none cures more, or as many in less distance,
+  or as many in the same distance with a lighter item.
+- The range has every distance that way which safely cures as many. The loads that are worked out
+  for its two ends are right.
+
+Proved of measuring, once the ticks have their positions:
+- A column's position is to scale between the ticks on either side, to the nearest millimeter, and a
+  column with a tick is measured at that tick.
+- A column is never measured to be ahead of one to its left.
+- Whenever two touching brackets both get a position, it's the same one, unless both have ticks.
+
+Checked as it runs, and relied on by the proofs: the ticks are in order, every item has a length,
+and every vehicle stands on supports that a lever can solve.
 
 Only tested:
-- Reading the sketch, which includes finding the ends of each deck, and printing the report.
-- Finding which brackets touch and which have ticks, where they meet, that the items' ends are put
-  there, and that a measured gap is kept. Generated decks are compared with a model.
-- That every sensible train gets its loads, and spotting a vehicle that tips over its only axle group.
-- That a cure is found whenever there is one, that it's the best, and that the distances between the
-  two ends of its range work too. The search is compared with trying every millimeter.
+- Reading the sketch: its numbers, the ticks' positions, the vehicles, their wheels and couplings,
+  the ends of each deck and item, and what's refused. Generated trains with several scales, two
+  levels and split decks have to be read just as they were drawn.
+- Finding which brackets touch, where they meet, that the items' ends are put there, and that a
+  measured gap is kept. Generated decks are compared with a model.
+- Printing the report, which includes asking for a slide when there's an overload. Every line is
+  checked for those generated trains, and the printed slide is tried on the deck as it was drawn.
+- The exit codes, on fixed examples.
