@@ -82,6 +82,20 @@ test "an overloaded road train exits with 1, and gets a suggestion" with scenari
   })
 }
 
+test "a trailer's nose may reach as far forward as its dolly, or farther" with scenarios {
+  // The * fixes where the trailer's own weight acts, so a longer nose changes no load.
+  nose = each("        =", "       ==", "    =====")
+  sketch = road_train.replace(
+    "#        ==============================",
+    "#{nose}==============*==============",
+  )
+  with_tool(() => {
+    run = run_command("", input: sketch)
+    expect run.stderr == ""
+    expect run == run_command("", input: sketch.replace("#{nose}", "#        ="))
+  })
+}
+
 test "a load that's exactly at its limit is legal" with scenarios {
   with_tool(() => {
     expect run_command("", input: rigid_truck.replace("13 t", "9746 kg")).exit_code == 0
