@@ -1,0 +1,73 @@
+// These draw trains whose frames overhang one another. Each semi-trailer is a step higher than the
+// vehicle that carries it:
+//
+//            ##################
+//                        V  O-O
+//     ##########----##########
+//      O     O           O-O
+import ./sketch { read_train }
+import ./train { Coupling }
+
+type Columns = Int where 0 <= it <= 30
+
+// A semi-trailer's nose reaches this many columns ahead of its V.
+type Towed = dolly | semi(nose: Columns)
+
+// What the sketch has to be read as. A column is 100 mm.
+data Expected { name: Text, coupling: Coupling, middle: Int, groups: List<Int> }
+data Drawn { text: Text, vehicles: List<Expected> }
+
+// Without its overhang, a frame is 10 columns long, and has 4 between it and the next.
+const pitch = 14
+const margin = 30
+const width = 140
+
+fn paint(edit row: Text, column: Int, symbols: Str) {
+  row = "{row[..column]}{symbols}{row[column + symbols.size..]}"
+}
+
+fn draw(towed: [Towed]) -> Drawn {
+  var row = 2 * towed.size, rows = List.filled(row + 2, " ".repeat(width))
+  var legend = "vehicle truck: 1 t\nlimit steer: 9 t\nlimit drive: 9 t\n"
+  paint(edit rows[row], margin, "##########")
+  paint(edit rows[row + 1], margin, " O     O")
+  var vehicles: List<Expected> = [
+    Expected { name: "truck", coupling: :leading, middle: 3450, groups: [3100, 3700] },
+  ]
+
+  for at, kind in towed {
+    start = margin + pitch * (at + 1)
+    var first = start, coupling = Coupling.pulling_only
+    if kind is :semi(nose) {
+      kingpin = start - 6
+      paint(edit rows[row - 1], kingpin, "V")
+      row -= 2
+      first = kingpin - nose
+      coupling = :carrying(100 * kingpin)
+    } else {
+      paint(edit rows[row], start - 4, "----")
+    }
+
+    last = start + 9
+    paint(edit rows[row], first, "#".repeat(last - first + 1))
+    paint(edit rows[row + 1], start + 5, "O-O")
+    legend += "vehicle v{at}: 1 t\nlimit tandem: 9 t\n"
+    middle = 50 * (first + last)
+    vehicles.push(Expected { name: "v{at}", coupling, middle, groups: [100 * (start + 6)] })
+  }
+
+  dimension = "|{100 * width} mm".pad_end(width) + "|"
+  Drawn { text: "{rows.join("\n")}\n{dimension}\n{legend}", vehicles }
+}
+
+test "vehicles are in the order that they're towed, whatever overhangs" (towed: [Towed?; 5]) {
+  drawn = draw(towed.filter_map(kind => kind))
+  found = read_train(drawn.text).vehicles.map(vehicle => Expected {
+    name: vehicle.name,
+    coupling: vehicle.coupling,
+    middle: vehicle.center,
+    groups: vehicle.groups.map(group => Int(group.center)),
+  })
+
+  expect found == drawn.vehicles
+}
