@@ -86,6 +86,7 @@ exactly where the other begins, so neither can slide toward the other.
 Every other bracket is measured at its own column.
 
 **The legend** has a `vehicle` line for each frame, from the front, with its empty weight in kg or t.
+A dolly comes before the trailer that rests on it, even if that trailer's nose reaches ahead of it.
 Below each goes a `limit` line for each of its axle groups, also from the front.
 
 The truck stands on two axle groups. A semi-trailer stands on its `V` and one group. A vehicle that's

@@ -20,7 +20,7 @@ pub type Drawing {
   cells: List<List<Cell>>,
   frames: Map<Place, Size>,
   pub readonly parts: List<Part>,      // In reading order, and without blanks and outlines.
-  pub readonly extents: List<Extent>,  // One for each frame, from the front.
+  pub readonly extents: List<Extent>,  // One for each frame, from the front, in towing order.
 }
 
 // A frame's leftmost cell, and the last column that it reaches.
@@ -82,10 +82,8 @@ pub fn Drawing.new(lines: [Str]) -> Drawing {
   for line in lines { drawing.add_row(screen_columns(line)) }
 
   starts = drawing.parts.filter(part => part.kind.is_frame()).map(part => part.place)
-  for start in starts.sorted_by(place => place.column) {
-    if not drawing.frames.has(start) { drawing.add_frame(start) }
-  }
-
+  drawing.number_frames(starts.sorted_by(place => place.column))
+  drawing.number_frames(drawing.towing_order())
   drawing
 }
 
@@ -103,6 +101,37 @@ fn Drawing.add_row(edit self, columns: [Str]) {
   }
 
   @cells.push(row)
+}
+
+// Numbers the frames afresh, in the order that `starts` comes to them.
+fn Drawing.number_frames(edit self, starts: [Place]) {
+  @frames = Map()
+  @extents = []
+  for start in starts {
+    if not @frames.has(start) { @add_frame(start) }
+  }
+}
+
+// Returns each frame's leftmost cell, with a vehicle always after the one that tows it. Left to
+// right isn't enough, since a trailer's nose may reach ahead of its dolly.
+fn Drawing.towing_order(self) -> List<Place> {
+  var towed_by = Map<Size, Size>()
+  for part in @parts {
+    if @joined_by(part) is some((ahead, behind)) { towed_by[behind] = ahead }
+  }
+
+  var order = List<Place>(), seen = Set<Size>()
+  for frame in 0..@extents.size {
+    var chain = List<Place>(), next: Size? = frame
+    while next is some(at) and seen.add(at) {
+      chain.push(@extents[at].place)
+      next = towed_by.get(at)
+    }
+
+    order.append(chain.reversed())
+  }
+
+  order
 }
 
 // Numbers all the frame cells that are joined to `start`, side by side or one above the other.
@@ -125,6 +154,17 @@ pub fn Drawing.cell(self, place: Place) -> Cell {
 
 // Returns the number of the vehicle whose frame is drawn here, counting from the front.
 pub fn Drawing.frame_at(self, place: Place) -> Size? { @frames.get(place) }
+
+// Returns the vehicles ahead of and behind a coupling, if it touches a frame at each end.
+pub fn Drawing.joined_by(self, part: Part) -> (Size, Size)? {
+  (ahead, behind) = match part.kind {
+    :kingpin => (part.place.below(), part.place.above())
+    :drawbar => (part.place.left(), part.place.in_column(part.last).right())
+    else => return none
+  }
+
+  (try @frame_at(ahead), try @frame_at(behind))
+}
 
 // Returns the vehicle whose frame is nearest above this place.
 pub fn Drawing.frame_over(self, place: Place) -> Size? {

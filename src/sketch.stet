@@ -92,12 +92,12 @@ fn Sketch.attach(self, part: Part, edit findings: [Findings]) {
       }
     }
     :kingpin => {
-      at = trailer_of(@drawing.frame_at(place.below()), @drawing.frame_at(place.above()))
+      at = @trailer_of(part)
         else fail place.mistake("a V needs a trailer just above, and the vehicle ahead just below")
       findings[at].couple(:carrying(@ruler.position(place)), place)
     }
     :drawbar => {
-      at = trailer_of(@drawing.frame_at(place.left()), @drawing.frame_at(end.right()))
+      at = @trailer_of(part)
         else fail place.mistake("a drawbar has to touch one vehicle and then the next")
       findings[at].couple(:pulling_only, place)
     }
@@ -110,8 +110,9 @@ fn Sketch.attach(self, part: Part, edit findings: [Findings]) {
 }
 
 // Returns the vehicle behind, if a coupling's two ends are on consecutive ones.
-fn trailer_of(ahead: Size?, behind: Size?) -> Size? {
-  if (try ahead) + 1 == (try behind) { behind } else { none }
+fn Sketch.trailer_of(self, coupling: Part) -> Size? {
+  (ahead, behind) = try @drawing.joined_by(coupling)
+  if ahead + 1 == behind { behind } else { none }
 }
 
 fn Findings.couple(edit self, coupling: Coupling, place: Place) {

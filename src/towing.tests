@@ -60,6 +60,11 @@ fn draw(towed: [Towed]) -> Drawn {
   Drawn { text: "{rows.join("\n")}\n{dimension}\n{legend}", vehicles }
 }
 
+fn refusal(sketch: Str) -> Text {
+  _ = read_train(sketch) catch mistake { return mistake.message() }
+  "accepted"
+}
+
 test "vehicles are in the order that they're towed, whatever overhangs" (towed: [Towed?; 5]) {
   drawn = draw(towed.filter_map(kind => kind))
   found = read_train(drawn.text).vehicles.map(vehicle => Expected {
@@ -70,4 +75,15 @@ test "vehicles are in the order that they're towed, whatever overhangs" (towed: 
   })
 
   expect found == drawn.vehicles
+}
+
+test "couplings that don't make one train are refused" {
+  // These go round in a ring, join a frame to itself, and put two trailers on one truck.
+  (drawing, frame_count, complaint) = each(
+    ("###-#\nV   #\n#####", 2, "line 1, column 4: a drawbar has to touch"),
+    ("###\nV #\n###", 1, "line 2, column 1: a V needs a trailer"),
+    ("# #\nV V\n###", 3, "line 2, column 3: a V needs a trailer"),
+  )
+  legend = "vehicle v: 1 t\n".repeat(frame_count)
+  expect refusal("{drawing}\n|4m |\n{legend}").starts_with(complaint)
 }
