@@ -456,6 +456,27 @@ test "a sketch that can't be read exits with 2, and prints no loads" with scenar
   })
 }
 
+test "a trailer that rides on the truck's deck is refused" with scenarios {
+  // All 20 t are on the truck's wheels, so at least one of its groups is over.
+  sketch = """
+           [steel: 10 t]
+         ================
+         V             O
+    ######################
+    O                    O
+    |<------- 10 m ----->|
+    vehicle truck: 8 t
+      limit steer: 9 t
+      limit drive: 9 t
+    vehicle semi: 2 t
+      limit single: 9 t
+    """
+  with_tool(() => {
+    expect run_command("", input: sketch)
+      == refusal("line 3, column 20: these wheels are over another vehicle, and not on the road")
+  })
+}
+
 test "a reader that goes away ends the tool with 141" with scenarios {
   with_tool(() => {
     process = start_command("truck")
