@@ -15,7 +15,7 @@ type Towed = dolly | semi(nose: Columns)
 
 // What the sketch has to be read as. A column is 100 mm.
 data Expected { name: Text, coupling: Coupling, middle: Int, groups: List<Int> }
-data Drawn { text: Text, vehicles: List<Expected> }
+data Drawn { text: Text, vehicles: List<Expected>, is_on_the_road: Bool }
 
 // Without its overhang, a frame is 10 columns long, and has 4 between it and the next.
 const pitch = 14
@@ -26,7 +26,8 @@ fn paint(edit row: Text, column: Int, symbols: Str) {
   row = "{row[..column]}{symbols}{row[column + symbols.size..]}"
 }
 
-fn draw(towed: [Towed]) -> Drawn {
+// A vehicle that carries a semi-trailer is longer at the rear by its number in `tails`.
+fn draw(towed: [Towed], tails: [Columns]) -> Drawn {
   var row = 2 * towed.size, rows = List.filled(row + 2, " ".repeat(width))
   var legend = "vehicle truck: 1 t\nlimit steer: 9 t\nlimit drive: 9 t\n"
   paint(edit rows[row], margin, "##########")
@@ -35,10 +36,15 @@ fn draw(towed: [Towed]) -> Drawn {
     Expected { name: "truck", coupling: :leading, middle: 3450, groups: [3100, 3700] },
   ]
 
+  var last_tail = 0, is_on_the_road = true
   for at, kind in towed {
     start = margin + pitch * (at + 1)
     var first = start, coupling = Coupling.pulling_only
     if kind is :semi(nose) {
+      paint(edit rows[row], start - 4, "#".repeat(tails[at]))
+      vehicles[at].middle += 50 * tails[at]
+      last_tail = max(last_tail, start - 5 + tails[at])
+
       kingpin = start - 6
       paint(edit rows[row - 1], kingpin, "V")
       row -= 2
@@ -51,13 +57,14 @@ fn draw(towed: [Towed]) -> Drawn {
     last = start + 9
     paint(edit rows[row], first, "#".repeat(last - first + 1))
     paint(edit rows[row + 1], start + 5, "O-O")
+    if start + 5 <= last_tail { is_on_the_road = false }
     legend += "vehicle v{at}: 1 t\nlimit tandem: 9 t\n"
     middle = 50 * (first + last)
     vehicles.push(Expected { name: "v{at}", coupling, middle, groups: [100 * (start + 6)] })
   }
 
   dimension = "|{100 * width} mm".pad_end(width) + "|"
-  Drawn { text: "{rows.join("\n")}\n{dimension}\n{legend}", vehicles }
+  Drawn { text: "{rows.join("\n")}\n{dimension}\n{legend}", vehicles, is_on_the_road }
 }
 
 fn refusal(sketch: Str) -> Text {
@@ -65,8 +72,7 @@ fn refusal(sketch: Str) -> Text {
   "accepted"
 }
 
-test "vehicles are in the order that they're towed, whatever overhangs" (towed: [Towed?; 5]) {
-  drawn = draw(towed.filter_map(kind => kind))
+fn expect_read_as_drawn(drawn: Drawn) {
   found = read_train(drawn.text).vehicles.map(vehicle => Expected {
     name: vehicle.name,
     coupling: vehicle.coupling,
@@ -75,6 +81,19 @@ test "vehicles are in the order that they're towed, whatever overhangs" (towed: 
   })
 
   expect found == drawn.vehicles
+}
+
+test "vehicles are in the order that they're towed, whatever overhangs" (towed: [Towed?; 5]) {
+  expect_read_as_drawn(draw(towed.filter_map(kind => kind), [0; 5]))
+}
+
+test "a train is read just when it's all on the road" (towed: [Towed?; 5], tails: [Columns; 5]) {
+  drawn = draw(towed.filter_map(kind => kind), tails)
+  if drawn.is_on_the_road {
+    expect_read_as_drawn(drawn)
+  } else {
+    expect refusal(drawn.text).ends_with("not on the road")
+  }
 }
 
 test "couplings that don't make one train are refused" {
