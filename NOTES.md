@@ -37,6 +37,7 @@
 - Only cargo touches cargo: a bracket beside a `#` or an outline stays at its own column.
 - An item that the dimensions give no length, even once it meets those that it touches, is refused.
 - A vehicle on three supports is refused, since its loads would depend on its springs.
+- Wheels that are over another vehicle's frame are refused. Draw a carried trailer as an item.
 - Dimensions that disagree, even by a millimeter, are refused. So is a `cargo` line that isn't drawn.
 - Numbers have no commas, and are never rounded as they're read. So that the arithmetic stays exact,
   a weight is at most a million tonnes, a load a billion tonnes, and a sketch 10 km.

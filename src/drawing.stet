@@ -175,6 +175,17 @@ pub fn Drawing.frame_over(self, place: Place) -> Size? {
   none
 }
 
+// Whether there's no other vehicle anywhere below a group of wheels.
+pub fn Drawing.is_on_the_road(self, wheels: Part) -> Bool {
+  own = @frame_over(wheels.place)
+  every row in wheels.place.row + 1..@cells.size {
+    every column in wheels.place.column..=wheels.last {
+      beneath = @frame_at(Place { row, column })
+      beneath is none or beneath == own
+    }
+  }
+}
+
 // Whether cargo can stand on this cell. That takes a deck with nothing but cargo just above it, and
 // no other vehicle overhead, such as a trailer's nose.
 fn Drawing.takes_cargo(self, place: Place) -> Bool {

@@ -199,6 +199,10 @@ fn Sketch.vehicle(self, extent: Extent, listed: ListedVehicle, found: Findings) 
     fail extent.place.mistake("{name} has to stand on {supports_needed(coupling)}")
   }
 
+  if found.wheels.first_where(wheels => not @drawing.is_on_the_road(wheels)) is some(wheels) {
+    fail wheels.place.mistake("these wheels are over another vehicle, and not on the road")
+  }
+
   body = @span(extent.place, extent.last)
   center = found.center else (body.from + body.to) / 2
   Vehicle { name, tare: listed.label.weight, center, coupling, groups, cargo: found.cargo }
