@@ -430,6 +430,28 @@ test "items on different rows don't touch" with scenarios {
   expect_report(sketch, 1, stdout)
 }
 
+test "of two pallets at one place, it says which to slide" with scenarios {
+  // The upper one is hard against the next, and only the lower one can move.
+  sketch = """
+              [P][P][P][P][P][P][P]
+              =====================#
+     ___      [P]                  #
+    /_| |     =====================#
+    #####*##########################
+       O                     O-O
+    |1m|<-1m->|<---- 6.3 m ------->|
+    vehicle truck: 8 t
+      limit steer: 10900 kg
+      limit drive: 12000 kg
+    cargo P: 1500 kg
+    """
+  with_tool(() => {
+    advice = run_command("", input: sketch).stdout.lines().filter(line => line.starts_with("Slide"))
+    expect advice
+      == ["Slide P (now at 2.000 m on truck, drawn on line 3) back by between 4.360 m and 5.400 m."]
+  })
+}
+
 fn refusal(message: Str) -> CommandResult {
   CommandResult { exit_code: 2, stderr: "axles: {message}\n" }
 }
