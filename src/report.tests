@@ -250,3 +250,41 @@ test "a damaged drawing is refused, or still adds up" {
       == true
   }
 }
+
+type Pallet = blank | short | long
+
+// Draws a truck with three decks. Each has six bays of 5 columns, and a column is 100 mm. Returns
+// the drawing, and the line and position of each pallet in reading order.
+fn draw_pallets(decks: [[Pallet; 6]; 3]) -> (Text, List<(Int, Int)>) {
+  var text = "", pallets = List<(Int, Int)>()
+  for level, bays in decks {
+    var row = ""
+    for bay, pallet in bays {
+      if pallet is :blank { continue }
+      paint(edit row, 5 * bay, if pallet is :short { "[P]" } else { "[P ]" })
+      pallets.push((2 * level + 1, 500 * bay))
+    }
+
+    text += "{row.pad_end(30)}#\n{"=".repeat(30)}#\n"
+  }
+
+  ("{text}{"O".pad_end(30)}O\n{"|3 m".pad_end(30)}|\n", pallets)
+}
+
+test "the advice fits just one pallet in the drawing" (decks: [[Pallet; 6]; 3]) {
+  (drawing, pallets) = draw_pallets(decks)
+  if pallets.is_empty() { return }
+  var train =
+    read_train("{drawing}vehicle truck: 8 t\nlimit steer: 90 t\nlimit drive: 90 t\ncargo P: 1 t")
+  overloaded = each(0, 1)
+  train.vehicles[0].groups[overloaded].limit = loads_of(train)[0].axles[overloaded] - 50
+
+  found = suggest(train, loads_of(train)) else return
+  printed = report(train, loads_of(train)).text
+  fitting = pallets.filter(((line, position)) => {
+    place = "Slide P (now at {in_meters(position)} on truck"
+    printed.contains("{place})") or printed.contains("{place}, drawn on line {line})")
+  })
+
+  expect fitting == [pallets[found.shortest.slide.item]]
+}
