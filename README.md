@@ -49,7 +49,8 @@ Slide steel (now at 9.480 m on lead trailer) forward by between 1.129 m and 1.44
 ```
 
 It ends with the loads after the shortest of those slides. It picks the slide that cures the most
-overloads, so if some are left, redraw the sketch and run it again.
+overloads, so if some are left, redraw the sketch and run it again. If an item on another deck has
+the same name and position, it also says which line of the sketch the one to slide is drawn on.
 
 The exit code is 0 if all is well, 1 if the train is overloaded or unstable, 2 if the sketch can't be
 read, and 3 if the report can't be written.

@@ -2,7 +2,7 @@
 import unicode
 import ./advice { suggest }
 import ./loads { Bearing, Load, are_loads_of }
-import ./train { Train, Vehicle }
+import ./train { Item, Train, Vehicle }
 import ./units { Weight, meters }
 
 pub data Report { text: Text, is_all_clear: Bool }
@@ -140,6 +140,21 @@ fn has_overload(train: Train, bearings: [Bearing]) -> Bool {
   }
 }
 
+// Items may share a name, so this says where the item is too. On decks one above the other, they
+// may also share a position.
+fn describe(item: Item, vehicle: Vehicle, train: Train) -> Text {
+  is_one_of_several = train.vehicles.any(carrier => {
+    carrier.name == vehicle.name and carrier.cargo.any(other => {
+      other.name == item.name
+        and other.span.from == item.span.from
+        and other.deck.level != item.deck.level
+    })
+  })
+
+  line = if is_one_of_several { ", drawn on line {item.deck.level}" } else { "" }
+  "{item.name} (now at {meters(item.span.from)} on {vehicle.name}{line})"
+}
+
 fn advice(train: Train, bearings: [Bearing]) -> Text {
   proved require are_loads_of(train, bearings)
 
@@ -148,14 +163,11 @@ fn advice(train: Train, bearings: [Bearing]) -> Text {
   outcome = found.shortest
   slide = outcome.slide
   vehicle = train.vehicles[slide.vehicle]
-  item = vehicle.cargo[slide.item]
+  item = describe(vehicle.cargo[slide.item], vehicle, train)
   direction = if slide.offset < 0 { "forward" } else { "back" }
   (least, most) = (meters(slide.offset.abs()), meters(found.farthest.slide.offset.abs()))
   distance = if least == most { "exactly {least}" } else { "between {least} and {most}" }
-
-  // Items may share a name, so this says where the item is too.
-  place = "now at {meters(item.span.from)} on {vehicle.name}"
-  "Slide {item.name} ({place}) {direction} by {distance}.\n"
+  "Slide {item} {direction} by {distance}.\n"
     + "After sliding it {least}:\n\n"
     + "{axle_table(outcome.moved, outcome.bearings)}\n{summary(outcome.moved, outcome.bearings)}"
 }

@@ -7,6 +7,7 @@ pub data Span { from: Length, to: Length } where from <= to
 pub data AxleGroup { name: Text, limit: Weight, center: Length, span: Span }
 
 // A vehicle may have one deck above another. Cargo is only in the way of cargo on its own level.
+// The level is the number of the sketch's line that the cargo is drawn on, counting from 1.
 pub data Deck { level: Int, span: Span }
 
 // An item's weight acts at the middle of its span. It has to have a length, or two items could be
