@@ -29,6 +29,10 @@ fn refusal(from: Str, to: Str) -> Text {
   "accepted"
 }
 
+fn cargo_spans(sketch: Str) -> List<Span> {
+  read_train(sketch).vehicles.flat_map(vehicle => vehicle.cargo.map(item => item.span))
+}
+
 test "each vehicle gets its coupling, its center and its wheels" {
   vehicles = read_train(road_train).vehicles
   expect vehicles.map(vehicle => vehicle.coupling)
@@ -72,6 +76,19 @@ test "a row that starts with a sloping windshield keeps its cargo" {
 
 test "a byte-order mark, CR LF and trailing blanks change nothing" {
   expect read_train("\u{feff}" + road_train.replace("\n", " \t\r\n")) == read_train(road_train)
+}
+
+test "a character that takes no column, or three, moves nothing that's drawn after it" {
+  // Each name is three columns wide. The first has a zero-width space, and the second is one
+  // cluster of Devanagari letters.
+  name = each("ha\u{200b}y", "\u{91f}\u{94d}\u{91f}\u{940}")
+  expect cargo_spans(road_train.replace("hay", name)) == cargo_spans(road_train)
+}
+
+test "a no-break space between two dimensions moves no tick" {
+  dimensions = "|1m|2m|\n|  3.1m|\n|1m|  |5 m |"
+  expect item_ends("       [P]", dimensions.replace("|  |", "|\u{a0} |"))
+    == item_ends("       [P]", dimensions)
 }
 
 test "frames, wheels and cargo have to match the legend" {
