@@ -1,0 +1,48 @@
+// A sketch has to be measured as it looks on a screen, whatever characters it's written in.
+import unicode
+import ./sketch { read_train }
+
+table Symbol       | text: Str {
+  letter           | "a"
+  wide             | "鋼"
+  accent           | "\u{301}"
+  no_break_space   | "\u{a0}"
+  wide_space       | "\u{3000}"
+  zero_width_space | "\u{200b}"
+  non_joiner       | "\u{200c}"
+  joiner           | "\u{200d}"
+  word_joiner      | "\u{2060}"
+  byte_order_mark  | "\u{feff}"
+  consonant        | "\u{91f}"
+  virama           | "\u{94d}"
+  vowel_sign       | "\u{940}"
+  emoji            | "\u{1f404}"
+  skin_tone        | "\u{1f3fd}"
+  flag_letter      | "\u{1f1e6}"
+}
+
+fn text_of(symbols: [Symbol?]) -> Text { symbols.filter_map(symbol => symbol?.text).join("") }
+
+// Returns where each item is measured to begin and end. The sketch is 41 columns wide.
+fn item_ends(cargo: Str, dimensions: Str, legend: Str) -> List<(Int, Int)> {
+  truck = "{"=".repeat(41)}\n{"O".pad_end(40)}O\n{"|4 m".pad_end(40)}|"
+  limits = "vehicle truck: 1 t\nlimit steer: 9 t\nlimit drive: 9 t"
+  train = read_train("{cargo}\n{truck}\n{dimensions}\n{limits}\n{legend}")
+  train.vehicles[0].cargo.map(item => (Int(item.span.from), Int(item.span.to)))
+}
+
+test "a name takes as many columns as it does on a screen" (symbols: [Symbol?; 8]) {
+  name = "a{text_of(symbols)}z"
+  last = unicode.display_width("[{name}")
+  expect item_ends("[{name}] [P: 1 t]", "", "cargo {name}: 1 t")
+    == [(0, 100 * last), (100 * (last + 2), 100 * (last + 9))]
+}
+
+test "a blank between dimensions takes as many columns as on a screen" (symbols: [Symbol?; 8]) {
+  blank = text_of(symbols.filter(symbol => symbol?.text.is_blank() == true))
+
+  // The second dimension starts below the [, and ends at the tail.
+  first = unicode.display_width("|1m|{blank}")
+  dimensions = "|1m|{blank}{"|2 m".pad_end(40 - first)}|"
+  expect item_ends("{" ".repeat(first)}[P: 1 t]", dimensions, "")[0].0 == 2000
+}
