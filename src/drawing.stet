@@ -1,6 +1,6 @@
 // Recognizes the parts in the drawing, and which frame cells make up one vehicle.
-import unicode
 import ./mistakes { Place }
+import ./screen { screen_columns }
 
 pub type Cell =
   | blank
@@ -40,18 +40,6 @@ table cell_for(symbol: Str) -> Cell? {
 }
 
 fn Cell.is_frame(self) -> Bool { self is :deck | :chassis | :center }
-
-// Splits a line into what each column of the screen shows, so that the parts after a wide
-// character or an accent line up as they did for the person who drew them.
-fn screen_columns(line: Str) -> List<Str> {
-  var columns = List<Str>()
-  for symbol in unicode.graphemes(line) {
-    columns.push(symbol)
-    if unicode.display_width(symbol) > 1 { columns.push("") }
-  }
-
-  columns
-}
 
 // Returns the last column of the part that starts at `place`.
 fn part_end(kind: Cell, columns: [Str], place: Place) -> Int {

@@ -1,6 +1,7 @@
 // Reads the lines that give names and weights, such as `vehicle dolly: 2500 kg`.
 import unicode
 import ./mistakes { Place }
+import ./screen { visible }
 import ./units { Weight, parse_weight }
 
 pub data Label { place: Place, name: Text, weight: Weight }
@@ -18,7 +19,7 @@ type Keyword = vehicle | limit | cargo
 // Reads `NAME: WEIGHT`. Without the colon, "pallet 2 500 kg" could be read in two ways.
 pub fn read_label(text: Str, place: Place) -> Label {
   (before, after) = text.cut(':')
-  name = unicode.trim(before)
+  name: Text = unicode.trim(visible(before))  // It has to match the name in the drawing.
   if name.is_empty() or after is none {
     fail place.mistake("expected a name, a colon and a weight, as in hay: 900 kg")
   }

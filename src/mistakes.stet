@@ -1,6 +1,6 @@
 // Why a sketch is refused, and where.
 
-// Both count from 0. A column is one on the screen, where some characters take two.
+// Both count from 0. A column is one on the screen, where some characters take two, or none.
 pub data Place { row: Int, column: Int }
 
 pub data Mistake { place: Place?, reason: Text }

@@ -1,4 +1,5 @@
 // Reads dimension lines, such as `|<-- 3.8 m -->|<- 9 m ->|`, and turns columns into positions.
+import unicode
 import ./mistakes { Mistake, Place }
 import ./units { Length, max_millimeters, parse_length }
 
@@ -24,15 +25,17 @@ pub fn is_dimension_line(line: Str) -> Bool {
 
 pub fn read_dimensions(line: Str, row: Int) -> List<Dimension> {
   var dimensions = List<Dimension>(), start = line.find_or_end('|')
+  var column = unicode.display_width(line[..start])
   while start < line.size {
-    place = Place { row, column: start }
+    place = Place { row, column }
     (between, rest) = line[start + 1..].cut('|')
     start += between.size + 1
+    column += unicode.display_width(between) + 1
     if between.is_blank() { continue }
     if rest is none { fail place.mistake("this dimension needs a | at its end") }
     length = parse_length(between.trim_chars(arrow_parts))
       else fail place.mistake("expected a length such as 3.8 m, in whole millimeters up to 10 km")
-    dimensions.push(Dimension { place, last: start, length })
+    dimensions.push(Dimension { place, last: column, length })
   }
 
   dimensions
