@@ -91,6 +91,15 @@ test "a no-break space between two dimensions moves no tick" {
     == item_ends("       [P]", dimensions)
 }
 
+test "a comment that ends in a lone CR doesn't swallow the cargo below it" {
+  sketch = "; Load 7\r[hay: 9 t]\n==========\nO        O\n|  9 m   |\n"
+  legend = "vehicle truck: 1 t\nlimit steer: 1 t\nlimit drive: 1 t"
+  expect read_train(sketch + legend) fails Mistake {
+    place: some(Place { row: 0, column: 8 }),
+    reason: "end this comment with an ordinary line break",
+  }
+}
+
 test "frames, wheels and cargo have to match the legend" {
   expect refusal("cargo A", "vehicle spare: 1 t\ncargo A")
     == "line 18, column 1: the sketch has 4 frames but 5 vehicle lines"
