@@ -1,5 +1,6 @@
 // A sketch has to be measured as it looks on a screen, whatever characters it's written in.
 import unicode
+import ./mistakes { Place }
 import ./sketch { read_train }
 
 table Symbol       | text: Str {
@@ -45,4 +46,27 @@ test "a blank between dimensions takes as many columns as on a screen" (symbols:
   first = unicode.display_width("|1m|{blank}")
   dimensions = "|1m|{blank}{"|2 m".pad_end(40 - first)}|"
   expect item_ends("{" ".repeat(first)}[P: 1 t]", dimensions, "")[0].0 == 2000
+}
+
+const road_train: Str = embed "../examples/road-train.txt"
+
+// These are all the characters at which Unicode says that a line has to break, other than LF.
+test "no kind of line break lets a comment hide a line" {
+  line_break = each("\r", "\u{b}", "\u{c}", "\u{85}", "\u{2028}", "\u{2029}")
+  lines = road_train.lines().map(line => "{line}")
+  for row, line in lines {
+    var commented = copy lines
+    commented[row] = "; A note{line_break}{line}"
+    found = read_train(commented.join("\n")) catch mistake {
+      expect mistake.place == Place { row, column: 8 }
+      continue
+    }
+
+    expect found == read_train(road_train)
+  }
+}
+
+test "a comment may hold anything else" (symbols: [Symbol?; 8]) {
+  comment = "\t; {text_of(symbols)}\t\u{200f}[hay: 5 t] \u{c}\r"
+  expect read_train("{road_train}\n{comment}\n") == read_train(road_train)
 }
