@@ -34,6 +34,7 @@
 - A deck ends at a `#`, under an outline that stands on it, and where another vehicle overhangs it.
 - A vehicle may have decks at several heights. Cargo can't be stacked, so draw a stack as one item.
 - Columns are counted as a terminal shows them: two for `鋼`, and none for a zero-width space.
+- Lines end in LF or CR LF. Any other line break before more text is refused, even in a comment.
 - A `|` is a tick only if a dimension starts or ends at it, so a stray one doesn't move a bracket.
 - Only cargo touches cargo: a bracket beside a `#` or an outline stays at its own column.
 - An item that the dimensions give no length, even once it meets those that it touches, is refused.

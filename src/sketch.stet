@@ -50,7 +50,11 @@ fn read_sketch(text: Str) -> Sketch {
   var legend = Legend {}, dimensions = List<Dimension>(), drawn = List<Str>()
   for row, line in text.lines() {
     drawn.push("")
-    if line.trim_start().starts_with(";") { continue }
+    if line.trim_start().starts_with(";") {
+      check_comment(line, row)
+      continue
+    }
+
     check_printable(line.trim_end(), row)
     if legend.read_line(line, row) { continue }
     if is_dimension_line(line) {
@@ -63,12 +67,27 @@ fn read_sketch(text: Str) -> Sketch {
   Sketch { drawing: Drawing(drawn), ruler: Ruler(dimensions), legend }
 }
 
+// Returns the place of a line's first character that `is_wanted` accepts.
+fn locate(line: Str, row: Int, is_wanted: fn(Char) -> Bool) -> Place? {
+  (before, rest) = unicode.split_prefix_where(line, c => not is_wanted(c))
+  if rest.is_empty() { none } else { Place { row, column: unicode.display_width(before) } }
+}
+
 // A tab's width depends on the editor, and other control characters could garble the report.
 fn check_printable(line: Str, row: Int) {
-  (before, rest) = unicode.split_prefix_where(line, c => not c.is_unsafe_to_print())
-  if not rest.is_empty() {
-    place = Place { row, column: unicode.display_width(before) }
+  if locate(line, row, c => c.is_unsafe_to_print()) is some(place) {
     fail place.mistake("use spaces here, and not a tab or another control character")
+  }
+}
+
+fn is_line_break(c: Char) -> Bool {
+  c is '\r' | '\u{b}' | '\u{c}' | '\u{85}' | '\u{2028}' | '\u{2029}'
+}
+
+// An editor may show the rest of a comment as a line of its own, which would then be left out.
+fn check_comment(line: Str, row: Int) {
+  if locate(line.trim_end(), row, is_line_break) is some(place) {
+    fail place.mistake("end this comment with an ordinary line break")
   }
 }
 
