@@ -103,6 +103,7 @@ spec fn Ruler.measures(self, half_columns: Int, position: Int) -> Bool {
 }
 
 pub fn Ruler.position(self, place: Place) -> Length {
+  claim succeeds == (@ticks[0].column <= place.column <= @ticks[@ticks.size - 1].column)
   claim if succeeds { @measures(2 * place.column, result) }
 
   @middle(place, place.column)
