@@ -38,5 +38,9 @@ expect_text out 'Overload: drive on truck'
 expect_exit 2 "$PROGRAM" missing
 expect_text err 'no such file or folder'
 
+# With standard output closed, a legal truck mustn't look as if it had been reported.
+expect_exit 3 sh -c '"$PROGRAM" truck >&-'
+expect_text err 'the report is incomplete'
+
 expect_exit 0 "$PROGRAM" --help
 expect_text out usage
