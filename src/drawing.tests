@@ -48,6 +48,14 @@ test "a deck ends at a chassis, a cab or another vehicle's overhang" {
   expect deck_of(["##=="], 0, 1) is none
 }
 
+test "another vehicle's overhang ends a deck, however high it is" {
+  height = each(2..8)
+  var lines = List.filled(height + 1, ""[..])
+  lines[0] = "    ======"
+  lines[height] = "========"
+  expect deck_of(lines, height, 0) == (0, 3)
+}
+
 test "a vehicle's own upper deck isn't in the way" {
   expect deck_of(["#=====", "#", "#====="], 2, 3) == (1, 5)
 }

@@ -22,11 +22,15 @@ const road_train = """
   cargo A: 900 kg
   """
 
+fn refusal_of(sketch: Str) -> Text {
+  _ = read_train(sketch) catch mistake { return mistake.message() }
+  "accepted"
+}
+
 // Returns why the sketch above is refused after one change.
 fn refusal(from: Str, to: Str) -> Text {
   expect road_train.count(from) == 1
-  _ = read_train(road_train.replace(from, to)) catch mistake { return mistake.message() }
-  "accepted"
+  refusal_of(road_train.replace(from, to))
 }
 
 fn cargo_spans(sketch: Str) -> List<Span> {
@@ -143,6 +147,17 @@ test "a vehicle has to stand on supports that statics can solve" {
     reason: "semi has to stand on its V and one axle group behind that",
     ..,
   }
+}
+
+test "a towed vehicle on three supports, or on two at one place, is refused" {
+  (drawing, group_count, needed) = each(
+    ("   ######\n   V\n####\nO  O  O O", 2, "its V and one axle group behind that"),
+    ("###-#####\nO O O O O", 3, "one axle group, or two with one behind the other"),
+    ("###-#####\nO O   O\n      O", 2, "one axle group, or two with one behind the other"),
+  )
+  legend = "vehicle truck: 1 t\nlimit steer: 1 t\nlimit drive: 1 t\nvehicle trailer: 1 t\n"
+    + "limit wheels: 1 t\n".repeat(group_count)
+  expect refusal_of("{drawing}\n|  8 m  |\n{legend}").ends_with("trailer has to stand on {needed}")
 }
 
 test "two supports that are measured to be at one place are refused" {
