@@ -3,7 +3,12 @@
 ## Open questions about the spec
 - May a slide put more weight off center on a dolly that already tips? Today it may, if it cures an
   overload, and the loads after it still call the dolly unstable. A dolly that's balanced is never
-  made to tip.
+  made to tip. For example, 10 t of steel is slid forward to cure its trailer's axle, which puts
+  278 kg more on a V that's 3 m behind the dolly's wheels. The alternative is to suggest no such
+  slide, and so leave some overloads with no advice until the dolly is put right.
+- Should `18.000 kg` be refused? Today it's 18 kg, so someone who writes a point between thousands
+  can get the all-clear for a load that's a thousand times heavier. `18.500 kg` is refused, as it
+  isn't whole. The alternative is to refuse three digits after the point in kg and mm.
 
 ## Rules that must always hold
 1. The axle loads, in whole kilograms, add up exactly to the vehicles plus their cargo.
@@ -32,6 +37,7 @@
   more than 0.5 m beyond the group's outer axles, or if it's negative.
 - Of the slides that cure the most overloads, the shortest is suggested, and then the lightest item.
 - A deck ends at a `#`, under an outline that stands on it, and where another vehicle overhangs it.
+  A `*` is part of a deck only if it has a `=` on each side.
 - A vehicle may have decks at several heights. Cargo can't be stacked, so draw a stack as one item.
 - Columns are counted as a terminal shows them: two for `鋼`, and none for a zero-width space.
 - Lines end in LF or CR LF. Any other line break before more text is refused, even in a comment.

@@ -53,7 +53,8 @@ overloads, so if some are left, redraw the sketch and run it again. If an item o
 the same name and position, it also says which line of the sketch the one to slide is drawn on.
 
 The exit code is 0 if all is well, 1 if the train is overloaded or unstable, 2 if the sketch can't be
-read, and 3 if the report can't be written.
+read, and 3 if the report can't be written. If it's piped to a program that has stopped reading, the
+code is 141, as for other commands.
 
 ## Drawing a sketch
 
@@ -116,14 +117,15 @@ Proved of a suggested range, whose two ends are one item going one way. At every
 
 Proved of the search:
 - It always finishes, and if any slide of one item safely cures an overload, it finds a range.
+  A slide that would take a load past a billion tonnes doesn't count as safe.
 - No safe slide is better than that range's shortest: none cures more, or as many in less distance,
   or as many in the same distance with a lighter item.
 - The range has every distance that way which safely cures as many. The loads that are worked out
   for its two ends are right.
 
 Proved of measuring, once the ticks have their positions:
-- A column's position is to scale between the ticks on either side, to the nearest millimeter, and a
-  column with a tick is measured at that tick.
+- Every column between the outer ticks gets a position. It's to scale between the ticks on either
+  side, to the nearest millimeter, and a column with a tick is measured at that tick.
 - A column is never measured to be ahead of one to its left.
 - Whenever two touching brackets both get a position, it's the same one, unless both have ticks.
 
@@ -133,9 +135,11 @@ and every vehicle stands on supports that a lever can solve.
 Only tested:
 - Reading the sketch: its numbers, the ticks' positions, the vehicles, their wheels and couplings,
   the ends of each deck and item, and what's refused. Generated trains with several scales, two
-  levels and split decks have to be read just as they were drawn.
+  levels and split decks have to be read just as they were drawn. So do trains whose frames overhang
+  one another, and names with wide or invisible characters.
 - Finding which brackets touch, where they meet, that the items' ends are put there, and that a
   measured gap is kept. Generated decks are compared with a model.
 - Printing the report, which includes asking for a slide when there's an overload. Every line is
   checked for those generated trains, and the printed slide is tried on the deck as it was drawn.
+  Among generated pallets that share a name, its words have to fit just one.
 - The exit codes, on fixed examples.
