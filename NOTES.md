@@ -6,9 +6,6 @@
   made to tip. For example, 10 t of steel is slid forward to cure its trailer's axle, which puts
   278 kg more on a V that's 3 m behind the dolly's wheels. The alternative is to suggest no such
   slide, and so leave some overloads with no advice until the dolly is put right.
-- Should `18.000 kg` be refused? Today it's 18 kg, so someone who writes a point between thousands
-  can get the all-clear for a load that's a thousand times heavier. `18.500 kg` is refused, as it
-  isn't whole. The alternative is to refuse three digits after the point in kg and mm.
 
 ## Rules that must always hold
 1. The axle loads, in whole kilograms, add up exactly to the vehicles plus their cargo.
@@ -23,6 +20,8 @@
 8. Items that I drew touching have no gap between them and never overlap, unless I measured a gap,
    which is kept.
 9. I'm never told to slide an item toward one that it touches.
+10. A weight or length in kg, cm or mm is never read as a thousandth of what I meant because I put a
+    point between its thousands.
 
 ## Other rules
 - Each vehicle's rear support is rounded to the nearest kilogram, with a half going up, and its front

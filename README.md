@@ -91,6 +91,11 @@ Every other bracket is measured at its own column.
 A dolly comes before the trailer that rests on it, even if that trailer's nose reaches ahead of it.
 Below each goes a `limit` line for each of its axle groups, also from the front.
 
+**Numbers** have nothing between their thousands, so write `18000 kg` or `18 t`. A number in kg, cm
+or mm with exactly three digits after its point, such as `18.000 kg`, is refused, since the point
+could be taken as one between thousands. Any other point is a decimal point, so `18.000 t` is 18
+tonnes, `5.000 m` is 5 meters and `7000.0 kg` is 7000 kg. Comments and names may hold such text.
+
 The truck stands on two axle groups. A semi-trailer stands on its `V` and one group. A vehicle that's
 only pulled stands on two groups, or on one, as a dolly does.
 
@@ -137,6 +142,8 @@ Only tested:
   the ends of each deck and item, and what's refused. Generated trains with several scales, two
   levels and split decks have to be read just as they were drawn. So do trains whose frames overhang
   one another, and names with wide or invisible characters.
+- Refusing a point that could be between thousands. Generated numbers, in every unit and every place
+  that takes one, have to be read as they were meant or else refused.
 - Finding which brackets touch, where they meet, that the items' ends are put there, and that a
   measured gap is kept. Generated decks are compared with a model.
 - Printing the report, which includes asking for a slide when there's an overload. Every line is

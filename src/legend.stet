@@ -2,7 +2,7 @@
 import unicode
 import ./mistakes { Place }
 import ./screen { visible }
-import ./units { Weight, parse_weight }
+import ./units { UnclearPoint, Weight, parse_weight }
 
 pub data Label { place: Place, name: Text, weight: Weight }
 
@@ -24,7 +24,14 @@ pub fn read_label(text: Str, place: Place) -> Label {
     fail place.mistake("expected a name, a colon and a weight, as in hay: 900 kg")
   }
 
-  weight = parse_weight(unicode.trim(text[before.size + 1..])) else fail place.mistake(
+  found = parse_weight(unicode.trim(text[before.size + 1..])) catch UnclearPoint(_) {
+    fail place.mistake(
+      "the point could be taken as one between thousands, "
+        + "so write whole kilograms with no point, as in 18000 kg or 18 kg"
+    )
+  }
+
+  weight = found else fail place.mistake(
     "expected a weight such as 9500 kg or 9.5 t, in whole kilograms up to a million tonnes"
   )
   Label { place, name, weight }

@@ -36,6 +36,9 @@ test "a line that can't be read is refused" {
   expect refusal([each("vehicle", "vehicle truck 9 t", "vehicle : 9 t")])
     .starts_with("line 1, column 1: expected a name, a colon and a weight")
   expect refusal(["", "  cargo A: 12 500 kg"]).starts_with("line 2, column 3: expected a weight")
+  expect refusal(["cargo A: 12.500 kg"])
+    == "line 1, column 1: the point could be taken as one between thousands, "
+      + "so write whole kilograms with no point, as in 18000 kg or 18 kg"
   expect refusal(["limit steer: 6 t"]) == "line 1, column 1: a limit goes below its vehicle's line"
   expect refusal(["cargo A: 1 t", "cargo A: 2 t"]) == "line 2, column 1: A already has a cargo line"
 }

@@ -1,7 +1,7 @@
 // Reads dimension lines, such as `|<-- 3.8 m -->|<- 9 m ->|`, and turns columns into positions.
 import unicode
 import ./mistakes { Mistake, Place }
-import ./units { Length, max_millimeters, parse_length }
+import ./units { Length, UnclearPoint, max_millimeters, parse_length }
 
 part proofs/ruler
 
@@ -33,7 +33,14 @@ pub fn read_dimensions(line: Str, row: Int) -> List<Dimension> {
     column += unicode.display_width(between) + 1
     if between.is_blank() { continue }
     if rest is none { fail place.mistake("this dimension needs a | at its end") }
-    length = parse_length(between.trim_chars(arrow_parts))
+    found = parse_length(between.trim_chars(arrow_parts)) catch UnclearPoint(_) {
+      fail place.mistake(
+        "the point could be taken as one between thousands, "
+          + "so write whole centimeters or millimeters with no point, as in 1200 cm or 12 mm"
+      )
+    }
+
+    length = found
       else fail place.mistake("expected a length such as 3.8 m, in whole millimeters up to 10 km")
     dimensions.push(Dimension { place, last: column, length })
   }

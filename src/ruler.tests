@@ -48,6 +48,9 @@ test "a sketch may be exactly 10 km long" {
 test "a dimension that's missing or unreadable is refused" {
   expect refusal([]).contains("no dimension line")
   expect refusal(["|1m|<--->|"]).starts_with("line 1, column 4: expected a length")
+  expect refusal(["|1m|<- 2.500 cm ->|"])
+    == "line 1, column 4: the point could be taken as one between thousands, "
+      + "so write whole centimeters or millimeters with no point, as in 1200 cm or 12 mm"
   expect refusal(["|1m|<- 2 m"]) == "line 1, column 4: this dimension needs a | at its end"
 }
 

@@ -9,6 +9,9 @@ pub type Weight = Int where 0 <= it <= max_kilograms
 // Positions are measured from the front, so they're lengths too.
 pub type Length = Int where 0 <= it <= max_millimeters
 
+// Many dockets put a point between thousands, so "18.000 kg" may be 18 kg or 18000 kg.
+pub data UnclearPoint {}
+
 // Reads a weight such as "9500 kg" or "9.5t".
 pub fn parse_weight(text: Str) -> Weight? {
   if text.strip_suffix("kg") is some(number) { return Weight.of(try scaled(number, 0)) }
@@ -23,10 +26,15 @@ pub fn parse_length(text: Str) -> Length? {
 }
 
 // Returns a decimal number times 10^places, or none if that isn't whole. Commas are refused, since
-// "9,500 t" means different things in different countries.
+// "9,500 t" means different things in different countries. It fails for three digits after the
+// point, except in t and m, where they're the usual way to give kilograms and millimeters.
 fn scaled(number: Str, places: Size) -> Int? {
   (whole, after_point) = number.trim().cut('.')
   var fraction = after_point else ""
+  if places < 3 and fraction.size == 3 and (whole + fraction).bytes.all(c => c.is_digit()) {
+    fail UnclearPoint {}
+  }
+
   while fraction.strip_suffix("0") is some(shorter) { fraction = shorter }
   if whole.is_empty() or fraction.size > places { return none }
   Int.of(try "{whole}{fraction.pad_end(places, '0')}".parse_digits(10))
