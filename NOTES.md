@@ -1,12 +1,5 @@
 # Notes
 
-## Open questions about the spec
-- May a slide put more weight off center on a dolly that already tips? Today it may, if it cures an
-  overload, and the loads after it still call the dolly unstable. A dolly that's balanced is never
-  made to tip. For example, 10 t of steel is slid forward to cure its trailer's axle, which puts
-  278 kg more on a V that's 3 m behind the dolly's wheels. The alternative is to suggest no such
-  slide, and so leave some overloads with no advice until the dolly is put right.
-
 ## Rules that must always hold
 1. The axle loads, in whole kilograms, add up exactly to the vehicles plus their cargo.
 2. A coupling marked as pulling only transfers no weight.
@@ -22,6 +15,7 @@
 9. I'm never told to slide an item toward one that it touches.
 10. A weight or length in kg, cm or mm is never read as a thousandth of what I meant because I put a
     point between its thousands.
+11. While a dolly tips, I never get the all-clear, before or after a suggested slide.
 
 ## Other rules
 - Each vehicle's rear support is rounded to the nearest kilogram, with a half going up, and its front
@@ -34,6 +28,8 @@
 - A vehicle on one axle group behind a pulling-only coupling (a dolly) can't be balanced by a
   lever. Its group takes all of its weight, and it's reported as tipping if that weight is centered
   more than 0.5 m beyond the group's outer axles, or if it's negative.
+- A slide may put more weight off center on a dolly that already tips, since that dolly has to be
+  put right anyway. The report after the slide goes on calling it unstable, as long as it tips.
 - Of the slides that cure the most overloads, the shortest is suggested, and then the lightest item.
 - A deck ends at a `#`, under an outline that stands on it, and where another vehicle overhangs it.
   A `*` is part of a deck only if it has a `=` on each side.

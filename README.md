@@ -149,4 +149,6 @@ Only tested:
 - Printing the report, which includes asking for a slide when there's an overload. Every line is
   checked for those generated trains, and the printed slide is tried on the deck as it was drawn.
   Among generated pallets that share a name, its words have to fit just one.
+- That the printed report calls a dolly unstable, and gives no all-clear, whenever it tips as drawn
+  or after the shortest slide. Generated dollies are checked against their printed loads.
 - The exit codes, on fixed examples.

@@ -177,6 +177,58 @@ fn expect_report(sketch: Str, exit_code: u8, stdout: Str) {
   })
 }
 
+test "a slide may add to a dolly that tips, which is still called unstable" with scenarios {
+  sketch = """
+     ___                            [steel: 10 t]
+    /_| |                      ====================
+    #####*#######               V
+       O      O #-----###########
+                       O                     O-O
+    |1m|<-4m->|<-3m--->|<-3m--->|<---- 6 m -->|2m-|
+    vehicle truck: 7 t
+      limit steer: 7 t
+      limit drive: 13 t
+    vehicle dolly: 2 t
+      limit axle: 10 t
+    vehicle trailer: 4 t
+      limit tandem: 9500 kg
+    """
+  stdout = """
+    Cargo  On           From        To    Weight
+    steel  trailer  12.714 m  18.000 m  10000 kg
+
+    Coupling                             At  Passes on
+    dolly is only pulled by truck                 0 kg
+    trailer rests on dolly         11.000 m    4183 kg
+
+    Vehicle  Axle group        At      Load     Limit
+    truck    steer        1.000 m   5000 kg   7000 kg  2000 kg to spare
+    truck    drive        5.000 m   2000 kg  13000 kg  11000 kg to spare
+    dolly    axle         8.000 m   6183 kg  10000 kg  3817 kg to spare
+    trailer  tandem      17.000 m   9817 kg   9500 kg  OVER by 317 kg
+    Total                          23000 kg
+
+    Vehicles 13000 kg + cargo 10000 kg = 23000 kg
+
+    Unstable: dolly isn't balanced over its only axle group.
+    Overload: tandem on trailer is 317 kg over.
+
+    Slide steel (now at 12.714 m on trailer) forward by between 0.190 m and 2.047 m.
+    After sliding it 0.190 m:
+
+    Vehicle  Axle group        At      Load     Limit
+    truck    steer        1.000 m   5000 kg   7000 kg  2000 kg to spare
+    truck    drive        5.000 m   2000 kg  13000 kg  11000 kg to spare
+    dolly    axle         8.000 m   6500 kg  10000 kg  3500 kg to spare
+    trailer  tandem      17.000 m   9500 kg   9500 kg  0 kg to spare
+    Total                          23000 kg
+
+    Unstable: dolly isn't balanced over its only axle group.
+
+    """
+  expect_report(sketch, 1, stdout)
+}
+
 test "items that touch meet halfway, and neither is slid into the other" with scenarios {
   sketch = """
      ___      [hay: 2 t][steel: 8 t]

@@ -288,3 +288,46 @@ test "the advice fits just one pallet in the drawing" (decks: [[Pallet; 6]; 3]) 
 
   expect fitting == [pallets[found.shortest.slide.item]]
 }
+
+type Tonnes = Int where 1 <= it <= 20
+type Excess = Int where -500 <= it <= 2000
+
+// A column is 500 mm. The dolly's wheels are in column 10, and its trailer's are in column 30.
+fn draw_dolly(star: Int, kingpin: Int, tare: Tonnes, steel: Tonnes) -> Text {
+  """
+    {" ".repeat(27)}[S]
+    {" ".repeat(7)}{"=".repeat(26)}
+    {" ".repeat(kingpin)}V
+    #####-{"#".repeat(star - 6)}*{"#".repeat(14 - star)}
+    O   O     O                   O
+    |<------------ 16 m ----------->|
+    vehicle truck: 7 t
+    limit steer: 90 t
+    limit drive: 90 t
+    vehicle dolly: {tare} t
+    limit axle: 90 t
+    vehicle trailer: 4 t
+    limit tandem: 90 t
+    cargo S: {steel} t
+    """
+}
+
+// This takes the dolly's balance from the load that's printed for its axle, and from nothing else
+// that the program worked out.
+test "a dolly that tips never gets the all-clear" (tare: Tonnes, steel: Tonnes, excess: Excess) {
+  (star, kingpin) = (each(6, 8, 10, 13), each(7, 10, 12, 14))
+  var train = read_train(draw_dolly(star, kingpin, tare, steel))
+  train.vehicles[2].groups[0].limit = max(loads_of(train)[2].axles[0] - excess, 0)
+  Report { text, is_all_clear } = report(train, loads_of(train))
+
+  for part in text.split_text("After sliding") {
+    row = part.lines().first_where(line => line.starts_with("dolly    axle"))
+    load = row?.words().get(4)?.to_int() else panic("the fifth word is the load")
+    moment = 1000 * tare * (star - 10) + (load - 1000 * tare) * (kingpin - 10)
+    tips = moment.abs() > load  // Its weight is centered over a column from its wheels.
+    expect part.contains("Unstable: dolly isn't balanced") == tips
+    if tips {
+      expect not is_all_clear and not part.contains("within its limit")
+    }
+  }
+}
