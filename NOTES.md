@@ -1,5 +1,13 @@
 # Notes
 
+## Open questions about the spec
+- Does rule 11 reach to the far end of a suggested range? The report after a slide is for the
+  shortest distance, which it names. If that happens to balance a dolly that tipped forward, it says
+  "Every axle group is within its limit", though a longer slide in the range may tip the dolly
+  backward. src/report.tests has one whose range is 0.713 m to 5.106 m, and which tips at 5.106 m.
+  The range is left whole, as a slide may add to a dolly that already tips. I'd end it where the
+  dolly would tip again, which would change the advice for those sketches alone.
+
 ## Rules that must always hold
 1. The axle loads, in whole kilograms, add up exactly to the vehicles plus their cargo.
 2. A coupling marked as pulling only transfers no weight.

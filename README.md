@@ -52,6 +52,9 @@ It ends with the loads after the shortest of those slides. It picks the slide th
 overloads, so if some are left, redraw the sketch and run it again. If an item on another deck has
 the same name and position, it also says which line of the sketch the one to slide is drawn on.
 
+If a dolly tips as drawn, the shortest slide may balance it while a longer one doesn't. So if you
+slide the item any farther, redraw the sketch and run it again.
+
 The exit code is 0 if all is well, 1 if the train is overloaded or unstable, 2 if the sketch can't be
 read, and 3 if the report can't be written. If it's piped to a program that has stopped reading, the
 code is 141, as for other commands.
@@ -118,7 +121,7 @@ Proved of a suggested range, whose two ends are one item going one way. At every
 - The item stays on its deck and clear of other cargo, all the way.
 - It doesn't move toward an item that was measured to be right against it.
 - The same number of overloads is cured, at least one. No new one is created, and none gets worse.
-- No axle group or coupling starts to lift, or lifts more, and no vehicle starts to tip.
+- No axle group or coupling starts to lift, or lifts more, and no vehicle tips unless it did as drawn.
 
 Proved of the search:
 - It always finishes, and if any slide of one item safely cures an overload, it finds a range.

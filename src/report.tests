@@ -289,6 +289,33 @@ test "the advice fits just one pallet in the drawing" (decks: [[Pallet; 6]; 3]) 
   expect fitting == [pallets[found.shortest.slide.item]]
 }
 
+// NOTES.md asks the owner about this case.
+test "the verdict after a slide is for its shortest distance alone" {
+  sketch = """
+     ___                                  [steel: 10 t]
+    /_| |                      ========================
+    #####*#######               V
+       O      O #-----*##########
+                           O                    O-O
+    |1m|<-4m->|<-3m-->|2m  |2m  |<----- 8 m ---->| 2m |
+    vehicle truck: 7 t
+      limit steer: 7 t
+      limit drive: 13 t
+    vehicle dolly: 3500 kg
+      limit axle: 20 t
+    vehicle trailer: 2 t
+      limit tandem: 9500 kg
+    """
+  printed = report_on(sketch)
+  expect printed.contains("Unstable: dolly isn't balanced")
+  expect printed.contains("forward by between 0.713 m and 5.106 m.\nAfter sliding it 0.713 m:\n")
+  expect printed.ends_with("Every axle group is within its limit.\n")
+
+  moved = follow_advice(read_train(sketch), Slide { vehicle: 2, item: 0, offset: -5106 })
+  farthest = report(moved, loads_of(moved))
+  expect farthest.text.contains("Unstable: dolly isn't balanced") and not farthest.is_all_clear
+}
+
 type Tonnes = Int where 1 <= it <= 20
 type Excess = Int where -500 <= it <= 2000
 
