@@ -1,12 +1,7 @@
 # Notes
 
 ## Open questions about the spec
-- Does rule 11 reach to the far end of a suggested range? The report after a slide is for the
-  shortest distance, which it names. If that happens to balance a dolly that tipped forward, it says
-  "Every axle group is within its limit", though a longer slide in the range may tip the dolly
-  backward. src/report.tests has one whose range is 0.713 m to 5.106 m, and which tips at 5.106 m.
-  The range is left whole, as a slide may add to a dolly that already tips. I'd end it where the
-  dolly would tip again, which would change the advice for those sketches alone.
+None.
 
 ## Rules that must always hold
 1. The axle loads, in whole kilograms, add up exactly to the vehicles plus their cargo.
@@ -15,15 +10,20 @@
 4. A suggested move keeps the item on its deck and clear of other cargo all the way, so it never
    passes another item.
 5. A suggested move cures an overload, creates no new one, and makes none worse.
-6. If sliding one item can safely cure an overload, I'm told how.
+6. If sliding one item that isn't fixed can safely cure an overload, I'm told how.
 7. Nothing that I drew or listed is silently left out: a sketch that can't be read is refused, with
    the place and the reason.
 8. Items that I drew touching have no gap between them and never overlap, unless I measured a gap,
    which is kept.
-9. I'm never told to slide an item toward one that it touches.
+9. I'm never told to slide an item toward one that it touches, unless both are in the row that slides.
 10. A weight or length in kg, cm or mm is never read as a thousandth of what I meant because I put a
     point between its thousands.
-11. While a dolly tips, I never get the all-clear, before or after a suggested slide.
+11. While a dolly tips, I never get the all-clear, before or after a suggested slide or a plan.
+12. If I follow a plan in order, every item stays on its deck and clear of other cargo all the way, no
+    step creates an overload or makes one worse, and I end with just the positions and loads that it
+    printed.
+13. A plan never stops while a safe slide of some row would cure an overload.
+14. I'm never told to move fixed cargo.
 
 ## Other rules
 - Each vehicle's rear support is rounded to the nearest kilogram, with a half going up, and its front
@@ -38,7 +38,12 @@
   more than 0.5 m beyond the group's outer axles, or if it's negative.
 - A slide may put more weight off center on a dolly that already tips, since that dolly has to be
   put right anyway. The report after the slide goes on calling it unstable, as long as it tips.
+- Where the shortest slide balances a dolly that tipped as drawn, the range stops at the last
+  millimeter at which it's still balanced. Once a step of a plan balances one, no later step tips it.
 - Of the slides that cure the most overloads, the shortest is suggested, and then the lightest item.
+- A row is on one deck, so it never reaches past a `#` or an outline. Fixed cargo on another level
+  doesn't break a row.
+- A `fixed` line has just a name. `fixed crane: 3 t` is refused, since no item has that name.
 - A deck ends at a `#`, under an outline that stands on it, and where another vehicle overhangs it.
   A `*` is part of a deck only if it has a `=` on each side.
 - A vehicle may have decks at several heights. Cargo can't be stacked, so draw a stack as one item.
