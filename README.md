@@ -94,6 +94,11 @@ Every other bracket is measured at its own column.
 A dolly comes before the trailer that rests on it, even if that trailer's nose reaches ahead of it.
 Below each goes a `limit` line for each of its axle groups, also from the front.
 
+**Fixed cargo** has a line such as `fixed crane`, which may go anywhere that a `cargo` line may. It
+fixes every item of that name, on every vehicle. A fixed item still weighs and is still in the way,
+but it's never slid, and the cargo table has `fixed` after its weight. A `fixed` line is refused if
+it has no name, repeats another, or names no item in the drawing.
+
 **Numbers** have nothing between their thousands, so write `18000 kg` or `18 t`. A number in kg, cm
 or mm with exactly three digits after its point, such as `18.000 kg`, is refused, since the point
 could be taken as one between thousands. Any other point is a decimal point, so `18.000 t` is 18

@@ -95,8 +95,9 @@ type Gap = Int where 0 <= it <= 12
 type Kilograms = Int where 0 <= it <= 60
 type Slack = Int where -12 <= it <= 20
 type Kind = semi | dolly | dog
+type Hold = loose | strapped | wedged | bolted  // Only the last is fixed, so most cargo can move.
 type ParcelLength = Int where 1 <= it <= 12
-data Parcel { gap: Gap, length: ParcelLength, weight: Kilograms }
+data Parcel { gap: Gap, length: ParcelLength, weight: Kilograms, hold: Hold }
 
 data Plan {
   kind: Kind,
@@ -121,6 +122,7 @@ fn load_deck(parcels: [Parcel], level: Int, start: Int, step: Int) -> List<Item>
       weight: parcel.weight,
       span: Span { from, to: end },
       deck: floor,
+      is_fixed: parcel.hold is :bolted,
     })
   }
 
@@ -176,7 +178,7 @@ fn model_slides(train: Train, at: Size, index: Size, step: Int) -> List<(Int, In
         and other.span.from < to
     }
 
-    if not is_on_deck or is_blocked { return found }
+    if pushed.is_fixed or not is_on_deck or is_blocked { return found }
 
     moved.vehicles[at].cargo[index].span = Span { from, to }
     after = weigh(moved) else panic("these loads are in range")

@@ -12,14 +12,18 @@ pub data ListedVehicle { label: Label, limits: List<Label> }
 pub data Legend {
   vehicles: List<ListedVehicle> = [],
   cargo: Map<Text, Label> = Map(),  // These are for items drawn too short to hold their weight.
+  fixed: Map<Text, Place> = Map(),  // Each name that's fixed, and where its line is.
 }
 
-type Keyword = vehicle | limit | cargo
+type Keyword = vehicle | limit | cargo | fixed
+
+// A name has to match the one in the drawing, which has nothing invisible in it.
+fn read_name(text: Str) -> Text { unicode.trim(visible(text)) }
 
 // Reads `NAME: WEIGHT`. Without the colon, "pallet 2 500 kg" could be read in two ways.
 pub fn read_label(text: Str, place: Place) -> Label {
   (before, after) = text.cut(':')
-  name: Text = unicode.trim(visible(before))  // It has to match the name in the drawing.
+  name = read_name(before)
   if name.is_empty() or after is none {
     fail place.mistake("expected a name, a colon and a weight, as in hay: 900 kg")
   }
@@ -43,16 +47,27 @@ pub fn Legend.read_line(edit self, line: Str, row: Int) -> Bool {
   (word, rest) = text.cut(' ')
   keyword = Keyword.from_name(word) else return false
   place = Place { row, column: line.size - text.size }
-  label = read_label(rest else "", place)
+  details = rest else ""
   match keyword {
-    :vehicle => @vehicles.push(ListedVehicle { label, limits: [] })
+    :vehicle => @vehicles.push(ListedVehicle { label: read_label(details, place), limits: [] })
     :limit => {
+      label = read_label(details, place)
       if @vehicles.is_empty() { fail place.mistake("a limit goes below its vehicle's line") }
       @vehicles[@vehicles.size - 1].limits.push(label)
     }
     :cargo => {
+      label = read_label(details, place)
       if @cargo.has(label.name) { fail place.mistake("{label.name} already has a cargo line") }
       @cargo[label.name] = label
+    }
+    :fixed => {
+      name = read_name(details)
+      if name.is_empty() {
+        fail place.mistake("expected an item's name, as in fixed crane")
+      }
+
+      if @fixed.has(name) { fail place.mistake("{name} already has a fixed line") }
+      @fixed[name] = place
     }
   }
 

@@ -42,3 +42,11 @@ test "a line that can't be read is refused" {
   expect refusal(["limit steer: 6 t"]) == "line 1, column 1: a limit goes below its vehicle's line"
   expect refusal(["cargo A: 1 t", "cargo A: 2 t"]) == "line 2, column 1: A already has a cargo line"
 }
+
+test "a fixed line has to have a name of its own" {
+  expect refusal(["", each("  fixed", "  fixed  ", "  fixed \u{200b}")])
+    == "line 2, column 3: expected an item's name, as in fixed crane"
+  expect refusal(["fixed big crane", each("fixed big crane", "fixed  big cra\u{200b}ne ")])
+    == "line 2, column 1: big crane already has a fixed line"
+  expect refusal(["fixed A", "cargo A: 1 t", "fixed B"]) == "accepted"
+}

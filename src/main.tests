@@ -619,3 +619,52 @@ test "a reader that goes away ends the tool with 141" with scenarios {
     expect process.wait_for_exit(1m) == 141
   })
 }
+
+const fixed_press = """
+     ___
+    /_| |    [drum: 2 t]    [press: 6 t]
+    #####*===================================
+       O                          O-O
+    |1m|<---------- 5.6 m -------->|<- 2 m->|
+  vehicle truck: 7 t
+    limit steer: 7700 kg
+    limit drive: 13 t
+  fixed press
+
+  """
+
+test "fixed cargo is marked, and the best of the rest is slid" with scenarios {
+  stdout = """
+    Cargo  On        From       To   Weight
+    drum   truck  2.200 m  4.200 m  2000 kg
+    press  truck  5.200 m  7.489 m  6000 kg  fixed
+
+    Vehicle  Axle group       At      Load     Limit
+    truck    steer       1.000 m   7988 kg   7700 kg  OVER by 288 kg
+    truck    drive       6.600 m   7012 kg  13000 kg  5988 kg to spare
+    Total                         15000 kg
+
+    Vehicles 7000 kg + cargo 8000 kg = 15000 kg
+
+    Overload: steer on truck is 288 kg over.
+
+    Slide drum (now at 2.200 m on truck) back by between 0.806 m and 1.000 m.
+    After sliding it 0.806 m:
+
+    Vehicle  Axle group       At      Load     Limit
+    truck    steer       1.000 m   7700 kg   7700 kg  0 kg to spare
+    truck    drive       6.600 m   7300 kg  13000 kg  5700 kg to spare
+    Total                         15000 kg
+
+    Every axle group is within its limit.
+
+    """
+  expect_report(fixed_press, 1, stdout)
+}
+
+test "a fixed line that names nothing in the drawing is refused" with scenarios {
+  with_tool(() => {
+    expect run_command("", input: fixed_press.replace("fixed press", "fixed lathe"))
+      == refusal("line 9, column 1: the drawing has no item named lathe")
+  })
+}

@@ -35,7 +35,15 @@ fn cargo_table(train: Train) -> Text {
   for vehicle in train.vehicles {
     for item in vehicle.cargo {
       span = item.span
-      rows.push([item.name, vehicle.name, meters(span.from), meters(span.to), "{item.weight} kg"])
+      var row: List<Text> = [
+        item.name,
+        vehicle.name,
+        meters(span.from),
+        meters(span.to),
+        "{item.weight} kg",
+      ]
+      if item.is_fixed { row.push("fixed") }
+      rows.push(row)
     }
   }
 

@@ -94,8 +94,9 @@ fn expected_measurements(train: Train) -> List<Text> {
   var items = List<Text>(), couplings = List<Text>()
   bearings = loads_of(train)
   for at, vehicle in train.vehicles {
-    for Item { name, weight, span, .. } in vehicle.cargo {
-      items.push("{name} v{at} {in_meters(span.from)} {in_meters(span.to)} {weight} kg")
+    for Item { name, weight, span, is_fixed, .. } in vehicle.cargo {
+      remark = if is_fixed { " fixed" } else { "" }
+      items.push("{name} v{at} {in_meters(span.from)} {in_meters(span.to)} {weight} kg{remark}")
     }
 
     match vehicle.coupling {
@@ -181,7 +182,8 @@ fn read_advice(line: Str, train: Train) -> (Slide, Slide)? {
 // Does as the report says, and expects that to help and to do no harm.
 fn follow_advice(train: Train, slide: Slide) -> Train {
   cargo = train.vehicles[slide.vehicle].cargo
-  Item { span, deck, .. } = cargo[slide.item]
+  Item { span, deck, is_fixed, .. } = cargo[slide.item]
+  expect not is_fixed
   end = Span { from: span.from + slide.offset, to: span.to + slide.offset }
   expect deck.span.from <= end.from and end.to <= deck.span.to
   for at, other in cargo {

@@ -37,6 +37,7 @@ pub fn read_train(text: Str) -> Train {
   findings[0].coupling = :leading
   for part in sketch.drawing.parts { sketch.attach(part, edit findings) }
   sketch.check_listed_cargo()
+  sketch.check_fixed_cargo(findings)
 
   var vehicles = List<Vehicle>()
   for at, found in findings {
@@ -173,6 +174,7 @@ fn Sketch.item(self, part: Part) -> Item {
       weight: label.weight,
       span,
       deck: Deck { level: deck.place.row, span: @span(deck.place, deck.last) },
+      is_fixed: @legend.fixed.has(label.name),
     }
   }
 
@@ -190,6 +192,18 @@ fn Sketch.check_listed_cargo(self) {
 
   for name, label in @legend.cargo {
     if not drawn.has(name) { fail label.place.mistake("the drawing has no [{name}]") }
+  }
+}
+
+// A misspelled name would leave the real item free to be slid.
+fn Sketch.check_fixed_cargo(self, findings: [Findings]) {
+  var drawn = Set<Text>()
+  for found in findings {
+    for item in found.cargo { drawn.add(item.name) }
+  }
+
+  for name, place in @legend.fixed {
+    if not drawn.has(name) { fail place.mistake("the drawing has no item named {name}") }
   }
 }
 

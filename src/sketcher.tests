@@ -14,6 +14,7 @@ import ./train { AxleGroup, Coupling, Deck, Item, Span, Train, Vehicle }
 import ./units { Weight, max_kilograms }
 
 type Kind = semi | dolly | dog
+type Hold = loose | strapped | wedged | bolted  // Only the last is fixed, so most cargo can move.
 type Divider = absent | chassis | outline
 
 table Wheels | symbol: Str {
@@ -28,7 +29,7 @@ type Columns = Int where 0 <= it <= 19
 type Kilograms = Int where 0 <= it <= 9000
 type Slack = Int where -400 <= it <= 3000
 
-data Parcel { blanks: Blanks, is_long: Bool, weight: Kilograms }
+data Parcel { blanks: Blanks, is_long: Bool, weight: Kilograms, hold: Hold }
 data Level { bays: [[Parcel?; 3]; 2], divider: Divider }
 data GroupPlan { wheels: Wheels, indent: Columns, slack: Slack }
 
@@ -98,9 +99,9 @@ fn Canvas.draw_level(edit self, level: Level, row: Size, start: Int) -> List<Ite
       column += parcel.blanks
       @paint(row - 1, column, symbols)
       deck = Deck { level: row, span: floor }
-      drawn.push(
-        (Item { name, weight: parcel.weight, span: floor, deck }, column, column + symbols.size - 1)
-      )
+      is_fixed = parcel.hold is :bolted
+      item = Item { name, weight: parcel.weight, span: floor, deck, is_fixed }
+      drawn.push((item, column, column + symbols.size - 1))
       column += symbols.size
     }
   }
@@ -174,7 +175,10 @@ fn legend_of(vehicles: [Vehicle]) -> Text {
   for vehicle in vehicles {
     legend += "vehicle {vehicle.name}: {vehicle.tare} kg\n"
     for group in vehicle.groups { legend += "limit {group.name}: {group.limit} kg\n" }
-    for item in vehicle.cargo { legend += "cargo {item.name}: {item.weight} kg\n" }
+    for item in vehicle.cargo {
+      legend += "cargo {item.name}: {item.weight} kg\n"
+      if item.is_fixed { legend += "fixed {item.name}\n" }
+    }
   }
 
   legend

@@ -13,17 +13,20 @@ pub data Slide { vehicle: Size, item: Size, offset: Int }
 
 pub data Outcome { slide: Slide, moved: Train, bearings: List<Bearing> }
 
-// All of the deck that the item sweeps over is its own, and is free of other cargo.
+// The item isn't fixed. All of the deck that it sweeps over is its own, and is free of other cargo.
 spec fn has_clear_path(cargo: [Item], index: Int, offset: Int) -> Bool {
   item = cargo[index]
   from = item.span.from + min(offset, 0)
   to = item.span.to + max(offset, 0)
-  item.deck.span.from <= from and to <= item.deck.span.to and every at, other in cargo {
-    at == index
-      or other.deck.level != item.deck.level
-      or other.span.to <= from
-      or to <= other.span.from
-  }
+  not item.is_fixed
+    and item.deck.span.from <= from
+    and to <= item.deck.span.to
+    and every at, other in cargo {
+      at == index
+        or other.deck.level != item.deck.level
+        or other.span.to <= from
+        or to <= other.span.from
+    }
 }
 
 spec fn differs_only_by(slide: Slide, train: Train, moved: Train) -> Bool {
@@ -113,7 +116,7 @@ pub spec fn Slide.is_part_of(self, whole: Slide) -> Bool {
   @vehicle == whole.vehicle and @item == whole.item and is_between(0, @offset, whole.offset)
 }
 
-// Returns where an item would end up, unless it would leave its deck or hit something on the way.
+// Returns where an item would end up, unless it's fixed, or would leave its deck or hit something.
 fn destination(cargo: [Item], index: Size, offset: Int) -> Span? {
   require index < cargo.size
   claim (result is not none) == has_clear_path(cargo, index, offset)
@@ -121,7 +124,8 @@ fn destination(cargo: [Item], index: Size, offset: Int) -> Span? {
     end.from == cargo[index].span.from + offset and end.to == cargo[index].span.to + offset
   }
 
-  Item { span, deck, .. } = cargo[index]
+  Item { span, deck, is_fixed, .. } = cargo[index]
+  if is_fixed { return none }
   if min(offset, 0) < deck.span.from - span.from or max(offset, 0) > deck.span.to - span.to {
     return none
   }

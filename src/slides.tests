@@ -27,6 +27,14 @@ test "an item may touch other cargo, but not overlap it or jump over it" {
   expect may_slide([truck(cargo)], 0, offset) == is_allowed
 }
 
+test "fixed cargo never slides, and is still in the way" {
+  (loose, bolted) =
+    (item(100, 3000, 4000, deck), Item { ..item(100, 5000, 6000, deck), is_fixed: true })
+  expect not may_slide([truck([bolted, loose])], 0, each(-1, 1))
+  expect may_slide([truck([loose, bolted])], 0, 1000)
+  expect not may_slide([truck([loose, bolted])], 0, 1001)
+}
+
 test "cargo on another level isn't in the way" {
   upstairs = Deck { level: 1, span: Span { from: 1000, to: 9000 } }
   cargo = [item(100, 3000, 4000, deck), Item { ..item(100, 5000, 6000, deck), deck: upstairs }]

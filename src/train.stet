@@ -12,7 +12,13 @@ pub data Deck { level: Int, span: Span }
 
 // An item's weight acts at the middle of its span. It has to have a length, or two items could be
 // at one point, and neither would be in the other's way.
-pub data Item { name: Text, weight: Weight, span: Span, deck: Deck } where span.from < span.to
+pub data Item {
+  name: Text,
+  weight: Weight,
+  span: Span,
+  deck: Deck,
+  is_fixed: Bool = false,  // It's bolted or chained down, so it's never slid.
+} where span.from < span.to
 
 // How a vehicle is joined to the one ahead of it.
 pub type Coupling =
