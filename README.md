@@ -52,8 +52,8 @@ It ends with the loads after the shortest of those slides. It picks the slide th
 overloads, so if some are left, redraw the sketch and run it again. If an item on another deck has
 the same name and position, it also says which line of the sketch the one to slide is drawn on.
 
-If a dolly tips as drawn, the shortest slide may balance it while a longer one doesn't. So if you
-slide the item any farther, redraw the sketch and run it again.
+If a dolly tips as drawn and the shortest slide balances it, the range stops at the last millimeter
+at which it's still balanced.
 
 The exit code is 0 if all is well, 1 if the train is overloaded or unstable, 2 if the sketch can't be
 read, and 3 if the report can't be written. If it's piped to a program that has stopped reading, the

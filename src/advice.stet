@@ -155,26 +155,12 @@ fn Suggestion.rank(self, train: Train) -> (Int, Int, Int) {
   (-@cure_count, slide.offset.abs(), train.vehicles[slide.vehicle].cargo[slide.item].weight)
 }
 
-// Returns none if no slide safely cures an overload. `before` has the loads as they are now.
-pub fn suggest(train: Train, before: [Bearing]) -> Suggestion? {
+fn best_slide(train: Train, before: [Bearing]) -> Suggestion? {
   proved require are_loads_of(train, before)
-  claim if result is some(found) {
-    is_good(found.shortest, train, before) and is_good(found.farthest, train, before)
-  }
-
-  claim if result is some(found) {
-    is_good_throughout(found, train) and is_whole_range(found, train)
-  }
-
-  // If any slide of any item safely cures an overload, one is suggested, and none is better.
+  claim if result is some(found) { is_sound(found, train, before) }
   claim every slide: Slide { is_matched(train, slide, result) }
   claim never panics
   claim terminates
-
-  claim if result is some(found) {
-    not pushes_a_neighbor(found.shortest.slide, train)
-      and not pushes_a_neighbor(found.farthest.slide, train)
-  }
 
   proof only_moving_cures(train)
   var best: Suggestion? = none
@@ -196,4 +182,78 @@ pub fn suggest(train: Train, before: [Bearing]) -> Suggestion? {
   }
 
   best
+}
+
+fn starts_to_tip(train: Train, before: [Bearing], shorter: Outcome, longer: Outcome) -> Bool {
+  proved require is_safe(shorter, train, before), is_safe(longer, train, before)
+  claim result == not keeps_balance(train, shorter.slide, longer.slide)
+
+  any at in 0..train.vehicles.size { longer.bearings[at].tips and not shorter.bearings[at].tips }
+}
+
+// The shortest slide may balance a dolly that tips as drawn, and a longer one tip it the other way.
+// Returns the last slide of the range that doesn't.
+fn farthest_in_balance(train: Train, before: [Bearing], found: Suggestion) -> Outcome {
+  proved require are_loads_of(train, before), is_sound(found, train, before)
+  claim never panics
+  claim terminates
+  claim is_good(result, train, before)
+  claim found.shortest.slide.is_part_of(result.slide)
+    and result.slide.is_part_of(found.farthest.slide)
+  claim every slide: Slide {
+    if found.shortest.slide.is_part_of(slide) and slide.is_part_of(found.farthest.slide) {
+      slide.is_part_of(result.slide) == keeps_balance(train, found.shortest.slide, slide)
+    }
+  }
+
+  Suggestion { shortest, farthest, .. } = found
+  if not starts_to_tip(train, before, shortest, farthest) { return farthest }
+
+  var balanced = shortest, tipping = farthest.slide.offset
+  while (tipping - balanced.slide.offset).abs() > 1 {
+    offset = (balanced.slide.offset + tipping) / 2
+    if try_slide(train, before, Slide { ..farthest.slide, offset }) is some(outcome)
+        and not starts_to_tip(train, before, shortest, outcome) {
+      balanced = outcome
+    } else {
+      tipping = offset
+    }
+  }
+
+  balanced
+}
+
+// Returns none if no slide safely cures an overload. `before` has the loads as they are now.
+pub fn suggest(train: Train, before: [Bearing]) -> Suggestion? {
+  proved require are_loads_of(train, before)
+  claim if result is some(found) {
+    is_good(found.shortest, train, before) and is_good(found.farthest, train, before)
+  }
+
+  claim if result is some(found) {
+    is_good_throughout(found, train) and is_whole_while_balanced(found, train)
+  }
+
+  // If any slide of any item safely cures an overload, one is suggested, and none is better.
+  claim every slide: Slide { is_matched(train, slide, result) }
+  claim never panics
+  claim terminates
+
+  claim if result is some(found) {
+    not pushes_a_neighbor(found.shortest.slide, train)
+      and not pushes_a_neighbor(found.farthest.slide, train)
+  }
+
+  // A dolly that's balanced in the report after the slide is balanced all through the range.
+  claim if result is some(found) {
+    every slide: Slide {
+      if found.shortest.slide.is_part_of(slide) and slide.is_part_of(found.farthest.slide) {
+        keeps_balance(train, found.shortest.slide, slide)
+      }
+    }
+  }
+
+  found = try best_slide(train, before)
+  farthest = farthest_in_balance(train, before, found)
+  Suggestion { ..found, farthest }
 }

@@ -90,6 +90,17 @@ test "a range stops short of tipping the dolly, unless that already tips" {
     == (Slide { vehicle: 2, item: 0, offset: -100 }, farthest)
 }
 
+test "a range stops short of tipping a dolly that its shortest slide balances" {
+  // The dolly's own 1000 kg is 2 m ahead of its wheels, and its kingpin is 1.5 m behind them. It's
+  // balanced with 750 to 2500 kg on that, which has 500 kg now, and gains 1 kg for each millimeter.
+  (shortest, farthest) = each((-249, -3000), (-250, -2000), (-2000, -2000), (-2001, -3000))
+  dolly = vehicle(:pulling_only, 1000, 7000, [group(9000)])
+  cargo = [item(4000, 13_500, 14_500, (10_500, 14_500))]
+  semi = vehicle(:carrying(10_500), 0, 10_500, [group(14_500, 3500 + shortest)], cargo)
+  expect advice([truck([], 9000, 9000), dolly, semi])
+    == (Slide { vehicle: 2, item: 0, offset: shortest }, farthest)
+}
+
 // Lengths are in steps. With a step of a millimeter, the model can try every slide of many items.
 type Gap = Int where 0 <= it <= 12
 type Kilograms = Int where 0 <= it <= 60
@@ -197,6 +208,18 @@ fn model_slides(train: Train, at: Size, index: Size, step: Int) -> List<(Int, In
   }
 }
 
+fn dollies_in_balance(train: Train, slide: Slide) -> Set<Int> {
+  var moved = train, balanced = Set<Int>()
+  edit span = moved.vehicles[slide.vehicle].cargo[slide.item].span
+  span = Span { from: span.from + slide.offset, to: span.to + slide.offset }
+  bearings = weigh(moved) else panic("these loads are in range")
+  for at, bearing in bearings {
+    if not bearing.tips { balanced.add(at) }
+  }
+
+  balanced
+}
+
 fn expect_best_slide(train: Train) {
   var options = List<(Slide, Int)>()
   for at, carrier in train.vehicles {
@@ -218,11 +241,13 @@ fn expect_best_slide(train: Train) {
     return
   }
 
-  // The range that's suggested has no holes, and can't be made longer.
+  // The range that's suggested has no holes, and can't be made longer without tipping something.
+  balanced = dollies_in_balance(train, best)
   alike = options.filter(((slide, cures)) => {
     cures == most
       and Slide { ..slide, offset: slide.offset.sign() }
         == Slide { ..best, offset: best.offset.sign() }
+      and dollies_in_balance(train, slide).has_all(balanced)
   })
 
   last = alike[alike.size - 1].0.offset

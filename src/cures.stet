@@ -67,6 +67,27 @@ spec fn is_whole_range(found: Suggestion, train: Train) -> Bool {
   }
 }
 
+// Nothing tips after the longer slide, unless it does after the shorter.
+spec fn keeps_balance(train: Train, shorter: Slide, longer: Slide) -> Bool {
+  every at in 0..train.vehicles.size {
+    if statics(slid(train, longer), at).tips { statics(slid(train, shorter), at).tips }
+  }
+}
+
+// No other distance that way does as well, unless it tips a dolly that the shortest one balances.
+spec fn is_whole_while_balanced(found: Suggestion, train: Train) -> Bool {
+  (least, most) = (found.shortest.slide, found.farthest.slide)
+  every slide: Slide {
+    if slide.goes_the_way_of(most) and is_allowed(train, slide) {
+      if least.is_part_of(slide) {
+        slide.is_part_of(most) or not keeps_balance(train, least, slide)
+      } else {
+        cures(train, slide) < found.cure_count
+      }
+    }
+  }
+}
+
 spec fn weight_of(train: Train, slide: Slide) -> Int {
   train.vehicles.get(slide.vehicle)?.cargo.get(slide.item)?.weight else 0
 }

@@ -291,8 +291,7 @@ test "the advice fits just one pallet in the drawing" (decks: [[Pallet; 6]; 3]) 
   expect fitting == [pallets[found.shortest.slide.item]]
 }
 
-// NOTES.md asks the owner about this case.
-test "the verdict after a slide is for its shortest distance alone" {
+test "a range ends before a dolly that its shortest slide balances would tip again" {
   sketch = """
      ___                                  [steel: 10 t]
     /_| |                      ========================
@@ -310,12 +309,14 @@ test "the verdict after a slide is for its shortest distance alone" {
     """
   printed = report_on(sketch)
   expect printed.contains("Unstable: dolly isn't balanced")
-  expect printed.contains("forward by between 0.713 m and 5.106 m.\nAfter sliding it 0.713 m:\n")
+  expect printed.contains("forward by between 0.713 m and 3.379 m.\nAfter sliding it 0.713 m:\n")
   expect printed.ends_with("Every axle group is within its limit.\n")
 
-  moved = follow_advice(read_train(sketch), Slide { vehicle: 2, item: 0, offset: -5106 })
-  farthest = report(moved, loads_of(moved))
-  expect farthest.text.contains("Unstable: dolly isn't balanced") and not farthest.is_all_clear
+  (offset, tips) = each((-3379, false), (-3380, true), (-5106, true))
+  moved = follow_advice(read_train(sketch), Slide { vehicle: 2, item: 0, offset })
+  after = report(moved, loads_of(moved))
+  expect after.text.contains("Unstable: dolly isn't balanced") == tips
+  expect after.is_all_clear == not tips
 }
 
 type Tonnes = Int where 1 <= it <= 20
