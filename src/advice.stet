@@ -4,7 +4,7 @@
 // distances run from 0 up to some limit, and what's cured on the way stays cured. That lets the
 // search bisect, and `cures_grow_along` proves it.
 import ./loads { Bearing, are_loads_of }
-import ./slides { Outcome, Slide, is_allowed, is_safe, may_stop_short, slid, try_slide }
+import ./slides { Outcome, Slide, is_allowed, is_safe, may_stop_short, slid, try_slide, weight_of }
 import ./statics { can_be_weighed, is_between, statics }
 import ./train { Item, Train }
 
@@ -158,7 +158,10 @@ fn Suggestion.rank(self, train: Train) -> (Int, Int, Int) {
 fn best_slide(train: Train, before: [Bearing]) -> Suggestion? {
   proved require are_loads_of(train, before)
   claim if result is some(found) { is_sound(found, train, before) }
-  claim every slide: Slide { is_matched(train, slide, result) }
+  claim every slide: Slide {
+    if slide.count == 1 { is_matched(train, slide, result) }
+  }
+
   claim never panics
   claim terminates
 
@@ -235,7 +238,10 @@ pub fn suggest(train: Train, before: [Bearing]) -> Suggestion? {
   }
 
   // If any slide of any item safely cures an overload, one is suggested, and none is better.
-  claim every slide: Slide { is_matched(train, slide, result) }
+  claim every slide: Slide {
+    if slide.count == 1 { is_matched(train, slide, result) }
+  }
+
   claim never panics
   claim terminates
 

@@ -88,10 +88,6 @@ spec fn is_whole_while_balanced(found: Suggestion, train: Train) -> Bool {
   }
 }
 
-spec fn weight_of(train: Train, slide: Slide) -> Int {
-  train.vehicles.get(slide.vehicle)?.cargo.get(slide.item)?.weight else 0
-}
-
 // A slide is better if it cures more, or else is shorter, or else moves a lighter item.
 spec fn is_better(train: Train, a: Slide, b: Slide) -> Bool {
   if cures(train, a) != cures(train, b) { return cures(train, a) > cures(train, b) }

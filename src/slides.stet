@@ -1,32 +1,46 @@
-// Decides whether it's safe to slide an item along its deck, and what the loads would then be.
+// Decides whether it's safe to slide a row of items along its deck, and what the loads would be.
 import ./loads { Bearing, are_loads_of, weigh }
 import ./statics {
   Statics, can_be_weighed, differ_in_balance, is_between, lies_between, loads_lie_between,
   own_moment, statics,
 }
 import ./train { Item, Span, Train, Vehicle }
+import ./units { max_millimeters }
 
 part proofs/slides
 
-// The offset is in millimeters, and is negative toward the front.
-pub data Slide { vehicle: Size, item: Size, offset: Int }
+// It moves a row of `count` items, from `item` on in the vehicle's cargo. The offset is in
+// millimeters, and is negative toward the front.
+pub data Slide { vehicle: Size, item: Size, count: Size = 1, offset: Int }
 
 pub data Outcome { slide: Slide, moved: Train, bearings: List<Bearing> }
 
-// The item isn't fixed. All of the deck that it sweeps over is its own, and is free of other cargo.
-spec fn has_clear_path(cargo: [Item], index: Int, offset: Int) -> Bool {
-  item = cargo[index]
-  from = item.span.from + min(offset, 0)
-  to = item.span.to + max(offset, 0)
-  not item.is_fixed
-    and item.deck.span.from <= from
-    and to <= item.deck.span.to
-    and every at, other in cargo {
-      at == index
-        or other.deck.level != item.deck.level
-        or other.span.to <= from
-        or to <= other.span.from
-    }
+pub spec fn Slide.moves(self, vehicle: Int, item: Int) -> Bool {
+  vehicle == @vehicle and @item <= item < @item + @count
+}
+
+// The items are on one deck, from the first of them to the last, and none is fixed.
+pub spec fn is_row(cargo: [Item], first: Int, count: Int) -> Bool {
+  0 <= first < first + count <= cargo.size and every at in first..first + count {
+    not cargo[at].is_fixed
+      and cargo[at].deck == cargo[first].deck
+      and cargo[first].span.from <= cargo[at].span.from
+      and cargo[at].span.to <= cargo[first + count - 1].span.to
+  }
+}
+
+// All of the deck that the row stands on or sweeps over is its own, and is free of other cargo.
+spec fn has_clear_path(cargo: [Item], slide: Slide) -> Bool {
+  if not is_row(cargo, slide.item, slide.count) { return false }
+  deck = cargo[slide.item].deck
+  from = cargo[slide.item].span.from + min(slide.offset, 0)
+  to = cargo[slide.item + slide.count - 1].span.to + max(slide.offset, 0)
+  deck.span.from <= from and to <= deck.span.to and every at, other in cargo {
+    slide.item <= at < slide.item + slide.count
+      or other.deck.level != deck.level
+      or other.span.to <= from
+      or to <= other.span.from
+  }
 }
 
 spec fn differs_only_by(slide: Slide, train: Train, moved: Train) -> Bool {
@@ -38,8 +52,10 @@ spec fn differs_only_by(slide: Slide, train: Train, moved: Train) -> Bool {
       and now.groups == was.groups
       and now.cargo.size == was.cargo.size
       and every index, item in was.cargo {
-        offset = if at == slide.vehicle and index == slide.item { slide.offset } else { 0 }
+        offset = if slide.moves(at, index) { slide.offset } else { 0 }
         now.cargo[index].weight == item.weight
+          and now.cargo[index].deck == item.deck
+          and now.cargo[index].is_fixed == item.is_fixed
           and now.cargo[index].span.from == item.span.from + offset
           and now.cargo[index].span.to == item.span.to + offset
       }
@@ -60,9 +76,7 @@ spec fn is_unharmed(vehicle: Vehicle, before: Bearing, after: Bearing) -> Bool {
 
 pub spec fn is_safe(outcome: Outcome, train: Train, before: [Bearing]) -> Bool {
   slide = outcome.slide
-  slide.vehicle < train.vehicles.size
-    and slide.item < train.vehicles[slide.vehicle].cargo.size
-    and has_clear_path(train.vehicles[slide.vehicle].cargo, slide.item, slide.offset)
+  has_room(train, slide)
     and differs_only_by(slide, train, outcome.moved)
     and outcome.moved.vehicles == slid(train, slide)
     and are_loads_of(outcome.moved, outcome.bearings)
@@ -72,20 +86,29 @@ pub spec fn is_safe(outcome: Outcome, train: Train, before: [Bearing]) -> Bool {
     }
 }
 
-// The next four say which slides are allowed, whether or not anything tries them.
+// The next five say which slides are allowed, whether or not anything tries them.
 pub spec fn has_room(train: Train, slide: Slide) -> Bool {
-  slide.vehicle < train.vehicles.size
-    and slide.item < train.vehicles[slide.vehicle].cargo.size
-    and has_clear_path(train.vehicles[slide.vehicle].cargo, slide.item, slide.offset)
+  slide.vehicle < train.vehicles.size and has_clear_path(train.vehicles[slide.vehicle].cargo, slide)
+}
+
+// The cargo once `count` items have moved, from `first` on.
+spec fn shifted(cargo: [Item], first: Int, count: Int, offset: Int) -> [Item] {
+  claim result.size == cargo.size
+  decreases count
+
+  if count <= 0 { return cargo }
+  ahead = shifted(cargo, first, count - 1, offset)
+  item = cargo.get(first + count - 1) else return ahead
+  (from, to) = (item.span.from + offset, item.span.to + offset)
+  if from < 0 or to > max_millimeters { return ahead }
+  ahead.with_item_at(first + count - 1, Item { ..item, span: Span { from, to } })
 }
 
 // The vehicles after the slide.
 pub spec fn slid(train: Train, slide: Slide) -> [Vehicle] {
   if not has_room(train, slide) { return train.vehicles }
   vehicle = train.vehicles[slide.vehicle]
-  item = vehicle.cargo[slide.item]
-  span = Span { from: item.span.from + slide.offset, to: item.span.to + slide.offset }
-  cargo = vehicle.cargo.with_item_at(slide.item, Item { ..item, span })
+  cargo = shifted(vehicle.cargo, slide.item, slide.count, slide.offset)
   train.vehicles.with_item_at(slide.vehicle, Vehicle { ..vehicle, cargo })
 }
 
@@ -107,36 +130,45 @@ pub spec fn is_allowed(train: Train, slide: Slide) -> Bool {
     }
 }
 
+pub spec fn weight_of(train: Train, slide: Slide) -> Int {
+  cargo = train.vehicles.get(slide.vehicle)?.cargo else return 0
+  if slide.item + slide.count > cargo.size { return 0 }
+  cargo[slide.item..slide.item + slide.count].sum(item => item.weight)
+}
+
+pub spec fn Slide.has_the_row_of(self, other: Slide) -> Bool {
+  @vehicle == other.vehicle and @item == other.item and @count == other.count
+}
+
 pub spec fn Slide.goes_the_way_of(self, other: Slide) -> Bool {
-  @vehicle == other.vehicle and @item == other.item and @offset.sign() == other.offset.sign()
+  @has_the_row_of(other) and @offset.sign() == other.offset.sign()
 }
 
-// It moves the same item the same way as `whole`, and no farther.
+// It moves the same row the same way as `whole`, and no farther.
 pub spec fn Slide.is_part_of(self, whole: Slide) -> Bool {
-  @vehicle == whole.vehicle and @item == whole.item and is_between(0, @offset, whole.offset)
+  @has_the_row_of(whole) and is_between(0, @offset, whole.offset)
 }
 
-// Returns where an item would end up, unless it's fixed, or would leave its deck or hit something.
-fn destination(cargo: [Item], index: Size, offset: Int) -> Span? {
-  require index < cargo.size
-  claim (result is not none) == has_clear_path(cargo, index, offset)
-  claim if result is some(end) {
-    end.from == cargo[index].span.from + offset and end.to == cargo[index].span.to + offset
+// Whether the items make a row, which wouldn't leave its deck or hit something on the way.
+fn can_move(cargo: [Item], slide: Slide) -> Bool {
+  require slide.count > 0, slide.item + slide.count <= cargo.size
+  claim result == has_clear_path(cargo, slide)
+
+  Slide { item: first, count, offset, .. } = slide
+  deck = cargo[first].deck
+  (front, rear) = (cargo[first].span.from, cargo[first + count - 1].span.to)
+  if min(offset, 0) < deck.span.from - front or max(offset, 0) > deck.span.to - rear {
+    return false
   }
 
-  Item { span, deck, is_fixed, .. } = cargo[index]
-  if is_fixed { return none }
-  if min(offset, 0) < deck.span.from - span.from or max(offset, 0) > deck.span.to - span.to {
-    return none
+  (from, to) = (front + min(offset, 0), rear + max(offset, 0))
+  every at, item in cargo {
+    if first <= at < first + count {
+      not item.is_fixed and item.deck == deck and front <= item.span.from and item.span.to <= rear
+    } else {
+      item.deck.level != deck.level or item.span.to <= from or to <= item.span.from
+    }
   }
-
-  end = Span { from: span.from + offset, to: span.to + offset }
-  for at, other in cargo {
-    overlaps = other.span.from < max(span.to, end.to) and min(span.from, end.from) < other.span.to
-    if at != index and other.deck.level == deck.level and overlaps { return none }
-  }
-
-  end
 }
 
 fn is_no_worse(vehicle: Vehicle, before: Bearing, after: Bearing) -> Bool {
@@ -158,9 +190,13 @@ pub fn try_slide(train: Train, before: [Bearing], slide: Slide) -> Outcome? {
   // No slide is turned down without a reason.
   claim if are_loads_of(train, before) { (result is not none) == is_allowed(train, slide) }
 
-  end = try destination(train.vehicles[slide.vehicle].cargo, slide.item, slide.offset)
+  if not can_move(train.vehicles[slide.vehicle].cargo, slide) { return none }
   var moved = train
-  moved.vehicles[slide.vehicle].cargo[slide.item].span = end
+  for at in slide.item..slide.item + slide.count {
+    edit span = moved.vehicles[slide.vehicle].cargo[at].span
+    span = Span { from: span.from + slide.offset, to: span.to + slide.offset }
+  }
+
   prove moved.vehicles == slid(train, slide)  // This keeps the proof quick.
   bearings = try weigh(moved)
   for at, vehicle in train.vehicles {

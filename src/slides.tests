@@ -4,11 +4,11 @@ import ./units { Weight }
 
 const deck = (1000, 9000)
 
-// Whether the first item of a vehicle may slide.
-fn may_slide(vehicles: [Vehicle], at: Size, offset: Int) -> Bool {
+// Whether the first items of a vehicle may slide.
+fn may_slide(vehicles: [Vehicle], at: Size, offset: Int, count: Size = 1) -> Bool {
   train = Train { vehicles: copy vehicles }
   before = weigh(train) else panic("these loads are in range")
-  try_slide(train, before, Slide { vehicle: at, item: 0, offset }) is not none
+  try_slide(train, before, Slide { vehicle: at, item: 0, count, offset }) is not none
 }
 
 // It has 1000 kg on each group when empty. A 4000 kg item moves a kilogram for each millimeter.
@@ -67,4 +67,36 @@ test "a slide may not tip a vehicle that stands on one group" {
   cargo = [item(1000, 11_000, 13_000, (10_000, 20_000))]
   train = [truck([]), vehicle(:pulling_only, 0, 12_000, [group(12_000)], cargo)]
   expect may_slide(train, 1, 500) and not may_slide(train, 1, 501)
+}
+
+// The first two touch, and there's 500 mm before the third and 1000 mm before the last.
+fn pallets() -> List<Item> {
+  [2000, 3000, 4500, 6500].map(from => item(100, from, from + 1000, deck))
+}
+
+test "only cargo outside a row is in its way" {
+  (count, farthest) = each((1, 0), (2, 500), (3, 1000), (4, 1500))
+  loaded = [truck(pallets())]
+  expect may_slide(loaded, 0, farthest, count) and not may_slide(loaded, 0, farthest + 1, count)
+  expect may_slide(loaded, 0, -1000, count) and not may_slide(loaded, 0, -1001, count)
+}
+
+test "a row keeps its spacing, and the rest stay where they are" {
+  train = Train { vehicles: [truck(pallets())] }
+  before = weigh(train) else panic("these loads are in range")
+  outcome = try_slide(train, before, Slide { vehicle: 0, item: 1, count: 2, offset: 300 })
+    else panic("there's room")
+  expect outcome.moved.vehicles[0].cargo
+    == [2000, 3300, 4800, 6500].map(from => item(100, from, from + 1000, deck))
+}
+
+test "a row has nothing fixed in it, and is all on one deck" {
+  var cargo = pallets()
+  odd = each(0..4)
+  cargo[odd] = each(
+    Item { ..cargo[odd], is_fixed: true },
+    Item { ..cargo[odd], deck: Deck { ..cargo[odd].deck, level: 1 } },
+    Item { ..cargo[odd], deck: Deck { level: 0, span: cargo[odd].span } },
+  )
+  expect may_slide([truck(cargo)], 0, -1, count: 3) == (odd == 3)
 }

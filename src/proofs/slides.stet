@@ -7,7 +7,7 @@ proof fn only_the_balance_changes(train: Train, slide: Slide) {
   spec vehicle = train.vehicles[slide.vehicle]
   claim differ_in_balance(train.vehicles, slid(train, slide), slide.vehicle)
   claim own_moment(slid(train, slide)[slide.vehicle])
-    == own_moment(vehicle) + 2 * vehicle.cargo[slide.item].weight * slide.offset
+    == own_moment(vehicle) + 2 * weight_of(train, slide) * slide.offset
 }
 
 // If a slide is allowed, so is stopping on the way, and each load is then part of the way too.
