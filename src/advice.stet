@@ -1,6 +1,6 @@
 // Searches for the one slide that cures the most overloads.
 //
-// As an item slides one way, each load only rises or only falls, even after rounding. So the safe
+// As a row slides one way, each load only rises or only falls, even after rounding. So the safe
 // distances run from 0 up to some limit, and what's cured on the way stays cured. That lets the
 // search bisect, and `cures_grow_along` proves it.
 import ./loads { Bearing, are_loads_of }
@@ -10,7 +10,7 @@ import ./train { Item, Train }
 
 part cures, proofs/advice
 
-// Sliding the item by either amount, or by any in between, cures the same overloads.
+// Sliding the row by either amount, or by any in between, cures the same overloads.
 pub data Suggestion { shortest: Outcome, farthest: Outcome, cure_count: Int }
 
 fn count_cures(train: Train, before: [Bearing], outcome: Outcome) -> Int {
@@ -125,7 +125,7 @@ fn shorten(train: Train, before: [Bearing], farthest: Outcome) -> Suggestion? {
   Suggestion { shortest, farthest, cure_count }
 }
 
-// Returns the best range for the item and the direction of `too_far`, which isn't safe.
+// Returns the best range for the row and the direction of `too_far`, which isn't safe.
 fn best_toward(train: Train, before: [Bearing], too_far: Slide) -> Suggestion? {
   proved require are_loads_of(train, before), is_too_far(train, too_far)
   claim never panics
@@ -140,26 +140,27 @@ fn best_toward(train: Train, before: [Bearing], too_far: Slide) -> Suggestion? {
   shorten(train, before, farthest)
 }
 
-// Lower is better: more cures, then a shorter slide, then a lighter item.
-fn Suggestion.rank(self, train: Train) -> (Int, Int, Int) {
+// Lower is better: more cures, then a shorter slide, fewer items, a lighter row, an earlier one,
+// and then forward.
+fn Suggestion.rank(self, train: Train) -> (Int, Int, Int, i128, Int, Int, Int) {
   proved require is_good_throughout(self, train)
   claim never panics
-  claim result
-    == (
-      -cures(train, @shortest.slide),
-      @shortest.slide.offset.abs(),
-      weight_of(train, @shortest.slide),
-    )
 
-  slide = @shortest.slide
-  (-@cure_count, slide.offset.abs(), train.vehicles[slide.vehicle].cargo[slide.item].weight)
+  Slide { vehicle, item, count, offset } = @shortest.slide
+  weight = train.vehicles[vehicle].cargo[item..item + count].sum(moved => i128(moved.weight))
+  (-@cure_count, offset.abs(), count, weight, vehicle, item, offset)
 }
 
-fn best_slide(train: Train, before: [Bearing]) -> Suggestion? {
+// Searches the rows of up to `max_items` items, and returns none if no slide of one safely cures an
+// overload. `before` has the loads as they are now.
+pub fn best_slide(train: Train, before: [Bearing], max_items: Size) -> Suggestion? {
   proved require are_loads_of(train, before)
-  claim if result is some(found) { is_sound(found, train, before) }
+  claim if result is some(found) {
+    is_sound(found, train, before) and found.shortest.slide.count <= max_items
+  }
+
   claim every slide: Slide {
-    if slide.count == 1 { is_matched(train, slide, result) }
+    if slide.count <= max_items { is_matched(train, slide, result) }
   }
 
   claim never panics
@@ -168,18 +169,22 @@ fn best_slide(train: Train, before: [Bearing]) -> Suggestion? {
   proof only_moving_cures(train)
   var best: Suggestion? = none
   for vehicle, carrier in train.vehicles {
-    invariant is_best_so_far(best, train, before, vehicle, 0, 0)
+    invariant is_best_so_far(best, train, before, max_items, vehicle, 0, 0, 0)
 
     for item, Item { deck, .. } in carrier.cargo {
-      invariant is_best_so_far(best, train, before, vehicle, item, 0)
+      invariant is_best_so_far(best, train, before, max_items, vehicle, item, 0, 0)
 
       off_the_deck = deck.span.to - deck.span.from + 1
-      for side, offset in [-off_the_deck, off_the_deck] {
-        invariant is_best_so_far(best, train, before, vehicle, item, side)
+      for count in 1..min(max_items, carrier.cargo.size - item) + 1 {
+        invariant is_best_so_far(best, train, before, max_items, vehicle, item, count, 0)
 
-        found = best_toward(train, before, Slide { vehicle, item, offset }) else continue
-        if best is some(other) and other.rank(train) <= found.rank(train) { continue }
-        best = found
+        for side, offset in [-off_the_deck, off_the_deck] {
+          invariant is_best_so_far(best, train, before, max_items, vehicle, item, count, side)
+
+          found = best_toward(train, before, Slide { vehicle, item, count, offset }) else continue
+          if best is some(other) and other.rank(train) <= found.rank(train) { continue }
+          best = found
+        }
       }
     }
   }
@@ -226,7 +231,7 @@ fn farthest_in_balance(train: Train, before: [Bearing], found: Suggestion) -> Ou
   balanced
 }
 
-// Returns none if no slide safely cures an overload. `before` has the loads as they are now.
+// Returns none if no slide of one item safely cures an overload.
 pub fn suggest(train: Train, before: [Bearing]) -> Suggestion? {
   proved require are_loads_of(train, before)
   claim if result is some(found) {
@@ -234,7 +239,9 @@ pub fn suggest(train: Train, before: [Bearing]) -> Suggestion? {
   }
 
   claim if result is some(found) {
-    is_good_throughout(found, train) and is_whole_while_balanced(found, train)
+    found.shortest.slide.count == 1
+      and is_good_throughout(found, train)
+      and is_whole_while_balanced(found, train)
   }
 
   // If any slide of any item safely cures an overload, one is suggested, and none is better.
@@ -259,7 +266,7 @@ pub fn suggest(train: Train, before: [Bearing]) -> Suggestion? {
     }
   }
 
-  found = try best_slide(train, before)
+  found = try best_slide(train, before, max_items: 1)
   farthest = farthest_in_balance(train, before, found)
   Suggestion { ..found, farthest }
 }

@@ -88,11 +88,16 @@ spec fn is_whole_while_balanced(found: Suggestion, train: Train) -> Bool {
   }
 }
 
-// A slide is better if it cures more, or else is shorter, or else moves a lighter item.
+// A slide is better if it cures more, or else is shorter, or else moves fewer items, or lighter
+// ones, or ones that start earlier in the cargo table, or else goes forward.
 spec fn is_better(train: Train, a: Slide, b: Slide) -> Bool {
   if cures(train, a) != cures(train, b) { return cures(train, a) > cures(train, b) }
   if a.offset.abs() != b.offset.abs() { return a.offset.abs() < b.offset.abs() }
-  weight_of(train, a) < weight_of(train, b)
+  if a.count != b.count { return a.count < b.count }
+  if weight_of(train, a) != weight_of(train, b) { return weight_of(train, a) < weight_of(train, b) }
+  if a.vehicle != b.vehicle { return a.vehicle < b.vehicle }
+  if a.item != b.item { return a.item < b.item }
+  a.offset < 0 < b.offset
 }
 
 // If the slide is a cure, then something is suggested that's at least as good.
@@ -102,10 +107,11 @@ spec fn is_matched(train: Train, slide: Slide, best: Suggestion?) -> Bool {
   }
 }
 
-// It would take one of the train's items just off its deck.
+// It would take some of the train's items just off their deck.
 spec fn is_too_far(train: Train, slide: Slide) -> Bool {
   deck = train.vehicles.get(slide.vehicle)?.cargo.get(slide.item)?.deck else return false
-  slide.offset.abs() == deck.span.to - deck.span.from + 1
+  0 < slide.count <= train.vehicles[slide.vehicle].cargo.size - slide.item
+    and slide.offset.abs() == deck.span.to - deck.span.from + 1
 }
 
 spec fn is_sound(found: Suggestion, train: Train, before: [Bearing]) -> Bool {

@@ -41,10 +41,11 @@ proof fn nothing_beyond(train: Train, refused: Slide) {
   }
 }
 
-// The search goes by vehicle, then by item, and tries forward (side 0) before back (side 1).
-spec fn comes_before(slide: Slide, vehicle: Int, item: Int, side: Int) -> Bool {
+// The search goes by vehicle, item and count, and tries forward (side 0) before back (side 1).
+spec fn comes_before(slide: Slide, vehicle: Int, item: Int, count: Int, side: Int) -> Bool {
   if slide.vehicle != vehicle { return slide.vehicle < vehicle }
   if slide.item != item { return slide.item < item }
+  if slide.count != count { return slide.count < count }
   side == 2 or (side == 1 and slide.offset < 0)
 }
 
@@ -52,11 +53,18 @@ spec fn is_best_so_far(
   best: Suggestion?,
   train: Train,
   before: [Bearing],
+  max_items: Int,
   vehicle: Int,
   item: Int,
+  count: Int,
   side: Int,
 ) -> Bool {
-  (if best is some(found) { is_sound(found, train, before) }) and every slide: Slide {
-    if comes_before(slide, vehicle, item, side) { is_matched(train, slide, best) }
-  }
+  (if best is some(found) {
+    is_sound(found, train, before) and found.shortest.slide.count <= max_items
+  })
+    and every slide: Slide {
+      if slide.count <= max_items and comes_before(slide, vehicle, item, count, side) {
+        is_matched(train, slide, best)
+      }
+    }
 }
