@@ -1,6 +1,7 @@
 import ./builders { group, item, vehicle }
 import ./loads { weigh }
-import ./train { Deck, Span, Vehicle }
+import ./small_trains { Parcel, Plan, train_of }
+import ./train { Span, Vehicle }
 import ./units { Weight }
 
 // Returns the shortest slide, and the farthest one's offset.
@@ -126,77 +127,6 @@ test "of two rows that go as far, the one with fewer items wins, even if it's he
 test "of two rows that are alike, the earlier wins" {
   twins = [item(4000, 2500, 3500, deck), item(4000, 4500, 5500, deck)]
   expect best_row([truck(twins, 9000, 4999)]) == Slide { vehicle: 0, item: 0, offset: -1 }
-}
-
-// Lengths are in steps. With a step of a millimeter, the model can try every slide of many items.
-type Gap = Int where 0 <= it <= 12
-type Kilograms = Int where 0 <= it <= 60
-type Slack = Int where -12 <= it <= 20
-type Kind = semi | dolly | dog
-type Hold = loose | strapped | wedged | bolted  // Only the last is fixed, so most cargo can move.
-type ParcelLength = Int where 1 <= it <= 12
-data Parcel { gap: Gap, length: ParcelLength, weight: Kilograms, hold: Hold }
-
-data Plan {
-  kind: Kind,
-  tare: Kilograms,
-  hitch: Gap,
-  overhang: Gap,
-  wheelbase: Gap,
-  parcels: [Parcel; 2],
-  slack: [Slack; 2],
-}
-
-// Lays parcels out from the front of a deck, which is 50 steps long unless they need more.
-fn load_deck(parcels: [Parcel], level: Int, start: Int, step: Int) -> List<Item> {
-  length = max(parcels.sum(parcel => parcel.gap + parcel.length), 50) * step
-  floor = Deck { level, span: Span { from: start, to: start + length } }
-  var cargo = List<Item>(), end = start
-  for parcel in parcels {
-    from = end + parcel.gap * step
-    end = from + parcel.length * step
-    cargo.push(Item {
-      name: "item",
-      weight: parcel.weight,
-      span: Span { from, to: end },
-      deck: floor,
-      is_fixed: parcel.hold is :bolted,
-    })
-  }
-
-  cargo
-}
-
-// Builds a train whose limits are close to its loads, so that a slide often decides. Each vehicle
-// has its own parcels, and those of `upper_decks` above them.
-fn train_of(plans: [Plan], step: Int = 1, upper_decks: [[Parcel; 10]] = []) -> Train {
-  var vehicles = List<Vehicle>(), start = 0
-  for plan in plans {
-    front = start + plan.overhang * step
-    rear = front + (15 + plan.wheelbase + 40 * upper_decks.size) * step
-    var cargo = load_deck(plan.parcels, 0, start, step)
-    for at, parcels in upper_decks { cargo.append(load_deck(parcels, at + 1, start, step)) }
-
-    center = (front + rear) / 2
-    vehicles.push(match plan.kind {
-      _ if vehicles.is_empty() =>
-        vehicle(:leading, plan.tare, center, [group(front), group(rear)], cargo)
-      :semi => vehicle(:carrying(front), plan.tare, center, [group(rear)], cargo)
-      :dolly => vehicle(:pulling_only, plan.tare, center, [group(rear)], cargo)
-      :dog => vehicle(:pulling_only, plan.tare, center, [group(front), group(rear)], cargo)
-    })
-
-    start += (5 + plan.hitch) * step
-  }
-
-  bearings = weigh(Train { vehicles }) else panic("these loads are in range")
-  for at, plan in plans {
-    for index, load in bearings[at].axles {
-      vehicles[at].groups[index].limit = max(load + plan.slack[index], 0)
-    }
-  }
-
-  Train { vehicles }
 }
 
 // Pushes an item a millimeter at a time until it meets something, and lists each offset that does
