@@ -153,7 +153,7 @@ fn Suggestion.rank(self, train: Train) -> (Int, Int, Int, i128, Int, Int, Int) {
 
 // Searches the rows of up to `max_items` items, and returns none if no slide of one safely cures an
 // overload. `before` has the loads as they are now.
-pub fn best_slide(train: Train, before: [Bearing], max_items: Size) -> Suggestion? {
+pub fn best_slide(train: Train, before: [Bearing], max_items: Int) -> Suggestion? {
   proved require are_loads_of(train, before)
   claim if result is some(found) {
     is_sound(found, train, before) and found.shortest.slide.count <= max_items
