@@ -1,7 +1,8 @@
 # axles
 
 Reads a side view of a truck and its trailers, drawn in plain text, and finds the load on every axle
-group. It compares the loads with your own limits, and suggests sliding one item to cure an overload.
+group. It compares the loads with your own limits, and suggests sliding one item to cure an overload,
+or gives a plan that slides whole rows.
 
     stet release -o out/axles              # builds it
     out/axles examples/road-train.txt      # with no file, it reads standard input
@@ -49,7 +50,7 @@ Slide steel (now at 9.480 m on lead trailer) forward by between 1.129 m and 1.44
 ```
 
 It ends with the loads after the shortest of those slides. It picks the slide that cures the most
-overloads, so if some are left, redraw the sketch and run it again. If an item on another deck has
+overloads, so if some are left, ask for a plan. If an item on another deck has
 the same name and position, it also says which line of the sketch the one to slide is drawn on.
 
 If a dolly tips as drawn and the shortest slide balances it, the range stops at the last millimeter
@@ -58,6 +59,30 @@ at which it's still balanced.
 The exit code is 0 if all is well, 1 if the train is overloaded or unstable, 2 if the sketch can't be
 read, and 3 if the report can't be written. If it's piped to a program that has stopped reading, the
 code is 141, as for other commands.
+
+## A loading plan
+
+    out/axles --plan examples/two-overloads.txt
+
+With `--plan`, the report has numbered steps in place of the suggested slide:
+
+```
+Step 1: slide the row of 4 that starts with P (now at 5.880 m on lead trailer) forward by 0.618 m.
+Step 2: slide wool (now at 23.200 m on rear trailer) forward by 0.631 m.
+```
+
+A row is one item, or several that follow one another on one deck, touching or not. They all go the
+same distance. It's named by its front item, where that stands just before the step, so follow the
+steps in order. An item may move in several of them.
+
+Each step is the safe slide that cures the most overloads. Ties go to the shortest distance, then
+the fewest items, the lightest row, the row that starts earliest in the cargo table, and forward.
+The plan ends when no overload is left, or no slide cures one, so it has no step that only makes
+room for another. Then comes "After the plan:" and the whole report for the train as it then stands.
+If an overload is left, the last line is "No slide of a row safely cures an overload." The exit code
+is always for the train as drawn.
+
+To keep the wool where it is, add the line `fixed wool` to that sketch. The plan is then just step 1.
 
 ## Drawing a sketch
 
@@ -82,7 +107,7 @@ each stretch between ticks has its own, so put a tick under whatever you've meas
 can add ticks, if they're tied to the others by a tick in the same column.
 
 **Items touch** where a `]` is directly followed by a `[` on the same row, as in `[P][P]`. One ends
-exactly where the other begins, so neither can slide toward the other.
+exactly where the other begins, so neither can slide toward the other, unless they go as a row.
 - If neither bracket has a tick in its column, they meet halfway between the two columns, to the
   nearest millimeter, with a half going up.
 - If just one has a tick, they meet at that tick.
@@ -96,8 +121,8 @@ Below each goes a `limit` line for each of its axle groups, also from the front.
 
 **Fixed cargo** has a line such as `fixed crane`, which may go anywhere that a `cargo` line may. It
 fixes every item of that name, on every vehicle. A fixed item still weighs and is still in the way,
-but it's never slid, and the cargo table has `fixed` after its weight. A `fixed` line is refused if
-it has no name, repeats another, or names no item in the drawing.
+but it's never slid, and no row reaches across it. The cargo table has `fixed` after its weight. A
+`fixed` line is refused if it has no name, repeats another, or names no item in the drawing.
 
 **Numbers** have nothing between their thousands, so write `18000 kg` or `18 t`. A number in kg, cm
 or mm with exactly three digits after its point, such as `18.000 kg`, is refused, since the point

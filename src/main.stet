@@ -1,4 +1,4 @@
-// axles [SKETCH]
+// axles [--plan] [SKETCH]
 //
 // Exits with 0 if the train is fit to drive, 1 if it's overloaded or unstable, 2 if the sketch
 // can't be read, and 3 if the report can't be written.
@@ -12,6 +12,7 @@ import ./sketch { read_train }
 // Finds the load on each axle group of a truck and its trailers, from a side view drawn in text.
 data Options {
   sketch: cli.FileOrDash?,  // the sketch's file, or else standard input
+  plan: Bool,               // give numbered steps that slide rows of cargo, in place of one slide
 }
 
 Options is cli.Cli { sketch as "SKETCH" }
@@ -30,7 +31,7 @@ fn main() -> u8 {
   train = read_train(text) catch mistake { return complain(2, mistake.message()) }
   bearings = weigh(train)
     else return complain(2, "a load comes to over a billion tonnes, so check the dimensions")
-  outcome = report(train, bearings)
+  outcome = report(train, bearings, wants_plan: options.plan)
   io.with_stdout(print => print(outcome.text)) catch e {
     return complain(3, "the report is incomplete: {e.text()}")
   }

@@ -2,6 +2,8 @@
 import unicode
 import ./advice { suggest }
 import ./loads { Bearing, Load, are_loads_of }
+import ./plan { plan }
+import ./slides { Outcome, Slide }
 import ./train { Item, Train, Vehicle }
 import ./units { Weight, meters }
 
@@ -14,20 +16,28 @@ spec fn is_fit(vehicle: Vehicle, bearing: Bearing) -> Bool {
     and every index, group in vehicle.groups { 0 <= bearing.axles[index] <= group.limit }
 }
 
-pub fn report(train: Train, bearings: [Bearing]) -> Report {
+pub fn report(train: Train, bearings: [Bearing], wants_plan: Bool = false) -> Report {
   proved require are_loads_of(train, bearings)
   claim result.is_all_clear == every at, vehicle in train.vehicles { is_fit(vehicle, bearings[at]) }
 
+  var text = findings(train, bearings)
+  if has_overload(train, bearings) {
+    text += "\n" + if wants_plan { steps(train, bearings) } else { advice(train, bearings) }
+  }
+
+  Report { text, is_all_clear: problems(train, bearings).is_empty() }
+}
+
+// Everything from the cargo table to the verdict.
+fn findings(train: Train, bearings: [Bearing]) -> Text {
   sections = [
     cargo_table(train),
     coupling_table(train, bearings),
     axle_table(train, bearings),
     totals(train),
     summary(train, bearings),
-    advice(train, bearings),
   ]
-  text = sections.filter(section => not section.is_empty()).join("\n")
-  Report { text, is_all_clear: problems(train, bearings).is_empty() }
+  sections.filter(section => not section.is_empty()).join("\n")
 }
 
 fn cargo_table(train: Train) -> Text {
@@ -163,19 +173,41 @@ fn describe(item: Item, vehicle: Vehicle, train: Train) -> Text {
   "{item.name} (now at {meters(item.span.from)} on {vehicle.name}{line})"
 }
 
+// Says what slides and which way, for the train as it stands just before.
+fn instruction(slide: Slide, train: Train) -> Text {
+  vehicle = train.vehicles[slide.vehicle]
+  row = if slide.count > 1 { "the row of {slide.count} that starts with " } else { "" }
+  direction = if slide.offset < 0 { "forward" } else { "back" }
+  "{row}{describe(vehicle.cargo[slide.item], vehicle, train)} {direction}"
+}
+
 fn advice(train: Train, bearings: [Bearing]) -> Text {
   proved require are_loads_of(train, bearings)
 
-  if not has_overload(train, bearings) { return "" }
   found = suggest(train, bearings) else return "No slide of one item safely cures an overload.\n"
   outcome = found.shortest
   slide = outcome.slide
-  vehicle = train.vehicles[slide.vehicle]
-  item = describe(vehicle.cargo[slide.item], vehicle, train)
-  direction = if slide.offset < 0 { "forward" } else { "back" }
   (least, most) = (meters(slide.offset.abs()), meters(found.farthest.slide.offset.abs()))
   distance = if least == most { "exactly {least}" } else { "between {least} and {most}" }
-  "Slide {item} {direction} by {distance}.\n"
+  "Slide {instruction(slide, train)} by {distance}.\n"
     + "After sliding it {least}:\n\n"
     + "{axle_table(outcome.moved, outcome.bearings)}\n{summary(outcome.moved, outcome.bearings)}"
+}
+
+const nothing_cures = "No slide of a row safely cures an overload.\n"
+
+fn steps(train: Train, bearings: [Bearing]) -> Text {
+  proved require are_loads_of(train, bearings)
+
+  outcomes = plan(train, bearings)
+  last = outcomes.last() else return nothing_cures
+  var text = ""
+  for at, Outcome { slide, .. } in outcomes {
+    now = if at == 0 { train } else { outcomes[at - 1].moved }
+    text += "Step {at + 1}: slide {instruction(slide, now)} by {meters(slide.offset.abs())}.\n"
+  }
+
+  text += "\nAfter the plan:\n\n{findings(last.moved, last.bearings)}"
+  if has_overload(last.moved, last.bearings) { text += "\n{nothing_cures}" }
+  text
 }
