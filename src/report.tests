@@ -1,13 +1,14 @@
 // These go all the way from a sketch's text to the numbers in its report.
+import ./builders { group, item, vehicle }
 import ./loads { weigh }
 import ./sketch { read_train }
 import ./sketcher { Drawn, Stretch, sketch_of }
 import ./slides { Slide }
 import ./train { AxleGroup, Item, Span }
 
-fn report_on(sketch: Str) -> Text {
+fn report_on(sketch: Str, wants_plan: Bool = false) -> Text {
   train = read_train(sketch)
-  report(train, weigh(train) else panic("these loads are in range")).text
+  report(train, weigh(train) else panic("these loads are in range"), wants_plan).text
 }
 
 // Returns the loads in the first table of axle groups, where each group is named "wheels".
@@ -182,17 +183,20 @@ fn read_advice(line: Str, train: Train) -> (Slide, Slide)? {
 // Does as the report says, and expects that to help and to do no harm.
 fn follow_advice(train: Train, slide: Slide) -> Train {
   cargo = train.vehicles[slide.vehicle].cargo
-  Item { span, deck, is_fixed, .. } = cargo[slide.item]
-  expect not is_fixed
-  end = Span { from: span.from + slide.offset, to: span.to + slide.offset }
-  expect deck.span.from <= end.from and end.to <= deck.span.to
-  for at, other in cargo {
-    if at == slide.item or other.deck.level != deck.level { continue }
-    expect other.span.to <= min(span.from, end.from) or max(span.to, end.to) <= other.span.from
+  var moved = train, cure_count = 0
+  for index in slide.item..slide.item + slide.count {
+    Item { span, deck, is_fixed, .. } = cargo[index]
+    expect not is_fixed and deck == cargo[slide.item].deck
+    end = Span { from: span.from + slide.offset, to: span.to + slide.offset }
+    expect deck.span.from <= end.from and end.to <= deck.span.to
+    for at, other in cargo {
+      if 0 <= at - slide.item < slide.count or other.deck.level != deck.level { continue }
+      expect other.span.to <= min(span.from, end.from) or max(span.to, end.to) <= other.span.from
+    }
+
+    moved.vehicles[slide.vehicle].cargo[index].span = end
   }
 
-  var moved = train, cure_count = 0
-  moved.vehicles[slide.vehicle].cargo[slide.item].span = end
   (before, after) = (loads_of(train), loads_of(moved))
   for at, vehicle in train.vehicles {
     for index, group in vehicle.groups {
@@ -206,6 +210,18 @@ fn follow_advice(train: Train, slide: Slide) -> Train {
   moved
 }
 
+// Returns the lines from the cargo table to the verdict.
+fn expected_findings(train: Train) -> List<Text> {
+  (rows, faults) = expected_loads(train)
+  (tare, cargo) = (tare_of(train), cargo_of(train))
+  totals: List<Text> = ["Vehicles {tare} kg + cargo {cargo} kg = {tare + cargo} kg"]
+  expected_measurements(train) + rows + totals + faults
+}
+
+fn is_overloaded(train: Train) -> Bool {
+  expected_loads(train).1.any(fault => fault.starts_with("Overload"))
+}
+
 // The loads and the search are proved, so this relies on them, but gives them the train as it was
 // planned and not as it was read.
 test "every line of the report fits the drawing" (
@@ -215,12 +231,7 @@ test "every line of the report fits the drawing" (
 ) {
   Drawn { text, train } = sketch_of(truck, towed, scales)
   printed = plain_lines(report_on(text))
-  (rows, faults) = expected_loads(train)
-  (tare, cargo) = (tare_of(train), cargo_of(train))
-  var expected = expected_measurements(train) + rows
-  expected.push("Vehicles {tare} kg + cargo {cargo} kg = {tare + cargo} kg")
-  expected.extend(faults)
-
+  var expected = expected_findings(train)
   if suggest(train, loads_of(train)) is some(found) {
     line = printed.get(expected.size) else ""
     (least, most) = read_advice(line, train) else panic("expected a slide, but got: {line}")
@@ -231,10 +242,51 @@ test "every line of the report fits the drawing" (
     expected.push(line)
     expected.push("After sliding it {in_meters(least.offset.abs())}:")
     expected.append(rows_after + faults_after)
-  } else if faults.any(fault => fault.starts_with("Overload")) {
+  } else if is_overloaded(train) {
     expected.push("No slide of one item safely cures an overload.")
   }
 
+  expect printed == expected
+}
+
+// Reads a step from where its number ends, as in "slide the row of 2 that starts with 7 (now at
+// 9.480 m on v1) forward by 1.129 m."
+fn read_step(text: Str, train: Train) -> Slide? {
+  var rest = try text.strip_prefix("slide "), count = 1
+  if rest.strip_prefix("the row of ") is some(row) {
+    (number, front) = row.cut_text(" that starts with ")
+    count = try number.to_int()
+    expect count > 1
+    rest = try front
+  }
+
+  (slide, _) = try read_advice("Slide {rest.replace(" by ", " by exactly ")}", train)
+  Slide { ..slide, count }
+}
+
+test "following the printed plan ends with just what it printed" (
+  truck: sketcher.Plan,
+  towed: [sketcher.Plan?; 3],
+  scales: [Stretch; 5],
+) {
+  Drawn { text, train } = sketch_of(truck, towed, scales)
+  printed = plain_lines(report_on(text, wants_plan: true))
+  var expected = expected_findings(train), now = train
+  outcomes = plan(train, loads_of(train))
+  for at, outcome in outcomes {
+    line = printed.get(expected.size) else ""
+    step = line.strip_prefix("Step {at + 1}: ") else panic("expected a step, but got: {line}")
+    expect read_step(step, now) == outcome.slide
+    now = follow_advice(now, outcome.slide)
+    expected.push(line)
+  }
+
+  if not outcomes.is_empty() {
+    expected.push("After the plan:")
+    expected.append(expected_findings(now))
+  }
+
+  if is_overloaded(now) { expected.push("No slide of a row safely cures an overload.") }
   expect printed == expected
 }
 
@@ -289,6 +341,22 @@ test "the advice fits just one pallet in the drawing" (decks: [[Pallet; 6]; 3]) 
   })
 
   expect fitting == [pallets[found.shortest.slide.item]]
+}
+
+test "a step says which line its row is on, if a namesake is at its place just then" {
+  // The lower item moves twice, from 5.000 m and from 5.099 m. The upper one weighs nothing.
+  line = ", drawn on line 3"
+  (place, first, second) = each((5000, line, ""), (5099, "", line))
+  deck = (4000, 7900)
+  var cargo = [item(0, place, 6000, deck), item(4000, 5000, 7000, deck), item(0, 7200, 7700, deck)]
+  for at, level in [1, 3, 3] { cargo[at].deck.level = level }
+
+  truck = vehicle(:leading, 0, 0, [group(0, 950), group(8000, 851)])
+  train = Train { vehicles: [truck, vehicle(:carrying(4000), 0, 0, [group(8000)], cargo)] }
+  expect report(train, loads_of(train), wants_plan: true).text.contains(
+    "Step 1: slide item (now at 5.000 m on vehicle{first}) back by 0.099 m.\n"
+      + "Step 2: slide the row of 2 that starts with item (now at 5.099 m on vehicle{second}) back"
+  )
 }
 
 test "a range ends before a dolly that its shortest slide balances would tip again" {
@@ -348,9 +416,9 @@ test "a dolly that tips never gets the all-clear" (tare: Tonnes, steel: Tonnes, 
   (star, kingpin) = (each(6, 8, 10, 13), each(7, 10, 12, 14))
   var train = read_train(draw_dolly(star, kingpin, tare, steel))
   train.vehicles[2].groups[0].limit = max(loads_of(train)[2].axles[0] - excess, 0)
-  Report { text, is_all_clear } = report(train, loads_of(train))
+  Report { text, is_all_clear } = report(train, loads_of(train), wants_plan: each(false, true))
 
-  for part in text.split_text("After sliding") {
+  for part in text.split_text("\nAfter ") {
     row = part.lines().first_where(line => line.starts_with("dolly    axle"))
     load = row?.words().get(4)?.to_int() else panic("the fifth word is the load")
     moment = 1000 * tare * (star - 10) + (load - 1000 * tare) * (kingpin - 10)
