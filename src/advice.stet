@@ -4,7 +4,10 @@
 // distances run from 0 up to some limit, and what's cured on the way stays cured. That lets the
 // search bisect, and `cures_grow_along` proves it.
 import ./loads { Bearing, are_loads_of }
-import ./slides { Outcome, Slide, is_allowed, is_safe, may_stop_short, slid, try_slide, weight_of }
+import ./slides {
+  passes_through, Outcome, Slide, is_allowed, is_safe, may_stop_short, slid,
+  staying_changes_nothing, try_slide, weight_of,
+}
 import ./statics { can_be_weighed, is_between, statics }
 import ./train { Item, Train }
 
@@ -215,13 +218,27 @@ fn farthest_in_balance(train: Train, before: [Bearing], found: Suggestion) -> Ou
   }
 
   Suggestion { shortest, farthest, .. } = found
+  prove is_good_throughout(found, train)
+  proof balance_is_lost_once(train, shortest.slide, farthest.slide)
   if not starts_to_tip(train, before, shortest, farthest) { return farthest }
 
   var balanced = shortest, tipping = farthest.slide.offset
   while (tipping - balanced.slide.offset).abs() > 1 {
+    invariant is_good(balanced, train, before)
+      and keeps_balance(train, shortest.slide, balanced.slide)
+    invariant shortest.slide.is_part_of(balanced.slide)
+    invariant balanced.slide.is_part_of(Slide { ..farthest.slide, offset: tipping })
+    invariant Slide { ..farthest.slide, offset: tipping }.is_part_of(farthest.slide)
+    invariant not keeps_balance(train, shortest.slide, Slide { ..farthest.slide, offset: tipping })
+
     offset = (balanced.slide.offset + tipping) / 2
+    prove shortest.slide.is_part_of(Slide { ..farthest.slide, offset })
+    prove Slide { ..farthest.slide, offset }.is_part_of(farthest.slide)
+    prove cures(train, Slide { ..farthest.slide, offset }) > 0
+    prove is_allowed(train, Slide { ..farthest.slide, offset })
     if try_slide(train, before, Slide { ..farthest.slide, offset }) is some(outcome)
         and not starts_to_tip(train, before, shortest, outcome) {
+      proof cure_shows_in_loads(train, before, outcome)
       balanced = outcome
     } else {
       tipping = offset

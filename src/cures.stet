@@ -36,12 +36,12 @@ spec fn is_cured(train: Train, slide: Slide, at: Int, index: Int) -> Bool {
 }
 
 // A vehicle has at most two axle groups.
-spec fn cures_on(train: Train, slide: Slide, at: Int) -> Int {
+pub spec fn cures_on(train: Train, slide: Slide, at: Int) -> Int {
   Int(is_cured(train, slide, at, 0)) + Int(is_cured(train, slide, at, 1))
 }
 
 // The number of overloads that a slide cures.
-spec fn cures(train: Train, slide: Slide) -> Int {
+pub spec fn cures(train: Train, slide: Slide) -> Int {
   opaque
   range_list(0, train.vehicles.size).sum(at => cures_on(train, slide, at))
 }
@@ -69,6 +69,7 @@ spec fn is_whole_range(found: Suggestion, train: Train) -> Bool {
 
 // Nothing tips after the longer slide, unless it does after the shorter.
 spec fn keeps_balance(train: Train, shorter: Slide, longer: Slide) -> Bool {
+  opaque
   every at in 0..train.vehicles.size {
     if statics(slid(train, longer), at).tips { statics(slid(train, shorter), at).tips }
   }
@@ -90,7 +91,7 @@ spec fn is_whole_while_balanced(found: Suggestion, train: Train) -> Bool {
 
 // A slide is better if it cures more, or else is shorter, or else moves fewer items, or lighter
 // ones, or ones that start earlier in the cargo table, or else goes forward.
-spec fn is_better(train: Train, a: Slide, b: Slide) -> Bool {
+pub spec fn is_better(train: Train, a: Slide, b: Slide) -> Bool {
   if cures(train, a) != cures(train, b) { return cures(train, a) > cures(train, b) }
   if a.offset.abs() != b.offset.abs() { return a.offset.abs() < b.offset.abs() }
   if a.count != b.count { return a.count < b.count }

@@ -1,15 +1,96 @@
 // Plans how to cure a train's overloads, by sliding one row of items after another.
-import ./advice { best_slide }
+import ./advice { best_slide, cures, cures_on, is_better }
 import ./loads { Bearing, are_loads_of }
-import ./slides { Outcome }
+import ./slides { Outcome, Slide, is_allowed, is_safe, slid }
+import ./statics { statics }
 import ./train { Train }
+
+part proofs/plan
+
+// The train once that many of the steps have been taken.
+spec fn train_after(train: Train, steps: [Outcome], taken: Int) -> Train {
+  steps.get(taken - 1)?.moved else train
+}
+
+spec fn loads_after(before: [Bearing], steps: [Outcome], taken: Int) -> [Bearing] {
+  if 0 < taken <= steps.size { steps[taken - 1].bearings } else { before }
+}
+
+// The step is safe and cures an overload, and no slide of any row is better.
+spec fn is_best_step(step: Outcome, train: Train, before: [Bearing]) -> Bool {
+  opaque
+  are_loads_of(train, before)
+    and is_safe(step, train, before)
+    and is_allowed(train, step.slide)
+    and cures(train, step.slide) > 0
+    and every slide: Slide {
+      if is_allowed(train, slide) { not is_better(train, slide, step.slide) }
+    }
+}
+
+// Each item is on the deck that it was drawn on, and fixed cargo is at the very place.
+spec fn keeps_its_cargo(drawn: Train, now: Train) -> Bool {
+  opaque
+  now.vehicles.size == drawn.vehicles.size and every at, vehicle in drawn.vehicles {
+    cargo = now.vehicles[at].cargo
+    cargo.size == vehicle.cargo.size and every index, item in vehicle.cargo {
+      cargo[index].deck == item.deck
+        and cargo[index].is_fixed == item.is_fixed
+        and (if item.is_fixed { cargo[index].span == item.span })
+    }
+  }
+}
+
+// No axle group is over its limit, unless it was drawn at least as far over.
+spec fn is_no_more_overloaded(drawn: Train, now: Train) -> Bool {
+  opaque
+  now.vehicles.size == drawn.vehicles.size and every at, vehicle in drawn.vehicles {
+    now.vehicles[at].groups == vehicle.groups and every index, group in vehicle.groups {
+      statics(now.vehicles, at).axle(index)
+        <= max(group.limit, statics(drawn.vehicles, at).axle(index))
+    }
+  }
+}
 
 // Returns the steps in order, each with the train that it leaves. `before` has the loads as drawn.
 pub fn plan(train: Train, before: [Bearing]) -> List<Outcome> {
   proved require are_loads_of(train, before)
+  claim terminates
+  claim every at, step in result {
+    is_best_step(step, train_after(train, result, at), loads_after(before, result, at))
+  }
+
+  // It never stops while a safe slide of some row would cure an overload.
+  claim every slide: Slide {
+    end = train_after(train, result, result.size)
+    if is_allowed(end, slide) { cures(end, slide) <= 0 }
+  }
+
+  // However many steps are taken, they don't add up to any harm.
+  claim every step in result {
+    keeps_its_cargo(train, step.moved) and is_no_more_overloaded(train, step.moved)
+  }
 
   var steps = List<Outcome>(), now = train, bearings = copy before
   while best_slide(now, bearings, max_items: Int.max_value()) is some(found) {
+    invariant are_loads_of(now, bearings)
+    invariant now == train_after(train, steps, steps.size)
+      and bearings == loads_after(before, steps, steps.size)
+    invariant keeps_its_cargo(train, now) and is_no_more_overloaded(train, now)
+    invariant every at, step in steps {
+      is_best_step(step, train_after(train, steps, at), loads_after(before, steps, at))
+    }
+
+    invariant every step in steps {
+      keeps_its_cargo(train, step.moved) and is_no_more_overloaded(train, step.moved)
+    }
+
+    decreases overloads(now)
+
+    prove is_best_step(found.shortest, now, bearings)
+    proof fewer_overloads_are_left(now, bearings, found.shortest)
+    proof cargo_is_still_kept(train, now, bearings, found.shortest)
+    proof harm_never_adds_up(train, now, bearings, found.shortest)
     now = found.shortest.moved
     bearings = found.shortest.bearings
     steps.push(found.shortest)

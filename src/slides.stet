@@ -149,6 +149,33 @@ pub spec fn Slide.is_part_of(self, whole: Slide) -> Bool {
   @has_the_row_of(whole) and is_between(0, @offset, whole.offset)
 }
 
+spec fn are_apart(a: Item, b: Item) -> Bool {
+  a.deck.level != b.deck.level or a.span.to <= b.span.from or b.span.to <= a.span.from
+}
+
+// Every item that has moved is on its deck, and no two items have come to overlap.
+spec fn is_intact(was: [Item], now: [Item]) -> Bool {
+  now.size == was.size and every at, item in now {
+    floor = was[at].deck.span
+    (item == was[at] or (floor.from <= item.span.from and item.span.to <= floor.to))
+      and every other in 0..now.size {
+        if are_apart(was[at], was[other]) { are_apart(item, now[other]) }
+      }
+  }
+}
+
+// The cargo is intact at each point on the way of a slide that's allowed.
+pub proof fn nothing_falls_or_collides(train: Train, midway: Slide, whole: Slide) {
+  require is_allowed(train, whole), midway.is_part_of(whole)
+
+  claim has_room(train, midway)
+    and is_intact(train.vehicles[whole.vehicle].cargo, slid(train, midway)[whole.vehicle].cargo)
+
+  prove has_room(train, whole) and has_room(train, midway)
+
+  only_the_row_moves(train.vehicles[whole.vehicle].cargo, midway.item, midway.count, midway.offset)
+}
+
 // Whether the items make a row, which wouldn't leave its deck or hit something on the way.
 fn can_move(cargo: [Item], slide: Slide) -> Bool {
   require slide.count > 0, slide.item + slide.count <= cargo.size
@@ -168,6 +195,20 @@ fn can_move(cargo: [Item], slide: Slide) -> Bool {
     } else {
       item.deck.level != deck.level or item.span.to <= from or to <= item.span.from
     }
+  }
+}
+
+fn move_row(edit cargo: [Item], slide: Slide) {
+  proved require has_clear_path(cargo, slide)
+  claim never panics
+  claim cargo == shifted(old cargo, slide.item, slide.count, slide.offset)
+
+  for at in slide.item..slide.item + slide.count {
+    invariant cargo == shifted(old cargo, slide.item, at - slide.item, slide.offset)
+
+    proof only_the_row_moves(old cargo, slide.item, at - slide.item, slide.offset)
+    span = cargo[at].span
+    cargo[at].span = Span { from: span.from + slide.offset, to: span.to + slide.offset }
   }
 }
 
@@ -192,11 +233,13 @@ pub fn try_slide(train: Train, before: [Bearing], slide: Slide) -> Outcome? {
 
   if not can_move(train.vehicles[slide.vehicle].cargo, slide) { return none }
   var moved = train
-  for at in slide.item..slide.item + slide.count {
-    edit span = moved.vehicles[slide.vehicle].cargo[at].span
-    span = Span { from: span.from + slide.offset, to: span.to + slide.offset }
-  }
-
+  move_row(edit moved.vehicles[slide.vehicle].cargo, slide)
+  proof only_the_row_moves(
+    train.vehicles[slide.vehicle].cargo,
+    slide.item,
+    slide.count,
+    slide.offset,
+  )
   prove moved.vehicles == slid(train, slide)  // This keeps the proof quick.
   bearings = try weigh(moved)
   for at, vehicle in train.vehicles {

@@ -4,6 +4,8 @@ part of advice
 proof fn only_moving_cures(train: Train) {
   claim every slide: Slide {
     if slide.offset == 0 { cures(train, slide) == 0 }
+  } by {
+    staying_changes_nothing(train, slide)
   }
 }
 
@@ -38,6 +40,45 @@ proof fn nothing_beyond(train: Train, refused: Slide) {
     if is_allowed(train, slide) { not refused.is_part_of(slide) }
   } by {
     if refused.is_part_of(slide) { may_stop_short(train, refused, slide) }
+  }
+}
+
+proof fn cure_shows_in_loads(train: Train, before: [Bearing], outcome: Outcome) {
+  require are_loads_of(train, before), is_safe(outcome, train, before)
+  require cures(train, outcome.slide) > 0
+  claim is_good(outcome, train, before)
+
+  prove any at in 0..train.vehicles.size { cures_on(train, outcome.slide, at) > 0 }
+}
+
+proof fn balance_is_kept_on_the_way(train: Train, least: Slide, shorter: Slide, longer: Slide) {
+  require is_allowed(train, longer), least.is_part_of(shorter), shorter.is_part_of(longer)
+  claim if keeps_balance(train, least, longer) { keeps_balance(train, least, shorter) }
+
+  passes_through(train, least, shorter, longer)
+}
+
+// Once a dolly that `least` balances has tipped, going farther never balances it again.
+proof fn balance_is_lost_once(train: Train, least: Slide, whole: Slide) {
+  require can_be_weighed(train.vehicles), is_allowed(train, whole)
+  claim keeps_balance(train, least, least)
+  claim every longer: Slide {
+    if longer.is_part_of(whole) and keeps_balance(train, least, longer) {
+      every shorter: Slide {
+        if least.is_part_of(shorter) and shorter.is_part_of(longer) {
+          keeps_balance(train, least, shorter)
+        }
+      }
+    }
+  } by {
+    longer_cures_as_much(train, longer, whole)
+    prove every shorter: Slide {
+      if least.is_part_of(shorter) and shorter.is_part_of(longer) {
+        keeps_balance(train, least, shorter)
+      }
+    } by {
+      balance_is_kept_on_the_way(train, least, shorter, longer)
+    }
   }
 }
 

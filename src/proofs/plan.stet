@@ -1,0 +1,46 @@
+// Shows that each step leaves fewer overloads, and that harmless steps never add up to harm.
+part of plan
+
+spec fn is_over(train: Train, at: Int, index: Int) -> Bool {
+  group = train.vehicles.get(at)?.groups.get(index) else return false
+  statics(train.vehicles, at).axle(index) > group.limit
+}
+
+spec fn overloads_on(train: Train, at: Int) -> Int {
+  Int(is_over(train, at, 0)) + Int(is_over(train, at, 1))
+}
+
+spec fn overloads(train: Train) -> Int {
+  opaque
+
+  claim result >= 0
+
+  range_list(0, train.vehicles.size).sum(at => overloads_on(train, at))
+}
+
+proof fn fewer_overloads_are_left(train: Train, before: [Bearing], step: Outcome) {
+  require is_best_step(step, train, before)
+  claim overloads(step.moved) < overloads(train)
+
+  prove step.moved.vehicles == slid(train, step.slide)
+    and step.moved.vehicles.size == train.vehicles.size
+  prove every at in 0..train.vehicles.size {
+    overloads_on(step.moved, at) + cures_on(train, step.slide, at) <= overloads_on(train, at)
+  }
+
+  sum_le(
+    range_list(0, train.vehicles.size),
+    at => overloads_on(step.moved, at) + cures_on(train, step.slide, at),
+    at => overloads_on(train, at),
+  )
+}
+
+proof fn cargo_is_still_kept(drawn: Train, now: Train, before: [Bearing], step: Outcome) {
+  require keeps_its_cargo(drawn, now), is_safe(step, now, before)
+  claim keeps_its_cargo(drawn, step.moved)
+}
+
+proof fn harm_never_adds_up(drawn: Train, now: Train, before: [Bearing], step: Outcome) {
+  require is_no_more_overloaded(drawn, now), is_best_step(step, now, before)
+  claim is_no_more_overloaded(drawn, step.moved)
+}
