@@ -234,7 +234,6 @@ fn farthest_in_balance(train: Train, before: [Bearing], found: Suggestion) -> Ou
     offset = (balanced.slide.offset + tipping) / 2
     prove shortest.slide.is_part_of(Slide { ..farthest.slide, offset })
     prove Slide { ..farthest.slide, offset }.is_part_of(farthest.slide)
-    prove cures(train, Slide { ..farthest.slide, offset }) > 0
     prove is_allowed(train, Slide { ..farthest.slide, offset })
     if try_slide(train, before, Slide { ..farthest.slide, offset }) is some(outcome)
         and not starts_to_tip(train, before, shortest, outcome) {

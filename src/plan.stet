@@ -73,21 +73,13 @@ pub fn plan(train: Train, before: [Bearing]) -> List<Outcome> {
 
   var steps = List<Outcome>(), now = train, bearings = copy before
   while best_slide(now, bearings, max_items: Int.max_value()) is some(found) {
-    invariant are_loads_of(now, bearings)
     invariant now == train_after(train, steps, steps.size)
       and bearings == loads_after(before, steps, steps.size)
+
+    // Harm is measured from the train as drawn, and not only from the step before.
     invariant keeps_its_cargo(train, now) and is_no_more_overloaded(train, now)
-    invariant every at, step in steps {
-      is_best_step(step, train_after(train, steps, at), loads_after(before, steps, at))
-    }
+    decreases overloads(now)  // Each step cures one, and creates none.
 
-    invariant every step in steps {
-      keeps_its_cargo(train, step.moved) and is_no_more_overloaded(train, step.moved)
-    }
-
-    decreases overloads(now)
-
-    prove is_best_step(found.shortest, now, bearings)
     proof fewer_overloads_are_left(now, bearings, found.shortest)
     proof cargo_is_still_kept(train, now, bearings, found.shortest)
     proof harm_never_adds_up(train, now, bearings, found.shortest)

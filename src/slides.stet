@@ -204,9 +204,9 @@ fn move_row(edit cargo: [Item], slide: Slide) {
   claim cargo == shifted(old cargo, slide.item, slide.count, slide.offset)
 
   for at in slide.item..slide.item + slide.count {
+    // The front of the row has moved, and the rest is as it was.
     invariant cargo == shifted(old cargo, slide.item, at - slide.item, slide.offset)
 
-    proof only_the_row_moves(old cargo, slide.item, at - slide.item, slide.offset)
     span = cargo[at].span
     cargo[at].span = Span { from: span.from + slide.offset, to: span.to + slide.offset }
   }

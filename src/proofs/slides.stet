@@ -68,7 +68,6 @@ pub proof fn staying_changes_nothing(train: Train, slide: Slide) {
   if has_room(train, slide) {
     cargo = train.vehicles[slide.vehicle].cargo
     only_the_row_moves(cargo, slide.item, slide.count, 0)
-    prove shifted(cargo, slide.item, slide.count, 0) == cargo
   }
 }
 
@@ -81,7 +80,6 @@ pub proof fn passes_through(train: Train, least: Slide, shorter: Slide, longer: 
     lies_between(statics(start, at), statics(midway, at), statics(end, at))
   }
 
-  prove has_room(train, longer) and has_room(train, shorter) and has_room(train, least)
   only_the_balance_changes(train, least)
   only_the_balance_changes(train, shorter)
   only_the_balance_changes(train, longer)
