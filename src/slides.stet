@@ -15,12 +15,12 @@ pub data Slide { vehicle: Size, item: Size, count: Size = 1, offset: Int }
 
 pub data Outcome { slide: Slide, moved: Train, bearings: List<Bearing> }
 
-pub spec fn Slide.moves(self, vehicle: Int, item: Int) -> Bool {
+spec fn Slide.moves(self, vehicle: Int, item: Int) -> Bool {
   vehicle == @vehicle and @item <= item < @item + @count
 }
 
 // The items are on one deck, from the first of them to the last, and none is fixed.
-pub spec fn is_row(cargo: [Item], first: Int, count: Int) -> Bool {
+spec fn is_row(cargo: [Item], first: Int, count: Int) -> Bool {
   0 <= first < first + count <= cargo.size and every at in first..first + count {
     not cargo[at].is_fixed
       and cargo[at].deck == cargo[first].deck
@@ -136,7 +136,7 @@ pub spec fn weight_of(train: Train, slide: Slide) -> Int {
   cargo[slide.item..slide.item + slide.count].sum(item => item.weight)
 }
 
-pub spec fn Slide.has_the_row_of(self, other: Slide) -> Bool {
+spec fn Slide.has_the_row_of(self, other: Slide) -> Bool {
   @vehicle == other.vehicle and @item == other.item and @count == other.count
 }
 
