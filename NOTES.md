@@ -15,7 +15,8 @@ None.
    the place and the reason.
 8. Items that I drew touching have no gap between them and never overlap, unless I measured a gap,
    which is kept.
-9. I'm never told to slide an item toward one that it touches, unless both are in the row that slides.
+9. I'm never told to slide an item toward one that it touches, unless both are in the row that
+   slides.
 10. A weight or length in kg, cm or mm is never read as a thousandth of what I meant because I put a
     point between its thousands.
 11. While a dolly tips, I never get the all-clear, before or after a suggested slide or a plan.

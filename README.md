@@ -148,18 +148,29 @@ Proved of the loads, for every train:
 - The train is judged fit to drive just when nothing is over its limit, lifts or tips.
 
 Proved of a suggested range, whose two ends are one item going one way. At every distance in it:
-- The item stays on its deck and clear of other cargo, all the way.
+- The item isn't fixed, and stays on its deck and clear of other cargo, all the way.
 - It doesn't move toward an item that was measured to be right against it.
 - The same number of overloads is cured, at least one. No new one is created, and none gets worse.
 - No axle group or coupling starts to lift, or lifts more, and no vehicle tips unless it did as drawn.
+- A dolly that's balanced at the shortest distance is still balanced.
 
-Proved of the search:
+Proved of the search for that range:
 - It always finishes, and if any slide of one item safely cures an overload, it finds a range.
-  A slide that would take a load past a billion tonnes doesn't count as safe.
+  A slide of fixed cargo doesn't count as safe, nor one that would take a load past a billion tonnes.
 - No safe slide is better than that range's shortest: none cures more, or as many in less distance,
   or as many in the same distance with a lighter item.
-- The range has every distance that way which safely cures as many. The loads that are worked out
-  for its two ends are right.
+- The range has every distance that way which safely cures as many, but for those that tip a dolly
+  which the shortest balances. The loads that are worked out for its two ends are right.
+
+Proved of a plan, where a row is items on one deck that follow one another in the cargo table:
+- Each step moves one row by one distance and nothing else, from where the steps before left it. The
+  positions and loads that are worked out after each step are right.
+- The row stays on its deck and clear of other cargo all the way, and never reaches across an item
+  that isn't in it. Fixed cargo is always just where it was drawn.
+- Each step cures an overload, creates none and makes none worse. Nothing starts to lift or tip, or
+  lifts more. No group is ever over its limit by more than it was as drawn.
+- No safe slide of any row is better than the step, by the order of ties given above.
+- It always finishes, and never while a safe slide of some row would cure an overload.
 
 Proved of measuring, once the ticks have their positions:
 - Every column between the outer ticks gets a position. It's to scale between the ticks on either
@@ -175,6 +186,8 @@ Only tested:
   the ends of each deck and item, and what's refused. Generated trains with several scales, two
   levels and split decks have to be read just as they were drawn. So do trains whose frames overhang
   one another, and names with wide or invisible characters.
+- Which items a `fixed` line fixes, and that the cargo table lists each deck's items together, from
+  the front. The proofs of a plan rely on both, and those generated trains check them.
 - Refusing a point that could be between thousands. Generated numbers, in every unit and every place
   that takes one, have to be read as they were meant or else refused.
 - Finding which brackets touch, where they meet, that the items' ends are put there, and that a
@@ -182,6 +195,11 @@ Only tested:
 - Printing the report, which includes asking for a slide when there's an overload. Every line is
   checked for those generated trains, and the printed slide is tried on the deck as it was drawn.
   Among generated pallets that share a name, its words have to fit just one.
-- That the printed report calls a dolly unstable, and gives no all-clear, whenever it tips as drawn
-  or after the shortest slide. Generated dollies are checked against their printed loads.
+- Printing a plan. On those generated trains, the printed steps are followed in order, and have to
+  end with every line of the printed report. "Drawn on line" in a step has fixed examples.
+- The time that a plan takes, which is about 2 s for five trailers with 40 items each. It grows
+  quickly beyond that, to about half a minute for 15 such trailers that each need a step.
+- That the printed report calls a dolly unstable, and gives no all-clear, whenever it tips as drawn,
+  after the shortest slide or after a plan. Generated dollies are checked against their printed
+  loads.
 - The exit codes, on fixed examples.

@@ -27,7 +27,8 @@ for trailer in range(TRAILERS):
 width = len(rows[3]) - 1
 rows.append("|" + f"{width * 50} mm".center(width - 1) + "|")
 sketch = "\n".join(rows + legend)
-run = subprocess.run([os.environ["PROGRAM"], "--plan"], input=sketch, capture_output=True, text=True)
+command = [os.environ["PROGRAM"], "--plan"]
+run = subprocess.run(command, input=sketch, capture_output=True, text=True)
 
 assert run.returncode == 1, run.stderr
 steps = re.findall(r"^Step \d+: slide the row of 40 .* on trailer (\d)\) back", run.stdout, re.M)
