@@ -10,6 +10,7 @@ import ./slides {
 }
 import ./statics { can_be_weighed, is_between, statics }
 import ./train { Item, Train }
+import ./units { Increment }
 
 part cures, proofs/advice
 
@@ -205,7 +206,7 @@ fn starts_to_tip(train: Train, before: [Bearing], shorter: Outcome, longer: Outc
 // The shortest slide may balance a dolly that tips as drawn, and a longer one tip it the other way.
 // Returns the last slide of the range that doesn't.
 fn farthest_in_balance(train: Train, before: [Bearing], found: Suggestion) -> Outcome {
-  proved require are_loads_of(train, before), is_sound(found, train, before)
+  proved require are_loads_of(train, before), is_good_range(found, train, before)
   claim never panics
   claim terminates
   claim is_good(result, train, before)
@@ -285,4 +286,30 @@ pub fn suggest(train: Train, before: [Bearing]) -> Suggestion? {
   found = try best_slide(train, before, max_items: 1)
   farthest = farthest_in_balance(train, before, found)
   Suggestion { ..found, farthest }
+}
+
+fn outcome_of(train: Train, before: [Bearing], slide: Slide) -> Outcome {
+  proved require are_loads_of(train, before), is_allowed(train, slide)
+
+  try_slide(train, before, slide) else panic("a slide that's allowed is never turned down")
+}
+
+// Narrows a suggested range to multiples of the increment. If it has none, it's left as it is,
+// since a distance outside it would cure less or do harm.
+pub fn round_range(
+  train: Train,
+  before: [Bearing],
+  found: Suggestion,
+  increment: Increment,
+) -> Suggestion {
+  proved require are_loads_of(train, before), is_good_range(found, train, before)
+
+  least = found.shortest.slide.rounded_up(increment)
+  if least.offset.abs() > found.farthest.slide.offset.abs() { return found }
+  shortest = outcome_of(train, before, least)
+
+  // The extra distance may be what balances a dolly, and the range mustn't then tip it again.
+  most = farthest_in_balance(train, before, Suggestion { ..found, shortest }).slide
+  farthest = outcome_of(train, before, most.rounded_down(increment))
+  Suggestion { ..found, shortest, farthest }
 }

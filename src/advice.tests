@@ -5,9 +5,10 @@ import ./train { Span, Vehicle }
 import ./units { Weight }
 
 // Returns the shortest slide, and the farthest one's offset.
-fn advice(vehicles: [Vehicle]) -> (Slide, Int)? {
+fn advice(vehicles: [Vehicle], increment: Increment = 1) -> (Slide, Int)? {
   train = Train { vehicles: copy vehicles }
-  found = try suggest(train, weigh(train) else panic("these loads are in range"))
+  before = weigh(train) else panic("these loads are in range")
+  found = round_range(train, before, try suggest(train, before), increment)
   (found.shortest.slide, found.farthest.slide.offset)
 }
 
@@ -102,6 +103,48 @@ test "a range stops short of tipping a dolly that its shortest slide balances" {
     == (Slide { vehicle: 2, item: 0, offset: shortest }, farthest)
 }
 
+test "a range is rounded inward, whichever way it goes" {
+  // Each millimeter moves a kilogram, so the limits set the two ends.
+  (least, most, rounded) = each(
+    (301, 799, (350, 750)),
+    (300, 800, (300, 800)),
+    (1, 99, (50, 50)),
+    (349, 350, (350, 350)),
+    (350, 399, (350, 350)),
+  )
+  cargo = [item(4000, 3000, 5000, deck)]
+  expect advice([truck(cargo, 3000 - least, 3000 + most)], increment: 50)
+    == (Slide { vehicle: 0, item: 0, offset: rounded.0 }, rounded.1)
+  expect advice([truck(cargo, 3000 + most, 3000 - least)], increment: 50)
+    == (Slide { vehicle: 0, item: 0, offset: -rounded.0 }, -rounded.1)
+}
+
+test "a range with no round distance in it is left as it is" {
+  // At 350 mm, it would overload the rear group, leave its deck, or hit a fixed item.
+  steel = item(4000, 3000, 5000, deck)
+  loaded = each(
+    truck([steel], 2699, 3349),
+    truck([item(4000, 3000, 5000, (0, 5349))], 2699, 9000),
+    truck([steel, Item { ..item(0, 5349, 6000, deck), is_fixed: true }], 2699, 9000),
+  )
+  expect advice([loaded], increment: 50) == (Slide { vehicle: 0, item: 0, offset: 301 }, 349)
+}
+
+test "a rounded range stops short of tipping a dolly that its own shortest slide balances" {
+  // As above, but the dolly weighs 1010 kg, and is balanced from 258 mm to 2025 mm.
+  (exact, rounded) = each(
+    (-250, (-250, -3000)),
+    (-251, (-300, -2000)),
+    (-2001, (-2001, -2025)),
+    (-2026, (-2050, -3000)),
+  )
+  dolly = vehicle(:pulling_only, 1010, 7000, [group(9000)])
+  cargo = [item(4000, 13_500, 14_500, (10_500, 14_500))]
+  semi = vehicle(:carrying(10_500), 0, 10_500, [group(14_500, 3500 + exact)], cargo)
+  expect advice([truck([], 9000, 9000), dolly, semi], increment: 50)
+    == (Slide { vehicle: 2, item: 0, offset: rounded.0 }, rounded.1)
+}
+
 fn best_row(vehicles: [Vehicle]) -> Slide? {
   train = Train { vehicles: copy vehicles }
   before = weigh(train) else panic("these loads are in range")
@@ -177,7 +220,7 @@ fn dollies_in_balance(train: Train, slide: Slide) -> Set<Int> {
   balanced
 }
 
-fn expect_best_slide(train: Train) {
+fn expect_best_slide(train: Train, increment: Increment) {
   var options = List<(Slide, Int)>()
   for at, carrier in train.vehicles {
     for index in 0..carrier.cargo.size {
@@ -210,16 +253,30 @@ fn expect_best_slide(train: Train) {
   last = alike[alike.size - 1].0.offset
   expect found == (best, last)
   expect alike.size == (last - best.offset).abs() + 1
+
+  // Rounding keeps the multiples in that range, if it has any.
+  rounded = advice(train.vehicles, increment)
+  multiples = alike.map(((slide, _)) => slide).filter(slide => slide.offset % increment == 0)
+  first = multiples.first() else {
+    expect rounded == found
+    return
+  }
+
+  kept = multiples.filter(slide => {
+    dollies_in_balance(train, slide).has_all(dollies_in_balance(train, first))
+  })
+
+  expect rounded == (first, kept[kept.size - 1].offset)
 }
 
 test "the search agrees with trying every millimeter" (plans: [Plan; 4]) {
-  expect_best_slide(train_of(plans))
+  expect_best_slide(train_of(plans), increment: 5)
 }
 
 test "the search agrees on 22 items at three levels" (plans: [Plan; 2], upper: [[Parcel; 10]; 2]) {
-  expect_best_slide(train_of(plans, upper_decks: upper))
+  expect_best_slide(train_of(plans, upper_decks: upper), increment: 5)
 }
 
 test "the search agrees on decks that are 13.6 m long" (plans: [Plan; 3]) {
-  expect_best_slide(train_of(plans, step: 272))
+  expect_best_slide(train_of(plans, step: 272), increment: 50)
 }

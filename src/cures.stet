@@ -115,10 +115,13 @@ spec fn is_too_far(train: Train, slide: Slide) -> Bool {
     and slide.offset.abs() == deck.span.to - deck.span.from + 1
 }
 
-spec fn is_sound(found: Suggestion, train: Train, before: [Bearing]) -> Bool {
-  opaque
+spec fn is_good_range(found: Suggestion, train: Train, before: [Bearing]) -> Bool {
   is_good(found.shortest, train, before)
     and is_good(found.farthest, train, before)
     and is_good_throughout(found, train)
-    and is_whole_range(found, train)
+}
+
+spec fn is_sound(found: Suggestion, train: Train, before: [Bearing]) -> Bool {
+  opaque
+  is_good_range(found, train, before) and is_whole_range(found, train)
 }

@@ -1,4 +1,4 @@
-// axles [--plan] [SKETCH]
+// axles [--plan] [--round] [SKETCH]
 //
 // Exits with 0 if the train is fit to drive, 1 if it's overloaded or unstable, 2 if the sketch
 // can't be read, and 3 if the report can't be written.
@@ -9,10 +9,13 @@ import ./loads { weigh }
 import ./report { report }
 import ./sketch { read_train }
 
+const forklift_increment = 50  // This is in millimeters.
+
 // Finds the load on each axle group of a truck and its trailers, from a side view drawn in text.
 data Options {
   sketch: cli.FileOrDash?,  // the sketch's file, or else standard input
   plan: Bool,               // give numbered steps that slide rows of cargo, in place of one slide
+  round: Bool,              // give distances to slide in multiples of 5 cm, wherever that's safe
 }
 
 Options is cli.Cli { sketch as "SKETCH" }
@@ -31,7 +34,8 @@ fn main() -> u8 {
   train = read_train(text) catch mistake { return complain(2, mistake.message()) }
   bearings = weigh(train)
     else return complain(2, "a load comes to over a billion tonnes, so check the dimensions")
-  outcome = report(train, bearings, wants_plan: options.plan)
+  increment = if options.round { forklift_increment } else { 1 }
+  outcome = report(train, bearings, wants_plan: options.plan, increment: increment)
   io.with_stdout(print => print(outcome.text)) catch e {
     return complain(3, "the report is incomplete: {e.text()}")
   }

@@ -1032,3 +1032,103 @@ test "with no overload, --plan changes nothing" with scenarios {
     expect run_command("--plan", input: rigid_truck) == CommandResult { stdout: rigid_truck_report }
   })
 }
+
+// The report has to be as it is with no options as far as its last overload, and then have
+// `advice`.
+fn expect_advice(options: Str, sketch: Str, advice: Str) {
+  with_tool(() => {
+    (findings, _) = run_command("", input: sketch).stdout.cut_text("kg over.\n\n")
+    scenarios.write_file("sketch.txt", sketch)
+    expect run_command("{options} sketch.txt")
+      == CommandResult { exit_code: 1, stdout: "{findings}kg over.\n\n{advice}" }
+  })
+}
+
+fn lead_trailer_limited_to(kilograms: Int) -> Text {
+  road_train.replace("20000 kg\nvehicle dolly", "{kilograms} kg\nvehicle dolly")
+}
+
+test "--round narrows a range, and gives the loads for its shortest distance" with scenarios {
+  advice = """
+    Slide steel (now at 9.480 m on lead trailer) forward by between 1.150 m and 1.400 m.
+    After sliding it 1.150 m:
+
+    Vehicle       Axle group        At      Load     Limit
+    prime mover   steer        1.000 m   5999 kg   6500 kg  501 kg to spare
+    prime mover   drive        4.800 m  13554 kg  16500 kg  2946 kg to spare
+    lead trailer  tri-axle    12.000 m  19947 kg  20000 kg  53 kg to spare
+    dolly         tandem      19.600 m  11462 kg  16500 kg  5038 kg to spare
+    rear trailer  tri-axle    27.600 m   8438 kg  20000 kg  11562 kg to spare
+    Total                               59400 kg
+
+    Every axle group is within its limit.
+
+    """
+  expect_advice("--round", road_train, advice)
+}
+
+test "a range with one round distance in it gives exactly that" with scenarios {
+  advice = """
+    Slide steel (now at 9.480 m on lead trailer) forward by exactly 1.400 m.
+    After sliding it 1.400 m:
+
+    Vehicle       Axle group        At      Load     Limit
+    prime mover   steer        1.000 m   5999 kg   6500 kg  501 kg to spare
+    prime mover   drive        4.800 m  14179 kg  16500 kg  2321 kg to spare
+    lead trailer  tri-axle    12.000 m  19322 kg  19400 kg  78 kg to spare
+    dolly         tandem      19.600 m  11462 kg  16500 kg  5038 kg to spare
+    rear trailer  tri-axle    27.600 m   8438 kg  20000 kg  11562 kg to spare
+    Total                               59400 kg
+
+    Every axle group is within its limit.
+
+    """
+  expect_advice("--round", lead_trailer_limited_to(19_400), advice)
+}
+
+test "a range with no round distance in it is given to the millimeter" with scenarios {
+  // The steel would hit the hay at 1.450 m, and 1.400 m cures nothing.
+  sketch = lead_trailer_limited_to(19_300)
+  with_tool(() => {
+    run = run_command("--round", input: sketch)
+    expect run.stdout.contains("forward by between 1.409 m and 1.440 m.\n")
+    expect run == run_command("", input: sketch)
+  })
+}
+
+const hay_and_steel = """
+   ___      [hay: 2t] [steel: 8 t]
+  /_| |     ======================
+  #####*##########################
+     O                     O-O
+  |1m|<-1m->|<---- 6.3 m ------->|
+  vehicle truck: 8 t
+    limit steer: 8950 kg
+    limit drive: 9700 kg
+  """
+
+test "a distance that's already round stays as it is" with scenarios {
+  advice = """
+    Slide hay (now at 2.000 m on truck) back by between 0.300 m and 0.600 m.
+    After sliding it 0.300 m:
+
+    Vehicle  Axle group       At      Load    Limit
+    truck    steer       1.000 m   8950 kg  8950 kg  0 kg to spare
+    truck    drive       6.800 m   9050 kg  9700 kg  650 kg to spare
+    Total                         18000 kg
+
+    Every axle group is within its limit.
+
+    """
+  expect_advice("--round", hay_and_steel, advice)
+}
+
+test "with nothing to slide, --round changes nothing" with scenarios {
+  touching = hay_and_steel.replace("2t] [", "2 t][")
+  legal = touching.replace("8950", "9500").replace("vehicle", "          |<-2.4m->|\nvehicle")
+  expect_advice("--round", touching, "No slide of one item safely cures an overload.\n")
+  with_tool(() => {
+    expect run_command("--round --plan", input: legal)
+      == CommandResult { stdout: run_command("", input: legal).stdout }
+  })
+}

@@ -1,11 +1,11 @@
 // Writes out what was measured from the sketch, and the loads that follow from it.
 import unicode
-import ./advice { suggest }
+import ./advice { round_range, suggest }
 import ./loads { Bearing, Load, are_loads_of }
 import ./plan { plan }
 import ./slides { Outcome, Slide }
 import ./train { Item, Train, Vehicle }
-import ./units { Weight, meters }
+import ./units { Increment, Weight, meters }
 
 pub data Report { text: Text, is_all_clear: Bool }
 
@@ -16,13 +16,19 @@ spec fn is_fit(vehicle: Vehicle, bearing: Bearing) -> Bool {
     and every index, group in vehicle.groups { 0 <= bearing.axles[index] <= group.limit }
 }
 
-pub fn report(train: Train, bearings: [Bearing], wants_plan: Bool = false) -> Report {
+pub fn report(
+  train: Train,
+  bearings: [Bearing],
+  wants_plan: Bool = false,
+  increment: Increment = 1,
+) -> Report {
   proved require are_loads_of(train, bearings)
   claim result.is_all_clear == every at, vehicle in train.vehicles { is_fit(vehicle, bearings[at]) }
 
   var text = findings(train, bearings)
   if has_overload(train, bearings) {
-    text += "\n" + if wants_plan { steps(train, bearings) } else { advice(train, bearings) }
+    text += "\n"
+      + if wants_plan { steps(train, bearings) } else { advice(train, bearings, increment) }
   }
 
   Report { text, is_all_clear: problems(train, bearings).is_empty() }
@@ -181,10 +187,11 @@ fn instruction(slide: Slide, train: Train) -> Text {
   "{row}{describe(vehicle.cargo[slide.item], vehicle, train)} {direction}"
 }
 
-fn advice(train: Train, bearings: [Bearing]) -> Text {
+fn advice(train: Train, bearings: [Bearing], increment: Increment) -> Text {
   proved require are_loads_of(train, bearings)
 
-  found = suggest(train, bearings) else return "No slide of one item safely cures an overload.\n"
+  exact = suggest(train, bearings) else return "No slide of one item safely cures an overload.\n"
+  found = round_range(train, bearings, exact, increment)
   outcome = found.shortest
   slide = outcome.slide
   (least, most) = (meters(slide.offset.abs()), meters(found.farthest.slide.offset.abs()))

@@ -6,9 +6,9 @@ import ./sketcher { Drawn, Stretch, sketch_of }
 import ./slides { Slide }
 import ./train { AxleGroup, Item, Span }
 
-fn report_on(sketch: Str, wants_plan: Bool = false) -> Text {
+fn report_on(sketch: Str, wants_plan: Bool = false, increment: Increment = 1) -> Text {
   train = read_train(sketch)
-  report(train, weigh(train) else panic("these loads are in range"), wants_plan).text
+  report(train, weigh(train) else panic("these loads are in range"), wants_plan, increment).text
 }
 
 // Returns the loads in the first table of axle groups, where each group is named "wheels".
@@ -230,9 +230,11 @@ test "every line of the report fits the drawing" (
   scales: [Stretch; 5],
 ) {
   Drawn { text, train } = sketch_of(truck, towed, scales)
-  printed = plain_lines(report_on(text))
+  increment = each(1, 50)
+  printed = plain_lines(report_on(text, increment: increment))
   var expected = expected_findings(train)
-  if suggest(train, loads_of(train)) is some(found) {
+  if suggest(train, loads_of(train)) is some(exact) {
+    found = round_range(train, loads_of(train), exact, increment)
     line = printed.get(expected.size) else ""
     (least, most) = read_advice(line, train) else panic("expected a slide, but got: {line}")
     expect (least, most) == (found.shortest.slide, found.farthest.slide)
@@ -416,7 +418,8 @@ test "a dolly that tips never gets the all-clear" (tare: Tonnes, steel: Tonnes, 
   (star, kingpin) = (each(6, 8, 10, 13), each(7, 10, 12, 14))
   var train = read_train(draw_dolly(star, kingpin, tare, steel))
   train.vehicles[2].groups[0].limit = max(loads_of(train)[2].axles[0] - excess, 0)
-  Report { text, is_all_clear } = report(train, loads_of(train), wants_plan: each(false, true))
+  Report { text, is_all_clear } =
+    report(train, loads_of(train), wants_plan: each(false, true), increment: each(1, 50))
 
   for part in text.split_text("\nAfter ") {
     row = part.lines().first_where(line => line.starts_with("dolly    axle"))

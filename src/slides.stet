@@ -5,7 +5,7 @@ import ./statics {
   own_moment, statics,
 }
 import ./train { Item, Span, Train, Vehicle }
-import ./units { max_millimeters }
+import ./units { Increment, max_millimeters }
 
 part proofs/slides
 
@@ -147,6 +147,24 @@ pub spec fn Slide.goes_the_way_of(self, other: Slide) -> Bool {
 // It moves the same row the same way as `whole`, and no farther.
 pub spec fn Slide.is_part_of(self, whole: Slide) -> Bool {
   @has_the_row_of(whole) and is_between(0, @offset, whole.offset)
+}
+
+// It's the first multiple of the increment that the row comes to, once it has gone as far as
+// `exact`.
+pub spec fn Slide.rounds_up(self, exact: Slide, increment: Increment) -> Bool {
+  exact.is_part_of(self)
+    and @offset.abs() % increment == 0
+    and @offset.abs() < exact.offset.abs() + increment
+}
+
+pub fn Slide.rounded_up(self, increment: Increment) -> Slide {
+  claim result.rounds_up(self, increment)
+
+  Slide { ..self, offset: @offset.sign() * @offset.abs().round_up(increment) }
+}
+
+pub fn Slide.rounded_down(self, increment: Increment) -> Slide {
+  Slide { ..self, offset: @offset.sign() * (@offset.abs() / increment * increment) }
 }
 
 spec fn are_apart(a: Item, b: Item) -> Bool {

@@ -9,6 +9,9 @@ pub type Weight = Int where 0 <= it <= max_kilograms
 // Positions are measured from the front, so they're lengths too.
 pub type Length = Int where 0 <= it <= max_millimeters
 
+// Distances to slide are given in multiples of this many millimeters, so 1 rounds nothing.
+pub type Increment = Int where 1 <= it <= max_millimeters
+
 // Many dockets put a point between thousands, so "18.000 kg" may be 18 kg or 18000 kg.
 pub data UnclearPoint {}
 

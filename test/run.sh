@@ -45,3 +45,4 @@ expect_text err 'the report is incomplete'
 expect_exit 0 "$PROGRAM" --help
 expect_text out usage
 expect_text out --plan
+expect_text out --round
