@@ -3,6 +3,7 @@ import server/scenarios { CommandResult, run_command, start_command }
 
 const rigid_truck: Str = embed "../examples/rigid-truck.txt"
 const road_train: Str = embed "../examples/road-train.txt"
+const two_overloads: Str = embed "../examples/two-overloads.txt"
 
 fn with_tool(scene: fn()) {
   scenarios.run(
@@ -1131,4 +1132,124 @@ test "with nothing to slide, --round changes nothing" with scenarios {
     expect run_command("--round --plan", input: legal)
       == CommandResult { stdout: run_command("", input: legal).stdout }
   })
+}
+
+test "--round rounds each step up, before or after --plan" with scenarios {
+  advice = """
+    Step 1: slide the row of 4 that starts with P (now at 5.880 m on lead trailer) forward by 0.650 m.
+    Step 2: slide wool (now at 23.200 m on rear trailer) forward by 0.650 m.
+
+    After the plan:
+
+    Cargo  On                From        To    Weight
+    P      lead trailer   5.230 m   6.130 m   1200 kg
+    P      lead trailer   6.130 m   7.210 m   1200 kg
+    P      lead trailer   7.210 m   8.110 m   1200 kg
+    steel  lead trailer   8.830 m  13.350 m  17000 kg
+    wool   rear trailer  22.550 m  28.321 m  22000 kg
+
+    Coupling                                    At  Passes on
+    lead trailer rests on prime mover      4.800 m    7192 kg
+    dolly is only pulled by lead trailer                 0 kg
+    rear trailer rests on dolly           19.600 m    8052 kg
+
+    Vehicle       Axle group        At      Load     Limit
+    prime mover   steer        1.000 m   5999 kg   6500 kg  501 kg to spare
+    prime mover   drive        4.800 m  10193 kg  16500 kg  6307 kg to spare
+    lead trailer  tri-axle    12.000 m  19908 kg  20000 kg  92 kg to spare
+    dolly         tandem      19.600 m  10552 kg  16500 kg  5948 kg to spare
+    rear trailer  tri-axle    27.600 m  19948 kg  20000 kg  52 kg to spare
+    Total                               66600 kg
+
+    Vehicles 24000 kg + cargo 42600 kg = 66600 kg
+
+    Every axle group is within its limit.
+
+    """
+  expect_advice(each("--plan --round", "--round --plan"), two_overloads, advice)
+}
+
+test "each step is chosen for the train that the rounded one before it left" with scenarios {
+  sketch = """
+       ___       [coil: 15 t] [P]
+      /_| |  ====================#      [P] [press: 22 t]
+      |   |    V                 #   ==========================
+      #####*#######              #     V
+         O    O-O                ########
+                                    O-O-O               O-O-O
+      |1m|3.9m |<------- 7.6 m ------>|<----- 8.4 m ----->|1.6m|
+    vehicle prime mover: 9000 kg
+      limit steer: 6500 kg
+      limit drive: 15500 kg
+    vehicle A trailer: 6000 kg
+      limit tri: 24500 kg
+    vehicle B trailer: 7000 kg
+      limit tri: 16500 kg
+    cargo P: 1200 kg
+    """
+  advice = """
+    Step 1: slide the row of 2 that starts with P (now at 13.340 m on B trailer) forward by 0.050 m.
+    Step 2: slide coil (now at 5.561 m on A trailer) back by 0.200 m.
+
+    After the plan:
+
+    Cargo  On             From        To    Weight
+    coil   A trailer   5.761 m   9.396 m  15000 kg
+    P      A trailer   9.857 m  10.517 m   1200 kg
+    P      B trailer  13.290 m  14.130 m   1200 kg
+    press  B trailer  14.970 m  20.010 m  22000 kg
+
+    Coupling                              At  Passes on
+    A trailer rests on prime mover   4.900 m   12500 kg
+    B trailer rests on A trailer    12.920 m   13750 kg
+
+    Vehicle      Axle group        At      Load     Limit
+    prime mover  steer        1.000 m   6000 kg   6500 kg  500 kg to spare
+    prime mover  drive        4.900 m  15500 kg  15500 kg  0 kg to spare
+    A trailer    tri         12.500 m  23450 kg  24500 kg  1050 kg to spare
+    B trailer    tri         20.900 m  16450 kg  16500 kg  50 kg to spare
+    Total                              61400 kg
+
+    Vehicles 22000 kg + cargo 39400 kg = 61400 kg
+
+    Every axle group is within its limit.
+
+    """
+  expect_advice("--round --plan", sketch, advice)
+}
+
+test "a rounded plan leaves fixed cargo alone, and says that an overload is left" with scenarios {
+  advice = """
+    Step 1: slide the row of 4 that starts with P (now at 5.880 m on lead trailer) forward by 0.650 m.
+
+    After the plan:
+
+    Cargo  On                From        To    Weight
+    P      lead trailer   5.230 m   6.130 m   1200 kg
+    P      lead trailer   6.130 m   7.210 m   1200 kg
+    P      lead trailer   7.210 m   8.110 m   1200 kg
+    steel  lead trailer   8.830 m  13.350 m  17000 kg
+    wool   rear trailer  23.200 m  28.971 m  22000 kg  fixed
+
+    Coupling                                    At  Passes on
+    lead trailer rests on prime mover      4.800 m    7192 kg
+    dolly is only pulled by lead trailer                 0 kg
+    rear trailer rests on dolly           19.600 m    6265 kg
+
+    Vehicle       Axle group        At      Load     Limit
+    prime mover   steer        1.000 m   5999 kg   6500 kg  501 kg to spare
+    prime mover   drive        4.800 m  10193 kg  16500 kg  6307 kg to spare
+    lead trailer  tri-axle    12.000 m  19908 kg  20000 kg  92 kg to spare
+    dolly         tandem      19.600 m   8765 kg  16500 kg  7735 kg to spare
+    rear trailer  tri-axle    27.600 m  21735 kg  20000 kg  OVER by 1735 kg
+    Total                               66600 kg
+
+    Vehicles 24000 kg + cargo 42600 kg = 66600 kg
+
+    Overload: tri-axle on rear trailer is 1735 kg over.
+
+    No slide of a row safely cures an overload.
+
+    """
+  expect_advice("--plan --round", "{two_overloads}fixed wool\n", advice)
 }

@@ -1,9 +1,10 @@
 // Plans how to cure a train's overloads, by sliding one row of items after another.
 import ./advice { best_slide, cures, cures_on, is_better }
 import ./loads { Bearing, are_loads_of }
-import ./slides { Outcome, Slide, is_allowed, is_safe, slid }
+import ./slides { Outcome, Slide, is_allowed, is_safe, slid, try_slide }
 import ./statics { statics }
 import ./train { Train }
+import ./units { Increment }
 
 part proofs/plan
 
@@ -52,8 +53,17 @@ spec fn is_no_more_overloaded(drawn: Train, now: Train) -> Bool {
   }
 }
 
+// Returns the best slide of any row. It's rounded up to a multiple of the increment, unless going
+// that much farther isn't safe.
+fn next_step(train: Train, before: [Bearing], increment: Increment) -> Outcome? {
+  proved require are_loads_of(train, before)
+
+  exact = (try best_slide(train, before, max_items: Int.max_value())).shortest
+  try_slide(train, before, exact.slide.rounded_up(increment)) else exact
+}
+
 // Returns the steps in order, each with the train that it leaves. `before` has the loads as drawn.
-pub fn plan(train: Train, before: [Bearing]) -> List<Outcome> {
+pub fn plan(train: Train, before: [Bearing], increment: Increment = 1) -> List<Outcome> {
   proved require are_loads_of(train, before)
   claim terminates
   claim every at, step in result {
@@ -72,7 +82,7 @@ pub fn plan(train: Train, before: [Bearing]) -> List<Outcome> {
   }
 
   var steps = List<Outcome>(), now = train, bearings = copy before
-  while best_slide(now, bearings, max_items: Int.max_value()) is some(found) {
+  while next_step(now, bearings, increment) is some(step) {
     invariant now == train_after(train, steps, steps.size)
       and bearings == loads_after(before, steps, steps.size)
 
@@ -80,12 +90,12 @@ pub fn plan(train: Train, before: [Bearing]) -> List<Outcome> {
     invariant keeps_its_cargo(train, now) and is_no_more_overloaded(train, now)
     decreases overloads(now)  // Each step cures one, and creates none.
 
-    proof fewer_overloads_are_left(now, bearings, found.shortest)
-    proof cargo_is_still_kept(train, now, bearings, found.shortest)
-    proof harm_never_adds_up(train, now, bearings, found.shortest)
-    now = found.shortest.moved
-    bearings = found.shortest.bearings
-    steps.push(found.shortest)
+    proof fewer_overloads_are_left(now, bearings, step)
+    proof cargo_is_still_kept(train, now, bearings, step)
+    proof harm_never_adds_up(train, now, bearings, step)
+    now = step.moved
+    bearings = step.bearings
+    steps.push(step)
   }
 
   steps

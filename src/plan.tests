@@ -2,11 +2,13 @@ import ./builders { group, item, vehicle }
 import ./loads { weigh }
 import ./slides { Slide }
 import ./small_trains { Parcel, Plan, train_of }
-import ./train { Item, Span }
+import ./train { Item, Span, Vehicle }
 
 fn loads_of(train: Train) -> List<Bearing> { weigh(train) else panic("these loads are in range") }
 
-fn slides_of(train: Train) -> List<Slide> { plan(train, loads_of(train)).map(step => step.slide) }
+fn slides_of(train: Train, increment: Increment = 1) -> List<Slide> {
+  plan(train, loads_of(train), increment).map(step => step.slide)
+}
 
 test "an item may move in several steps" {
   // The truck's groups share 2000 kg from the kingpin, and each millimeter back takes 1 kg off
@@ -28,6 +30,44 @@ test "a step that would only make room for a cure is never taken" {
   lead = vehicle(:carrying(4000), 0, 0, [group(8000, 4050)], [item(4000, 5000, 7000, (4000, 8000))])
   last = vehicle(:carrying(8000), 0, 0, [group(12_000)], [item(4000, 9000, 11_000, (8000, 12_000))])
   expect slides_of(Train { vehicles: [truck, lead, last] }).is_empty()
+}
+
+// The item is halfway between the groups, and each millimeter back moves a kilogram to the rear.
+fn truck_with(cargo: [Item], front_limit: Int, rear_limit: Int) -> Vehicle {
+  vehicle(:leading, 0, 0, [group(2000, front_limit), group(6000, rear_limit)], cargo)
+}
+
+test "a step is rounded up only if the extra distance is safe" {
+  // It needs 301 mm. What stops it is the rear group's limit, the deck's end, or a fixed item.
+  (room, offset) = each((301, 301), (349, 301), (350, 350), (900, 350))
+  steel = item(4000, 3000, 5000, (0, 8000))
+  post = Item { ..item(0, 5000 + room, 6000, (0, 8000)), is_fixed: true }
+  truck = each(
+    truck_with([steel], 1699, 2000 + room),
+    truck_with([item(4000, 3000, 5000, (0, 5000 + room))], 1699, 9000),
+    truck_with([steel, post], 1699, 9000),
+  )
+  expect slides_of(Train { vehicles: [truck] }, increment: 50)
+    == [Slide { vehicle: 0, item: 0, offset }]
+}
+
+test "a plan goes on after a step that can't be rounded" {
+  tight = truck_with([item(4000, 3000, 5000, (0, 8000))], 1990, 2010)
+  cargo = [item(4000, 15_000, 17_000, (14_000, 18_000))]
+  dog = vehicle(:pulling_only, 0, 0, [group(14_000), group(18_000, 1980)], cargo)
+  expect slides_of(Train { vehicles: [tight, dog] }, increment: 50)
+    == [Slide { vehicle: 0, item: 0, offset: 10 }, Slide { vehicle: 1, item: 0, offset: -50 }]
+}
+
+test "a step is rounded even past the balance of a dolly, if that tipped before it" {
+  // The dolly is balanced from 258 mm to 2025 mm, and the trailer needs 2001 mm.
+  dolly = vehicle(:pulling_only, 1010, 7000, [group(9000)])
+  cargo = [item(4000, 13_500, 14_500, (10_500, 14_500))]
+  semi = vehicle(:carrying(10_500), 0, 10_500, [group(14_500, 1499)], cargo)
+  train = Train { vehicles: [truck_with([], 9000, 9000), dolly, semi] }
+  (increment, offset, tips) = each((1, -2001, false), (50, -2050, true))
+  steps = plan(train, loads_of(train), increment)
+  expect steps.map(step => (step.slide.offset, step.bearings[1].tips)) == [(offset, tips)]
 }
 
 // Pushes a row a millimeter. Returns false if an item would leave its deck or overlap another.
@@ -105,10 +145,28 @@ fn model_step(train: Train) -> (Slide, Train)? {
   best
 }
 
+// Pushes the best step's row on to a multiple of the increment, unless that would do any harm.
+fn model_rounded_step(train: Train, increment: Int) -> (Slide, Train)? {
+  exact = try model_step(train)
+  var slide = exact.0, moved = exact.1
+  row = List.filled_by(slide.count, at => Int(slide.item + at))
+  while slide.offset % increment != 0 {
+    if not nudge(edit moved.vehicles[slide.vehicle].cargo, row, slide.offset.sign()) {
+      return exact
+    }
+
+    if model_cures(train, loads_of(train), loads_of(moved)) is none { return exact }
+    slide.offset += slide.offset.sign()
+  }
+
+  (slide, moved)
+}
+
 fn expect_best_plan(train: Train) {
+  increment = each(1, 5)
   var now = train
-  for step in plan(train, loads_of(train)) {
-    expect model_step(now) == (step.slide, step.moved)
+  for step in plan(train, loads_of(train), increment) {
+    expect model_rounded_step(now, increment) == (step.slide, step.moved)
     expect step.bearings == loads_of(step.moved)
     now = step.moved
   }

@@ -28,7 +28,11 @@ pub fn report(
   var text = findings(train, bearings)
   if has_overload(train, bearings) {
     text += "\n"
-      + if wants_plan { steps(train, bearings) } else { advice(train, bearings, increment) }
+      + if wants_plan {
+        steps(train, bearings, increment)
+      } else {
+        advice(train, bearings, increment)
+      }
   }
 
   Report { text, is_all_clear: problems(train, bearings).is_empty() }
@@ -203,10 +207,10 @@ fn advice(train: Train, bearings: [Bearing], increment: Increment) -> Text {
 
 const nothing_cures = "No slide of a row safely cures an overload.\n"
 
-fn steps(train: Train, bearings: [Bearing]) -> Text {
+fn steps(train: Train, bearings: [Bearing], increment: Increment) -> Text {
   proved require are_loads_of(train, bearings)
 
-  outcomes = plan(train, bearings)
+  outcomes = plan(train, bearings, increment)
   last = outcomes.last() else return nothing_cures
   var text = ""
   for at, Outcome { slide, .. } in outcomes {

@@ -272,9 +272,10 @@ test "following the printed plan ends with just what it printed" (
   scales: [Stretch; 5],
 ) {
   Drawn { text, train } = sketch_of(truck, towed, scales)
-  printed = plain_lines(report_on(text, wants_plan: true))
+  increment = each(1, 50)
+  printed = plain_lines(report_on(text, wants_plan: true, increment: increment))
   var expected = expected_findings(train), now = train
-  outcomes = plan(train, loads_of(train))
+  outcomes = plan(train, loads_of(train), increment)
   for at, outcome in outcomes {
     line = printed.get(expected.size) else ""
     step = line.strip_prefix("Step {at + 1}: ") else panic("expected a step, but got: {line}")
