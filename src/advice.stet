@@ -275,13 +275,7 @@ pub fn suggest(train: Train, before: [Bearing]) -> Suggestion? {
   }
 
   // A dolly that's balanced in the report after the slide is balanced all through the range.
-  claim if result is some(found) {
-    every slide: Slide {
-      if found.shortest.slide.is_part_of(slide) and slide.is_part_of(found.farthest.slide) {
-        keeps_balance(train, found.shortest.slide, slide)
-      }
-    }
-  }
+  claim if result is some(found) { stays_balanced(found, train) }
 
   found = try best_slide(train, before, max_items: 1)
   farthest = farthest_in_balance(train, before, found)
@@ -290,8 +284,13 @@ pub fn suggest(train: Train, before: [Bearing]) -> Suggestion? {
 
 fn outcome_of(train: Train, before: [Bearing], slide: Slide) -> Outcome {
   proved require are_loads_of(train, before), is_allowed(train, slide)
+  proved require cures(train, slide) > 0
+  claim never panics
+  claim result.slide == slide and is_good(result, train, before)
 
-  try_slide(train, before, slide) else panic("a slide that's allowed is never turned down")
+  outcome = try_slide(train, before, slide) else panic("an allowed slide is never turned down")
+  proof cure_shows_in_loads(train, before, outcome)
+  outcome
 }
 
 // Narrows a suggested range to multiples of the increment. If it has none, it's left as it is,
@@ -303,6 +302,29 @@ pub fn round_range(
   increment: Increment,
 ) -> Suggestion {
   proved require are_loads_of(train, before), is_good_range(found, train, before)
+  proved require stays_balanced(found, train)
+  claim never panics
+  claim terminates
+
+  // Rounding never adds a distance to the range, so it does no harm, and cures as much.
+  claim found.has(result.shortest.slide) and found.has(result.farthest.slide)
+  claim is_good_range(result, train, before) and result.cure_count == found.cure_count
+  claim stays_balanced(result, train)
+
+  // If the range has a round distance, both ends are round, and no round distance is lost unless it
+  // would tip a dolly again.
+  claim every slide: Slide {
+    if found.has(slide) and slide.is_round(increment) {
+      result.shortest.slide.rounds_up(found.shortest.slide, increment)
+        and result.farthest.slide.is_round(increment)
+        and (result.has(slide) or not keeps_balance(train, result.shortest.slide, slide))
+    }
+  }
+
+  // Otherwise, or with an increment of 1, the range is as it was.
+  claim if increment == 1 or not result.shortest.slide.is_round(increment) {
+    result.shortest.slide == found.shortest.slide and result.farthest.slide == found.farthest.slide
+  }
 
   least = found.shortest.slide.rounded_up(increment)
   if least.offset.abs() > found.farthest.slide.offset.abs() { return found }

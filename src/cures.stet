@@ -89,6 +89,17 @@ spec fn is_whole_while_balanced(found: Suggestion, train: Train) -> Bool {
   }
 }
 
+spec fn Suggestion.has(self, slide: Slide) -> Bool {
+  @shortest.slide.is_part_of(slide) and slide.is_part_of(@farthest.slide)
+}
+
+// A dolly that's balanced in the report after the slide is balanced all through the range.
+spec fn stays_balanced(found: Suggestion, train: Train) -> Bool {
+  every slide: Slide {
+    if found.has(slide) { keeps_balance(train, found.shortest.slide, slide) }
+  }
+}
+
 // A slide is better if it cures more, or else is shorter, or else moves fewer items, or lighter
 // ones, or ones that start earlier in the cargo table, or else goes forward.
 pub spec fn is_better(train: Train, a: Slide, b: Slide) -> Bool {

@@ -1,5 +1,5 @@
 // Plans how to cure a train's overloads, by sliding one row of items after another.
-import ./advice { best_slide, cures, cures_on, is_better }
+import ./advice { best_slide, cures, cures_on, is_better, longer_cures_as_much }
 import ./loads { Bearing, are_loads_of }
 import ./slides { Outcome, Slide, is_allowed, is_safe, slid, try_slide }
 import ./statics { statics }
@@ -17,15 +17,38 @@ spec fn loads_after(before: [Bearing], steps: [Outcome], taken: Int) -> [Bearing
   if 0 < taken <= steps.size { steps[taken - 1].bearings } else { before }
 }
 
-// The step is safe and cures an overload, and no slide of any row is better.
-spec fn is_best_step(step: Outcome, train: Train, before: [Bearing]) -> Bool {
-  opaque
+// The step is safe and cures an overload, and its positions and loads are those of its slide.
+spec fn is_good_step(step: Outcome, train: Train, before: [Bearing]) -> Bool {
   are_loads_of(train, before)
     and is_safe(step, train, before)
     and is_allowed(train, step.slide)
     and cures(train, step.slide) > 0
-    and every slide: Slide {
-      if is_allowed(train, slide) { not is_better(train, slide, step.slide) }
+}
+
+// No slide of any row is better.
+spec fn is_best(train: Train, best: Slide) -> Bool {
+  is_allowed(train, best) and every slide: Slide {
+    if is_allowed(train, slide) { not is_better(train, slide, best) }
+  }
+}
+
+// It's the exact slide rounded up if that's allowed, and otherwise the exact slide itself.
+spec fn is_safely_rounded(train: Train, taken: Slide, exact: Slide, increment: Increment) -> Bool {
+  taken.rounds_up(exact, increment)
+    or (taken == exact and every slide: Slide {
+      if slide.rounds_up(exact, increment) { not is_allowed(train, slide) }
+    })
+}
+
+// The step is the best slide, safely rounded, and cures as much. An increment of 1 changes nothing.
+spec fn is_best_step(step: Outcome, train: Train, before: [Bearing], increment: Increment) -> Bool {
+  opaque
+  is_good_step(step, train, before)
+    and (if increment == 1 { is_best(train, step.slide) })
+    and any exact: Slide {
+      is_best(train, exact)
+        and is_safely_rounded(train, step.slide, exact, increment)
+        and cures(train, step.slide) == cures(train, exact)
     }
 }
 
@@ -57,9 +80,19 @@ spec fn is_no_more_overloaded(drawn: Train, now: Train) -> Bool {
 // that much farther isn't safe.
 fn next_step(train: Train, before: [Bearing], increment: Increment) -> Outcome? {
   proved require are_loads_of(train, before)
+  claim terminates
+  claim if result is some(step) {
+    is_good_step(step, train, before) and is_best_step(step, train, before, increment)
+  }
+
+  claim every slide: Slide {
+    if result is none and is_allowed(train, slide) { cures(train, slide) <= 0 }
+  }
 
   exact = (try best_slide(train, before, max_items: Int.max_value())).shortest
-  try_slide(train, before, exact.slide.rounded_up(increment)) else exact
+  rounded = try_slide(train, before, exact.slide.rounded_up(increment)) else return exact
+  proof longer_cures_as_much(train, exact.slide, rounded.slide)
+  rounded
 }
 
 // Returns the steps in order, each with the train that it leaves. `before` has the loads as drawn.
@@ -67,7 +100,7 @@ pub fn plan(train: Train, before: [Bearing], increment: Increment = 1) -> List<O
   proved require are_loads_of(train, before)
   claim terminates
   claim every at, step in result {
-    is_best_step(step, train_after(train, result, at), loads_after(before, result, at))
+    is_best_step(step, train_after(train, result, at), loads_after(before, result, at), increment)
   }
 
   // It never stops while a safe slide of some row would cure an overload.

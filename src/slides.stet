@@ -149,21 +149,30 @@ pub spec fn Slide.is_part_of(self, whole: Slide) -> Bool {
   @has_the_row_of(whole) and is_between(0, @offset, whole.offset)
 }
 
+pub spec fn Slide.is_round(self, increment: Increment) -> Bool { @offset.abs() % increment == 0 }
+
 // It's the first multiple of the increment that the row comes to, once it has gone as far as
 // `exact`.
 pub spec fn Slide.rounds_up(self, exact: Slide, increment: Increment) -> Bool {
-  exact.is_part_of(self)
-    and @offset.abs() % increment == 0
-    and @offset.abs() < exact.offset.abs() + increment
+  exact.is_part_of(self) and @is_round(increment) and @offset.abs() < exact.offset.abs() + increment
 }
 
 pub fn Slide.rounded_up(self, increment: Increment) -> Slide {
+  claim every slide: Slide { slide.rounds_up(self, increment) == (slide == result) }
   claim result.rounds_up(self, increment)
+  claim every slide: Slide {
+    if @is_part_of(slide) and slide.is_round(increment) { result.is_part_of(slide) }
+  }
 
   Slide { ..self, offset: @offset.sign() * @offset.abs().round_up(increment) }
 }
 
 pub fn Slide.rounded_down(self, increment: Increment) -> Slide {
+  claim result.is_part_of(self) and result.is_round(increment)
+  claim every slide: Slide {
+    if slide.is_part_of(self) and slide.is_round(increment) { slide.is_part_of(result) }
+  }
+
   Slide { ..self, offset: @offset.sign() * (@offset.abs() / increment * increment) }
 }
 

@@ -9,7 +9,7 @@ proof fn only_moving_cures(train: Train) {
   }
 }
 
-proof fn longer_cures_as_much(train: Train, shorter: Slide, longer: Slide) {
+pub proof fn longer_cures_as_much(train: Train, shorter: Slide, longer: Slide) {
   require can_be_weighed(train.vehicles), is_allowed(train, longer), shorter.is_part_of(longer)
   claim is_allowed(train, shorter) and cures(train, shorter) <= cures(train, longer)
 

@@ -19,7 +19,7 @@ spec fn overloads(train: Train) -> Int {
 }
 
 proof fn fewer_overloads_are_left(train: Train, before: [Bearing], step: Outcome) {
-  require is_best_step(step, train, before)
+  require is_good_step(step, train, before)
   claim overloads(step.moved) < overloads(train)
 
   prove step.moved.vehicles == slid(train, step.slide)
@@ -41,6 +41,6 @@ proof fn cargo_is_still_kept(drawn: Train, now: Train, before: [Bearing], step: 
 }
 
 proof fn harm_never_adds_up(drawn: Train, now: Train, before: [Bearing], step: Outcome) {
-  require is_no_more_overloaded(drawn, now), is_best_step(step, now, before)
+  require is_no_more_overloaded(drawn, now), is_good_step(step, now, before)
   claim is_no_more_overloaded(drawn, step.moved)
 }
