@@ -34,3 +34,9 @@ loads = [int(load) for load in re.findall(r" m +(-?\d+) kg +\d+ kg", run.stdout)
 before, after = loads[: TRAILERS + 2], loads[TRAILERS + 2 :]
 assert sum(before) == sum(after) == 9000 + TRAILERS * (5000 + ITEMS * 1000), run.stdout[-3000:]
 assert run.stdout.endswith("Every axle group is within its limit.\n"), run.stdout[-3000:]
+
+command = [os.environ["PROGRAM"], "--round"]
+rounded = subprocess.run(command, input=sketch, capture_output=True, text=True)
+assert rounded.returncode == 1, rounded.stderr
+assert re.search(r"^After sliding it \d+\.\d[05]0 m:$", rounded.stdout, re.M), rounded.stdout[-3000:]
+assert rounded.stdout.endswith("Every axle group is within its limit.\n"), rounded.stdout[-3000:]

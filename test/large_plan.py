@@ -38,3 +38,12 @@ assert run.stdout.endswith("Every axle group is within its limit.\n"), run.stdou
 # This is processor time, which other work on the machine doesn't add to.
 seconds = resource.getrusage(resource.RUSAGE_CHILDREN).ru_utime
 assert seconds < 10, f"the plan took {seconds} s"
+
+rounded = subprocess.run(command + ["--round"], input=sketch, capture_output=True, text=True)
+assert rounded.returncode == 1, rounded.stderr
+steps = re.findall(r"^Step .* on trailer (\d)\) back by \d+\.\d[05]0 m", rounded.stdout, re.M)
+assert steps == list("01234"), rounded.stdout[-3000:]
+assert rounded.stdout.endswith("Every axle group is within its limit.\n"), rounded.stdout[-3000:]
+
+seconds = resource.getrusage(resource.RUSAGE_CHILDREN).ru_utime - seconds
+assert seconds < 10, f"the rounded plan took {seconds} s"
