@@ -84,6 +84,28 @@ is always for the train as drawn.
 
 To keep the wool where it is, add the line `fixed wool` to that sketch. The plan is then just step 1.
 
+## Distances for a forklift
+
+    out/axles --round examples/road-train.txt
+
+`--round` gives the distances to slide in multiples of 5 cm, with or without `--plan`. The item and
+its direction are the same, but the range's shortest distance is rounded up, and its longest down:
+
+```
+Slide steel (now at 9.480 m on lead trailer) forward by between 1.150 m and 1.400 m.
+After sliding it 1.150 m:
+```
+
+In a plan, each step is chosen as above and then rounded up, so 0.618 m becomes 0.650 m. The next step
+is chosen for the train that this leaves, so the later steps, and how the plan ends, may differ. The
+positions and loads are never rounded, and are always for the distances that were printed.
+
+**A distance that can't be rounded safely is still given to the millimeter,** so don't round it
+yourself. That's a range with no multiple of 5 cm in it, such as 1.409 m to 1.440 m, or a step whose
+extra distance wouldn't be safe, as when it would hit other cargo or overload another group.
+
+If it takes the rounded distance to balance a dolly, the range also stops before that tips again.
+
 ## Drawing a sketch
 
 Draw the truck facing left, with spaces and not tabs. examples/rigid-truck.txt is a small start.
@@ -157,19 +179,28 @@ Proved of a suggested range, whose two ends are one item going one way. At every
 Proved of the search for that range:
 - It always finishes, and if any slide of one item safely cures an overload, it finds a range.
   A slide of fixed cargo doesn't count as safe, nor one that would take a load past a billion tonnes.
-- No safe slide is better than that range's shortest: none cures more, or as many in less distance,
-  or as many in the same distance with a lighter item.
-- The range has every distance that way which safely cures as many, but for those that tip a dolly
-  which the shortest balances. The loads that are worked out for its two ends are right.
+- No safe slide is better than that range's shortest, before it's rounded: none cures more, or as many
+  in less distance, or as many in the same distance with a lighter item.
+- Without `--round`, the range has every distance that way which safely cures as many, but for those
+  that tip a dolly which the shortest balances. The loads that are worked out for its two ends are
+  right.
 
-Proved of a plan, where a row is items on one deck that follow one another in the cargo table:
+Proved of rounding that range:
+- The rounded range is part of it, and all that's said above of every distance in a range still holds.
+  The loads that are worked out for the rounded ends are right.
+- If it has a round distance, the rounded range starts at the first one, and ends at the last that
+  doesn't tip a dolly which the first balances. If it has none, or without `--round`, it's unchanged.
+
+Proved of a plan, rounded or not, where a row is items on one deck that follow one another in the
+cargo table:
 - Each step moves one row by one distance and nothing else, from where the steps before left it. The
   positions and loads that are worked out after each step are right.
 - The row stays on its deck and clear of other cargo all the way, and never reaches across an item
   that isn't in it. Fixed cargo is always just where it was drawn.
 - Each step cures an overload, creates none and makes none worse. Nothing starts to lift or tip, or
   lifts more. No group is ever over its limit by more than it was as drawn.
-- No safe slide of any row is better than the step, by the order of ties given above.
+- No safe slide of any row is better than the step before it's rounded, by the order of ties given
+  above. With `--round`, it's rounded up just when that's safe, and still cures as many.
 - It always finishes, and never while a safe slide of some row would cure an overload.
 
 Proved of measuring, once the ticks have their positions:
@@ -197,6 +228,8 @@ Only tested:
   Among generated pallets that share a name, its words have to fit just one.
 - Printing a plan. On those generated trains, the printed steps are followed in order, and have to
   end with every line of the printed report. "Drawn on line" in a step has fixed examples.
+- That `--round` means 5 cm, and that the rounded distances are the ones printed. The generated slides
+  and plans above are followed both with it and without.
 - The time that a plan takes, which is about 2 s for five trailers with 40 items each. It grows
   quickly beyond that, to about half a minute for 15 such trailers that each need a step.
 - That the printed report calls a dolly unstable, and gives no all-clear, whenever it tips as drawn,
