@@ -169,42 +169,48 @@ Proved of the loads, for every train:
   outer axles. No other vehicle is.
 - The train is judged fit to drive just when nothing is over its limit, lifts or tips.
 
-Proved of a suggested range, whose two ends are one item going one way. At every distance in it:
-- The item isn't fixed, and stays on its deck and clear of other cargo, all the way.
-- It doesn't move toward an item that was measured to be right against it.
-- The same number of overloads is cured, at least one. No new one is created, and none gets worse.
-- No axle group or coupling starts to lift, or lifts more, and no vehicle tips unless it did as drawn.
-- A dolly that's balanced at the shortest distance is still balanced.
+Below, a slide is **safe** if all of these hold:
+- Nothing that moves is fixed, and it stays on its deck and clear of the other cargo there, all the way.
+- No overload is created, and none gets worse.
+- No axle group or coupling starts to lift, or lifts more, and no dolly starts to tip.
+- No load goes past a billion tonnes.
 
-Proved of the search for that range:
-- It always finishes, and if any slide of one item safely cures an overload, it finds a range.
-  A slide of fixed cargo doesn't count as safe, nor one that would take a load past a billion tonnes.
-- No safe slide is better than that range's shortest, before it's rounded: none cures more, or as many
-  in less distance, or as many in the same distance with a lighter item.
-- Without `--round`, the range has every distance that way which safely cures as many, but for those
-  that tip a dolly which the shortest balances. The loads that are worked out for its two ends are
-  right.
+So a safe slide needn't leave the train fit to drive. Other overloads may be left, and **a dolly that
+already tips may be left tipping, or made worse.** Read the verdict that follows the slide or the plan.
+
+Proved of a suggested range, rounded or not:
+- Every distance in it is a safe slide of the same item, the same way. So the item never moves toward
+  one that was measured to be right against it.
+- Every distance cures the same number of overloads, and at least one.
+- A dolly that's balanced at the shortest distance is balanced at all of them.
+- The loads that are worked out for its two ends are right.
+
+Proved of the search for that range, before any rounding:
+- It always finishes, and if any safe slide of one item cures an overload, it finds a range.
+- No safe slide of one item is better than the range's shortest: none cures more, or as many in less
+  distance, or as many in the same distance with a lighter item. A row may do better.
+- The range has every safe distance that way which cures as many, except those that would tip a dolly
+  which the shortest one balances.
 
 Proved of rounding that range:
-- The rounded range is part of it, and all that's said above of every distance in a range still holds.
-  The loads that are worked out for the rounded ends are right.
-- If it has a round distance, the rounded range starts at the first one, and ends at the last that
-  doesn't tip a dolly which the first balances. If it has none, or without `--round`, it's unchanged.
+- Rounding never adds a distance to it. If it has no round distance, it's unchanged.
+- Otherwise it starts at the first round distance, and ends at the last one that doesn't tip a dolly
+  which the first balances.
 
 Proved of a plan, rounded or not, where a row is items on one deck that follow one another in the
 cargo table:
-- Each step moves one row by one distance and nothing else, from where the steps before left it. The
-  positions and loads that are worked out after each step are right.
-- The row stays on its deck and clear of other cargo all the way, and never reaches across an item
-  that isn't in it. Fixed cargo is always just where it was drawn.
-- Each step cures an overload, creates none and makes none worse. Nothing starts to lift or tip, or
-  lifts more. No group is ever over its limit by more than it was as drawn.
-- No safe slide of any row is better than the step before it's rounded, by the order of ties given
-  above. With `--round`, it's rounded up just when that's safe, and still cures as many.
-- It always finishes, and never while a safe slide of some row would cure an overload.
+- Each step is a safe slide of one row, from where the steps before left it, and cures an overload.
+  Nothing else moves, and the row never reaches across an item that isn't in it.
+- The positions and loads that are worked out after each step are right.
+- Fixed cargo is always just where it was drawn. No group is ever over its limit by more than it was
+  as drawn.
+- Before a step is rounded, no safe slide of any row is better, by the order of ties given above.
+- A step is rounded up just when the longer slide is safe, and it still cures as many. If a dolly tips
+  before the step, the longer slide may go past the balance that the exact one would have given it.
+- The plan never goes on forever, and never ends while a safe slide of some row would cure an overload.
 
 Proved of measuring, once the ticks have their positions:
-- Every column between the outer ticks gets a position. It's to scale between the ticks on either
+- No column between the outer ticks is refused. Its position is to scale between the ticks on either
   side, to the nearest millimeter, and a column with a tick is measured at that tick.
 - A column is never measured to be ahead of one to its left.
 - Whenever two touching brackets both get a position, it's the same one, unless both have ticks.
@@ -228,8 +234,10 @@ Only tested:
   Among generated pallets that share a name, its words have to fit just one.
 - Printing a plan. On those generated trains, the printed steps are followed in order, and have to
   end with every line of the printed report. "Drawn on line" in a step has fixed examples.
-- That `--round` means 5 cm, and that the rounded distances are the ones printed. The generated slides
-  and plans above are followed both with it and without.
+- That `--round` means 5 cm, that nothing is rounded without it, and that the rounded distances are the
+  ones printed. The generated slides and plans above are followed both with it and without.
+- That the program doesn't crash while it reads, measures, plans or prints. Working out the loads, and
+  finding and rounding a range, are proved not to.
 - The time that a plan takes, which is about 2 s for five trailers with 40 items each. It grows
   quickly beyond that, to about half a minute for 15 such trailers that each need a step.
 - That the printed report calls a dolly unstable, and gives no all-clear, whenever it tips as drawn,
