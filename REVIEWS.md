@@ -83,3 +83,93 @@ README.md or NOTES.md allows each of these, but each could hurt a user.
    right, and set the tandem's limit to 7000 kg. The suggested 2.713 m takes the dolly's load from
    about 0.9 m off its axle to 1.3 m. The report calls it unstable before and after, but not worse.
    The owner has accepted this before.
+
+## 2027-01-09, a second look, at 3af2eac
+The code is the same as above, so that bug and those four points are still open. This review looked at
+other ways to draw and measure a truck, and found one bug, which can give a false all-clear.
+
+### What was tried
+- Trucks drawn by hand: a B-double, a center-axle trailer, a box body with two decks, twin steer and
+  lifted axles, overhanging cargo, dimensions above the truck, and ticks inside an axle group.
+- 25 sketches laid out 2,500 other ways, in all four modes: legend, dimension and comment lines moved,
+  dimensions repeated, weights in other units, and everything indented. No answer changed. The 32
+  given cases pass.
+- The columns of 41 names, in Indian, Thai, Arabic, Korean and other scripts, against the C library's
+  widths. Only some emoji differ (point 4), and a direction mark is refused.
+- Links, a dangling link, a link loop, a folder, a slow pipe, closed input, and odd file names.
+- Five trailers of 40 items got their plan in about 1 s, with dollies, long names and very long decks.
+
+### Bug: a tick between an axle group's measured axles moves the group, and hides an overload
+```
+           [steel: 16 t]
+#####*==========================
+   O            O-----------O
+|1m|<--- 4 m -->|<- 1.4 m ->|1m|
+   |<-3m ->|<- 2.3 m ->|
+vehicle truck: 7 t
+  limit steer: 9 t
+  limit drive: 15 t
+```
+**Input:** that sketch. The tandem's axles are measured to be at 5.000 m and 6.400 m, and the steel
+to run from 4.000 m to 6.300 m.
+
+**The right answer** has the tandem halfway between its axles, at 5.700 m. It carries 15245 kg, which
+is 245 kg over, and the exit code is 1. The program says just that if you add the line
+`   |<---- 4.7 m ----->|`, which measures to the tandem's middle and tells it nothing new. It also puts
+the tandem at 5.700 m if you remove the steel's dimensions. README.md says that "the sketch needn't be
+to scale", and to "put a tick under whatever you've measured".
+
+**The program** puts the tandem at 6.114 m, gives it 14011 kg, says "Every axle group is within its
+limit." and exits with 0. A kingpin's tick does the same: if a `V` is measured to be 0.4 m ahead of the
+middle of a drive tandem, and is drawn over its middle column, the tandem is put at the kingpin. The
+steer then gets none of the trailer's weight.
+
+NOTES.md does say that "an axle group acts at its middle column". It's listed as a bug all the same,
+since measuring the cargo can't move the wheels.
+
+### For the owner to decide
+1. **A suggested range can end with no weight on the steer axle.** This says "back by between 1.000 m
+   and 3.800 m", and shows only the loads at 1.000 m. At 3.800 m the steer carries 0 kg, so the truck
+   can't be steered. Drawn that way, it gets the all-clear and exit code 0. A load only "lifts" below
+   zero. Should a steer axle or a kingpin have a least load?
+   ```
+        [press: 10 t]
+   #####==*===========================
+      O              O-O
+   |1m|<---- 4 m ---->|<---- 4 m --->|
+   vehicle truck: 6 t
+     limit steer: 7 t
+     limit drive: 17 t
+   ```
+2. **Limits in the wrong order can give a false all-clear.** In the sketch of 1, swap the two `limit`
+   lines. The front axle's 9500 kg is held against `drive`, and it exits with 0. README.md gives the
+   order, but a group named `steer` behind one named `drive` isn't questioned. Refusing that would also
+   catch the truck that faces right, in the review above.
+3. **A line drawn from a tick down to the deck is a wall.** This says "No slide of one item safely cures
+   an overload." Without the bars on line 3, it says to slide the item back by 1.734 m. NOTES.md says
+   that an outline ends a deck, but README.md says only that it weighs nothing, and the report doesn't
+   show where a deck ends.
+   ```
+   |1m|<--- 3 m --->|<-2m->|<-2m>|
+      |             |      |
+      |    [a: 9 t] |      |
+   #####*=========================
+      O                   O-O
+   vehicle truck: 7 t
+     limit steer: 9 t
+     limit drive: 13 t
+   ```
+4. **Some emoji move the rest of their row by a column.** A warning sign (U+26A0 U+FE0F) counts as two
+   columns, as in some terminals, but tmux 3.3 and Vim give it one. Put one in place of both `!` below.
+   In those it lines up as before, but the steel is measured to start 0.25 m farther back, and the steer's
+   overload of 300 kg becomes the all-clear. Should names whose width depends on the terminal be refused?
+   ```
+         [!]    [steel: 12 t]
+   #####*========================
+      O                  O-O
+   |1m|<------- 5 m ----->|<-2m>|
+   cargo !: 1 t
+   vehicle truck: 7 t
+     limit steer: 9 t
+     limit drive: 13 t
+   ```
