@@ -137,6 +137,27 @@ pub fn Ruler.middle(self, first: Place, last: Int) -> Length {
   left.position + offset
 }
 
+// Returns where an axle group acts, given the columns of its first and last axles.
+pub fn Ruler.group_center(self, first: Place, last: Int) -> Length {
+  require first.column <= last
+  claim succeeds == (@ticks[0].column <= first.column and last <= @ticks[@ticks.size - 1].column)
+
+  // If both have ticks, it's halfway between those, with a half going up, whatever else has one.
+  claim every front in @ticks {
+    every rear in @ticks {
+      if succeeds and front.column == first.column and rear.column == last {
+        0 <= (result - front.position) - (rear.position - result) <= 1
+      }
+    }
+  }
+
+  claim if succeeds and not (@has_tick(first.column) and @has_tick(last)) {
+    @measures(first.column + last, result)
+  }
+
+  @middle(first, last)
+}
+
 // Returns the position of an edge that's drawn at `place`, and touches another in the next column
 // to its left or right. A tick outranks the scale, so two ticks keep the gap that they measure.
 pub fn Ruler.touching_edge(self, place: Place, other: Place) -> Length {

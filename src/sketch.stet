@@ -223,7 +223,7 @@ fn Sketch.vehicle(self, extent: Extent, listed: ListedVehicle, found: Findings) 
     groups.push(AxleGroup {
       name: listed.limits[at].name,
       limit: listed.limits[at].weight,
-      center: @ruler.middle(wheels.place, wheels.last),
+      center: @ruler.group_center(wheels.place, wheels.last),
       span: @span(wheels.place, wheels.last),
     })
   }
