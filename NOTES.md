@@ -34,11 +34,13 @@
 15. The loads and positions printed after a slide or a plan are the ones that I get by sliding just
     the distances that were printed.
 16. Without `--round`, no distance is rounded to 5 cm.
+17. Once I've measured a group's first and last axles, nothing else that I measure changes where it
+    acts between them.
 
 ## Other rules
 - Each vehicle's rear support is rounded to the nearest kilogram, with a half going up, and its front
   support takes the rest. The rounded coupling load is what the vehicle ahead carries.
-- Positions are in whole millimeters from the leftmost tick. An axle group acts at its middle column.
+- Positions are in whole millimeters from the leftmost tick.
 - A vehicle with no `*` has its weight halfway between its measured ends, rounded toward the front.
 - A load that's exactly at its limit is legal.
 - A negative load on an axle group or a coupling is printed as it is, and reported as unstable. No

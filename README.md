@@ -128,6 +128,10 @@ They have to reach from the front of the drawing to its tail. The sketch needn't
 each stretch between ticks has its own, so put a tick under whatever you've measured. Further lines
 can add ticks, if they're tied to the others by a tick in the same column.
 
+**An axle group** whose first and last axles both have ticks acts halfway between those two, to the
+nearest millimeter, with a half going up. No tick between them changes that, even one in its middle
+column. Any other group acts at its middle column.
+
 **Items touch** where a `]` is directly followed by a `[` on the same row, as in `[P][P]`. One ends
 exactly where the other begins, so neither can slide toward the other, unless they go as a row.
 - If neither bracket has a tick in its column, they meet halfway between the two columns, to the
@@ -213,6 +217,8 @@ Proved of measuring, once the ticks have their positions:
 - No column between the outer ticks is refused. Its position is to scale between the ticks on either
   side, to the nearest millimeter, and a column with a tick is measured at that tick.
 - A column is never measured to be ahead of one to its left.
+- An axle group with ticks at its first and last columns acts halfway between those two, whatever
+  other ticks there are. Any other group acts at its middle column, to scale.
 - Whenever two touching brackets both get a position, it's the same one, unless both have ticks.
 
 Checked as it runs, and relied on by the proofs: the ticks are in order, every item has a length,
@@ -222,7 +228,8 @@ Only tested:
 - Reading the sketch: its numbers, the ticks' positions, the vehicles, their wheels and couplings,
   the ends of each deck and item, and what's refused. Generated trains with several scales, two
   levels and split decks have to be read just as they were drawn. So do trains whose frames overhang
-  one another, and names with wide or invisible characters.
+  one another, axle groups with ticks under any of their columns, and names with wide or invisible
+  characters.
 - Which items a `fixed` line fixes, and that the cargo table lists each deck's items together, from
   the front. The proofs of a plan rely on both, and those generated trains check them.
 - Refusing a point that could be between thousands. Generated numbers, in every unit and every place

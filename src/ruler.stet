@@ -155,7 +155,17 @@ pub fn Ruler.group_center(self, first: Place, last: Int) -> Length {
     @measures(first.column + last, result)
   }
 
-  @middle(first, last)
+  if not (@has_tick(first.column) and @has_tick(last)) { return @middle(first, last) }
+  (from, to) = (@position(first), @position(first.in_column(last)))
+  prove every at in 0..@ticks.size {
+    (if @ticks[at].column == first.column { @ticks[at].position == from })
+      and (if @ticks[at].column == last { @ticks[at].position == to })
+  } by {
+    if @ticks[at].column == first.column { ticks_are_kept(self, first, at) }
+    if @ticks[at].column == last { ticks_are_kept(self, first.in_column(last), at) }
+  }
+
+  (from + to + 1) / 2
 }
 
 // Returns the position of an edge that's drawn at `place`, and touches another in the next column

@@ -14,7 +14,7 @@ pub proof fn ticks_are_kept(ruler: Ruler, place: Place, at: Size) {
 }
 
 // What's drawn farther right is never measured to be farther forward. Each of the two is the middle
-// of a run of columns, which is how an edge or a group of wheels is measured.
+// of a run of columns, which is how an edge is measured.
 pub proof fn order_is_kept(ruler: Ruler, a: Place, a_end: Place, b: Place, b_end: Place) {
   require a.column <= a_end.column, b.column <= b_end.column
   require a.column + a_end.column <= b.column + b_end.column
