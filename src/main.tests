@@ -1367,3 +1367,22 @@ test "a group with a tick under just one outer axle acts at its middle column" w
     """
   expect_report(sketch, 1, stdout)
 }
+
+test "a truck that's drawn facing right is refused" with scenarios {
+  sketch = """
+                           ___
+             [bricks: 8 t]| |_\\
+    ==================*===#####
+         O-O               O
+    |<-2m>|<---- 5 m ----->|1m|
+    vehicle truck: 7 t
+      limit steer: 7 t
+      limit drive: 13 t
+    """
+  with_tool(() => {
+    expect run_command("", input: sketch) == refusal(
+      "line 4, column 6: truck has more axles in its front group than in its rear one, "
+        + "so draw it facing left, with a twin steer as one O"
+    )
+  })
+}
