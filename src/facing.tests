@@ -1,0 +1,55 @@
+// These draw a truck and a pulled trailer, to see which are refused for being back to front.
+import ./sketch { read_train }
+
+type Axles = Int where 1 <= it <= 4
+type Dashes = Int where 0 <= it <= 2
+data Wheels { axles: Axles = 1, dashes: Dashes = 0 }
+
+fn Wheels.draw(self) -> Text {
+  ("O" + "{"-".repeat(@dashes)}O".repeat(@axles - 1)).pad_end(12)
+}
+
+// The groups are 12 columns apart, and the first two are the truck's.
+fn draw(groups: [Wheels; 4]) -> Text {
+  """
+    {"#".repeat(23)}-{"#".repeat(24)}
+    {groups.map(group => group.draw()).join("")}
+    {"|20 m".pad_end(47)}|
+    vehicle truck: 7 t
+      limit front: 9 t
+      limit rear: 9 t
+    vehicle trailer: 3 t
+      limit front: 9 t
+      limit rear: 9 t
+    """
+}
+
+fn refusal(sketch: Str) -> Text {
+  _ = read_train(sketch) catch mistake { return mistake.message() }
+  "accepted"
+}
+
+test "a train is refused just when its truck has more axles at the front" (groups: [Wheels; 4]) {
+  found = refusal(draw(groups))
+  if groups[0].axles > groups[1].axles {
+    expect found.starts_with("line 2, column 1: ") and found.contains("facing left")
+  } else {
+    expect found == "accepted"
+  }
+}
+
+test "a semi-trailer's truck that faces right is told so" {
+  sketch = """
+    ==============
+      O-O       V
+               ########
+               O-O   O
+    |<----- 16 m ---->|
+    vehicle truck: 7 t
+      limit steer: 7 t
+      limit drive: 17 t
+    vehicle semi: 3 t
+      limit tandem: 17 t
+    """
+  expect refusal(sketch).contains("facing left")
+}
