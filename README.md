@@ -110,6 +110,10 @@ If it takes the rounded distance to balance a dolly, the range also stops before
 
 Draw the truck facing left, with spaces and not tabs. examples/rigid-truck.txt is a small start.
 
+A sketch is refused if the first vehicle's front group has more axles (`O`s) than its rear group.
+**Other trucks that face right aren't caught,** and their loads are held against the wrong limits.
+Draw a twin steer ahead of a single axle as one `O`.
+
 | Draw | For |
 |-|-|
 | `===` | A deck, which can take cargo |
@@ -232,6 +236,7 @@ Only tested:
   characters.
 - Which items a `fixed` line fixes, and that the cargo table lists each deck's items together, from
   the front. The proofs of a plan rely on both, and those generated trains check them.
+- Refusing a truck with more axles at the front, on generated wheels.
 - Refusing a point that could be between thousands. Generated numbers, in every unit and every place
   that takes one, have to be read as they were meant or else refused.
 - Finding which brackets touch, where they meet, that the items' ends are put there, and that a

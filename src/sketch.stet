@@ -218,8 +218,9 @@ fn Sketch.vehicle(self, extent: Extent, listed: ListedVehicle, found: Findings) 
     )
   }
 
+  drawn = found.wheels.sorted_by(part => part.place.column)
   var groups = List<AxleGroup>()
-  for at, wheels in found.wheels.sorted_by(part => part.place.column) {
+  for at, wheels in drawn {
     groups.push(AxleGroup {
       name: listed.limits[at].name,
       limit: listed.limits[at].weight,
@@ -236,9 +237,21 @@ fn Sketch.vehicle(self, extent: Extent, listed: ListedVehicle, found: Findings) 
     fail wheels.place.mistake("these wheels are over another vehicle, and not on the road")
   }
 
+  if coupling is :leading { check_facing(name, drawn[0], drawn[1]) }
+
   body = @span(extent.place, extent.last)
   center = found.center else (body.from + body.to) / 2
   Vehicle { name, tare: listed.label.weight, center, coupling, groups, cargo: found.cargo }
+}
+
+// A truck that faces right would have its steer's load held against its drive's limit.
+fn check_facing(truck: Str, front: Part, rear: Part) {
+  if front.text.count("O") > rear.text.count("O") {
+    fail front.place.mistake(
+      "{truck} has more axles in its front group than in its rear one, "
+        + "so draw it facing left, with a twin steer as one O"
+    )
+  }
 }
 
 table supports_needed(coupling: Coupling) -> Str {

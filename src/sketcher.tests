@@ -148,7 +148,13 @@ fn Canvas.draw_vehicle(edit self, plan: Plan, name: Str, start: Int) -> Vehicle 
   }
 
   var groups = List<AxleGroup>()
-  [front, rear] = plan.groups
+  var front = plan.groups[0], rear = plan.groups[1]
+
+  // A truck with more axles at the front would be refused, as facing right.
+  if start == 0 and front.wheels.symbol.count("O") > rear.wheels.symbol.count("O") {
+    swap(edit front.wheels, edit rear.wheels)
+  }
+
   if plan.kind is :dog {
     groups.push(@draw_group(front, "front", start + front.indent / 2))
   }
