@@ -1386,3 +1386,21 @@ test "a truck that's drawn facing right is refused" with scenarios {
     )
   })
 }
+
+test "a truck whose steer's limit comes second is refused" with scenarios {
+  sketch = """
+         [press: 10 t]
+    #####==*===========================
+       O              O-O
+    |1m|<---- 4 m ---->|<---- 4 m --->|
+    vehicle truck: 6 t
+      limit drive: 17 t
+      limit Steer axle: 7 t
+    """
+  with_tool(() => {
+    expect run_command("", input: sketch) == refusal(
+      "line 7, column 3: list the limits from the front, "
+        + "or if the rear group steers too, put \"steer\" in both names"
+    )
+  })
+}
