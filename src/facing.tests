@@ -10,17 +10,17 @@ fn Wheels.draw(self) -> Text {
 }
 
 // The groups are 12 columns apart, and the first two are the truck's.
-fn draw(groups: [Wheels; 4]) -> Text {
+fn draw(groups: [Wheels; 4], names: [Text]) -> Text {
   """
     {"#".repeat(23)}-{"#".repeat(24)}
     {groups.map(group => group.draw()).join("")}
     {"|20 m".pad_end(47)}|
     vehicle truck: 7 t
-      limit front: 9 t
-      limit rear: 9 t
+      limit {names[0]}: 9 t
+      limit {names[1]}: 9 t
     vehicle trailer: 3 t
-      limit front: 9 t
-      limit rear: 9 t
+      limit {names[2]}: 9 t
+      limit {names[3]}: 9 t
     """
 }
 
@@ -30,7 +30,7 @@ fn refusal(sketch: Str) -> Text {
 }
 
 test "a train is refused just when its truck has more axles at the front" (groups: [Wheels; 4]) {
-  found = refusal(draw(groups))
+  found = refusal(draw(groups, ["steer", "drive", "front", "rear"]))
   if groups[0].axles > groups[1].axles {
     expect found.starts_with("line 2, column 1: ") and found.contains("facing left")
   } else {
@@ -52,4 +52,37 @@ test "a semi-trailer's truck that faces right is told so" {
       limit tandem: 17 t
     """
   expect refusal(sketch).contains("facing left")
+}
+
+// The last three only look like the word.
+table Word | text: Str   | is_steer: Bool {
+  steer    | "steer"     | true
+  steering | "steering"  | true
+  twin     | "twinsteer" | true
+  drive    | "drive"     | false
+  stee     | "stee"      | false
+  teer     | "teer"      | false
+  steel    | "steel"     | false
+}
+
+data Name { first: Word, second: Word?, capitals: [Bool; 5] }
+
+fn Name.text(self) -> Text {
+  var text = ""
+  for at, letter in "{@first.text} {@second?.text else ""}".char_list() {
+    text += if @capitals[at % 5] { "{letter}".upper_ascii() } else { "{letter}" }
+  }
+
+  text
+}
+
+fn Name.has_steer(self) -> Bool { @first.is_steer or @second?.is_steer == true }
+
+test "a train is refused just when only its second limit says steer" (names: [Name; 4]) {
+  found = refusal(draw([Wheels {}; 4], names.map(name => name.text())))
+  if names[1].has_steer() and not names[0].has_steer() {
+    expect found.starts_with("line 6, column 3: ") and found.contains("from the front")
+  } else {
+    expect found == "accepted"
+  }
 }
