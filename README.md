@@ -147,7 +147,9 @@ Every other bracket is measured at its own column.
 
 **The legend** has a `vehicle` line for each frame, from the front, with its empty weight in kg or t.
 A dolly comes before the trailer that rests on it, even if that trailer's nose reaches ahead of it.
-Below each goes a `limit` line for each of its axle groups, also from the front.
+Below each goes a `limit` line for each of its axle groups, also from the front. A sketch is refused
+if the name in the first vehicle's second `limit` line contains "steer", in any capitals, and the name
+in its first doesn't. **No other order is checked.**
 
 **Fixed cargo** has a line such as `fixed crane`, which may go anywhere that a `cargo` line may. It
 fixes every item of that name, on every vehicle. A fixed item still weighs and is still in the way,
@@ -236,7 +238,8 @@ Only tested:
   characters.
 - Which items a `fixed` line fixes, and that the cargo table lists each deck's items together, from
   the front. The proofs of a plan rely on both, and those generated trains check them.
-- Refusing a truck with more axles at the front, on generated wheels.
+- Refusing a truck with more axles at the front, or with its steer's limit second, on generated wheels
+  and names.
 - Refusing a point that could be between thousands. Generated numbers, in every unit and every place
   that takes one, have to be read as they were meant or else refused.
 - Finding which brackets touch, where they meet, that the items' ends are put there, and that a

@@ -41,6 +41,17 @@ pub fn read_label(text: Str, place: Place) -> Label {
   Label { place, name, weight }
 }
 
+fn Label.says_steer(self) -> Bool { @name.lower_ascii().contains("steer") }
+
+// In the wrong order, a truck's steer would be held against its drive's limit.
+fn check_order(front: Label, rear: Label) {
+  if rear.says_steer() and not front.says_steer() {
+    fail rear.place.mistake(
+      "list the limits from the front, or if the rear group steers too, put \"steer\" in both names"
+    )
+  }
+}
+
 // Takes in a line of the sketch, or returns false if it isn't one of the legend's.
 pub fn Legend.read_line(edit self, line: Str, row: Int) -> Bool {
   text = line.trim_start()
@@ -53,6 +64,7 @@ pub fn Legend.read_line(edit self, line: Str, row: Int) -> Bool {
     :limit => {
       label = read_label(details, place)
       if @vehicles.is_empty() { fail place.mistake("a limit goes below its vehicle's line") }
+      if @vehicles is [truck] and truck.limits is [front] { check_order(front, label) }
       @vehicles[@vehicles.size - 1].limits.push(label)
     }
     :cargo => {
