@@ -1,0 +1,121 @@
+// Two names are generated letter by letter, and each is then encoded in a way of its own. Wherever
+// they're compared, they have to be the same just when their letters are.
+import unicode
+import ./loads { weigh }
+import ./report { report }
+import ./sketch { read_train }
+
+// No letter can be spelled by putting others together.
+table Letter | spellings: List<Text> {
+  plain      | ["u"]
+  capital    | ["U"]
+  umlaut     | ["\u{fc}", "u\u{308}"]
+  acute      | ["\u{fa}", "u\u{301}", "u\u{341}"]
+  ring       | ["\u{c5}", "A\u{30a}", "\u{212b}"]
+  two_marks  | ["\u{1ec7}", "e\u{323}\u{302}", "e\u{302}\u{323}", "\u{ea}\u{323}"]
+  hangul     | ["\u{d55c}", "\u{1112}\u{1161}\u{11ab}", "\u{d558}\u{11ab}"]
+  two        | ["2"]
+  squared    | ["\u{b2}"]
+  space      | [" ", "\u{a0}", "\u{2009}", "\u{202f}", "\u{3000}"]
+}
+
+table Invisible      | text: Str {
+  soft_hyphen        | "\u{ad}"
+  grapheme_joiner    | "\u{34f}"
+  zero_width_space   | "\u{200b}"
+  non_joiner         | "\u{200c}"
+  joiner             | "\u{200d}"
+  word_joiner        | "\u{2060}"
+  variation_selector | "\u{fe0f}"
+  byte_order_mark    | "\u{feff}"
+}
+
+type Choice = Int where 0 <= it < 60
+
+// An invisible character may follow any character, even between a letter and its accent.
+data Encoding { choices: [Choice; 4], invisibles: [Invisible?; 7], is_padded: Bool }
+
+// The second name has the same letters as the first, or else one is changed or added.
+type Change = same | replaced(Letter) | added(Letter)
+data Pair { letters: [Letter; 3], change: Change, encodings: [Encoding; 2] }
+
+fn Encoding.spell(self, letters: [Letter]) -> Text {
+  var bare = "<"
+  for at, letter in letters {
+    bare += letter.spellings[@choices[at] % letter.spellings.size]
+  }
+
+  var name = ""
+  for at, c in (bare + if @is_padded { "> " } else { ">" }).char_list() {
+    name += "{c}{@invisibles[at % 7]?.text else ""}"
+  }
+
+  if @is_padded { " {@invisibles[0]?.text else ""} {name}" } else { name }
+}
+
+// Returns the two names, and whether they're the same.
+fn Pair.names(self) -> (Text, Text, Bool) {
+  var others = copy @letters[..]
+  match @change {
+    :same => {}
+    :replaced(letter) => others[1] = letter
+    :added(letter) => others.push(letter)
+  }
+
+  (@encodings[0].spell(@letters), @encodings[1].spell(others), others == @letters[..])
+}
+
+// Draws a truck with two decks, and an item at the front of each. Its steer is overloaded.
+fn draw(upper: Str, lower: Str, legend: Str) -> Text {
+  """
+    {unicode.pad_end("[{upper}]", 80)}#
+    {"=".repeat(80)}#
+    {unicode.pad_end("[{lower}]", 80)}#
+    {"=".repeat(80)}#
+    {"O".pad_end(80)}O
+    {"|8 m".pad_end(80)}|
+    vehicle truck: 2 t
+    limit steer: 2200 kg
+    limit drive: 9 t
+    {legend}
+    """
+}
+
+fn report_on(sketch: Str, wants_plan: Bool = false) -> Text {
+  train = read_train(sketch) catch mistake { return mistake.message() }
+  report(train, weigh(train) else panic("these loads are in range"), wants_plan).text
+}
+
+test "a fixed line fixes just the items of its name" (pair: Pair) {
+  (a, b, are_same) = pair.names()
+  sketch = draw("{a}: 1 t", "{b}: 1 t", "fixed {each(a, b)}")
+  expect read_train(sketch).vehicles[0].cargo.all(item => item.is_fixed) == are_same
+  expect report_on(sketch, wants_plan: each(false, true)).contains("No slide of") == are_same
+}
+
+test "a fixed line is refused just when no item has its name" (pair: Pair) {
+  (a, b, are_same) = pair.names()
+  printed = report_on(draw("{a}: 1 t", "P: 1 t", "fixed {b}"))
+  expect printed.contains(if are_same { "1000 kg  fixed" } else { "has no item named" })
+}
+
+test "a cargo line weighs just the items of its name" (pair: Pair) {
+  (a, b, are_same) = pair.names()
+  printed = report_on(draw(a, each(a, b), "cargo {b}: 700 kg"))
+  expect printed.contains(if are_same { "cargo 1400 kg" } else { "line 1, column 1: expected" })
+}
+
+test "a line is a repeat just when its name is" (pair: Pair) {
+  (a, b, are_same) = pair.names()
+  (keyword, sketch) = each(
+    ("cargo", draw(a, b, "cargo {a}: 1 t\ncargo {b}: 1 t")),
+    ("fixed", draw("{a}: 1 t", "{b}: 1 t", "fixed {a}\nfixed {b}")),
+  )
+  expect report_on(sketch).contains(if are_same { "already has a {keyword} line" } else { "Total" })
+}
+
+test "a slide says which line just when the other item has its name" (pair: Pair) {
+  (a, b, are_same) = pair.names()
+  printed = report_on(draw("{a}: 1 t", "{b}: 1 t", ""), wants_plan: each(false, true))
+  expect printed.contains(if are_same { "on truck, drawn on line" } else { "on truck) back" })
+}
