@@ -30,7 +30,7 @@
     step creates an overload or makes one worse, and I end with just the positions and loads that it
     printed.
 13. A plan never stops while a safe slide of some row would cure an overload.
-14. I'm never told to move fixed cargo.
+14. I'm never told to move fixed cargo, however its name was encoded.
 15. The loads and positions printed after a slide or a plan are the ones that I get by sliding just
     the distances that were printed.
 16. Without `--round`, no distance is rounded to 5 cm.
@@ -61,6 +61,11 @@
 - A row is on one deck, so it never reaches past a `#` or an outline. Fixed cargo on another level
   doesn't break a row.
 - A `fixed` line has just a name. `fixed crane: 3 t` is refused, since no item has that name.
+- Equivalent spellings are Unicode's canonical ones, so `m²` isn't `m2`, and `Ａ` isn't `A`. Invisible
+  characters are its default ignorable ones, which include the soft hyphen. A mark that changes the
+  direction of text is refused, except in a comment.
+- An item that gets its weight from a `cargo` line is printed with that line's spelling of its name.
+- An accent belongs to the letter before it, even if an invisible character comes between them.
 - A deck ends at a `#`, under an outline that stands on it, and where another vehicle overhangs it.
   A `*` is part of a deck only if it has a `=` on each side.
 - A vehicle may have decks at several heights. Cargo can't be stacked, so draw a stack as one item.

@@ -156,6 +156,11 @@ fixes every item of that name, on every vehicle. A fixed item still weighs and i
 but it's never slid, and no row reaches across it. The cargo table has `fixed` after its weight. A
 `fixed` line is refused if it has no name, repeats another, or names no item in the drawing.
 
+**Two items' names are the same** if they differ only in Unicode's equivalent spellings of a letter,
+such as `ü` and `u` with U+0308, in the kind of space, or in invisible characters. That holds for
+`fixed` lines, `cargo` lines, repeats of either, and "drawn on line". Capitals, accents and the number
+of spaces between words still tell names apart.
+
 **Numbers** have nothing between their thousands, so write `18000 kg` or `18 t`. A number in kg, cm
 or mm with exactly three digits after its point, such as `18.000 kg`, is refused, since the point
 could be taken as one between thousands. Any other point is a decimal point, so `18.000 t` is 18
@@ -238,6 +243,8 @@ Only tested:
   characters.
 - Which items a `fixed` line fixes, and that the cargo table lists each deck's items together, from
   the front. The proofs of a plan rely on both, and those generated trains check them.
+- Which names are the same. Generated names are encoded in several ways, and tried everywhere that
+  names are compared.
 - Refusing a truck with more axles at the front, or with its steer's limit second, on generated wheels
   and names.
 - Refusing a point that could be between thousands. Generated numbers, in every unit and every place

@@ -1,6 +1,7 @@
 // Reads the lines that give names and weights, such as `vehicle dolly: 2500 kg`.
 import unicode
 import ./mistakes { Place }
+import ./names { NameKey, key_of }
 import ./screen { visible }
 import ./units { UnclearPoint, Weight, parse_weight }
 
@@ -9,15 +10,17 @@ pub data Label { place: Place, name: Text, weight: Weight }
 // The limits are for the vehicle's axle groups, from the front.
 pub data ListedVehicle { label: Label, limits: List<Label> }
 
+pub data FixedLine { place: Place, name: Text }
+
 pub data Legend {
   vehicles: List<ListedVehicle> = [],
-  cargo: Map<Text, Label> = Map(),  // These are for items drawn too short to hold their weight.
-  fixed: Map<Text, Place> = Map(),  // Each name that's fixed, and where its line is.
+  cargo: Map<NameKey, Label> = Map(),  // These are for items drawn too short to hold their weight.
+  fixed: Map<NameKey, FixedLine> = Map(),
 }
 
 type Keyword = vehicle | limit | cargo | fixed
 
-// A name has to match the one in the drawing, which has nothing invisible in it.
+// A name is read as it would be from the drawing, which leaves out what doesn't show.
 fn read_name(text: Str) -> Text { unicode.trim(visible(text)) }
 
 // Reads `NAME: WEIGHT`. Without the colon, "pallet 2 500 kg" could be read in two ways.
@@ -69,8 +72,9 @@ pub fn Legend.read_line(edit self, line: Str, row: Int) -> Bool {
     }
     :cargo => {
       label = read_label(details, place)
-      if @cargo.has(label.name) { fail place.mistake("{label.name} already has a cargo line") }
-      @cargo[label.name] = label
+      key = key_of(label.name)
+      if @cargo.has(key) { fail place.mistake("{label.name} already has a cargo line") }
+      @cargo[key] = label
     }
     :fixed => {
       name = read_name(details)
@@ -78,8 +82,9 @@ pub fn Legend.read_line(edit self, line: Str, row: Int) -> Bool {
         fail place.mistake("expected an item's name, as in fixed crane")
       }
 
-      if @fixed.has(name) { fail place.mistake("{name} already has a fixed line") }
-      @fixed[name] = place
+      key = key_of(name)
+      if @fixed.has(key) { fail place.mistake("{name} already has a fixed line") }
+      @fixed[key] = FixedLine { place, name }
     }
   }
 

@@ -24,7 +24,7 @@ test "each limit belongs to the vehicle above it" {
 }
 
 test "cargo is listed by name" {
-  expect legend_of(["cargo pallet 2: 500 kg"]).cargo.get("pallet 2")?.weight == 500
+  expect legend_of(["cargo pallet 2: 500 kg"]).cargo.get(key_of("pallet 2"))?.weight == 500
 }
 
 test "other lines are left for the drawing" {

@@ -119,3 +119,20 @@ test "a slide says which line just when the other item has its name" (pair: Pair
   printed = report_on(draw("{a}: 1 t", "{b}: 1 t", ""), wants_plan: each(false, true))
   expect printed.contains(if are_same { "on truck, drawn on line" } else { "on truck) back" })
 }
+
+test "an accent is kept, even if a zero-width space parts it from its letter" {
+  sketch = draw("Ku\u{200b}\u{308}hler: 1 t", "Kuhler: 1 t", "fixed K\u{fc}hler")
+  expect read_train(sketch).vehicles[0].cargo.map(item => (item.name, item.is_fixed))
+    == [("Ku\u{308}hler", true), ("Kuhler", false)]
+}
+
+test "an item has the name on its cargo line, as that spells it" {
+  sketch = draw("oil drum", "oil\u{2009}drum", "cargo oil\u{a0}drum: 1 t")
+  expect read_train(sketch).vehicles[0].cargo.all(item => item.name == "oil\u{a0}drum")
+}
+
+test "a name that isn't drawn is refused as it was written" {
+  name = "Ku\u{308}hler\u{a0}2"
+  expect report_on(draw("P: 1 t", "P: 1 t", "fixed {name}")).ends_with("no item named {name}")
+  expect report_on(draw("P: 1 t", "P: 1 t", "cargo {name}: 1 t")).ends_with("has no [{name}]")
+}

@@ -2,6 +2,7 @@
 import unicode
 import ./advice { round_range, suggest }
 import ./loads { Bearing, Load, are_loads_of }
+import ./names { key_of }
 import ./plan { plan }
 import ./slides { Outcome, Slide }
 import ./train { Item, Train, Vehicle }
@@ -173,9 +174,9 @@ fn has_overload(train: Train, bearings: [Bearing]) -> Bool {
 fn describe(item: Item, vehicle: Vehicle, train: Train) -> Text {
   is_one_of_several = train.vehicles.any(carrier => {
     carrier.name == vehicle.name and carrier.cargo.any(other => {
-      other.name == item.name
-        and other.span.from == item.span.from
+      other.span.from == item.span.from
         and other.deck.level != item.deck.level
+        and key_of(other.name) == key_of(item.name)
     })
   })
 

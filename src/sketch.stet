@@ -3,6 +3,7 @@ import unicode
 import ./drawing { Drawing, Extent, Part }
 import ./legend { Legend, ListedVehicle, read_label }
 import ./mistakes { Mistake, Place }
+import ./names { NameKey, key_of }
 import ./ruler { Dimension, Ruler, is_dimension_line, read_dimensions }
 import ./train { AxleGroup, Coupling, Deck, Item, Span, Train, Vehicle, can_stand }
 import ./units { Length }
@@ -160,7 +161,7 @@ fn between_brackets(part: Part) -> Str { unicode.trim(part.text[1..part.text.siz
 
 fn Sketch.item(self, part: Part) -> Item {
   text = between_brackets(part)
-  label = @legend.cargo.get(text) else read_label(text, part.place)
+  label = @legend.cargo.get(key_of(text)) else read_label(text, part.place)
   found = @drawing.deck_around(part.place.below())
   if found is some(deck) and part.last <= deck.last {
     (front, rear) = (part.place, part.place.in_column(part.last))
@@ -174,7 +175,7 @@ fn Sketch.item(self, part: Part) -> Item {
       weight: label.weight,
       span,
       deck: Deck { level: deck.place.row, span: @span(deck.place, deck.last) },
-      is_fixed: @legend.fixed.has(label.name),
+      is_fixed: @legend.fixed.has(key_of(label.name)),
     }
   }
 
@@ -185,25 +186,29 @@ fn Sketch.item(self, part: Part) -> Item {
 
 // A listed item that isn't drawn would be left out of the loads.
 fn Sketch.check_listed_cargo(self) {
-  var drawn = Set<Text>()
+  var drawn = Set<NameKey>()
   for part in @drawing.parts {
-    if part.kind is :cargo { drawn.add(between_brackets(part)) }
+    if part.kind is :cargo { drawn.add(key_of(between_brackets(part))) }
   }
 
-  for name, label in @legend.cargo {
-    if not drawn.has(name) { fail label.place.mistake("the drawing has no [{name}]") }
+  for key, label in @legend.cargo {
+    if not drawn.has(key) {
+      fail label.place.mistake("the drawing has no [{label.name}]")
+    }
   }
 }
 
 // A misspelled name would leave the real item free to be slid.
 fn Sketch.check_fixed_cargo(self, findings: [Findings]) {
-  var drawn = Set<Text>()
+  var drawn = Set<NameKey>()
   for found in findings {
-    for item in found.cargo { drawn.add(item.name) }
+    for item in found.cargo { drawn.add(key_of(item.name)) }
   }
 
-  for name, place in @legend.fixed {
-    if not drawn.has(name) { fail place.mistake("the drawing has no item named {name}") }
+  for key, line in @legend.fixed {
+    if not drawn.has(key) {
+      fail line.place.mistake("the drawing has no item named {line.name}")
+    }
   }
 }
 
