@@ -1467,3 +1467,68 @@ test "a fixed line fixes an item with another kind of space, and an invisible ch
     """
   expect_plan(sketch, stdout)
 }
+
+test "a step stays in millimeters if rounding it would leave a dolly tipping" with scenarios {
+  sketch = """
+                                          [steel: 10 t]
+                               ========================
+    #####*#######               V
+       O      O #-----*##########
+                           O                    O-O
+    |1m|<-4m->|<-3m-->|2m  |2m  |<----- 8 m ---->| 2m |
+    vehicle truck: 7 t
+      limit steer: 7 t
+      limit drive: 13 t
+    vehicle dolly: 3500 kg
+      limit axle: 20 t
+    vehicle trailer: 2 t
+      limit tandem: 6175 kg
+    """
+  stdout = """
+    Cargo  On           From        To    Weight
+    steel  trailer  16.706 m  22.000 m  10000 kg
+
+    Coupling                             At  Passes on
+    dolly is only pulled by truck                 0 kg
+    trailer rests on dolly         12.000 m    1609 kg
+
+    Vehicle  Axle group        At      Load     Limit
+    truck    steer        1.000 m   5000 kg   7000 kg  2000 kg to spare
+    truck    drive        5.000 m   2000 kg  13000 kg  11000 kg to spare
+    dolly    axle        10.000 m   5109 kg  20000 kg  14891 kg to spare
+    trailer  tandem      20.000 m  10391 kg   6175 kg  OVER by 4216 kg
+    Total                          22500 kg
+
+    Vehicles 12500 kg + cargo 10000 kg = 22500 kg
+
+    Unstable: dolly isn't balanced over its only axle group.
+    Overload: tandem on trailer is 4216 kg over.
+
+    Step 1: slide steel (now at 16.706 m on trailer) forward by 3.373 m.
+
+    After the plan:
+
+    Cargo  On           From        To    Weight
+    steel  trailer  13.333 m  18.627 m  10000 kg
+
+    Coupling                             At  Passes on
+    dolly is only pulled by truck                 0 kg
+    trailer rests on dolly         12.000 m    5825 kg
+
+    Vehicle  Axle group        At      Load     Limit
+    truck    steer        1.000 m   5000 kg   7000 kg  2000 kg to spare
+    truck    drive        5.000 m   2000 kg  13000 kg  11000 kg to spare
+    dolly    axle        10.000 m   9325 kg  20000 kg  10675 kg to spare
+    trailer  tandem      20.000 m   6175 kg   6175 kg  0 kg to spare
+    Total                          22500 kg
+
+    Vehicles 12500 kg + cargo 10000 kg = 22500 kg
+
+    Every axle group is within its limit.
+
+    """
+  with_tool(() => {
+    expect run_command(each("--plan", "--plan --round"), input: sketch)
+      == CommandResult { exit_code: 1, stdout }
+  })
+}

@@ -59,15 +59,15 @@ test "a plan goes on after a step that can't be rounded" {
     == [Slide { vehicle: 0, item: 0, offset: 10 }, Slide { vehicle: 1, item: 0, offset: -50 }]
 }
 
-test "a step is rounded even past the balance of a dolly, if that tipped before it" {
+test "a step is never rounded past the balance of a dolly, even one that tipped before it" {
   // The dolly is balanced from 258 mm to 2025 mm, and the trailer needs 2001 mm.
   dolly = vehicle(:pulling_only, 1010, 7000, [group(9000)])
   cargo = [item(4000, 13_500, 14_500, (10_500, 14_500))]
   semi = vehicle(:carrying(10_500), 0, 10_500, [group(14_500, 1499)], cargo)
   train = Train { vehicles: [truck_with([], 9000, 9000), dolly, semi] }
-  (increment, offset, tips) = each((1, -2001, false), (50, -2050, true))
+  (increment, offset) = each((1, -2001), (25, -2025), (50, -2001))
   steps = plan(train, loads_of(train), increment)
-  expect steps.map(step => (step.slide.offset, step.bearings[1].tips)) == [(offset, tips)]
+  expect steps.map(step => (step.slide.offset, step.bearings[1].tips)) == [(offset, false)]
 }
 
 // Pushes a row a millimeter. Returns false if an item would leave its deck or overlap another.
