@@ -68,7 +68,7 @@ spec fn is_whole_range(found: Suggestion, train: Train) -> Bool {
 }
 
 // Nothing tips after the longer slide, unless it does after the shorter.
-spec fn keeps_balance(train: Train, shorter: Slide, longer: Slide) -> Bool {
+pub spec fn keeps_balance(train: Train, shorter: Slide, longer: Slide) -> Bool {
   opaque
   every at in 0..train.vehicles.size {
     if statics(slid(train, longer), at).tips { statics(slid(train, shorter), at).tips }

@@ -1,5 +1,5 @@
 // Plans how to cure a train's overloads, by sliding one row of items after another.
-import ./advice { best_slide, cures, cures_on, is_better, longer_cures_as_much }
+import ./advice { best_slide, cures, cures_on, is_better, keeps_balance, longer_cures_as_much }
 import ./loads { Bearing, are_loads_of }
 import ./slides { Outcome, Slide, is_allowed, is_safe, slid, try_slide }
 import ./statics { statics }
@@ -32,12 +32,27 @@ spec fn is_best(train: Train, best: Slide) -> Bool {
   }
 }
 
-// It's the exact slide rounded up if that's allowed, and otherwise the exact slide itself.
+// It's the exact slide rounded up, if that's allowed and tips nothing that the exact one leaves
+// balanced. Otherwise it's the exact slide itself.
 spec fn is_safely_rounded(train: Train, taken: Slide, exact: Slide, increment: Increment) -> Bool {
-  taken.rounds_up(exact, increment)
+  (taken.rounds_up(exact, increment) and keeps_balance(train, exact, taken))
     or (taken == exact and every slide: Slide {
-      if slide.rounds_up(exact, increment) { not is_allowed(train, slide) }
+      if slide.rounds_up(exact, increment) {
+        not is_allowed(train, slide) or not keeps_balance(train, exact, slide)
+      }
     })
+}
+
+// Whatever is reported to tip after the step would also tip after the best slide, unrounded.
+spec fn loses_no_balance(step: Outcome, train: Train) -> Bool {
+  opaque
+  every exact: Slide {
+    if is_best(train, exact) {
+      every at, bearing in step.bearings {
+        if bearing.tips { statics(slid(train, exact), at).tips }
+      }
+    }
+  }
 }
 
 // The step is the best slide, safely rounded, and cures as much. An increment of 1 changes nothing.
@@ -85,6 +100,7 @@ fn next_step(train: Train, before: [Bearing], increment: Increment) -> Outcome? 
     is_good_step(step, train, before) and is_best_step(step, train, before, increment)
   }
 
+  claim if result is some(step) { loses_no_balance(step, train) }
   claim every slide: Slide {
     if result is none and is_allowed(train, slide) { cures(train, slide) <= 0 }
   }
@@ -102,6 +118,9 @@ pub fn plan(train: Train, before: [Bearing], increment: Increment = 1) -> List<O
   claim every at, step in result {
     is_best_step(step, train_after(train, result, at), loads_after(before, result, at), increment)
   }
+
+  // Rounding a step never leaves a dolly tipping that the exact step would have balanced.
+  claim every at, step in result { loses_no_balance(step, train_after(train, result, at)) }
 
   // It never stops while a safe slide of some row would cure an overload.
   claim every slide: Slide {

@@ -145,7 +145,8 @@ fn model_step(train: Train) -> (Slide, Train)? {
   best
 }
 
-// Pushes the best step's row on to a multiple of the increment, unless that would do any harm.
+// Pushes the best step's row on to a multiple of the increment, unless that would do any harm, or
+// tip a dolly that the best step leaves balanced.
 fn model_rounded_step(train: Train, increment: Int) -> (Slide, Train)? {
   exact = try model_step(train)
   var slide = exact.0, moved = exact.1
@@ -159,11 +160,14 @@ fn model_rounded_step(train: Train, increment: Int) -> (Slide, Train)? {
     slide.offset += slide.offset.sign()
   }
 
+  for at, bearing in loads_of(moved) {
+    if bearing.tips and not loads_of(exact.1)[at].tips { return exact }
+  }
+
   (slide, moved)
 }
 
-fn expect_best_plan(train: Train) {
-  increment = each(1, 5)
+fn expect_best_plan(train: Train, increment: Increment) {
   var now = train
   for step in plan(train, loads_of(train), increment) {
     expect model_rounded_step(now, increment) == (step.slide, step.moved)
@@ -175,9 +179,26 @@ fn expect_best_plan(train: Train) {
 }
 
 test "a plan agrees with trying every millimeter of every row" (plans: [Plan; 5]) {
-  expect_best_plan(train_of(plans))
+  expect_best_plan(train_of(plans), increment: each(1, 5))
 }
 
 test "a plan agrees on rows of up to ten items" (plans: [Plan; 3], upper: [[Parcel; 10]; 1]) {
-  expect_best_plan(train_of(plans, upper_decks: upper))
+  expect_best_plan(train_of(plans, upper_decks: upper), increment: each(1, 5))
+}
+
+type Tare = Int where 40 <= it <= 360
+type Excess = Int where 1 <= it <= 150
+
+// The trailer's kingpin is on one side of the dolly's wheels, and the dolly's own weight on the
+// other, so it's only balanced while the two weigh about the same. A slide either way may balance
+// it, tip it, or do one and then the other.
+test "a plan agrees on a dolly that's near its balance" (tare: Tare, excess: Excess) {
+  (center, kingpin) = each((2000, 16_000), (16_000, 2000))
+  dolly = vehicle(:pulling_only, tare, center, [group(9000)])
+  cargo = [item(400, kingpin + 150, kingpin + 250, (kingpin, kingpin + 400))]
+  semi = vehicle(:carrying(kingpin), 0, kingpin, [group(kingpin + 400)], cargo)
+  var train = Train { vehicles: [truck_with([], 9000, 9000), dolly, semi] }
+  overloaded = each(1, 2)
+  train.vehicles[overloaded].groups[0].limit = loads_of(train)[overloaded].axles[0] - excess
+  expect_best_plan(train, increment: 50)
 }
