@@ -1,13 +1,7 @@
 # Notes
 
 ## Open questions about the spec
-- What should `--round` say when there's no safe multiple of 5 cm, as for a range of 1.129 m to
-  1.140 m? Rounding it would break rule 4, 5 or 12, and leaving it out would break rule 6 or 13. So
-  that range or step is given to the millimeter, just as without `--round`. Would you rather have
-  another item or row that can go a round distance, where there is one?
-- Should a step stay unrounded if its exact distance would balance a dolly that tips, and the
-  rounded one goes past that balance? For now it's rounded, as the ticket says, since the dolly
-  tipped before the step. The report after the plan then calls it unstable.
+None.
 
 ## Rules that must always hold
 1. The axle loads, in whole kilograms, add up exactly to the vehicles plus their cargo.
@@ -36,6 +30,7 @@
 16. Without `--round`, no distance is rounded to 5 cm.
 17. Once I've measured a group's first and last axles, nothing else that I measure changes where it
     acts between them.
+18. Rounding a step never leaves a dolly tipping that the exact step would have balanced.
 
 ## Other rules
 - Each vehicle's rear support is rounded to the nearest kilogram, with a half going up, and its front
@@ -55,8 +50,8 @@
 - With `--round`, a range's shortest distance is rounded up to a multiple of 5 cm, and its longest
   down. If it's only the rounded shortest distance that balances a dolly, the range stops at the last
   multiple at which that's still balanced.
-- With `--round`, a step's distance is rounded up if that's safe, and the next step is chosen for the
-  train that it leaves.
+- With `--round`, a step's distance is rounded up if that's safe and keeps rule 18, and the next step
+  is chosen for the train that it leaves.
 - Of the slides that cure the most overloads, the shortest is suggested, and then the lightest item.
 - A row is on one deck, so it never reaches past a `#` or an outline. Fixed cargo on another level
   doesn't break a row.

@@ -102,7 +102,9 @@ positions and loads are never rounded, and are always for the distances that wer
 
 **A distance that can't be rounded safely is still given to the millimeter,** so don't round it
 yourself. That's a range with no multiple of 5 cm in it, such as 1.409 m to 1.440 m, or a step whose
-extra distance wouldn't be safe, as when it would hit other cargo or overload another group.
+extra distance wouldn't be safe, as when it would hit other cargo or overload another group. A step
+also stays in millimeters if a dolly would tip after the rounded distance, but not after the exact
+one. No other item or row is chosen for the sake of a round distance.
 
 If it takes the rounded distance to balance a dolly, the range also stops before that tips again.
 
@@ -220,8 +222,8 @@ cargo table:
 - Fixed cargo is always just where it was drawn. No group is ever over its limit by more than it was
   as drawn.
 - Before a step is rounded, no safe slide of any row is better, by the order of ties given above.
-- A step is rounded up just when the longer slide is safe, and it still cures as many. If a dolly tips
-  before the step, the longer slide may go past the balance that the exact one would have given it.
+- A step is rounded up just when the longer slide is safe, and leaves no dolly tipping that the exact
+  one would have balanced. It still cures as many.
 - The plan never goes on forever, and never ends while a safe slide of some row would cure an overload.
 
 Proved of measuring, once the ticks have their positions:

@@ -196,7 +196,8 @@ pub fn best_slide(train: Train, before: [Bearing], max_items: Int) -> Suggestion
   best
 }
 
-fn starts_to_tip(train: Train, before: [Bearing], shorter: Outcome, longer: Outcome) -> Bool {
+// Whether a dolly tips after the longer slide, but not after the shorter.
+pub fn starts_to_tip(train: Train, before: [Bearing], shorter: Outcome, longer: Outcome) -> Bool {
   proved require is_safe(shorter, train, before), is_safe(longer, train, before)
   claim result == not keeps_balance(train, shorter.slide, longer.slide)
 

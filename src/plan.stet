@@ -1,5 +1,7 @@
 // Plans how to cure a train's overloads, by sliding one row of items after another.
-import ./advice { best_slide, cures, cures_on, is_better, keeps_balance, longer_cures_as_much }
+import ./advice {
+  best_slide, cures, cures_on, is_better, keeps_balance, longer_cures_as_much, starts_to_tip,
+}
 import ./loads { Bearing, are_loads_of }
 import ./slides { Outcome, Slide, is_allowed, is_safe, slid, try_slide }
 import ./statics { statics }
@@ -92,7 +94,7 @@ spec fn is_no_more_overloaded(drawn: Train, now: Train) -> Bool {
 }
 
 // Returns the best slide of any row. It's rounded up to a multiple of the increment, unless going
-// that much farther isn't safe.
+// that much farther isn't safe, or would tip a dolly that the exact distance balances.
 fn next_step(train: Train, before: [Bearing], increment: Increment) -> Outcome? {
   proved require are_loads_of(train, before)
   claim terminates
@@ -107,6 +109,7 @@ fn next_step(train: Train, before: [Bearing], increment: Increment) -> Outcome? 
 
   exact = (try best_slide(train, before, max_items: Int.max_value())).shortest
   rounded = try_slide(train, before, exact.slide.rounded_up(increment)) else return exact
+  if starts_to_tip(train, before, exact, rounded) { return exact }
   proof longer_cures_as_much(train, exact.slide, rounded.slide)
   rounded
 }
