@@ -60,8 +60,8 @@ proof fn stretches_keep_order(
   claim ahead <= behind
 
   ticks = ruler.ticks
-  stays_in_stretch(ahead, a, ticks[i - 1], ticks[i])
-  stays_in_stretch(behind, b, ticks[j - 1], ticks[j])  // Each is between its own two ticks.
+  stays_in_stretch(ahead, a, ticks[i - 1], ticks[i])   // One is between its own two ticks,
+  stays_in_stretch(behind, b, ticks[j - 1], ticks[j])  // and so is the other.
   if i < j { ticks_rise(ruler, i, j - 1) }
   if j < i { ticks_rise(ruler, j, i - 1) }  // Then both are at the tick that the stretches share.
 }
