@@ -1,36 +1,28 @@
 # Notes
 
-## Open questions about the spec
-None.
-
 ## Rules that must always hold
 1. The axle loads, in whole kilograms, add up exactly to the vehicles plus their cargo.
 2. A coupling marked as pulling only transfers no weight.
 3. Each vehicle's weight is shared between its two supports by the lever rule, to the nearest kilogram.
-4. A suggested move keeps the item on its deck and clear of other cargo all the way, so it never
-   passes another item.
-5. A suggested move cures an overload, creates no new one, and makes none worse.
-6. If sliding one item that isn't fixed can safely cure an overload, I'm told how.
-7. Nothing that I drew or listed is silently left out: a sketch that can't be read is refused, with
-   the place and the reason.
-8. Items that I drew touching have no gap between them and never overlap, unless I measured a gap,
-   which is kept.
-9. I'm never told to slide an item toward one that it touches, unless both are in the row that
-   slides.
-10. A weight or length in kg, cm or mm is never read as a thousandth of what I meant because I put a
-    point between its thousands.
-11. While a dolly tips, I never get the all-clear, before or after a suggested slide or a plan.
-12. If I follow a plan in order, every item stays on its deck and clear of other cargo all the way, no
-    step creates an overload or makes one worse, and I end with just the positions and loads that it
-    printed.
-13. A plan never stops while a safe slide of some row would cure an overload.
-14. I'm never told to move fixed cargo, however its name was encoded.
-15. The loads and positions printed after a slide or a plan are the ones that I get by sliding just
-    the distances that were printed.
-16. Without `--round`, no distance is rounded to 5 cm.
-17. Once I've measured a group's first and last axles, nothing else that I measure changes where it
+4. A suggested slide, or a step of a plan that I follow in order, keeps every item on its deck and
+   clear of other cargo all the way. So no item passes another, or moves toward one that it touches,
+   unless both are in the row that slides.
+5. Each such slide or step cures an overload, creates no new one, and makes none worse.
+6. If sliding one item that isn't fixed can safely cure an overload, I'm told how. A plan never stops
+   while a safe slide of some row would cure one.
+7. The loads and positions printed after a slide or a plan are the ones that I get by sliding just
+   the distances that were printed, in order.
+8. I'm never told to move fixed cargo, however its name was encoded.
+9. While a dolly tips, I never get the all-clear, before or after a suggested slide or a plan.
+10. Rounding a step never leaves a dolly tipping that the exact step would have balanced.
+11. Nothing that I drew or listed is silently left out: a sketch that can't be read is refused, with
+    the place and the reason.
+12. Items that I drew touching have no gap between them and never overlap, unless I measured a gap,
+    which is kept.
+13. Once I've measured a group's first and last axles, nothing else that I measure changes where it
     acts between them.
-18. Rounding a step never leaves a dolly tipping that the exact step would have balanced.
+14. A weight or length in kg, cm or mm is never read as a thousandth of what I meant because I put a
+    point between its thousands.
 
 ## Other rules
 - Each vehicle's rear support is rounded to the nearest kilogram, with a half going up, and its front
