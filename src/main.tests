@@ -1532,3 +1532,275 @@ test "a step stays in millimeters if rounding it would leave a dolly tipping" wi
       == CommandResult { exit_code: 1, stdout }
   })
 }
+
+test "a trailer with wheels at both ends passes nothing to its truck" with scenarios {
+  sketch = """
+    ; A rigid truck and a trailer with wheels at both ends.
+     ___
+    /_| |  [sand: 9 t]            [gravel: 12 t]
+    #####*===============#-----======================
+       O           O-O          O-O             O-O
+    |1m|<- 450 cm ->|<- 4500mm ->|<---- 4 m ---->|1m|
+    vehicle truck: 8 t
+      limit steer: 10 t
+      limit drive: 16.5 t
+    vehicle dog: 4 t
+      limit front: 12 t
+      limit rear: 12 t
+    """
+  stdout = """
+    Cargo   On         From        To    Weight
+    sand    truck   2.385 m   5.846 m   9000 kg
+    gravel  dog    10.250 m  13.500 m  12000 kg
+
+    Coupling                     At  Passes on
+    dog is only pulled by truck           0 kg
+
+    Vehicle  Axle group        At      Load     Limit
+    truck    steer        1.000 m   9539 kg  10000 kg  461 kg to spare
+    truck    drive        5.500 m   7461 kg  16500 kg  9039 kg to spare
+    dog      front       10.000 m   8221 kg  12000 kg  3779 kg to spare
+    dog      rear        14.000 m   7779 kg  12000 kg  4221 kg to spare
+    Total                          33000 kg
+
+    Vehicles 12000 kg + cargo 21000 kg = 33000 kg
+
+    Every axle group is within its limit.
+
+    """
+  expect_report(sketch, 0, stdout)
+}
+
+test "a train that lifts is unstable, and gets no slide for that alone" with scenarios {
+  sketch = """
+                               [roller: 12 t]
+            =================================
+            V
+    ###*######
+     O      O           O
+    |<------------- 10 m ------------------>|
+    vehicle tractor: 3 t
+      limit steer: 6 t
+      limit drive: 9 t
+    vehicle trailer: 1 t
+      limit axle: 30 t
+    """
+  stdout = """
+    Cargo   On          From        To    Weight
+    roller  trailer  6.750 m  10.000 m  12000 kg
+
+    Coupling                       At  Passes on
+    trailer rests on tractor  2.000 m  -13833 kg
+
+    Vehicle  Axle group       At       Load     Limit
+    tractor  steer       0.250 m    2143 kg   6000 kg  3857 kg to spare
+    tractor  drive       2.000 m  -12976 kg   9000 kg  LIFTS
+    trailer  axle        5.000 m   26833 kg  30000 kg  3167 kg to spare
+    Total                          16000 kg
+
+    Vehicles 4000 kg + cargo 12000 kg = 16000 kg
+
+    Unstable: drive on tractor lifts off the road.
+    Unstable: trailer pulls up on its coupling by 13833 kg.
+
+    """
+  expect_report(sketch, 1, stdout)
+}
+
+test "of two pallets at one place, a step says which to slide" with scenarios {
+  sketch = """
+              [P][P][P][P][P][P][P]
+              =====================#
+     ___      [P]                  #
+    /_| |     =====================#
+    #####*##########################
+       O                     O-O
+    |1m|<-1m->|<---- 6.3 m ------->|
+    vehicle truck: 8 t
+      limit steer: 11000 kg
+      limit drive: 12000 kg
+    cargo P: 1500 kg
+    """
+  stdout = """
+    Cargo  On        From       To   Weight
+    P      truck  2.000 m  2.750 m  1500 kg
+    P      truck  2.750 m  3.650 m  1500 kg
+    P      truck  3.650 m  4.550 m  1500 kg
+    P      truck  4.550 m  5.450 m  1500 kg
+    P      truck  5.450 m  6.350 m  1500 kg
+    P      truck  6.350 m  7.250 m  1500 kg
+    P      truck  7.250 m  8.000 m  1500 kg
+    P      truck  2.000 m  2.600 m  1500 kg
+
+    Vehicle  Axle group       At      Load     Limit
+    truck    steer       1.000 m  12028 kg  11000 kg  OVER by 1028 kg
+    truck    drive       6.800 m   7972 kg  12000 kg  4028 kg to spare
+    Total                         20000 kg
+
+    Vehicles 8000 kg + cargo 12000 kg = 20000 kg
+
+    Overload: steer on truck is 1028 kg over.
+
+    Step 1: slide P (now at 2.000 m on truck, drawn on line 3) back by 3.973 m.
+
+    After the plan:
+
+    Cargo  On        From       To   Weight
+    P      truck  2.000 m  2.750 m  1500 kg
+    P      truck  2.750 m  3.650 m  1500 kg
+    P      truck  3.650 m  4.550 m  1500 kg
+    P      truck  4.550 m  5.450 m  1500 kg
+    P      truck  5.450 m  6.350 m  1500 kg
+    P      truck  6.350 m  7.250 m  1500 kg
+    P      truck  7.250 m  8.000 m  1500 kg
+    P      truck  5.973 m  6.573 m  1500 kg
+
+    Vehicle  Axle group       At      Load     Limit
+    truck    steer       1.000 m  11000 kg  11000 kg  0 kg to spare
+    truck    drive       6.800 m   9000 kg  12000 kg  3000 kg to spare
+    Total                         20000 kg
+
+    Vehicles 8000 kg + cargo 12000 kg = 20000 kg
+
+    Every axle group is within its limit.
+
+    """
+  expect_plan(sketch, stdout)
+}
+
+test "a range with no round distance in it gets the loads for its exact one" with scenarios {
+  advice = """
+    Slide steel (now at 9.480 m on lead trailer) forward by between 1.409 m and 1.440 m.
+    After sliding it 1.409 m:
+
+    Vehicle       Axle group        At      Load     Limit
+    prime mover   steer        1.000 m   5999 kg   6500 kg  501 kg to spare
+    prime mover   drive        4.800 m  14201 kg  16500 kg  2299 kg to spare
+    lead trailer  tri-axle    12.000 m  19300 kg  19300 kg  0 kg to spare
+    dolly         tandem      19.600 m  11462 kg  16500 kg  5038 kg to spare
+    rear trailer  tri-axle    27.600 m   8438 kg  20000 kg  11562 kg to spare
+    Total                               59400 kg
+
+    Every axle group is within its limit.
+
+    """
+  expect_advice("--round", lead_trailer_limited_to(19_300), advice)
+}
+
+test "a step stays in millimeters if rounding it would hit fixed cargo" with scenarios {
+  advice = """
+    Step 1: slide steel (now at 9.480 m on lead trailer) forward by 1.409 m.
+
+    After the plan:
+
+    Cargo  On                From        To    Weight
+    hay    lead trailer   4.800 m   8.040 m   6000 kg  fixed
+    steel  lead trailer   8.071 m  12.591 m  18000 kg
+    wool   rear trailer  20.000 m  24.200 m   9000 kg
+    P      rear trailer  24.200 m  25.400 m   1200 kg
+    P      rear trailer  25.400 m  26.400 m   1200 kg
+
+    Coupling                                    At  Passes on
+    lead trailer rests on prime mover      4.800 m   11200 kg
+    dolly is only pulled by lead trailer                 0 kg
+    rear trailer rests on dolly           19.600 m    8962 kg
+
+    Vehicle       Axle group        At      Load     Limit
+    prime mover   steer        1.000 m   5999 kg   6500 kg  501 kg to spare
+    prime mover   drive        4.800 m  14201 kg  16500 kg  2299 kg to spare
+    lead trailer  tri-axle    12.000 m  19300 kg  19300 kg  0 kg to spare
+    dolly         tandem      19.600 m  11462 kg  16500 kg  5038 kg to spare
+    rear trailer  tri-axle    27.600 m   8438 kg  20000 kg  11562 kg to spare
+    Total                               59400 kg
+
+    Vehicles 24000 kg + cargo 35400 kg = 59400 kg
+
+    Every axle group is within its limit.
+
+    """
+  expect_advice("--plan --round", "{lead_trailer_limited_to(19_300)}fixed hay\n", advice)
+}
+
+test "the far end of a range may leave nothing on the steer" with scenarios {
+  sketch = """
+         [press: 10 t]
+    #####==*===========================
+       O              O-O
+    |1m|<---- 4 m ---->|<---- 4 m --->|
+    vehicle truck: 6 t
+      limit steer: 7 t
+      limit drive: 17 t
+    """
+  stdout = """
+    Cargo  On        From       To    Weight
+    press  truck  1.500 m  4.500 m  10000 kg
+
+    Vehicle  Axle group       At      Load     Limit
+    truck    steer       1.000 m   9500 kg   7000 kg  OVER by 2500 kg
+    truck    drive       5.000 m   6500 kg  17000 kg  10500 kg to spare
+    Total                         16000 kg
+
+    Vehicles 6000 kg + cargo 10000 kg = 16000 kg
+
+    Overload: steer on truck is 2500 kg over.
+
+    Slide press (now at 1.500 m on truck) back by between 1.000 m and 3.800 m.
+    After sliding it 1.000 m:
+
+    Vehicle  Axle group       At      Load     Limit
+    truck    steer       1.000 m   7000 kg   7000 kg  0 kg to spare
+    truck    drive       5.000 m   9000 kg  17000 kg  8000 kg to spare
+    Total                         16000 kg
+
+    Every axle group is within its limit.
+
+    """
+  expect_report(sketch, 1, stdout)
+}
+
+test "a bar that's drawn down from a tick ends the deck that it stands on" with scenarios {
+  sketch = """
+    |1m|<--- 3 m --->|<-2m->|<-2m>|
+       |             |      |
+       |    [a: 9 t] |      |
+    #####*=========================
+       O                   O-O
+    vehicle truck: 7 t
+      limit steer: 9 t
+      limit drive: 13 t
+    """
+  stdout = """
+    Cargo  On        From       To   Weight
+    a      truck  2.071 m  3.571 m  9000 kg
+
+    Vehicle  Axle group       At      Load     Limit
+    truck    steer       1.000 m  12122 kg   9000 kg  OVER by 3122 kg
+    truck    drive       6.000 m   3878 kg  13000 kg  9122 kg to spare
+    Total                         16000 kg
+
+    Vehicles 7000 kg + cargo 9000 kg = 16000 kg
+
+    Overload: steer on truck is 3122 kg over.
+
+    No slide of one item safely cures an overload.
+
+    """
+  expect_report(sketch, 1, stdout)
+}
+
+test "dimensions that disagree by a millimeter are refused" with scenarios {
+  sketch = """
+                 [bricks: 8 t]
+    #####===*==================
+       O               O-O
+    |1m|<---- 5 m ----->|<-2m>|
+    |<------- 8.001 m ------->|
+    vehicle truck: 7 t
+      limit steer: 7 t
+      limit drive: 13 t
+    """
+  with_tool(() => {
+    expect run_command("", input: sketch)
+      == refusal("line 5, column 1: this says 8001 mm, but the other dimensions give 8000 mm")
+  })
+}
