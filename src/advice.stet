@@ -5,7 +5,7 @@
 // search bisect, and `cures_grow_along` proves it.
 import ./loads { Bearing, are_loads_of }
 import ./slides {
-  passes_through, Outcome, Slide, is_allowed, is_safe, may_stop_short, slid,
+  passes_through, Outcome, Slide, is_safe, is_outcome_of, may_stop_short, slid,
   staying_changes_nothing, try_slide, weight_of,
 }
 import ./statics { can_be_weighed, is_between, statics }
@@ -18,7 +18,7 @@ part cures, proofs/advice
 pub data Suggestion { shortest: Outcome, farthest: Outcome, cure_count: Int }
 
 fn count_cures(train: Train, before: [Bearing], outcome: Outcome) -> Int {
-  proved require are_loads_of(train, before), is_safe(outcome, train, before)
+  proved require are_loads_of(train, before), is_outcome_of(outcome, train)
   claim if result > 0 { cures_an_overload(train, before, outcome.bearings) }
   claim result == cures(train, outcome.slide)
 
@@ -45,13 +45,13 @@ fn count_cures(train: Train, before: [Bearing], outcome: Outcome) -> Int {
 fn farthest_slide(train: Train, before: [Bearing], too_far: Slide) -> Outcome? {
   proved require are_loads_of(train, before), is_too_far(train, too_far)
   claim if result is some(outcome) {
-    is_safe(outcome, train, before)
-      and is_allowed(train, outcome.slide)
+    is_outcome_of(outcome, train)
+      and is_safe(train, outcome.slide)
       and outcome.slide.goes_the_way_of(too_far)
   }
 
   claim every slide: Slide {
-    if slide.goes_the_way_of(too_far) and is_allowed(train, slide) {
+    if slide.goes_the_way_of(too_far) and is_safe(train, slide) {
       result is some(outcome) and slide.is_part_of(outcome.slide)
     }
   }
@@ -62,13 +62,13 @@ fn farthest_slide(train: Train, before: [Bearing], too_far: Slide) -> Outcome? {
       and safe != unsafe
       and is_between(0, safe, unsafe)
 
-    // The answer lies between `safe`, which is allowed or is 0, and `unsafe`, which isn't allowed.
-    invariant not is_allowed(train, Slide { ..too_far, offset: unsafe })
+    // The answer lies between `safe`, which is safe or is 0, and `unsafe`, which isn't safe.
+    invariant not is_safe(train, Slide { ..too_far, offset: unsafe })
     invariant if farthest is some(outcome) {
       safe != 0
         and outcome.slide == Slide { ..too_far, offset: safe }
-        and is_safe(outcome, train, before)
-        and is_allowed(train, outcome.slide)
+        and is_outcome_of(outcome, train)
+        and is_safe(train, outcome.slide)
     } else {
       safe == 0
     }
@@ -89,7 +89,7 @@ fn farthest_slide(train: Train, before: [Bearing], too_far: Slide) -> Outcome? {
 // Returns the range of slides that cure as much as `farthest` does, if that cures anything.
 fn shorten(train: Train, before: [Bearing], farthest: Outcome) -> Suggestion? {
   proved require are_loads_of(train, before)
-  proved require is_safe(farthest, train, before), is_allowed(train, farthest.slide)
+  proved require is_outcome_of(farthest, train), is_safe(train, farthest.slide)
   claim if result is some(found) {
     is_good(found.shortest, train, before) and is_good(found.farthest, train, before)
   }
@@ -197,8 +197,8 @@ pub fn best_slide(train: Train, before: [Bearing], max_items: Int) -> Suggestion
 }
 
 // Whether a dolly tips after the longer slide, but not after the shorter.
-pub fn starts_to_tip(train: Train, before: [Bearing], shorter: Outcome, longer: Outcome) -> Bool {
-  proved require is_safe(shorter, train, before), is_safe(longer, train, before)
+pub fn starts_to_tip(train: Train, shorter: Outcome, longer: Outcome) -> Bool {
+  proved require is_outcome_of(shorter, train), is_outcome_of(longer, train)
   claim result == not keeps_balance(train, shorter.slide, longer.slide)
 
   any at in 0..train.vehicles.size { longer.bearings[at].tips and not shorter.bearings[at].tips }
@@ -222,7 +222,7 @@ fn farthest_in_balance(train: Train, before: [Bearing], found: Suggestion) -> Ou
   Suggestion { shortest, farthest, .. } = found
   prove is_good_throughout(found, train)
   proof balance_is_lost_once(train, shortest.slide, farthest.slide)
-  if not starts_to_tip(train, before, shortest, farthest) { return farthest }
+  if not starts_to_tip(train, shortest, farthest) { return farthest }
 
   var balanced = shortest, tipping = farthest.slide.offset
   while (tipping - balanced.slide.offset).abs() > 1 {
@@ -236,9 +236,9 @@ fn farthest_in_balance(train: Train, before: [Bearing], found: Suggestion) -> Ou
     offset = (balanced.slide.offset + tipping) / 2
     prove shortest.slide.is_part_of(Slide { ..farthest.slide, offset })
     prove Slide { ..farthest.slide, offset }.is_part_of(farthest.slide)
-    prove is_allowed(train, Slide { ..farthest.slide, offset })
+    prove is_safe(train, Slide { ..farthest.slide, offset })
     if try_slide(train, before, Slide { ..farthest.slide, offset }) is some(outcome)
-        and not starts_to_tip(train, before, shortest, outcome) {
+        and not starts_to_tip(train, shortest, outcome) {
       proof cure_shows_in_loads(train, before, outcome)
       balanced = outcome
     } else {
@@ -284,12 +284,12 @@ pub fn suggest(train: Train, before: [Bearing]) -> Suggestion? {
 }
 
 fn outcome_of(train: Train, before: [Bearing], slide: Slide) -> Outcome {
-  proved require are_loads_of(train, before), is_allowed(train, slide)
+  proved require are_loads_of(train, before), is_safe(train, slide)
   proved require cures(train, slide) > 0
   claim never panics
   claim result.slide == slide and is_good(result, train, before)
 
-  outcome = try_slide(train, before, slide) else panic("an allowed slide is never turned down")
+  outcome = try_slide(train, before, slide) else panic("a safe slide is never turned down")
   proof cure_shows_in_loads(train, before, outcome)
   outcome
 }

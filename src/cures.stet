@@ -14,7 +14,9 @@ spec fn cures_an_overload(train: Train, before: [Bearing], after: [Bearing]) -> 
 }
 
 spec fn is_good(outcome: Outcome, train: Train, before: [Bearing]) -> Bool {
-  is_safe(outcome, train, before) and cures_an_overload(train, before, outcome.bearings)
+  is_outcome_of(outcome, train)
+    and is_safe(train, outcome.slide)
+    and cures_an_overload(train, before, outcome.bearings)
 }
 
 // The item has cargo right against the end that it would slide toward.
@@ -46,13 +48,13 @@ pub spec fn cures(train: Train, slide: Slide) -> Int {
   range_list(0, train.vehicles.size).sum(at => cures_on(train, slide, at))
 }
 
-// Both ends move one item one way. Each distance from the one to the other is allowed, and cures
+// Both ends move one item one way. Each distance from the one to the other is safe, and cures
 // as much.
 spec fn is_good_throughout(found: Suggestion, train: Train) -> Bool {
   (least, most) = (found.shortest.slide, found.farthest.slide)
   found.cure_count > 0 and least.offset != 0 and least.is_part_of(most) and every slide: Slide {
     if least.is_part_of(slide) and slide.is_part_of(most) {
-      is_allowed(train, slide) and cures(train, slide) == found.cure_count
+      is_safe(train, slide) and cures(train, slide) == found.cure_count
     }
   }
 }
@@ -61,7 +63,7 @@ spec fn is_good_throughout(found: Suggestion, train: Train) -> Bool {
 spec fn is_whole_range(found: Suggestion, train: Train) -> Bool {
   (least, most) = (found.shortest.slide, found.farthest.slide)
   every slide: Slide {
-    if slide.goes_the_way_of(most) and is_allowed(train, slide) {
+    if slide.goes_the_way_of(most) and is_safe(train, slide) {
       slide.is_part_of(most) and (least.is_part_of(slide) or cures(train, slide) < found.cure_count)
     }
   }
@@ -79,7 +81,7 @@ pub spec fn keeps_balance(train: Train, shorter: Slide, longer: Slide) -> Bool {
 spec fn is_whole_while_balanced(found: Suggestion, train: Train) -> Bool {
   (least, most) = (found.shortest.slide, found.farthest.slide)
   every slide: Slide {
-    if slide.goes_the_way_of(most) and is_allowed(train, slide) {
+    if slide.goes_the_way_of(most) and is_safe(train, slide) {
       if least.is_part_of(slide) {
         slide.is_part_of(most) or not keeps_balance(train, least, slide)
       } else {
@@ -114,7 +116,7 @@ pub spec fn is_better(train: Train, a: Slide, b: Slide) -> Bool {
 
 // If the slide is a cure, then something is suggested that's at least as good.
 spec fn is_matched(train: Train, slide: Slide, best: Suggestion?) -> Bool {
-  if is_allowed(train, slide) and cures(train, slide) > 0 {
+  if is_safe(train, slide) and cures(train, slide) > 0 {
     best is some(found) and not is_better(train, slide, found.shortest.slide)
   }
 }

@@ -63,7 +63,7 @@ spec fn burden_on(at: Int, vehicles: [Vehicle], bearings: [Bearing]) -> Burden {
   }
 }
 
-spec fn agrees(bearing: Bearing, loads: Statics) -> Bool {
+pub spec fn agrees(bearing: Bearing, loads: Statics) -> Bool {
   bearing.coupling == loads.coupling
     and bearing.tips == loads.tips
     and every index, load in bearing.axles { load == loads.axle(index) }

@@ -3,7 +3,7 @@ import ./advice {
   best_slide, cures, cures_on, is_better, keeps_balance, longer_cures_as_much, starts_to_tip,
 }
 import ./loads { Bearing, are_loads_of }
-import ./slides { Outcome, Slide, is_allowed, is_safe, slid, try_slide }
+import ./slides { Outcome, Slide, is_safe, is_outcome_of, slid, try_slide }
 import ./statics { statics }
 import ./train { Train }
 import ./units { Increment }
@@ -22,25 +22,25 @@ spec fn loads_after(before: [Bearing], steps: [Outcome], taken: Int) -> [Bearing
 // The step is safe and cures an overload, and its positions and loads are those of its slide.
 spec fn is_good_step(step: Outcome, train: Train, before: [Bearing]) -> Bool {
   are_loads_of(train, before)
-    and is_safe(step, train, before)
-    and is_allowed(train, step.slide)
+    and is_outcome_of(step, train)
+    and is_safe(train, step.slide)
     and cures(train, step.slide) > 0
 }
 
 // No slide of any row is better.
 spec fn is_best(train: Train, best: Slide) -> Bool {
-  is_allowed(train, best) and every slide: Slide {
-    if is_allowed(train, slide) { not is_better(train, slide, best) }
+  is_safe(train, best) and every slide: Slide {
+    if is_safe(train, slide) { not is_better(train, slide, best) }
   }
 }
 
-// It's the exact slide rounded up, if that's allowed and tips nothing that the exact one leaves
+// It's the exact slide rounded up, if that's safe and tips nothing that the exact one leaves
 // balanced. Otherwise it's the exact slide itself.
 spec fn is_safely_rounded(train: Train, taken: Slide, exact: Slide, increment: Increment) -> Bool {
   (taken.rounds_up(exact, increment) and keeps_balance(train, exact, taken))
     or (taken == exact and every slide: Slide {
       if slide.rounds_up(exact, increment) {
-        not is_allowed(train, slide) or not keeps_balance(train, exact, slide)
+        not is_safe(train, slide) or not keeps_balance(train, exact, slide)
       }
     })
 }
@@ -104,12 +104,12 @@ fn next_step(train: Train, before: [Bearing], increment: Increment) -> Outcome? 
 
   claim if result is some(step) { loses_no_balance(step, train) }
   claim every slide: Slide {
-    if result is none and is_allowed(train, slide) { cures(train, slide) <= 0 }
+    if result is none and is_safe(train, slide) { cures(train, slide) <= 0 }
   }
 
   exact = (try best_slide(train, before, max_items: Int.max_value())).shortest
   rounded = try_slide(train, before, exact.slide.rounded_up(increment)) else return exact
-  if starts_to_tip(train, before, exact, rounded) { return exact }
+  if starts_to_tip(train, exact, rounded) { return exact }
   proof longer_cures_as_much(train, exact.slide, rounded.slide)
   rounded
 }
@@ -128,7 +128,7 @@ pub fn plan(train: Train, before: [Bearing], increment: Increment = 1) -> List<O
   // It never stops while a safe slide of some row would cure an overload.
   claim every slide: Slide {
     end = train_after(train, result, result.size)
-    if is_allowed(end, slide) { cures(end, slide) <= 0 }
+    if is_safe(end, slide) { cures(end, slide) <= 0 }
   }
 
   // However many steps are taken, they don't add up to any harm.
@@ -146,7 +146,7 @@ pub fn plan(train: Train, before: [Bearing], increment: Increment = 1) -> List<O
     decreases overloads(now)  // Each step cures one, and creates none.
 
     proof fewer_overloads_are_left(now, bearings, step)
-    proof cargo_is_still_kept(train, now, bearings, step)
+    proof cargo_is_still_kept(train, now, step)
     proof harm_never_adds_up(train, now, bearings, step)
     now = step.moved
     bearings = step.bearings

@@ -1,5 +1,5 @@
 // Decides whether it's safe to slide a row of items along its deck, and what the loads would be.
-import ./loads { Bearing, are_loads_of, weigh }
+import ./loads { Bearing, agrees, are_loads_of, weigh }
 import ./statics {
   Statics, can_be_weighed, differ_in_balance, is_between, lies_between, loads_lie_between,
   own_moment, statics,
@@ -62,31 +62,14 @@ spec fn differs_only_by(slide: Slide, train: Train, moved: Train) -> Bool {
   }
 }
 
-// Whatever is overloaded or lifts afterward was already at least as bad, and nothing starts to tip.
-spec fn is_unharmed(vehicle: Vehicle, before: Bearing, after: Bearing) -> Bool {
-  before.axles.size == vehicle.groups.size
-    and after.axles.size == vehicle.groups.size
-    and (if after.tips { before.tips })
-    and (if after.coupling < 0 { before.coupling <= after.coupling })
-    and every at, group in vehicle.groups {
-      (if after.axles[at] > group.limit { before.axles[at] >= after.axles[at] })
-        and (if after.axles[at] < 0 { before.axles[at] <= after.axles[at] })
-    }
-}
-
-pub spec fn is_safe(outcome: Outcome, train: Train, before: [Bearing]) -> Bool {
-  slide = outcome.slide
-  has_room(train, slide)
-    and differs_only_by(slide, train, outcome.moved)
-    and outcome.moved.vehicles == slid(train, slide)
+// The outcome has the positions and the loads that its slide really leads to.
+pub spec fn is_outcome_of(outcome: Outcome, train: Train) -> Bool {
+  differs_only_by(outcome.slide, train, outcome.moved)
+    and outcome.moved.vehicles == slid(train, outcome.slide)
     and are_loads_of(outcome.moved, outcome.bearings)
-    and before.size == train.vehicles.size
-    and every at, vehicle in train.vehicles {
-      is_unharmed(vehicle, before[at], outcome.bearings[at])
-    }
 }
 
-// The next five say which slides are allowed, whether or not anything tries them.
+// The next five say which slides are safe, whether or not anything tries them.
 pub spec fn has_room(train: Train, slide: Slide) -> Bool {
   slide.vehicle < train.vehicles.size and has_clear_path(train.vehicles[slide.vehicle].cargo, slide)
 }
@@ -112,6 +95,7 @@ pub spec fn slid(train: Train, slide: Slide) -> [Vehicle] {
   train.vehicles.with_item_at(slide.vehicle, Vehicle { ..vehicle, cargo })
 }
 
+// Whatever is overloaded or lifts afterward was already at least as bad, and nothing starts to tip.
 spec fn does_no_harm(vehicle: Vehicle, before: Statics, after: Statics) -> Bool {
   (if after.tips { before.tips })
     and (if after.coupling < 0 { before.coupling <= after.coupling })
@@ -121,7 +105,7 @@ spec fn does_no_harm(vehicle: Vehicle, before: Statics, after: Statics) -> Bool 
     }
 }
 
-pub spec fn is_allowed(train: Train, slide: Slide) -> Bool {
+pub spec fn is_safe(train: Train, slide: Slide) -> Bool {
   opaque
   has_room(train, slide)
     and can_be_weighed(slid(train, slide))
@@ -191,9 +175,9 @@ spec fn is_intact(was: [Item], now: [Item]) -> Bool {
   }
 }
 
-// The cargo is intact at each point on the way of a slide that's allowed.
+// The cargo is intact at each point on the way of a slide that's safe.
 pub proof fn nothing_falls_or_collides(train: Train, midway: Slide, whole: Slide) {
-  require is_allowed(train, whole), midway.is_part_of(whole)
+  require is_safe(train, whole), midway.is_part_of(whole)
 
   claim has_room(train, midway)
     and is_intact(train.vehicles[whole.vehicle].cargo, slid(train, midway)[whole.vehicle].cargo)
@@ -241,7 +225,11 @@ fn move_row(edit cargo: [Item], slide: Slide) {
 
 fn is_no_worse(vehicle: Vehicle, before: Bearing, after: Bearing) -> Bool {
   require before.axles.size == vehicle.groups.size, after.axles.size == vehicle.groups.size
-  claim result == is_unharmed(vehicle, before, after)
+  claim every was: Statics {
+    every now: Statics {
+      if agrees(before, was) and agrees(after, now) { result == does_no_harm(vehicle, was, now) }
+    }
+  }
 
   if after.tips and not before.tips { return false }
   if after.coupling < min(before.coupling, 0) { return false }
@@ -252,11 +240,9 @@ fn is_no_worse(vehicle: Vehicle, before: Bearing, after: Bearing) -> Bool {
 
 // Returns none unless the slide is safe. `before` has the loads as they are now.
 pub fn try_slide(train: Train, before: [Bearing], slide: Slide) -> Outcome? {
-  require before.size == train.vehicles.size
-  claim if result is some(outcome) { outcome.slide == slide and is_safe(outcome, train, before) }
-
-  // No slide is turned down without a reason.
-  claim if are_loads_of(train, before) { (result is not none) == is_allowed(train, slide) }
+  proved require are_loads_of(train, before)
+  claim if result is some(outcome) { outcome.slide == slide and is_outcome_of(outcome, train) }
+  claim (result is not none) == is_safe(train, slide)
 
   if not can_move(train.vehicles[slide.vehicle].cargo, slide) { return none }
   var moved = train
@@ -270,6 +256,14 @@ pub fn try_slide(train: Train, before: [Bearing], slide: Slide) -> Outcome? {
   prove moved.vehicles == slid(train, slide)  // This keeps the proof quick.
   bearings = try weigh(moved)
   for at, vehicle in train.vehicles {
+    invariant every done in 0..at {
+      does_no_harm(
+        train.vehicles[done],
+        statics(train.vehicles, done),
+        statics(moved.vehicles, done),
+      )
+    }
+
     if not is_no_worse(vehicle, before[at], bearings[at]) { return none }
   }
 

@@ -17,14 +17,14 @@ fn truck(cargo: [Item], rear_limit: Weight = 20_000) -> Vehicle {
 }
 
 test "an item may slide to either end of its deck, and no farther" {
-  (offset, is_allowed) = each((-2001, false), (-2000, true), (4000, true), (4001, false))
-  expect may_slide([truck([item(100, 3000, 5000, deck)])], 0, offset) == is_allowed
+  (offset, is_accepted) = each((-2001, false), (-2000, true), (4000, true), (4001, false))
+  expect may_slide([truck([item(100, 3000, 5000, deck)])], 0, offset) == is_accepted
 }
 
 test "an item may touch other cargo, but not overlap it or jump over it" {
   cargo = [item(100, 3000, 4000, deck), item(100, 5000, 6000, deck)]
-  (offset, is_allowed) = each((1000, true), (1001, false), (4000, false))
-  expect may_slide([truck(cargo)], 0, offset) == is_allowed
+  (offset, is_accepted) = each((1000, true), (1001, false), (4000, false))
+  expect may_slide([truck(cargo)], 0, offset) == is_accepted
 }
 
 test "fixed cargo never slides, and is still in the way" {

@@ -10,8 +10,8 @@ proof fn only_moving_cures(train: Train) {
 }
 
 pub proof fn longer_cures_as_much(train: Train, shorter: Slide, longer: Slide) {
-  require can_be_weighed(train.vehicles), is_allowed(train, longer), shorter.is_part_of(longer)
-  claim is_allowed(train, shorter) and cures(train, shorter) <= cures(train, longer)
+  require can_be_weighed(train.vehicles), is_safe(train, longer), shorter.is_part_of(longer)
+  claim is_safe(train, shorter) and cures(train, shorter) <= cures(train, longer)
 
   may_stop_short(train, shorter, longer)
   sum_le(
@@ -22,10 +22,10 @@ pub proof fn longer_cures_as_much(train: Train, shorter: Slide, longer: Slide) {
 }
 
 proof fn cures_grow_along(train: Train, whole: Slide) {
-  require can_be_weighed(train.vehicles), is_allowed(train, whole)
+  require can_be_weighed(train.vehicles), is_safe(train, whole)
   claim every longer: Slide {
     if longer.is_part_of(whole) {
-      is_allowed(train, longer) and every shorter: Slide {
+      is_safe(train, longer) and every shorter: Slide {
         if shorter.is_part_of(longer) { cures(train, shorter) <= cures(train, longer) }
       }
     }
@@ -35,24 +35,24 @@ proof fn cures_grow_along(train: Train, whole: Slide) {
 }
 
 proof fn nothing_beyond(train: Train, refused: Slide) {
-  require can_be_weighed(train.vehicles), not is_allowed(train, refused)
+  require can_be_weighed(train.vehicles), not is_safe(train, refused)
   claim every slide: Slide {
-    if is_allowed(train, slide) { not refused.is_part_of(slide) }
+    if is_safe(train, slide) { not refused.is_part_of(slide) }
   } by {
     if refused.is_part_of(slide) { may_stop_short(train, refused, slide) }
   }
 }
 
 proof fn cure_shows_in_loads(train: Train, before: [Bearing], outcome: Outcome) {
-  require are_loads_of(train, before), is_safe(outcome, train, before)
-  require cures(train, outcome.slide) > 0
+  require are_loads_of(train, before), is_outcome_of(outcome, train)
+  require is_safe(train, outcome.slide), cures(train, outcome.slide) > 0
   claim is_good(outcome, train, before)
 
   prove any at in 0..train.vehicles.size { cures_on(train, outcome.slide, at) > 0 }
 }
 
 proof fn balance_is_kept_on_the_way(train: Train, least: Slide, shorter: Slide, longer: Slide) {
-  require is_allowed(train, longer), least.is_part_of(shorter), shorter.is_part_of(longer)
+  require is_safe(train, longer), least.is_part_of(shorter), shorter.is_part_of(longer)
   claim if keeps_balance(train, least, longer) { keeps_balance(train, least, shorter) }
 
   passes_through(train, least, shorter, longer)
@@ -60,7 +60,7 @@ proof fn balance_is_kept_on_the_way(train: Train, least: Slide, shorter: Slide, 
 
 // Once a dolly that `least` balances has tipped, going farther never balances it again.
 proof fn balance_is_lost_once(train: Train, least: Slide, whole: Slide) {
-  require can_be_weighed(train.vehicles), is_allowed(train, whole)
+  require can_be_weighed(train.vehicles), is_safe(train, whole)
   claim keeps_balance(train, least, least)
   claim every longer: Slide {
     if longer.is_part_of(whole) and keeps_balance(train, least, longer) {

@@ -35,8 +35,8 @@ proof fn fewer_overloads_are_left(train: Train, before: [Bearing], step: Outcome
   )
 }
 
-proof fn cargo_is_still_kept(drawn: Train, now: Train, before: [Bearing], step: Outcome) {
-  require keeps_its_cargo(drawn, now), is_safe(step, now, before)
+proof fn cargo_is_still_kept(drawn: Train, now: Train, step: Outcome) {
+  require keeps_its_cargo(drawn, now), is_outcome_of(step, now), is_safe(now, step.slide)
   claim keeps_its_cargo(drawn, step.moved)
 }
 

@@ -1,4 +1,4 @@
-// Shows that the slides which are allowed have no holes between them.
+// Shows that the slides which are safe have no holes between them.
 part of slides
 
 // The row stays within the measured length, so `shifted` moves all of it.
@@ -73,7 +73,7 @@ pub proof fn staying_changes_nothing(train: Train, slide: Slide) {
 
 // On the way from one distance to a longer one, each load is part of the way too.
 pub proof fn passes_through(train: Train, least: Slide, shorter: Slide, longer: Slide) {
-  require is_allowed(train, longer), least.is_part_of(shorter), shorter.is_part_of(longer)
+  require is_safe(train, longer), least.is_part_of(shorter), shorter.is_part_of(longer)
 
   spec (start, midway, end) = (slid(train, least), slid(train, shorter), slid(train, longer))
   claim every at in 0..train.vehicles.size {
@@ -94,16 +94,16 @@ pub proof fn passes_through(train: Train, least: Slide, shorter: Slide, longer: 
   }
 }
 
-// If a slide is allowed, so is stopping on the way, and each load is then part of the way too.
+// If a slide is safe, so is stopping on the way, and each load is then part of the way too.
 pub proof fn may_stop_short(train: Train, shorter: Slide, longer: Slide) {
-  require can_be_weighed(train.vehicles), is_allowed(train, longer), shorter.is_part_of(longer)
+  require can_be_weighed(train.vehicles), is_safe(train, longer), shorter.is_part_of(longer)
 
   spec (start, midway, end) = (train.vehicles, slid(train, shorter), slid(train, longer))
   claim every at in 0..start.size {
     lies_between(statics(start, at), statics(midway, at), statics(end, at))
   }
 
-  claim is_allowed(train, shorter)
+  claim is_safe(train, shorter)
 
   only_the_balance_changes(train, shorter)
   only_the_balance_changes(train, longer)
