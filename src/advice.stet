@@ -19,7 +19,6 @@ pub data Suggestion { shortest: Outcome, farthest: Outcome, cure_count: Int }
 
 fn count_cures(train: Train, before: [Bearing], outcome: Outcome) -> Int {
   proved require are_loads_of(train, before), is_outcome_of(outcome, train)
-  claim if result > 0 { cures_an_overload(train, before, outcome.bearings) }
   claim result == cures(train, outcome.slide)
 
   after = outcome.bearings
@@ -90,14 +89,10 @@ fn farthest_slide(train: Train, before: [Bearing], too_far: Slide) -> Outcome? {
 fn shorten(train: Train, before: [Bearing], farthest: Outcome) -> Suggestion? {
   proved require are_loads_of(train, before)
   proved require is_outcome_of(farthest, train), is_safe(train, farthest.slide)
-  claim if result is some(found) {
-    is_good(found.shortest, train, before) and is_good(found.farthest, train, before)
-  }
-
   claim (result is not none) == (cures(train, farthest.slide) > 0)
   claim if result is some(found) {
     found.farthest.slide == farthest.slide
-      and is_good_throughout(found, train)
+      and is_range_of_cures(found, train)
       and every slide: Slide {
         if slide.is_part_of(farthest.slide) and not found.shortest.slide.is_part_of(slide) {
           cures(train, slide) < found.cure_count
@@ -112,7 +107,7 @@ fn shorten(train: Train, before: [Bearing], farthest: Outcome) -> Suggestion? {
 
   var shortest = farthest, too_short = 0
   while (shortest.slide.offset - too_short).abs() > 1 {
-    invariant is_good(shortest, train, before) and cures(train, shortest.slide) == cure_count
+    invariant is_outcome_of(shortest, train) and cures(train, shortest.slide) == cure_count
     invariant shortest.slide.is_part_of(farthest.slide)
     invariant Slide { ..farthest.slide, offset: too_short }.is_part_of(shortest.slide)
     invariant cures(train, Slide { ..farthest.slide, offset: too_short }) < cure_count
@@ -134,7 +129,7 @@ fn best_toward(train: Train, before: [Bearing], too_far: Slide) -> Suggestion? {
   proved require are_loads_of(train, before), is_too_far(train, too_far)
   claim never panics
   claim terminates
-  claim if result is some(found) { is_sound(found, train, before) }
+  claim if result is some(found) { is_whole_range(found, train) }
   claim every slide: Slide {
     if slide.goes_the_way_of(too_far) { is_matched(train, slide, result) }
   }
@@ -147,7 +142,7 @@ fn best_toward(train: Train, before: [Bearing], too_far: Slide) -> Suggestion? {
 // Lower is better: more cures, then a shorter slide, fewer items, a lighter row, an earlier one,
 // and then forward.
 fn Suggestion.rank(self, train: Train) -> (Int, Int, Int, i128, Int, Int, Int) {
-  proved require is_good_throughout(self, train)
+  proved require is_range_of_cures(self, train)
   claim never panics
 
   Slide { vehicle, item, count, offset } = @shortest.slide
@@ -159,12 +154,11 @@ fn Suggestion.rank(self, train: Train) -> (Int, Int, Int, i128, Int, Int, Int) {
 // overload. `before` has the loads as they are now.
 pub fn best_slide(train: Train, before: [Bearing], max_items: Int) -> Suggestion? {
   proved require are_loads_of(train, before)
+  claim if result is none { has_no_cure(train, max_items) }
   claim if result is some(found) {
-    is_sound(found, train, before) and found.shortest.slide.count <= max_items
-  }
-
-  claim every slide: Slide {
-    if slide.count <= max_items { is_matched(train, slide, result) }
+    is_best(train, found.shortest.slide, max_items)
+      and is_range_of_cures(found, train)
+      and every slide: Slide { not leaves_out(found, train, slide) }
   }
 
   claim never panics
@@ -173,19 +167,24 @@ pub fn best_slide(train: Train, before: [Bearing], max_items: Int) -> Suggestion
   proof only_moving_cures(train)
   var best: Suggestion? = none
   for vehicle, carrier in train.vehicles {
-    invariant is_best_so_far(best, train, before, max_items, vehicle, 0, 0, 0)
+    invariant is_best_so_far(best, train, max_items, vehicle, 0, 0, 0)
 
     for item, Item { deck, .. } in carrier.cargo {
-      invariant is_best_so_far(best, train, before, max_items, vehicle, item, 0, 0)
+      invariant is_best_so_far(best, train, max_items, vehicle, item, 0, 0)
 
       off_the_deck = deck.span.to - deck.span.from + 1
       for count in 1..min(max_items, carrier.cargo.size - item) + 1 {
-        invariant is_best_so_far(best, train, before, max_items, vehicle, item, count, 0)
+        invariant is_best_so_far(best, train, max_items, vehicle, item, count, 0)
 
         for side, offset in [-off_the_deck, off_the_deck] {
-          invariant is_best_so_far(best, train, before, max_items, vehicle, item, count, side)
+          invariant is_best_so_far(best, train, max_items, vehicle, item, count, side)
 
           found = best_toward(train, before, Slide { vehicle, item, count, offset }) else continue
+          prove if best is some(other) {
+            (found.rank(train) < other.rank(train))
+              == is_better(train, found.shortest.slide, other.shortest.slide)
+          }
+
           if best is some(other) and other.rank(train) <= found.rank(train) { continue }
           best = found
         }
@@ -207,26 +206,23 @@ pub fn starts_to_tip(train: Train, shorter: Outcome, longer: Outcome) -> Bool {
 // The shortest slide may balance a dolly that tips as drawn, and a longer one tip it the other way.
 // Returns the last slide of the range that doesn't.
 fn farthest_in_balance(train: Train, before: [Bearing], found: Suggestion) -> Outcome {
-  proved require are_loads_of(train, before), is_good_range(found, train, before)
+  proved require are_loads_of(train, before), is_range_of_cures(found, train)
   claim never panics
   claim terminates
-  claim is_good(result, train, before)
-  claim found.shortest.slide.is_part_of(result.slide)
-    and result.slide.is_part_of(found.farthest.slide)
+  claim is_outcome_of(result, train) and found.has(result.slide)
   claim every slide: Slide {
-    if found.shortest.slide.is_part_of(slide) and slide.is_part_of(found.farthest.slide) {
+    if found.has(slide) {
       slide.is_part_of(result.slide) == keeps_balance(train, found.shortest.slide, slide)
     }
   }
 
   Suggestion { shortest, farthest, .. } = found
-  prove is_good_throughout(found, train)
   proof balance_is_lost_once(train, shortest.slide, farthest.slide)
   if not starts_to_tip(train, shortest, farthest) { return farthest }
 
   var balanced = shortest, tipping = farthest.slide.offset
   while (tipping - balanced.slide.offset).abs() > 1 {
-    invariant is_good(balanced, train, before)
+    invariant is_outcome_of(balanced, train)
       and keeps_balance(train, shortest.slide, balanced.slide)
     invariant shortest.slide.is_part_of(balanced.slide)
     invariant balanced.slide.is_part_of(Slide { ..farthest.slide, offset: tipping })
@@ -239,7 +235,6 @@ fn farthest_in_balance(train: Train, before: [Bearing], found: Suggestion) -> Ou
     prove is_safe(train, Slide { ..farthest.slide, offset })
     if try_slide(train, before, Slide { ..farthest.slide, offset }) is some(outcome)
         and not starts_to_tip(train, shortest, outcome) {
-      proof cure_shows_in_loads(train, before, outcome)
       balanced = outcome
     } else {
       tipping = offset
@@ -252,31 +247,24 @@ fn farthest_in_balance(train: Train, before: [Bearing], found: Suggestion) -> Ou
 // Returns none if no slide of one item safely cures an overload.
 pub fn suggest(train: Train, before: [Bearing]) -> Suggestion? {
   proved require are_loads_of(train, before)
-  claim if result is some(found) {
-    is_good(found.shortest, train, before) and is_good(found.farthest, train, before)
-  }
-
-  claim if result is some(found) {
-    found.shortest.slide.count == 1
-      and is_good_throughout(found, train)
-      and is_whole_while_balanced(found, train)
-  }
-
-  // If any slide of any item safely cures an overload, one is suggested, and none is better.
-  claim every slide: Slide {
-    if slide.count == 1 { is_matched(train, slide, result) }
-  }
-
   claim never panics
   claim terminates
 
+  // If any slide of any item is a cure, one is suggested, and none is better.
+  claim if result is none { has_no_cure(train, max_items: 1) }
   claim if result is some(found) {
-    not pushes_a_neighbor(found.shortest.slide, train)
-      and not pushes_a_neighbor(found.farthest.slide, train)
+    is_best(train, found.shortest.slide, max_items: 1)
+      and is_range_of_cures(found, train)
+      and stays_balanced(found, train)
   }
 
-  // A dolly that's balanced in the report after the slide is balanced all through the range.
-  claim if result is some(found) { stays_balanced(found, train) }
+  // All that the range leaves out are longer slides, which tip a dolly that the shortest balances.
+  claim every slide: Slide {
+    if result is some(found) and leaves_out(found, train, slide) {
+      found.shortest.slide.is_part_of(slide)
+        and not keeps_balance(train, found.shortest.slide, slide)
+    }
+  }
 
   found = try best_slide(train, before, max_items: 1)
   farthest = farthest_in_balance(train, before, found)
@@ -285,13 +273,10 @@ pub fn suggest(train: Train, before: [Bearing]) -> Suggestion? {
 
 fn outcome_of(train: Train, before: [Bearing], slide: Slide) -> Outcome {
   proved require are_loads_of(train, before), is_safe(train, slide)
-  proved require cures(train, slide) > 0
   claim never panics
-  claim result.slide == slide and is_good(result, train, before)
+  claim result.slide == slide and is_outcome_of(result, train)
 
-  outcome = try_slide(train, before, slide) else panic("a safe slide is never turned down")
-  proof cure_shows_in_loads(train, before, outcome)
-  outcome
+  try_slide(train, before, slide) else panic("a safe slide is never turned down")
 }
 
 // Narrows a suggested range to multiples of the increment. If it has none, it's left as it is,
@@ -302,14 +287,14 @@ pub fn round_range(
   found: Suggestion,
   increment: Increment,
 ) -> Suggestion {
-  proved require are_loads_of(train, before), is_good_range(found, train, before)
+  proved require are_loads_of(train, before), is_range_of_cures(found, train)
   proved require stays_balanced(found, train)
   claim never panics
   claim terminates
 
   // Rounding never adds a distance to the range, so it does no harm, and cures as much.
   claim found.has(result.shortest.slide) and found.has(result.farthest.slide)
-  claim is_good_range(result, train, before) and result.cure_count == found.cure_count
+  claim is_range_of_cures(result, train) and result.cure_count == found.cure_count
   claim stays_balanced(result, train)
 
   // If the range has a round distance, both ends are round, and no round distance is lost unless it

@@ -1,35 +1,6 @@
 // Says what makes a suggestion good, for the claims on the search. None of this runs.
 part of advice
 
-spec fn cures_an_overload(train: Train, before: [Bearing], after: [Bearing]) -> Bool {
-  any at, vehicle in train.vehicles {
-    any index, group in vehicle.groups {
-      at < before.size
-        and at < after.size
-        and index < before[at].axles.size
-        and index < after[at].axles.size
-        and after[at].axles[index] <= group.limit < before[at].axles[index]
-    }
-  }
-}
-
-spec fn is_good(outcome: Outcome, train: Train, before: [Bearing]) -> Bool {
-  is_outcome_of(outcome, train)
-    and is_safe(train, outcome.slide)
-    and cures_an_overload(train, before, outcome.bearings)
-}
-
-// The item has cargo right against the end that it would slide toward.
-spec fn pushes_a_neighbor(slide: Slide, train: Train) -> Bool {
-  cargo = train.vehicles[slide.vehicle].cargo
-  item = cargo[slide.item]
-  any other in cargo {
-    other.deck.level == item.deck.level
-      and ((slide.offset > 0 and other.span.from == item.span.to)
-        or (slide.offset < 0 and other.span.to == item.span.from))
-  }
-}
-
 spec fn is_cured(train: Train, slide: Slide, at: Int, index: Int) -> Bool {
   group = train.vehicles.get(at)?.groups.get(index) else return false
   statics(slid(train, slide), at).axle(index)
@@ -48,25 +19,28 @@ pub spec fn cures(train: Train, slide: Slide) -> Int {
   range_list(0, train.vehicles.size).sum(at => cures_on(train, slide, at))
 }
 
-// Both ends move one item one way. Each distance from the one to the other is safe, and cures
-// as much.
-spec fn is_good_throughout(found: Suggestion, train: Train) -> Bool {
-  (least, most) = (found.shortest.slide, found.farthest.slide)
-  found.cure_count > 0 and least.offset != 0 and least.is_part_of(most) and every slide: Slide {
-    if least.is_part_of(slide) and slide.is_part_of(most) {
-      is_safe(train, slide) and cures(train, slide) == found.cure_count
-    }
-  }
+pub spec fn is_cure(train: Train, slide: Slide) -> Bool {
+  is_safe(train, slide) and cures(train, slide) > 0
 }
 
-// No other distance that way does as well.
-spec fn is_whole_range(found: Suggestion, train: Train) -> Bool {
+spec fn Suggestion.has(self, slide: Slide) -> Bool {
+  @shortest.slide.is_part_of(slide) and slide.is_part_of(@farthest.slide)
+}
+
+// Both ends move one row one way, and have the right outcomes. Each distance from the one to the
+// other is safe, and cures as many overloads.
+spec fn is_range_of_cures(found: Suggestion, train: Train) -> Bool {
   (least, most) = (found.shortest.slide, found.farthest.slide)
-  every slide: Slide {
-    if slide.goes_the_way_of(most) and is_safe(train, slide) {
-      slide.is_part_of(most) and (least.is_part_of(slide) or cures(train, slide) < found.cure_count)
+  is_outcome_of(found.shortest, train)
+    and is_outcome_of(found.farthest, train)
+    and found.cure_count > 0
+    and least.offset != 0
+    and least.is_part_of(most)
+    and every slide: Slide {
+      if found.has(slide) {
+        is_safe(train, slide) and cures(train, slide) == found.cure_count
+      }
     }
-  }
 }
 
 // Nothing tips after the longer slide, unless it does after the shorter.
@@ -77,22 +51,12 @@ pub spec fn keeps_balance(train: Train, shorter: Slide, longer: Slide) -> Bool {
   }
 }
 
-// No other distance that way does as well, unless it tips a dolly that the shortest one balances.
-spec fn is_whole_while_balanced(found: Suggestion, train: Train) -> Bool {
-  (least, most) = (found.shortest.slide, found.farthest.slide)
-  every slide: Slide {
-    if slide.goes_the_way_of(most) and is_safe(train, slide) {
-      if least.is_part_of(slide) {
-        slide.is_part_of(most) or not keeps_balance(train, least, slide)
-      } else {
-        cures(train, slide) < found.cure_count
-      }
-    }
-  }
-}
-
-spec fn Suggestion.has(self, slide: Slide) -> Bool {
-  @shortest.slide.is_part_of(slide) and slide.is_part_of(@farthest.slide)
+// The range lacks a safe slide the same way, which goes farther or else cures as many.
+spec fn leaves_out(found: Suggestion, train: Train, slide: Slide) -> Bool {
+  slide.goes_the_way_of(found.farthest.slide)
+    and is_safe(train, slide)
+    and not found.has(slide)
+    and (found.shortest.slide.is_part_of(slide) or cures(train, slide) >= found.cure_count)
 }
 
 // A dolly that's balanced in the report after the slide is balanced all through the range.
@@ -114,10 +78,17 @@ pub spec fn is_better(train: Train, a: Slide, b: Slide) -> Bool {
   a.offset < 0 < b.offset
 }
 
-// If the slide is a cure, then something is suggested that's at least as good.
-spec fn is_matched(train: Train, slide: Slide, best: Suggestion?) -> Bool {
-  if is_safe(train, slide) and cures(train, slide) > 0 {
-    best is some(found) and not is_better(train, slide, found.shortest.slide)
+// It's safe, and no safe slide of a row of up to `max_items` items is better.
+pub spec fn is_best(train: Train, best: Slide, max_items: Int) -> Bool {
+  is_safe(train, best) and best.count <= max_items and every slide: Slide {
+    if slide.count <= max_items and is_safe(train, slide) { not is_better(train, slide, best) }
+  }
+}
+
+// No slide of a row of up to `max_items` items is a cure.
+pub spec fn has_no_cure(train: Train, max_items: Int) -> Bool {
+  every slide: Slide {
+    if slide.count <= max_items { not is_cure(train, slide) }
   }
 }
 
@@ -126,15 +97,4 @@ spec fn is_too_far(train: Train, slide: Slide) -> Bool {
   deck = train.vehicles.get(slide.vehicle)?.cargo.get(slide.item)?.deck else return false
   0 < slide.count <= train.vehicles[slide.vehicle].cargo.size - slide.item
     and slide.offset.abs() == deck.span.to - deck.span.from + 1
-}
-
-spec fn is_good_range(found: Suggestion, train: Train, before: [Bearing]) -> Bool {
-  is_good(found.shortest, train, before)
-    and is_good(found.farthest, train, before)
-    and is_good_throughout(found, train)
-}
-
-spec fn is_sound(found: Suggestion, train: Train, before: [Bearing]) -> Bool {
-  opaque
-  is_good_range(found, train, before) and is_whole_range(found, train)
 }

@@ -1,6 +1,7 @@
 // Plans how to cure a train's overloads, by sliding one row of items after another.
 import ./advice {
-  best_slide, cures, cures_on, is_better, keeps_balance, longer_cures_as_much, starts_to_tip,
+  best_slide, cures, cures_on, has_no_cure, is_best, is_cure, keeps_balance, longer_cures_as_much,
+  starts_to_tip,
 }
 import ./loads { Bearing, are_loads_of }
 import ./slides { Outcome, Slide, is_safe, is_outcome_of, slid, try_slide }
@@ -10,28 +11,12 @@ import ./units { Increment }
 
 part proofs/plan
 
+// A step may slide a row of any number of items.
+const any_count = Int.max_value()
+
 // The train once that many of the steps have been taken.
 spec fn train_after(train: Train, steps: [Outcome], taken: Int) -> Train {
   steps.get(taken - 1)?.moved else train
-}
-
-spec fn loads_after(before: [Bearing], steps: [Outcome], taken: Int) -> [Bearing] {
-  if 0 < taken <= steps.size { steps[taken - 1].bearings } else { before }
-}
-
-// The step is safe and cures an overload, and its positions and loads are those of its slide.
-spec fn is_good_step(step: Outcome, train: Train, before: [Bearing]) -> Bool {
-  are_loads_of(train, before)
-    and is_outcome_of(step, train)
-    and is_safe(train, step.slide)
-    and cures(train, step.slide) > 0
-}
-
-// No slide of any row is better.
-spec fn is_best(train: Train, best: Slide) -> Bool {
-  is_safe(train, best) and every slide: Slide {
-    if is_safe(train, slide) { not is_better(train, slide, best) }
-  }
 }
 
 // It's the exact slide rounded up, if that's safe and tips nothing that the exact one leaves
@@ -49,7 +34,7 @@ spec fn is_safely_rounded(train: Train, taken: Slide, exact: Slide, increment: I
 spec fn loses_no_balance(step: Outcome, train: Train) -> Bool {
   opaque
   every exact: Slide {
-    if is_best(train, exact) {
+    if is_best(train, exact, any_count) {
       every at, bearing in step.bearings {
         if bearing.tips { statics(slid(train, exact), at).tips }
       }
@@ -58,12 +43,13 @@ spec fn loses_no_balance(step: Outcome, train: Train) -> Bool {
 }
 
 // The step is the best slide, safely rounded, and cures as much. An increment of 1 changes nothing.
-spec fn is_best_step(step: Outcome, train: Train, before: [Bearing], increment: Increment) -> Bool {
+spec fn is_best_step(step: Outcome, train: Train, increment: Increment) -> Bool {
   opaque
-  is_good_step(step, train, before)
-    and (if increment == 1 { is_best(train, step.slide) })
+  is_outcome_of(step, train)
+    and is_cure(train, step.slide)
+    and (if increment == 1 { is_best(train, step.slide, any_count) })
     and any exact: Slide {
-      is_best(train, exact)
+      is_best(train, exact, any_count)
         and is_safely_rounded(train, step.slide, exact, increment)
         and cures(train, step.slide) == cures(train, exact)
     }
@@ -98,16 +84,12 @@ spec fn is_no_more_overloaded(drawn: Train, now: Train) -> Bool {
 fn next_step(train: Train, before: [Bearing], increment: Increment) -> Outcome? {
   proved require are_loads_of(train, before)
   claim terminates
-  claim if result is some(step) {
-    is_good_step(step, train, before) and is_best_step(step, train, before, increment)
-  }
-
+  claim if result is none { has_no_cure(train, any_count) }
+  claim if result is some(step) { is_outcome_of(step, train) and is_cure(train, step.slide) }
+  claim if result is some(step) { is_best_step(step, train, increment) }
   claim if result is some(step) { loses_no_balance(step, train) }
-  claim every slide: Slide {
-    if result is none and is_safe(train, slide) { cures(train, slide) <= 0 }
-  }
 
-  exact = (try best_slide(train, before, max_items: Int.max_value())).shortest
+  exact = (try best_slide(train, before, max_items: any_count)).shortest
   rounded = try_slide(train, before, exact.slide.rounded_up(increment)) else return exact
   if starts_to_tip(train, exact, rounded) { return exact }
   proof longer_cures_as_much(train, exact.slide, rounded.slide)
@@ -119,17 +101,14 @@ pub fn plan(train: Train, before: [Bearing], increment: Increment = 1) -> List<O
   proved require are_loads_of(train, before)
   claim terminates
   claim every at, step in result {
-    is_best_step(step, train_after(train, result, at), loads_after(before, result, at), increment)
+    is_best_step(step, train_after(train, result, at), increment)
   }
 
   // Rounding a step never leaves a dolly tipping that the exact step would have balanced.
   claim every at, step in result { loses_no_balance(step, train_after(train, result, at)) }
 
   // It never stops while a safe slide of some row would cure an overload.
-  claim every slide: Slide {
-    end = train_after(train, result, result.size)
-    if is_safe(end, slide) { cures(end, slide) <= 0 }
-  }
+  claim has_no_cure(train_after(train, result, result.size), any_count)
 
   // However many steps are taken, they don't add up to any harm.
   claim every step in result {
@@ -138,16 +117,15 @@ pub fn plan(train: Train, before: [Bearing], increment: Increment = 1) -> List<O
 
   var steps = List<Outcome>(), now = train, bearings = copy before
   while next_step(now, bearings, increment) is some(step) {
-    invariant now == train_after(train, steps, steps.size)
-      and bearings == loads_after(before, steps, steps.size)
+    invariant now == train_after(train, steps, steps.size) and are_loads_of(now, bearings)
 
     // Harm is measured from the train as drawn, and not only from the step before.
     invariant keeps_its_cargo(train, now) and is_no_more_overloaded(train, now)
     decreases overloads(now)  // Each step cures one, and creates none.
 
-    proof fewer_overloads_are_left(now, bearings, step)
+    proof fewer_overloads_are_left(now, step)
     proof cargo_is_still_kept(train, now, step)
-    proof harm_never_adds_up(train, now, bearings, step)
+    proof harm_never_adds_up(train, now, step)
     now = step.moved
     bearings = step.bearings
     steps.push(step)

@@ -43,14 +43,6 @@ proof fn nothing_beyond(train: Train, refused: Slide) {
   }
 }
 
-proof fn cure_shows_in_loads(train: Train, before: [Bearing], outcome: Outcome) {
-  require are_loads_of(train, before), is_outcome_of(outcome, train)
-  require is_safe(train, outcome.slide), cures(train, outcome.slide) > 0
-  claim is_good(outcome, train, before)
-
-  prove any at in 0..train.vehicles.size { cures_on(train, outcome.slide, at) > 0 }
-}
-
 proof fn balance_is_kept_on_the_way(train: Train, least: Slide, shorter: Slide, longer: Slide) {
   require is_safe(train, longer), least.is_part_of(shorter), shorter.is_part_of(longer)
   claim if keeps_balance(train, least, longer) { keeps_balance(train, least, shorter) }
@@ -82,6 +74,19 @@ proof fn balance_is_lost_once(train: Train, least: Slide, whole: Slide) {
   }
 }
 
+// This is opaque to keep the search's proof quick.
+spec fn is_whole_range(found: Suggestion, train: Train) -> Bool {
+  opaque
+  is_range_of_cures(found, train) and every slide: Slide { not leaves_out(found, train, slide) }
+}
+
+// If the slide is a cure, then something has been found that's at least as good.
+spec fn is_matched(train: Train, slide: Slide, best: Suggestion?) -> Bool {
+  if is_cure(train, slide) {
+    best is some(found) and not is_better(train, slide, found.shortest.slide)
+  }
+}
+
 // The search goes by vehicle, item and count, and tries forward (side 0) before back (side 1).
 spec fn comes_before(slide: Slide, vehicle: Int, item: Int, count: Int, side: Int) -> Bool {
   if slide.vehicle != vehicle { return slide.vehicle < vehicle }
@@ -93,7 +98,6 @@ spec fn comes_before(slide: Slide, vehicle: Int, item: Int, count: Int, side: In
 spec fn is_best_so_far(
   best: Suggestion?,
   train: Train,
-  before: [Bearing],
   max_items: Int,
   vehicle: Int,
   item: Int,
@@ -101,7 +105,7 @@ spec fn is_best_so_far(
   side: Int,
 ) -> Bool {
   (if best is some(found) {
-    is_sound(found, train, before) and found.shortest.slide.count <= max_items
+    is_whole_range(found, train) and found.shortest.slide.count <= max_items
   })
     and every slide: Slide {
       if slide.count <= max_items and comes_before(slide, vehicle, item, count, side) {

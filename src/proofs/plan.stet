@@ -18,8 +18,8 @@ spec fn overloads(train: Train) -> Int {
   range_list(0, train.vehicles.size).sum(at => overloads_on(train, at))
 }
 
-proof fn fewer_overloads_are_left(train: Train, before: [Bearing], step: Outcome) {
-  require is_good_step(step, train, before)
+proof fn fewer_overloads_are_left(train: Train, step: Outcome) {
+  require is_outcome_of(step, train), is_cure(train, step.slide)
   claim overloads(step.moved) < overloads(train)
 
   prove step.moved.vehicles == slid(train, step.slide)
@@ -40,7 +40,7 @@ proof fn cargo_is_still_kept(drawn: Train, now: Train, step: Outcome) {
   claim keeps_its_cargo(drawn, step.moved)
 }
 
-proof fn harm_never_adds_up(drawn: Train, now: Train, before: [Bearing], step: Outcome) {
-  require is_no_more_overloaded(drawn, now), is_good_step(step, now, before)
+proof fn harm_never_adds_up(drawn: Train, now: Train, step: Outcome) {
+  require is_no_more_overloaded(drawn, now), is_outcome_of(step, now), is_cure(now, step.slide)
   claim is_no_more_overloaded(drawn, step.moved)
 }
