@@ -5,17 +5,24 @@
 // search bisect, and `cures_grow_along` proves it.
 import ./loads { Bearing, are_loads_of }
 import ./slides {
-  passes_through, Outcome, Slide, is_safe, is_outcome_of, may_stop_short, slid,
-  staying_changes_nothing, try_slide, weight_of,
+  Outcome, Slide, may_stop_short, passes_through, staying_changes_nothing, try_slide,
 }
 import ./statics { can_be_weighed, is_between, statics }
 import ./train { Item, Train }
 import ./units { Increment }
+import ./vocabulary {
+  cures, cures_on, has_no_cure, is_best, is_better, is_cure, is_cured, is_outcome_of,
+  is_range_of_cures, is_safe, keeps_balance, leaves_out, stays_balanced,
+}
 
-part cures, proofs/advice
+part proofs/advice
 
 // Sliding the row by either amount, or by any in between, cures the same overloads.
 pub data Suggestion { shortest: Outcome, farthest: Outcome, cure_count: Int }
+
+pub spec fn Suggestion.has(self, slide: Slide) -> Bool {
+  @shortest.slide.is_part_of(slide) and slide.is_part_of(@farthest.slide)
+}
 
 fn count_cures(train: Train, before: [Bearing], outcome: Outcome) -> Int {
   proved require are_loads_of(train, before), is_outcome_of(outcome, train)
@@ -38,6 +45,13 @@ fn count_cures(train: Train, before: [Bearing], outcome: Outcome) -> Int {
   }
 
   count
+}
+
+// It would take some of the train's items just off their deck.
+spec fn is_too_far(train: Train, slide: Slide) -> Bool {
+  deck = train.vehicles.get(slide.vehicle)?.cargo.get(slide.item)?.deck else return false
+  0 < slide.count <= train.vehicles[slide.vehicle].cargo.size - slide.item
+    and slide.offset.abs() == deck.span.to - deck.span.from + 1
 }
 
 // Returns the longest safe slide that goes part of the way to `too_far`, which isn't safe.

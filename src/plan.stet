@@ -1,13 +1,13 @@
 // Plans how to cure a train's overloads, by sliding one row of items after another.
-import ./advice {
-  best_slide, cures, cures_on, has_no_cure, is_best, is_cure, keeps_balance, longer_cures_as_much,
-  starts_to_tip,
-}
+import ./advice { best_slide, longer_cures_as_much, starts_to_tip }
 import ./loads { Bearing, are_loads_of }
-import ./slides { Outcome, Slide, is_safe, is_outcome_of, slid, try_slide }
+import ./slides { Outcome, Slide, slid, try_slide }
 import ./statics { statics }
 import ./train { Train }
 import ./units { Increment }
+import ./vocabulary {
+  cures, cures_on, has_no_cure, is_best, is_cure, is_outcome_of, is_safe, keeps_balance,
+}
 
 part proofs/plan
 

@@ -6,6 +6,7 @@ import ./statics {
 }
 import ./train { Item, Span, Train, Vehicle }
 import ./units { Increment, max_millimeters }
+import ./vocabulary { does_no_harm, is_outcome_of, is_safe, weight_of }
 
 part proofs/slides
 
@@ -15,7 +16,7 @@ pub data Slide { vehicle: Size, item: Size, count: Size = 1, offset: Int }
 
 pub data Outcome { slide: Slide, moved: Train, bearings: List<Bearing> }
 
-spec fn Slide.moves(self, vehicle: Int, item: Int) -> Bool {
+pub spec fn Slide.moves(self, vehicle: Int, item: Int) -> Bool {
   vehicle == @vehicle and @item <= item < @item + @count
 }
 
@@ -43,33 +44,6 @@ spec fn has_clear_path(cargo: [Item], slide: Slide) -> Bool {
   }
 }
 
-spec fn differs_only_by(slide: Slide, train: Train, moved: Train) -> Bool {
-  moved.vehicles.size == train.vehicles.size and every at, was in train.vehicles {
-    now = moved.vehicles[at]
-    now.tare == was.tare
-      and now.center == was.center
-      and now.coupling == was.coupling
-      and now.groups == was.groups
-      and now.cargo.size == was.cargo.size
-      and every index, item in was.cargo {
-        offset = if slide.moves(at, index) { slide.offset } else { 0 }
-        now.cargo[index].weight == item.weight
-          and now.cargo[index].deck == item.deck
-          and now.cargo[index].is_fixed == item.is_fixed
-          and now.cargo[index].span.from == item.span.from + offset
-          and now.cargo[index].span.to == item.span.to + offset
-      }
-  }
-}
-
-// The outcome has the positions and the loads that its slide really leads to.
-pub spec fn is_outcome_of(outcome: Outcome, train: Train) -> Bool {
-  differs_only_by(outcome.slide, train, outcome.moved)
-    and outcome.moved.vehicles == slid(train, outcome.slide)
-    and are_loads_of(outcome.moved, outcome.bearings)
-}
-
-// The next five say which slides are safe, whether or not anything tries them.
 pub spec fn has_room(train: Train, slide: Slide) -> Bool {
   slide.vehicle < train.vehicles.size and has_clear_path(train.vehicles[slide.vehicle].cargo, slide)
 }
@@ -93,31 +67,6 @@ pub spec fn slid(train: Train, slide: Slide) -> [Vehicle] {
   vehicle = train.vehicles[slide.vehicle]
   cargo = shifted(vehicle.cargo, slide.item, slide.count, slide.offset)
   train.vehicles.with_item_at(slide.vehicle, Vehicle { ..vehicle, cargo })
-}
-
-// Whatever is overloaded or lifts afterward was already at least as bad, and nothing starts to tip.
-spec fn does_no_harm(vehicle: Vehicle, before: Statics, after: Statics) -> Bool {
-  (if after.tips { before.tips })
-    and (if after.coupling < 0 { before.coupling <= after.coupling })
-    and every index, group in vehicle.groups {
-      (if after.axle(index) > group.limit { before.axle(index) >= after.axle(index) })
-        and (if after.axle(index) < 0 { before.axle(index) <= after.axle(index) })
-    }
-}
-
-pub spec fn is_safe(train: Train, slide: Slide) -> Bool {
-  opaque
-  has_room(train, slide)
-    and can_be_weighed(slid(train, slide))
-    and every at, vehicle in train.vehicles {
-      does_no_harm(vehicle, statics(train.vehicles, at), statics(slid(train, slide), at))
-    }
-}
-
-pub spec fn weight_of(train: Train, slide: Slide) -> Int {
-  cargo = train.vehicles.get(slide.vehicle)?.cargo else return 0
-  if slide.item + slide.count > cargo.size { return 0 }
-  cargo[slide.item..slide.item + slide.count].sum(item => item.weight)
 }
 
 spec fn Slide.has_the_row_of(self, other: Slide) -> Bool {
