@@ -1,8 +1,7 @@
-import ./builders { group, item, vehicle }
+import ./builders { group, item, truck, vehicle }
 import ./loads { weigh }
 import ./small_trains { Parcel, Plan, train_of }
-import ./train { Span, Vehicle }
-import ./units { Weight }
+import ./train { Item, Span, Vehicle }
 
 // Returns the shortest slide, and the farthest one's offset.
 fn advice(vehicles: [Vehicle], increment: Increment = 1) -> (Slide, Int)? {
@@ -13,11 +12,6 @@ fn advice(vehicles: [Vehicle], increment: Increment = 1) -> (Slide, Int)? {
 }
 
 const deck = (0, 8000)
-
-// It has 1000 kg on each group when empty. A 4000 kg item moves a kilogram for each millimeter.
-fn truck(cargo: [Item], front_limit: Weight, rear_limit: Weight) -> Vehicle {
-  vehicle(:leading, 2000, 4000, [group(2000, front_limit), group(6000, rear_limit)], cargo)
-}
 
 test "a slide goes far enough to cure one group, and stops before it overloads another" {
   cargo = [item(4000, 3000, 5000, deck)]
@@ -33,6 +27,11 @@ test "nothing is suggested if nothing is over, or if the overload would only mov
 test "an item that's boxed in is passed over for one that can move" {
   cargo = [item(2000, 2000, 4000, deck), item(4000, 4000, 6000, deck)]
   expect advice([truck(cargo, 9000, 4400)])?.0 == Slide { vehicle: 0, item: 0, offset: -200 }
+}
+
+test "nothing is suggested if only a row could cure the overload" {
+  cargo = [item(2000, 100, 4000, deck), item(2000, 4000, 7900, deck)]
+  expect advice([truck(cargo, 9000, 2900)]) is none
 }
 
 test "curing two overloads beats a shorter slide that cures one" {
@@ -143,33 +142,6 @@ test "a rounded range stops short of tipping a dolly that its own shortest slide
   semi = vehicle(:carrying(10_500), 0, 10_500, [group(14_500, 3500 + exact)], cargo)
   expect advice([truck([], 9000, 9000), dolly, semi], increment: 50)
     == (Slide { vehicle: 2, item: 0, offset: rounded.0 }, rounded.1)
-}
-
-fn best_row(vehicles: [Vehicle]) -> Slide? {
-  train = Train { vehicles: copy vehicles }
-  before = weigh(train) else panic("these loads are in range")
-  best_slide(train, before, max_items: 9)?.shortest.slide
-}
-
-test "a row may cure what none of its items can" {
-  cargo = [item(2000, 100, 4000, deck), item(2000, 4000, 7900, deck)]
-  expect advice([truck(cargo, 9000, 2900)]) is none
-  expect best_row([truck(cargo, 9000, 2900)])
-    == Slide { vehicle: 0, item: 0, count: 2, offset: -100 }
-}
-
-test "of two rows that go as far, the one with fewer items wins, even if it's heavier" {
-  // The rear group has 3000 + 1001.5 kg, so a millimeter is enough for any row that weighs
-  // anything.
-  light = [item(0, 5400, 5506, deck), item(1000, 5506, 6506, deck)]
-  expect best_row([truck(light, 9000, 2001)]) == Slide { vehicle: 0, item: 0, count: 2, offset: -1 }
-  expect best_row([truck([item(4000, 3000, 5000, deck)] + light, 9000, 4001)])
-    == Slide { vehicle: 0, item: 0, offset: -1 }
-}
-
-test "of two rows that are alike, the earlier wins" {
-  twins = [item(4000, 2500, 3500, deck), item(4000, 4500, 5500, deck)]
-  expect best_row([truck(twins, 9000, 4999)]) == Slide { vehicle: 0, item: 0, offset: -1 }
 }
 
 // Pushes an item a millimeter at a time until it meets something, and lists each offset that does

@@ -20,3 +20,8 @@ pub fn vehicle(
 ) -> Vehicle {
   Vehicle { name: "vehicle", tare, center, coupling, groups: copy groups, cargo: copy cargo }
 }
+
+// It has 1000 kg on each group when empty. A 4000 kg item moves a kilogram for each millimeter.
+pub fn truck(cargo: [Item], front_limit: Weight, rear_limit: Weight) -> Vehicle {
+  vehicle(:leading, 2000, 4000, [group(2000, front_limit), group(6000, rear_limit)], cargo)
+}

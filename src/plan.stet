@@ -1,6 +1,7 @@
 // Plans how to cure a train's overloads, by sliding one row of items after another.
-import ./advice { best_slide, longer_cures_as_much, starts_to_tip }
+import ./advice { starts_to_tip }
 import ./loads { Bearing, are_loads_of }
+import ./search { best_slide, longer_cures_as_much }
 import ./slides { Outcome, Slide, slid, try_slide }
 import ./statics { statics }
 import ./train { Train }

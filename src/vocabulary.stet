@@ -16,8 +16,8 @@
 //
 // They're built on statics.stet, which says what a train's loads are, and on slides.stet, which
 // says when a row `has_room`, and where it is once it has `slid`.
-import ./advice { Suggestion }
 import ./loads { are_loads_of }
+import ./search { Suggestion }
 import ./slides { Outcome, Slide, has_room, slid }
 import ./statics { Statics, can_be_weighed, statics }
 import ./train { Train, Vehicle }
