@@ -1,5 +1,5 @@
 // Plans how to cure a train's overloads, by sliding one row of items after another.
-import ./advice { starts_to_tip }
+import ./balance { starts_to_tip }
 import ./loads { Bearing, are_loads_of }
 import ./search { best_slide, longer_cures_as_much }
 import ./slides { Outcome, Slide, slid, try_slide }

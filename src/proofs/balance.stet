@@ -1,5 +1,5 @@
 // Shows that a slide which tips a dolly can't balance it again by going farther.
-part of advice
+part of balance
 
 proof fn balance_is_kept_on_the_way(train: Train, least: Slide, shorter: Slide, longer: Slide) {
   require is_safe(train, longer), least.is_part_of(shorter), shorter.is_part_of(longer)
