@@ -1,7 +1,9 @@
 import ./builders { group, item, truck, vehicle }
 import ./loads { weigh }
+import ./rounding { round_range }
 import ./small_trains { Parcel, Plan, train_of }
 import ./train { Item, Span, Vehicle }
+import ./units { Increment }
 
 // Returns the shortest slide, and the farthest one's offset.
 fn advice(vehicles: [Vehicle], increment: Increment = 1) -> (Slide, Int)? {

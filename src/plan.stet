@@ -1,14 +1,12 @@
 // Plans how to cure a train's overloads, by sliding one row of items after another.
-import ./balance { starts_to_tip }
 import ./loads { Bearing, are_loads_of }
-import ./search { best_slide, longer_cures_as_much }
-import ./slides { Outcome, Slide, slid, try_slide }
+import ./rounding { is_safely_rounded, round_step }
+import ./search { best_slide }
+import ./slides { Outcome, Slide, slid }
 import ./statics { statics }
 import ./train { Train }
 import ./units { Increment }
-import ./vocabulary {
-  cures, cures_on, has_no_cure, is_best, is_cure, is_outcome_of, is_safe, keeps_balance,
-}
+import ./vocabulary { cures, cures_on, has_no_cure, is_best, is_cure, is_outcome_of, is_safe }
 
 part proofs/plan
 
@@ -18,17 +16,6 @@ const any_count = Int.max_value()
 // The train once that many of the steps have been taken.
 spec fn train_after(train: Train, steps: [Outcome], taken: Int) -> Train {
   steps.get(taken - 1)?.moved else train
-}
-
-// It's the exact slide rounded up, if that's safe and tips nothing that the exact one leaves
-// balanced. Otherwise it's the exact slide itself.
-spec fn is_safely_rounded(train: Train, taken: Slide, exact: Slide, increment: Increment) -> Bool {
-  (taken.rounds_up(exact, increment) and keeps_balance(train, exact, taken))
-    or (taken == exact and every slide: Slide {
-      if slide.rounds_up(exact, increment) {
-        not is_safe(train, slide) or not keeps_balance(train, exact, slide)
-      }
-    })
 }
 
 // Whatever is reported to tip after the step would also tip after the best slide, unrounded.
@@ -80,8 +67,7 @@ spec fn is_no_more_overloaded(drawn: Train, now: Train) -> Bool {
   }
 }
 
-// Returns the best slide of any row. It's rounded up to a multiple of the increment, unless going
-// that much farther isn't safe, or would tip a dolly that the exact distance balances.
+// Returns the best slide of any row, safely rounded.
 fn next_step(train: Train, before: [Bearing], increment: Increment) -> Outcome? {
   proved require are_loads_of(train, before)
   claim terminates
@@ -91,10 +77,7 @@ fn next_step(train: Train, before: [Bearing], increment: Increment) -> Outcome? 
   claim if result is some(step) { loses_no_balance(step, train) }
 
   exact = (try best_slide(train, before, max_items: any_count)).shortest
-  rounded = try_slide(train, before, exact.slide.rounded_up(increment)) else return exact
-  if starts_to_tip(train, exact, rounded) { return exact }
-  proof longer_cures_as_much(train, exact.slide, rounded.slide)
-  rounded
+  round_step(train, before, exact, increment)
 }
 
 // Returns the steps in order, each with the train that it leaves. `before` has the loads as drawn.

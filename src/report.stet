@@ -1,9 +1,10 @@
 // Writes out what was measured from the sketch, and the loads that follow from it.
 import unicode
-import ./advice { round_range, suggest }
+import ./advice { suggest }
 import ./loads { Bearing, Load, are_loads_of }
 import ./names { key_of }
 import ./plan { plan }
+import ./rounding { round_range }
 import ./slides { Outcome, Slide }
 import ./train { Item, Train, Vehicle }
 import ./units { Increment, Weight, meters }

@@ -5,7 +5,7 @@ import ./statics {
   own_moment, statics,
 }
 import ./train { Item, Span, Train, Vehicle }
-import ./units { Increment, max_millimeters }
+import ./units { max_millimeters }
 import ./vocabulary { does_no_harm, is_outcome_of, is_safe, weight_of }
 
 part proofs/slides
@@ -80,33 +80,6 @@ pub spec fn Slide.goes_the_way_of(self, other: Slide) -> Bool {
 // It moves the same row the same way as `whole`, and no farther.
 pub spec fn Slide.is_part_of(self, whole: Slide) -> Bool {
   @has_the_row_of(whole) and is_between(0, @offset, whole.offset)
-}
-
-pub spec fn Slide.is_round(self, increment: Increment) -> Bool { @offset.abs() % increment == 0 }
-
-// It's the first multiple of the increment that the row comes to, once it has gone as far as
-// `exact`.
-pub spec fn Slide.rounds_up(self, exact: Slide, increment: Increment) -> Bool {
-  exact.is_part_of(self) and @is_round(increment) and @offset.abs() < exact.offset.abs() + increment
-}
-
-pub fn Slide.rounded_up(self, increment: Increment) -> Slide {
-  claim every slide: Slide { slide.rounds_up(self, increment) == (slide == result) }
-  claim result.rounds_up(self, increment)
-  claim every slide: Slide {
-    if @is_part_of(slide) and slide.is_round(increment) { result.is_part_of(slide) }
-  }
-
-  Slide { ..self, offset: @offset.sign() * @offset.abs().round_up(increment) }
-}
-
-pub fn Slide.rounded_down(self, increment: Increment) -> Slide {
-  claim result.is_part_of(self) and result.is_round(increment)
-  claim every slide: Slide {
-    if slide.is_part_of(self) and slide.is_round(increment) { slide.is_part_of(result) }
-  }
-
-  Slide { ..self, offset: @offset.sign() * (@offset.abs() / increment * increment) }
 }
 
 spec fn are_apart(a: Item, b: Item) -> Bool {
