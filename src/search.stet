@@ -150,15 +150,33 @@ fn best_toward(train: Train, before: [Bearing], too_far: Slide) -> Suggestion? {
   shorten(train, before, farthest)
 }
 
-// Lower is better: more cures, then a shorter slide, fewer items, a lighter row, an earlier one,
-// and then forward.
-fn Suggestion.rank(self, train: Train) -> (Int, Int, Int, i128, Int, Int, Int) {
+// Ranks are compared a field at a time, from the first, and the lower one is better.
+data Rank {
+  negated_cures: Int,
+  distance: Int,
+  item_count: Int,
+  weight: i128,
+  vehicle: Int,
+  first_item: Int,
+  offset: Int,  // Forward is negative, so it wins a tie.
+}
+
+Rank is Ordered
+
+fn Suggestion.rank(self, train: Train) -> Rank {
   proved require is_range_of_cures(self, train)
   claim never panics
 
   Slide { vehicle, item, count, offset } = @shortest.slide
-  weight = train.vehicles[vehicle].cargo[item..item + count].sum(moved => i128(moved.weight))
-  (-@cure_count, offset.abs(), count, weight, vehicle, item, offset)
+  Rank {
+    negated_cures: -@cure_count,
+    distance: offset.abs(),
+    item_count: count,
+    weight: train.vehicles[vehicle].cargo[item..item + count].sum(moved => i128(moved.weight)),
+    vehicle,
+    first_item: item,
+    offset,
+  }
 }
 
 // Searches the rows of up to `max_items` items, and returns none if no slide of one safely cures an
