@@ -1,7 +1,7 @@
-import ./builders { group, item, truck, vehicle }
+import ./testing/builders { group, item, truck, vehicle }
 import ./loads { weigh }
 import ./rounding { round_range }
-import ./small_trains { Parcel, Plan, train_of }
+import ./testing/small_trains { Parcel, Plan, train_of }
 import ./train { Item, Span, Vehicle }
 import ./units { Increment }
 

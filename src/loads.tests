@@ -1,4 +1,4 @@
-import ./builders { group, item, vehicle }
+import ./testing/builders { group, item, vehicle }
 import ./train { AxleGroup, Span }
 
 fn weighed(vehicles: [Vehicle]) -> List<Bearing> {

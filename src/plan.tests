@@ -1,7 +1,7 @@
-import ./builders { group, item, vehicle }
+import ./testing/builders { group, item, vehicle }
 import ./loads { weigh }
 import ./slides { Slide }
-import ./small_trains { Parcel, Plan, train_of }
+import ./testing/small_trains { Parcel, Plan, train_of }
 import ./train { Item, Span, Vehicle }
 
 fn loads_of(train: Train) -> List<Bearing> { weigh(train) else panic("these loads are in range") }

@@ -1,8 +1,8 @@
 // These go all the way from a sketch's text to the numbers in its report.
-import ./builders { group, item, vehicle }
+import ./testing/builders { group, item, vehicle }
 import ./loads { weigh }
 import ./sketch { read_train }
-import ./sketcher { Drawn, Stretch, sketch_of }
+import ./testing/sketcher { Drawn, Stretch, sketch_of }
 import ./slides { Slide }
 import ./train { AxleGroup, Item, Span }
 

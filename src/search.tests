@@ -1,4 +1,4 @@
-import ./builders { item, truck }
+import ./testing/builders { item, truck }
 import ./loads { weigh }
 import ./train { Vehicle }
 

@@ -1,4 +1,4 @@
-import ./sketcher { Plan, Stretch, sketch_of }
+import ./testing/sketcher { Plan, Stretch, sketch_of }
 
 // A column is 500 mm.
 const road_train = """

@@ -1,4 +1,4 @@
-import ./builders { group, item, vehicle }
+import ./testing/builders { group, item, vehicle }
 import ./train { Deck }
 import ./units { Weight }
 

@@ -1,6 +1,6 @@
 // Short ways for tests to build trains.
-import ./train { AxleGroup, Coupling, Deck, Item, Span, Vehicle }
-import ./units { Length, Weight }
+import ../train { AxleGroup, Coupling, Deck, Item, Span, Vehicle }
+import ../units { Length, Weight }
 
 pub fn group(center: Length, limit: Weight = 20_000) -> AxleGroup {
   AxleGroup { name: "group", limit, center, span: Span { from: center, to: center } }

@@ -9,9 +9,9 @@
 //     V             #
 //                   #####
 //             O-O
-import ./loads { weigh }
-import ./train { AxleGroup, Coupling, Deck, Item, Span, Train, Vehicle }
-import ./units { Weight, max_kilograms }
+import ../loads { weigh }
+import ../train { AxleGroup, Coupling, Deck, Item, Span, Train, Vehicle }
+import ../units { Weight, max_kilograms }
 
 type Kind = semi | dolly | dog
 type Hold = loose | strapped | wedged | bolted  // Only the last is fixed, so most cargo can move.

@@ -1,7 +1,7 @@
 // Generates trains that are small enough for a model to try every slide on them.
 import ./builders { group, vehicle }
-import ./loads { weigh }
-import ./train { Deck, Item, Span, Train, Vehicle }
+import ../loads { weigh }
+import ../train { Deck, Item, Span, Train, Vehicle }
 
 // Lengths are in steps. With a step of a millimeter, the model can try every slide of many items.
 type Gap = Int where 0 <= it <= 12
