@@ -1,6 +1,5 @@
-import ./testing/builders { group, item, truck, vehicle }
-import ./loads { weigh }
 import ./rounding { round_range }
+import ./testing/builders { group, item, loads_of, truck, vehicle }
 import ./testing/small_trains { Parcel, Plan, train_of }
 import ./train { Item, Span, Vehicle }
 import ./units { Increment }
@@ -8,7 +7,7 @@ import ./units { Increment }
 // Returns the shortest slide, and the farthest one's offset.
 fn advice(vehicles: [Vehicle], increment: Increment = 1) -> (Slide, Int)? {
   train = Train { vehicles: copy vehicles }
-  before = weigh(train) else panic("these loads are in range")
+  before = loads_of(train)
   found = round_range(train, before, try suggest(train, before), increment)
   (found.shortest.slide, found.farthest.slide.offset)
 }
@@ -149,7 +148,7 @@ test "a rounded range stops short of tipping a dolly that its own shortest slide
 // Pushes an item a millimeter at a time until it meets something, and lists each offset that does
 // no harm, with the number of overloads that it cures.
 fn model_slides(train: Train, at: Size, index: Size, step: Int) -> List<(Int, Int)> {
-  before = weigh(train) else panic("these loads are in range")
+  before = loads_of(train)
   var moved = train, found = List<(Int, Int)>(), offset = 0
   loop {
     offset += step
@@ -166,7 +165,7 @@ fn model_slides(train: Train, at: Size, index: Size, step: Int) -> List<(Int, In
     if pushed.is_fixed or not is_on_deck or is_blocked { return found }
 
     moved.vehicles[at].cargo[index].span = Span { from, to }
-    after = weigh(moved) else panic("these loads are in range")
+    after = loads_of(moved)
     var cures = 0, harms = false
     for v, checked in train.vehicles {
       if after[v].tips and not before[v].tips { harms = true }
@@ -186,7 +185,7 @@ fn dollies_in_balance(train: Train, slide: Slide) -> Set<Int> {
   var moved = train, balanced = Set<Int>()
   edit span = moved.vehicles[slide.vehicle].cargo[slide.item].span
   span = Span { from: span.from + slide.offset, to: span.to + slide.offset }
-  bearings = weigh(moved) else panic("these loads are in range")
+  bearings = loads_of(moved)
   for at, bearing in bearings {
     if not bearing.tips { balanced.add(at) }
   }

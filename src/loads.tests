@@ -1,9 +1,7 @@
-import ./testing/builders { group, item, vehicle }
+import ./testing/builders { group, item, loads_of, vehicle }
 import ./train { AxleGroup, Span }
 
-fn weighed(vehicles: [Vehicle]) -> List<Bearing> {
-  weigh(Train { vehicles: copy vehicles }) else panic("these loads are in range")
-}
+fn weighed(vehicles: [Vehicle]) -> List<Bearing> { loads_of(Train { vehicles: copy vehicles }) }
 
 fn axle_loads(vehicles: [Vehicle]) -> List<Int> {
   weighed(vehicles).flat_map(bearing => bearing.axles.map(load => Int(load)))

@@ -1,9 +1,9 @@
 // Two names are generated letter by letter, and each is then encoded in a way of its own. Wherever
 // they're compared, they have to be the same just when their letters are.
 import unicode
-import ./loads { weigh }
 import ./report { report }
 import ./sketch { read_train }
+import ./testing/builders { loads_of }
 
 // No letter can be spelled by putting others together.
 table Letter | spellings: List<Text> {
@@ -83,7 +83,7 @@ fn draw(upper: Str, lower: Str, legend: Str) -> Text {
 
 fn report_on(sketch: Str, wants_plan: Bool = false) -> Text {
   train = read_train(sketch) catch mistake { return mistake.message() }
-  report(train, weigh(train) else panic("these loads are in range"), wants_plan).text
+  report(train, loads_of(train), wants_plan).text
 }
 
 test "a fixed line fixes just the items of its name" (pair: Pair) {

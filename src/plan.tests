@@ -1,10 +1,7 @@
-import ./testing/builders { group, item, vehicle }
-import ./loads { weigh }
 import ./slides { Slide }
+import ./testing/builders { group, item, loads_of, vehicle }
 import ./testing/small_trains { Parcel, Plan, train_of }
 import ./train { Item, Span, Vehicle }
-
-fn loads_of(train: Train) -> List<Bearing> { weigh(train) else panic("these loads are in range") }
 
 fn slides_of(train: Train, increment: Increment = 1) -> List<Slide> {
   plan(train, loads_of(train), increment).map(step => step.slide)

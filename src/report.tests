@@ -1,14 +1,13 @@
 // These go all the way from a sketch's text to the numbers in its report.
-import ./testing/builders { group, item, vehicle }
-import ./loads { weigh }
 import ./sketch { read_train }
-import ./testing/sketcher { Drawn, Stretch, sketch_of }
 import ./slides { Slide }
+import ./testing/builders { group, item, loads_of, vehicle }
+import ./testing/sketcher { Drawn, Stretch, sketch_of }
 import ./train { AxleGroup, Item, Span }
 
 fn report_on(sketch: Str, wants_plan: Bool = false, increment: Increment = 1) -> Text {
   train = read_train(sketch)
-  report(train, weigh(train) else panic("these loads are in range"), wants_plan, increment).text
+  report(train, loads_of(train), wants_plan, increment).text
 }
 
 // Returns the loads in the first table of axle groups, where each group is named "wheels".
@@ -88,8 +87,6 @@ fn plain_lines(text: Str) -> List<Text> {
 }
 
 fn in_meters(millimeters: Int) -> Text { "{(F64(millimeters) / 1000.0).to_fixed(3)} m" }
-
-fn loads_of(train: Train) -> List<Bearing> { weigh(train) else panic("these loads are in range") }
 
 fn expected_measurements(train: Train) -> List<Text> {
   var items = List<Text>(), couplings = List<Text>()

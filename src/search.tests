@@ -1,12 +1,11 @@
-import ./testing/builders { item, truck }
-import ./loads { weigh }
+import ./testing/builders { item, loads_of, truck }
 import ./train { Vehicle }
 
 const deck = (0, 8000)
 
 fn best_row(vehicles: [Vehicle], max_items: Int = 9) -> Slide? {
   train = Train { vehicles: copy vehicles }
-  before = weigh(train) else panic("these loads are in range")
+  before = loads_of(train)
   best_slide(train, before, max_items)?.shortest.slide
 }
 

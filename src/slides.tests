@@ -1,19 +1,13 @@
-import ./testing/builders { group, item, vehicle }
+import ./testing/builders { group, item, loads_of, truck, vehicle }
 import ./train { Deck }
-import ./units { Weight }
 
 const deck = (1000, 9000)
 
 // Whether the first items of a vehicle may slide.
 fn may_slide(vehicles: [Vehicle], at: Size, offset: Int, count: Size = 1) -> Bool {
   train = Train { vehicles: copy vehicles }
-  before = weigh(train) else panic("these loads are in range")
+  before = loads_of(train)
   try_slide(train, before, Slide { vehicle: at, item: 0, count, offset }) is not none
-}
-
-// It has 1000 kg on each group when empty. A 4000 kg item moves a kilogram for each millimeter.
-fn truck(cargo: [Item], rear_limit: Weight = 20_000) -> Vehicle {
-  vehicle(:leading, 2000, 4000, [group(2000), group(6000, rear_limit)], cargo)
 }
 
 test "an item may slide to either end of its deck, and no farther" {
@@ -83,7 +77,7 @@ test "only cargo outside a row is in its way" {
 
 test "a row keeps its spacing, and the rest stay where they are" {
   train = Train { vehicles: [truck(pallets())] }
-  before = weigh(train) else panic("these loads are in range")
+  before = loads_of(train)
   outcome = try_slide(train, before, Slide { vehicle: 0, item: 1, count: 2, offset: 300 })
     else panic("there's room")
   expect outcome.moved.vehicles[0].cargo

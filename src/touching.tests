@@ -1,7 +1,7 @@
 // These draw tightly loaded trucks with two decks, and put ticks under some of the brackets.
 import ./advice { suggest }
-import ./loads { weigh }
 import ./sketch { read_train }
+import ./testing/builders { loads_of }
 
 type Blanks = Int where 0 <= it <= 2
 type Kilograms = Int where 100 <= it <= 5000
@@ -99,7 +99,7 @@ test "items that touch meet, and other brackets stay put" (decks: [[Parcel; 4]; 
 test "no item is slid toward one that it's drawn touching" (decks: [[Parcel; 4]; 2]) {
   drawn = draw(decks)
   var train = read_train(drawn.text)
-  before = weigh(train) else panic("these loads are in range")
+  before = loads_of(train)
   overloaded = each(0, 1)
   train.vehicles[0].groups[overloaded].limit = before[0].axles[overloaded] - 1
 

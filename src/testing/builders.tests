@@ -1,5 +1,6 @@
-// Short ways for tests to build trains.
-import ../train { AxleGroup, Coupling, Deck, Item, Span, Vehicle }
+// Short ways for tests to build trains, and to weigh them.
+import ../loads { Bearing, weigh }
+import ../train { AxleGroup, Coupling, Deck, Item, Span, Train, Vehicle }
 import ../units { Length, Weight }
 
 pub fn group(center: Length, limit: Weight = 20_000) -> AxleGroup {
@@ -22,6 +23,10 @@ pub fn vehicle(
 }
 
 // It has 1000 kg on each group when empty. A 4000 kg item moves a kilogram for each millimeter.
-pub fn truck(cargo: [Item], front_limit: Weight, rear_limit: Weight) -> Vehicle {
+pub fn truck(cargo: [Item], front_limit: Weight = 20_000, rear_limit: Weight = 20_000) -> Vehicle {
   vehicle(:leading, 2000, 4000, [group(2000, front_limit), group(6000, rear_limit)], cargo)
+}
+
+pub fn loads_of(train: Train) -> List<Bearing> {
+  weigh(train) else panic("these loads are in range")
 }

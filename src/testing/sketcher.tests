@@ -9,9 +9,9 @@
 //     V             #
 //                   #####
 //             O-O
-import ../loads { weigh }
 import ../train { AxleGroup, Coupling, Deck, Item, Span, Train, Vehicle }
 import ../units { Weight, max_kilograms }
+import ./builders { loads_of }
 
 type Kind = semi | dolly | dog
 type Hold = loose | strapped | wedged | bolted  // Only the last is fixed, so most cargo can move.
@@ -205,7 +205,7 @@ pub fn sketch_of(truck: Plan, towed: [Plan?], stretches: [Stretch]) -> Drawn {
     vehicles.push(canvas.draw_vehicle(plan, "v{at}", starts[at]))
   }
 
-  bearings = weigh(Train { vehicles }) else panic("these loads are in range")
+  bearings = loads_of(Train { vehicles })
   for at, plan in plans {
     for index, load in bearings[at].axles {
       vehicles[at].groups[index].limit =

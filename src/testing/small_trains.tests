@@ -1,7 +1,6 @@
 // Generates trains that are small enough for a model to try every slide on them.
-import ./builders { group, vehicle }
-import ../loads { weigh }
 import ../train { Deck, Item, Span, Train, Vehicle }
+import ./builders { group, loads_of, vehicle }
 
 // Lengths are in steps. With a step of a millimeter, the model can try every slide of many items.
 type Gap = Int where 0 <= it <= 12
@@ -64,7 +63,7 @@ pub fn train_of(plans: [Plan], step: Int = 1, upper_decks: [[Parcel; 10]] = []) 
     start += (5 + plan.hitch) * step
   }
 
-  bearings = weigh(Train { vehicles }) else panic("these loads are in range")
+  bearings = loads_of(Train { vehicles })
   for at, plan in plans {
     for index, load in bearings[at].axles {
       vehicles[at].groups[index].limit = max(load + plan.slack[index], 0)
