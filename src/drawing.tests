@@ -1,14 +1,11 @@
+import ./testing/reading { refusal }
+
 fn parts_of(line: Str) -> List<(Cell, Int, Int)> {
   Drawing([line]).parts.map(part => (part.kind, part.place.column, part.last))
 }
 
 fn deck_of(lines: [Str], row: Int, column: Int) -> (Int, Int)? {
   Drawing(lines).deck_around(Place { row, column }).map(deck => (deck.place.column, deck.last))
-}
-
-fn refusal(line: Str) -> Text {
-  _ = Drawing([line]) catch mistake { return mistake.message() }
-  "accepted"
 }
 
 test "wheels that touch or are joined by dashes are one group" {
@@ -61,6 +58,6 @@ test "a vehicle's own upper deck isn't in the way" {
 }
 
 test "what isn't understood is refused" {
-  expect refusal("  O 00") == "line 1, column 5: \"0\" means nothing in a drawing"
-  expect refusal(each(" [hay", " [hay [A]")) == "line 1, column 2: this [ has no ]"
+  expect refusal(() => Drawing(["  O 00"])) == "line 1, column 5: \"0\" means nothing in a drawing"
+  expect refusal(() => Drawing([each(" [hay", " [hay [A]")])) == "line 1, column 2: this [ has no ]"
 }

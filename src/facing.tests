@@ -1,5 +1,6 @@
 // These draw a truck and a pulled trailer, to see which are refused for being back to front.
 import ./sketch { read_train }
+import ./testing/reading { refusal }
 
 type Axles = Int where 1 <= it <= 4
 type Dashes = Int where 0 <= it <= 2
@@ -24,13 +25,8 @@ fn draw(groups: [Wheels; 4], names: [Text]) -> Text {
     """
 }
 
-fn refusal(sketch: Str) -> Text {
-  _ = read_train(sketch) catch mistake { return mistake.message() }
-  "accepted"
-}
-
 test "a train is refused just when its truck has more axles at the front" (groups: [Wheels; 4]) {
-  found = refusal(draw(groups, ["steer", "drive", "front", "rear"]))
+  found = refusal(() => read_train(draw(groups, ["steer", "drive", "front", "rear"])))
   if groups[0].axles > groups[1].axles {
     expect found.starts_with("line 2, column 1: ") and found.contains("facing left")
   } else {
@@ -51,7 +47,7 @@ test "a semi-trailer's truck that faces right is told so" {
     vehicle semi: 3 t
       limit tandem: 17 t
     """
-  expect refusal(sketch).contains("facing left")
+  expect refusal(() => read_train(sketch)).contains("facing left")
 }
 
 // The last three only look like the word.
@@ -79,7 +75,7 @@ fn Name.text(self) -> Text {
 fn Name.has_steer(self) -> Bool { @first.is_steer or @second?.is_steer == true }
 
 test "a train is refused just when only its second limit says steer" (names: [Name; 4]) {
-  found = refusal(draw([Wheels {}; 4], names.map(name => name.text())))
+  found = refusal(() => read_train(draw([Wheels {}; 4], names.map(name => name.text()))))
   if names[1].has_steer() and not names[0].has_steer() {
     expect found.starts_with("line 6, column 3: ") and found.contains("from the front")
   } else {

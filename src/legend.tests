@@ -1,12 +1,9 @@
+import ./testing/reading { refusal }
+
 fn legend_of(lines: [Str]) -> Legend {
   var legend = Legend {}
   for row, line in lines { _ = legend.read_line(line, row) }
   legend
-}
-
-fn refusal(lines: [Str]) -> Text {
-  _ = legend_of(lines) catch mistake { return mistake.message() }
-  "accepted"
 }
 
 test "each limit belongs to the vehicle above it" {
@@ -33,20 +30,25 @@ test "other lines are left for the drawing" {
 }
 
 test "a line that can't be read is refused" {
-  expect refusal([each("vehicle", "vehicle truck 9 t", "vehicle : 9 t")])
+  expect refusal(() => legend_of([each("vehicle", "vehicle truck 9 t", "vehicle : 9 t")]))
     .starts_with("line 1, column 1: expected a name, a colon and a weight")
-  expect refusal(["", "  cargo A: 12 500 kg"]).starts_with("line 2, column 3: expected a weight")
-  expect refusal(["cargo A: 12.500 kg"])
+  expect refusal(() => legend_of(["", "  cargo A: 12 500 kg"]))
+    .starts_with("line 2, column 3: expected a weight")
+  expect refusal(() => legend_of(["cargo A: 12.500 kg"]))
     == "line 1, column 1: the point could be taken as one between thousands, "
       + "so write whole kilograms with no point, as in 18000 kg or 18 kg"
-  expect refusal(["limit steer: 6 t"]) == "line 1, column 1: a limit goes below its vehicle's line"
-  expect refusal(["cargo A: 1 t", "cargo A: 2 t"]) == "line 2, column 1: A already has a cargo line"
+  expect refusal(() => legend_of(["limit steer: 6 t"]))
+    == "line 1, column 1: a limit goes below its vehicle's line"
+  expect refusal(() => legend_of(["cargo A: 1 t", "cargo A: 2 t"]))
+    == "line 2, column 1: A already has a cargo line"
 }
 
 test "a fixed line has to have a name of its own" {
-  expect refusal(["", each("  fixed", "  fixed  ", "  fixed \u{200b}")])
+  expect refusal(() => legend_of(["", each("  fixed", "  fixed  ", "  fixed \u{200b}")]))
     == "line 2, column 3: expected an item's name, as in fixed crane"
-  expect refusal(["fixed big crane", each("fixed big crane", "fixed  big cra\u{200b}ne ")])
-    == "line 2, column 1: big crane already has a fixed line"
-  expect refusal(["fixed A", "cargo A: 1 t", "fixed B"]) == "accepted"
+  expect refusal(() => legend_of([
+    "fixed big crane",
+    each("fixed big crane", "fixed  big cra\u{200b}ne "),
+  ])) == "line 2, column 1: big crane already has a fixed line"
+  expect refusal(() => legend_of(["fixed A", "cargo A: 1 t", "fixed B"])) == "accepted"
 }

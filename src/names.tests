@@ -1,9 +1,8 @@
 // Two names are generated letter by letter, and each is then encoded in a way of its own. Wherever
 // they're compared, they have to be the same just when their letters are.
 import unicode
-import ./report { report }
 import ./sketch { read_train }
-import ./testing/builders { loads_of }
+import ./testing/reading { refusal, report_on }
 
 // No letter can be spelled by putting others together.
 table Letter | spellings: List<Text> {
@@ -81,11 +80,6 @@ fn draw(upper: Str, lower: Str, legend: Str) -> Text {
     """
 }
 
-fn report_on(sketch: Str, wants_plan: Bool = false) -> Text {
-  train = read_train(sketch) catch mistake { return mistake.message() }
-  report(train, loads_of(train), wants_plan).text
-}
-
 test "a fixed line fixes just the items of its name" (pair: Pair) {
   (a, b, are_same) = pair.names()
   sketch = draw("{a}: 1 t", "{b}: 1 t", "fixed {each(a, b)}")
@@ -95,14 +89,22 @@ test "a fixed line fixes just the items of its name" (pair: Pair) {
 
 test "a fixed line is refused just when no item has its name" (pair: Pair) {
   (a, b, are_same) = pair.names()
-  printed = report_on(draw("{a}: 1 t", "P: 1 t", "fixed {b}"))
-  expect printed.contains(if are_same { "1000 kg  fixed" } else { "has no item named" })
+  sketch = draw("{a}: 1 t", "P: 1 t", "fixed {b}")
+  if are_same {
+    expect report_on(sketch).contains("1000 kg  fixed")
+  } else {
+    expect refusal(() => read_train(sketch)).contains("has no item named")
+  }
 }
 
 test "a cargo line weighs just the items of its name" (pair: Pair) {
   (a, b, are_same) = pair.names()
-  printed = report_on(draw(a, each(a, b), "cargo {b}: 700 kg"))
-  expect printed.contains(if are_same { "cargo 1400 kg" } else { "line 1, column 1: expected" })
+  sketch = draw(a, each(a, b), "cargo {b}: 700 kg")
+  if are_same {
+    expect report_on(sketch).contains("cargo 1400 kg")
+  } else {
+    expect refusal(() => read_train(sketch)).contains("line 1, column 1: expected")
+  }
 }
 
 test "a line is a repeat just when its name is" (pair: Pair) {
@@ -111,7 +113,11 @@ test "a line is a repeat just when its name is" (pair: Pair) {
     ("cargo", draw(a, b, "cargo {a}: 1 t\ncargo {b}: 1 t")),
     ("fixed", draw("{a}: 1 t", "{b}: 1 t", "fixed {a}\nfixed {b}")),
   )
-  expect report_on(sketch).contains(if are_same { "already has a {keyword} line" } else { "Total" })
+  if are_same {
+    expect refusal(() => read_train(sketch)).contains("already has a {keyword} line")
+  } else {
+    expect report_on(sketch).contains("Total")
+  }
 }
 
 test "a slide says which line just when the other item has its name" (pair: Pair) {
@@ -133,6 +139,8 @@ test "an item has the name on its cargo line, as that spells it" {
 
 test "a name that isn't drawn is refused as it was written" {
   name = "Ku\u{308}hler\u{a0}2"
-  expect report_on(draw("P: 1 t", "P: 1 t", "fixed {name}")).ends_with("no item named {name}")
-  expect report_on(draw("P: 1 t", "P: 1 t", "cargo {name}: 1 t")).ends_with("has no [{name}]")
+  expect refusal(() => read_train(draw("P: 1 t", "P: 1 t", "fixed {name}")))
+    .ends_with("no item named {name}")
+  expect refusal(() => read_train(draw("P: 1 t", "P: 1 t", "cargo {name}: 1 t")))
+    .ends_with("has no [{name}]")
 }

@@ -2,13 +2,9 @@
 import ./sketch { read_train }
 import ./slides { Slide }
 import ./testing/builders { group, item, loads_of, vehicle }
+import ./testing/reading { report_on }
 import ./testing/sketcher { Drawn, Stretch, sketch_of }
 import ./train { AxleGroup, Item, Span }
-
-fn report_on(sketch: Str, wants_plan: Bool = false, increment: Increment = 1) -> Text {
-  train = read_train(sketch)
-  report(train, loads_of(train), wants_plan, increment).text
-}
 
 // Returns the loads in the first table of axle groups, where each group is named "wheels".
 fn printed_loads(text: Str) -> List<Int> {

@@ -1,3 +1,5 @@
+import ./testing/reading { refusal }
+
 fn ruler_of(lines: [Str]) -> Ruler {
   var dimensions = List<Dimension>()
   for row, line in lines { dimensions.append(read_dimensions(line, row)) }
@@ -7,11 +9,6 @@ fn ruler_of(lines: [Str]) -> Ruler {
 fn positions(lines: [Str], columns: [Int]) -> List<Int> {
   ruler = ruler_of(lines)
   columns.map(column => Int(ruler.position(Place { row: 0, column })))
-}
-
-fn refusal(lines: [Str]) -> Text {
-  _ = ruler_of(lines) catch mistake { return mistake.message() }
-  "accepted"
 }
 
 test "each stretch between ticks has its own scale" {
@@ -30,15 +27,16 @@ test "lines are tied together by shared ticks, in any order" {
 }
 
 test "dimensions that don't fit together are refused" {
-  expect refusal(["|1m|2m|", "| 4 m |"])
+  expect refusal(() => ruler_of(["|1m|2m|", "| 4 m |"]))
     == "line 2, column 1: this says 4000 mm, but the other dimensions give 3000 mm"
-  expect refusal(["|1m|  |2m|"])
+  expect refusal(() => ruler_of(["|1m|  |2m|"]))
     == "line 1, column 7: no chain of dimensions ties this one to the leftmost tick"
-  expect refusal(["|5m|", "| 4 m |"])
+  expect refusal(() => ruler_of(["|5m|", "| 4 m |"]))
     == "line 2, column 7: the dimensions put this tick at or ahead of one to its left"
-  expect refusal(["| 4 m |", "   |5m|"]).contains("at or ahead of")
-  expect refusal(["|0m|"]).contains("at or ahead of")
-  expect refusal(["|6000m|6000m|"]) == "line 1, column 13: the dimensions add up to over 10 km"
+  expect refusal(() => ruler_of(["| 4 m |", "   |5m|"])).contains("at or ahead of")
+  expect refusal(() => ruler_of(["|0m|"])).contains("at or ahead of")
+  expect refusal(() => ruler_of(["|6000m|6000m|"]))
+    == "line 1, column 13: the dimensions add up to over 10 km"
 }
 
 test "a sketch may be exactly 10 km long" {
@@ -46,12 +44,13 @@ test "a sketch may be exactly 10 km long" {
 }
 
 test "a dimension that's missing or unreadable is refused" {
-  expect refusal([]).contains("no dimension line")
-  expect refusal(["|1m|<--->|"]).starts_with("line 1, column 4: expected a length")
-  expect refusal(["|1m|<- 2.500 cm ->|"])
+  expect refusal(() => ruler_of([])).contains("no dimension line")
+  expect refusal(() => ruler_of(["|1m|<--->|"])).starts_with("line 1, column 4: expected a length")
+  expect refusal(() => ruler_of(["|1m|<- 2.500 cm ->|"]))
     == "line 1, column 4: the point could be taken as one between thousands, "
       + "so write whole centimeters or millimeters with no point, as in 1200 cm or 12 mm"
-  expect refusal(["|1m|<- 2 m"]) == "line 1, column 4: this dimension needs a | at its end"
+  expect refusal(() => ruler_of(["|1m|<- 2 m"]))
+    == "line 1, column 4: this dimension needs a | at its end"
 }
 
 test "nothing is measured beyond the outer ticks" {

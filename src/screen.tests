@@ -2,6 +2,8 @@
 import unicode
 import ./mistakes { Place }
 import ./sketch { read_train }
+import ./testing/reading { item_ends }
+import ./testing/samples { flatbed }
 
 table Symbol       | text: Str {
   letter           | "a"
@@ -24,18 +26,13 @@ table Symbol       | text: Str {
 
 fn text_of(symbols: [Symbol?]) -> Text { symbols.filter_map(symbol => symbol?.text).join("") }
 
-// Returns where each item is measured to begin and end. The sketch is 41 columns wide.
-fn item_ends(cargo: Str, dimensions: Str, legend: Str) -> List<(Int, Int)> {
-  truck = "{"=".repeat(41)}\n{"O".pad_end(40)}O\n{"|4 m".pad_end(40)}|"
-  limits = "vehicle truck: 1 t\nlimit steer: 9 t\nlimit drive: 9 t"
-  train = read_train("{cargo}\n{truck}\n{dimensions}\n{limits}\n{legend}")
-  train.vehicles[0].cargo.map(item => (Int(item.span.from), Int(item.span.to)))
-}
+// On a flatbed of 41 columns, this makes each of them 100 mm.
+const four_meters = "|4 m".pad_end(40) + "|"
 
 test "a name takes as many columns as it does on a screen" (symbols: [Symbol?; 8]) {
   name = "a{text_of(symbols)}z"
   last = unicode.display_width("[{name}")
-  expect item_ends("[{name}] [P: 1 t]", "", "cargo {name}: 1 t")
+  expect item_ends(flatbed("[{name}] [P: 1 t]", four_meters, 41, "cargo {name}: 1 t"))
     == [(0, 100 * last), (100 * (last + 2), 100 * (last + 9))]
 }
 
@@ -44,8 +41,8 @@ test "a blank between dimensions takes as many columns as on a screen" (symbols:
 
   // The second dimension starts below the [, and ends at the tail.
   first = unicode.display_width("|1m|{blank}")
-  dimensions = "|1m|{blank}{"|2 m".pad_end(40 - first)}|"
-  expect item_ends("{" ".repeat(first)}[P: 1 t]", dimensions, "")[0].0 == 2000
+  dimensions = "{four_meters}\n|1m|{blank}{"|2 m".pad_end(40 - first)}|"
+  expect item_ends(flatbed("{" ".repeat(first)}[P: 1 t]", dimensions, 41, legend: ""))[0].0 == 2000
 }
 
 const road_train: Str = embed "../examples/road-train.txt"

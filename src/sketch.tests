@@ -1,3 +1,5 @@
+import ./testing/reading { item_ends, refusal }
+import ./testing/samples { flatbed }
 import ./testing/sketcher { Plan, Stretch, sketch_of }
 
 // A column is 500 mm.
@@ -22,19 +24,10 @@ const road_train = """
   cargo A: 900 kg
   """
 
-fn refusal_of(sketch: Str) -> Text {
-  _ = read_train(sketch) catch mistake { return mistake.message() }
-  "accepted"
-}
-
 // Returns why the sketch above is refused after one change.
-fn refusal(from: Str, to: Str) -> Text {
+fn refusal_after(from: Str, to: Str) -> Text {
   expect road_train.count(from) == 1
-  refusal_of(road_train.replace(from, to))
-}
-
-fn cargo_spans(sketch: Str) -> List<Span> {
-  read_train(sketch).vehicles.flat_map(vehicle => vehicle.cargo.map(item => item.span))
+  refusal(() => read_train(road_train.replace(from, to)))
 }
 
 test "each vehicle gets its coupling, its center and its wheels" {
@@ -87,7 +80,7 @@ test "a fixed line may go anywhere, and fixes every item of that name" {
 
 test "a fixed line has to name an item that's drawn" {
   name = each("lathe", "Hay", "hay: 5 t", "dolly")
-  expect refusal("cargo A", " fixed {name}\ncargo A")
+  expect refusal_after("cargo A", " fixed {name}\ncargo A")
     == "line 18, column 2: the drawing has no item named {name}"
 }
 
@@ -104,13 +97,13 @@ test "a character that takes no column, or three, moves nothing that's drawn aft
   // Each name is three columns wide. The first has a zero-width space, and the second is one
   // cluster of Devanagari letters.
   name = each("ha\u{200b}y", "\u{91f}\u{94d}\u{91f}\u{940}")
-  expect cargo_spans(road_train.replace("hay", name)) == cargo_spans(road_train)
+  expect item_ends(road_train.replace("hay", name)) == item_ends(road_train)
 }
 
 test "a no-break space between two dimensions moves no tick" {
   dimensions = "|1m|2m|\n|  3.1m|\n|1m|  |5 m |"
-  expect item_ends("       [P]", dimensions.replace("|  |", "|\u{a0} |"))
-    == item_ends("       [P]", dimensions)
+  expect item_ends(flatbed("       [P]", dimensions.replace("|  |", "|\u{a0} |")))
+    == item_ends(flatbed("       [P]", dimensions))
 }
 
 test "a comment that ends in a lone CR doesn't swallow the cargo below it" {
@@ -123,23 +116,25 @@ test "a comment that ends in a lone CR doesn't swallow the cargo below it" {
 }
 
 test "frames, wheels and cargo have to match the legend" {
-  expect refusal("cargo A", "vehicle spare: 1 t\ncargo A")
+  expect refusal_after("cargo A", "vehicle spare: 1 t\ncargo A")
     == "line 18, column 1: the sketch has 4 frames but 5 vehicle lines"
-  expect refusal("vehicle rear: 5 t", "")
+  expect refusal_after("vehicle rear: 5 t", "")
     == "line 3, column 30: the sketch has 4 frames but 3 vehicle lines"
-  expect refusal("O-O-O", "O-O O") == "line 12, column 1: lead has 2 axle groups but 1 limit"
-  expect refusal("cargo A", "cargo B: 1 t\ncargo A") == "line 18, column 1: the drawing has no [B]"
-  expect refusal("cargo A: 900 kg", "").starts_with("line 2, column 32: expected a name, a colon")
+  expect refusal_after("O-O-O", "O-O O") == "line 12, column 1: lead has 2 axle groups but 1 limit"
+  expect refusal_after("cargo A", "cargo B: 1 t\ncargo A")
+    == "line 18, column 1: the drawing has no [B]"
+  expect refusal_after("cargo A: 900 kg", "")
+    .starts_with("line 2, column 32: expected a name, a colon")
 }
 
 test "a coupling has to join one vehicle to the next, once" {
-  expect refusal("#----#", "#--- #")
+  expect refusal_after("#----#", "#--- #")
     == "line 5, column 25: a drawbar has to touch one vehicle and then the next"
-  expect refusal("#----#", "#    #")
+  expect refusal_after("#----#", "#    #")
     == "line 5, column 29: dolly needs a coupling to the vehicle ahead, V or ---"
-  expect refusal("/_|    V ", "/_|    VV")
+  expect refusal_after("/_|    V ", "/_|    VV")
     == "line 4, column 9: these two vehicles already have a coupling"
-  expect refusal("/_|    V", "/_| V   ").starts_with("line 4, column 5: a V needs a trailer")
+  expect refusal_after("/_|    V", "/_| V   ").starts_with("line 4, column 5: a V needs a trailer")
 }
 
 test "a vehicle has to stand on supports that statics can solve" {
@@ -175,7 +170,8 @@ test "a towed vehicle on three supports, or on two at one place, is refused" {
   )
   legend = "vehicle truck: 1 t\nlimit steer: 1 t\nlimit drive: 1 t\nvehicle trailer: 1 t\n"
     + "limit wheels: 1 t\n".repeat(group_count)
-  expect refusal_of("{drawing}\n|  8 m  |\n{legend}").ends_with("trailer has to stand on {needed}")
+  expect refusal(() => read_train("{drawing}\n|  8 m  |\n{legend}"))
+    .ends_with("trailer has to stand on {needed}")
 }
 
 test "two supports that are measured to be at one place are refused" {
@@ -198,57 +194,52 @@ test "two supports that are measured to be at one place are refused" {
 }
 
 test "wheels have to be under one vehicle" {
-  expect refusal("O-O-O       O", "O-O-O  O     ")
+  expect refusal_after("O-O-O       O", "O-O-O  O     ")
     == "line 6, column 26: these wheels have to be under one vehicle's frame"
-  expect refusal("O      OO", "O-------O")
+  expect refusal_after("O      OO", "O-------O")
     == "line 6, column 31: these wheels have to be under one vehicle's frame"
 }
 
 test "cargo has to stand wholly on a deck" {
-  expect refusal("[hay: 5 t]    ", "    [hay: 5 t]")
+  expect refusal_after("[hay: 5 t]    ", "    [hay: 5 t]")
     == "line 2, column 15: all of hay has to stand on a deck (===) with no trailer over it"
-  expect refusal("; A truck,", "           [A]\n;").contains("all of A has to stand on a deck")
+  expect refusal_after("; A truck,", "           [A]\n;")
+    .contains("all of A has to stand on a deck")
 }
 
 test "cargo that's shorter than a millimeter is refused" {
-  expect refusal("- 20 m -", "- 1 mm -") == "line 2, column 11: the dimensions give hay no length"
-}
-
-// Returns the ends of each item, on a truck whose deck is 12 columns long.
-fn item_ends(cargo: Str, dimensions: Str) -> List<(Int, Int)> {
-  legend = "vehicle truck: 1 t\nlimit steer: 9 t\nlimit drive: 9 t\ncargo P: 1 t"
-  train = read_train("{cargo}\n============\nO          O\n{dimensions}\n{legend}")
-  train.vehicles[0].cargo.map(item => (Int(item.span.from), Int(item.span.to)))
+  expect refusal_after("- 20 m -", "- 1 mm -")
+    == "line 2, column 11: the dimensions give hay no length"
 }
 
 test "a bar that measures nothing isn't a tick for items that touch" {
-  expect item_ends("   [P][P]", "|  1100 mm |\n|4cm||") == [(30, 267), (267, 646)]
+  expect item_ends(flatbed("   [P][P]", "|  1100 mm |\n|4cm||")) == [(30, 267), (267, 646)]
 }
 
 test "a bracket beside an outline stays at its own column" {
-  expect item_ends("  |[P]|", "|  1100 mm |") == [(300, 500)]
+  expect item_ends(flatbed("  |[P]|", "|  1100 mm |")) == [(300, 500)]
 }
 
 test "an item's length is judged once it meets those that it touches" {
   // Columns 0 and 2 both round to 0 mm, and the meeting at column 2.5 to 1 mm.
-  expect item_ends("[P][   P   ]", "|2mm      |\n|   3 mm   |") == [(0, 1), (1, 3)]
-  expect item_ends("[P][   P   ]", "|   2 mm   |") fails Mistake {
+  expect item_ends(flatbed("[P][   P   ]", "|2mm      |\n|   3 mm   |")) == [(0, 1), (1, 3)]
+  expect item_ends(flatbed("[P][   P   ]", "|   2 mm   |")) fails Mistake {
     reason: "the dimensions give P no length",
     ..,
   }
 }
 
 test "a ] that's out of reach is refused at its own column, even if it touches" {
-  expect item_ends("   [P][P]", "|1m|") fails Mistake {
+  expect item_ends(flatbed("   [P][P]", "|1m|")) fails Mistake {
     place: some(Place { row: 0, column: 5 }),
     ..,
   }
 }
 
 test "other slips are refused too" {
-  expect refusal("##*##", "#**##") == "line 5, column 3: this vehicle already has a *"
-  expect refusal("/_|    V", "/_|\tV").starts_with("line 4, column 4: use spaces here")
-  expect refusal("---------------->|", "-------------->|")
+  expect refusal_after("##*##", "#**##") == "line 5, column 3: this vehicle already has a *"
+  expect refusal_after("/_|    V", "/_|\tV").starts_with("line 4, column 4: use spaces here")
+  expect refusal_after("---------------->|", "-------------->|")
     == "line 3, column 40: the dimension lines have to reach this far"
   expect read_train("|1m|") fails Mistake { place: none, .. }
 }

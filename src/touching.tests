@@ -2,6 +2,7 @@
 import ./advice { suggest }
 import ./sketch { read_train }
 import ./testing/builders { loads_of }
+import ./testing/reading { item_ends }
 
 type Blanks = Int where 0 <= it <= 2
 type Kilograms = Int where 100 <= it <= 5000
@@ -91,8 +92,7 @@ test "items that touch meet, and other brackets stay put" (decks: [[Parcel; 4]; 
     expected[at].0 = meeting
   }
 
-  cargo = read_train(drawn.text).vehicles[0].cargo
-  expect cargo.map(item => (Int(item.span.from), Int(item.span.to))) == expected
+  expect item_ends(drawn.text) == expected
 }
 
 // With a group just a kilogram over, almost any room that an item is thought to have gets used.

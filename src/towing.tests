@@ -6,6 +6,7 @@
 //     ##########----##########
 //      O     O           O-O
 import ./sketch { read_train }
+import ./testing/reading { refusal }
 import ./train { Coupling }
 
 type Columns = Int where 0 <= it <= 30
@@ -67,11 +68,6 @@ fn draw(towed: [Towed], tails: [Columns]) -> Drawn {
   Drawn { text: "{rows.join("\n")}\n{dimension}\n{legend}", vehicles, is_on_the_road }
 }
 
-fn refusal(sketch: Str) -> Text {
-  _ = read_train(sketch) catch mistake { return mistake.message() }
-  "accepted"
-}
-
 fn expect_read_as_drawn(drawn: Drawn) {
   found = read_train(drawn.text).vehicles.map(vehicle => Expected {
     name: vehicle.name,
@@ -92,7 +88,7 @@ test "a train is read just when it's all on the road" (towed: [Towed?; 5], tails
   if drawn.is_on_the_road {
     expect_read_as_drawn(drawn)
   } else {
-    expect refusal(drawn.text).ends_with("not on the road")
+    expect refusal(() => read_train(drawn.text)).ends_with("not on the road")
   }
 }
 
@@ -104,5 +100,5 @@ test "couplings that don't make one train are refused" {
     ("# #\nV V\n###", 3, "line 2, column 3: a V needs a trailer"),
   )
   legend = "vehicle v: 1 t\n".repeat(frame_count)
-  expect refusal("{drawing}\n|4m |\n{legend}").starts_with(complaint)
+  expect refusal(() => read_train("{drawing}\n|4m |\n{legend}")).starts_with(complaint)
 }
