@@ -2,6 +2,7 @@
 import ./sketch { read_train }
 import ./slides { Slide }
 import ./testing/builders { group, item, loads_of, vehicle }
+import ./testing/drafting { paint }
 import ./testing/reading { report_on }
 import ./testing/sketcher { Drawn, Stretch, sketch_of }
 import ./train { AxleGroup, Item, Span }
@@ -23,8 +24,6 @@ data Plan { kind: Kind, tare: Kilograms, cargo: Kilograms, indent: Columns, over
 fn start_of(plans: [Plan], at: Size) -> Int {
   plans[1..at + 1].sum(plan => if plan.kind is :semi { 23 } else { 27 })
 }
-
-fn paint(edit row: Text, column: Int, text: Str) { row = row.pad_end(column) + text }
 
 fn draw(plans: [Plan], millimeters_per_column: Int) -> Text {
   var rows: List<Text> = ["", "", "", "", ""], legend = ""

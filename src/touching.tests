@@ -2,6 +2,7 @@
 import ./advice { suggest }
 import ./sketch { read_train }
 import ./testing/builders { loads_of }
+import ./testing/drafting { Tick, halfway }
 import ./testing/reading { item_ends }
 
 type Blanks = Int where 0 <= it <= 2
@@ -20,7 +21,6 @@ data Parcel {
 }
 
 data Brackets { row: Int, first: Int, last: Int }
-data Tick { column: Int, position: Int }
 
 // The items are in reading order, as a vehicle's cargo is.
 data Drawn { text: Text, items: List<Brackets>, ticks: List<Tick> }
@@ -68,26 +68,17 @@ fn Drawn.touches(self, front: Brackets, rear: Brackets) -> Bool {
     and not (@has_tick(front.last) and @has_tick(rear.first))
 }
 
-// The position halfway between two columns, to the nearest millimeter, with a half going up.
-fn Drawn.halfway(self, a: Int, b: Int) -> Int {
-  left = @ticks.last_where(tick => tick.column <= a) else panic("the nose has a tick")
-  right = @ticks.first_where(tick => tick.column > a) else panic("the tail has a tick")
-  columns = right.column - left.column
-  left.position
-    + ((right.position - left.position) * (a + b - 2 * left.column) + columns) / (2 * columns)
-}
-
 test "items that touch meet, and other brackets stay put" (decks: [[Parcel; 4]; 2]) {
   drawn = draw(decks)
   var expected = drawn.items.map(item => {
-    (drawn.halfway(item.first, item.first), drawn.halfway(item.last, item.last))
+    (halfway(drawn.ticks, item.first, item.first), halfway(drawn.ticks, item.last, item.last))
   })
 
   for at in 1..drawn.items.size {
     (front, rear) = (drawn.items[at - 1], drawn.items[at])
     if not drawn.touches(front, rear) { continue }
     tick = drawn.ticks.first_where(tick => tick.column == front.last or tick.column == rear.first)
-    meeting = tick?.position else drawn.halfway(front.last, rear.first)
+    meeting = tick?.position else halfway(drawn.ticks, front.last, rear.first)
     expected[at - 1].1 = meeting
     expected[at].0 = meeting
   }

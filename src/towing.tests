@@ -6,6 +6,7 @@
 //     ##########----##########
 //      O     O           O-O
 import ./sketch { read_train }
+import ./testing/drafting { paint }
 import ./testing/reading { refusal }
 import ./train { Coupling }
 
@@ -22,10 +23,6 @@ data Drawn { text: Text, vehicles: List<Expected>, is_on_the_road: Bool }
 const pitch = 14
 const margin = 30
 const width = 140
-
-fn paint(edit row: Text, column: Int, symbols: Str) {
-  row = "{row[..column]}{symbols}{row[column + symbols.size..]}"
-}
 
 // A vehicle that carries a semi-trailer is longer at the rear by its number in `tails`.
 fn draw(towed: [Towed], tails: [Columns]) -> Drawn {

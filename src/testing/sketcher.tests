@@ -12,6 +12,7 @@
 import ../train { AxleGroup, Coupling, Deck, Item, Span, Train, Vehicle }
 import ../units { Weight, max_kilograms }
 import ./builders { loads_of }
+import ./drafting { Tick, halfway, paint }
 
 type Kind = semi | dolly | dog
 type Hold = loose | strapped | wedged | bolted  // Only the last is fixed, so most cargo can move.
@@ -51,42 +52,27 @@ const divider_column = 22
 const post_column = 45
 const tail_column = 49
 
-data Tick { column: Int, position: Int }
 type Canvas { rows: List<Text>, ticks: List<Tick>, item_count: Int = 0 }
 
-fn Canvas.paint(edit self, row: Size, column: Int, symbols: Str) {
-  line = @rows[row].pad_end(column + symbols.size)
-  @rows[row] = "{line[..column]}{symbols}{line[column + symbols.size..]}"
-}
-
-// The position halfway between two columns, to the nearest millimeter, with a half going up.
-fn Canvas.halfway(self, a: Int, b: Int) -> Int {
-  left = @ticks.last_where(tick => 2 * tick.column <= a + b) else panic("the nose has a tick")
-  right = @ticks.first_where(tick => tick.column > left.column) else return left.position
-  columns = right.column - left.column
-  left.position
-    + ((right.position - left.position) * (a + b - 2 * left.column) + columns) / (2 * columns)
-}
-
 fn Canvas.span(self, first: Int, last: Int) -> Span {
-  Span { from: @halfway(first, first), to: @halfway(last, last) }
+  Span { from: halfway(@ticks, first, first), to: halfway(@ticks, last, last) }
 }
 
 // Where the bracket in one column is measured, given what's in the column just outside it.
 fn Canvas.edge(self, row: Size, column: Int, outside: Int) -> Int {
-  if @rows[row].get(outside) is not some('[' | ']') { return @halfway(column, column) }
+  if @rows[row].get(outside) is not some('[' | ']') { return halfway(@ticks, column, column) }
 
   // Ticks are far apart, so at most one of the two brackets has one.
   tick = @ticks.first_where(tick => tick.column == column or tick.column == outside)
-  tick?.position else @halfway(column, outside)
+  tick?.position else halfway(@ticks, column, outside)
 }
 
 // Draws a deck along `row`, and its cargo above it.
 fn Canvas.draw_level(edit self, level: Level, row: Size, start: Int) -> List<Item> {
   (divider, post) = (start + divider_column, start + post_column)
-  @paint(row, start, "=".repeat(post_column) + "#")
-  if level.divider is :chassis { @paint(row, divider, "#") }
-  if level.divider is :outline { @paint(row - 1, divider, "|") }
+  paint(edit @rows[row], start, "=".repeat(post_column) + "#")
+  if level.divider is :chassis { paint(edit @rows[row], divider, "#") }
+  if level.divider is :outline { paint(edit @rows[row - 1], divider, "|") }
 
   var drawn = List<(Item, Int, Int)>()
   for bay, (first, last) in [(start, divider - 1), (divider + 1, post - 1)] {
@@ -97,7 +83,7 @@ fn Canvas.draw_level(edit self, level: Level, row: Size, start: Int) -> List<Ite
       @item_count += 1
       symbols = "[{name}".pad_end(if parcel.is_long { 4 } else { 3 }) + "]"
       column += parcel.blanks
-      @paint(row - 1, column, symbols)
+      paint(edit @rows[row - 1], column, symbols)
       deck = Deck { level: row, span: floor }
       is_fixed = parcel.hold is :bolted
       item = Item { name, weight: parcel.weight, span: floor, deck, is_fixed }
@@ -114,36 +100,36 @@ fn Canvas.draw_level(edit self, level: Level, row: Size, start: Int) -> List<Ite
 }
 
 fn Canvas.draw_group(edit self, plan: GroupPlan, name: Str, column: Int) -> AxleGroup {
-  @paint(6, column, plan.wheels.symbol)
+  paint(edit @rows[6], column, plan.wheels.symbol)
   last = column + plan.wheels.symbol.size - 1
-  AxleGroup { name, limit: 0, center: @halfway(column, last), span: @span(column, last) }
+  AxleGroup { name, limit: 0, center: halfway(@ticks, column, last), span: @span(column, last) }
 }
 
 fn Canvas.draw_vehicle(edit self, plan: Plan, name: Str, start: Int) -> Vehicle {
   var cargo = List<Item>()
   if plan.upper is some(level) {
     cargo = @draw_level(level, 1, start)
-    @paint(2, start + post_column, "#")
+    paint(edit @rows[2], start + post_column, "#")
   }
 
   cargo.append(@draw_level(plan.lower, 3, start))
-  @paint(4, start + post_column, "#")
-  @paint(5, start + post_column, "#####")
+  paint(edit @rows[4], start + post_column, "#")
+  paint(edit @rows[5], start + post_column, "#####")
 
   body = @span(start, start + tail_column)
   var center = (body.from + body.to) / 2
   if plan.star is some(indent) {
-    @paint(3, start + 1 + indent, "*")
-    center = @halfway(start + 1 + indent, start + 1 + indent)
+    paint(edit @rows[3], start + 1 + indent, "*")
+    center = halfway(@ticks, start + 1 + indent, start + 1 + indent)
   }
 
   var coupling = Coupling.leading
   if plan.kind is :semi {
-    @paint(4, start, "V")
-    coupling = :carrying(@halfway(start, start))
+    paint(edit @rows[4], start, "V")
+    coupling = :carrying(halfway(@ticks, start, start))
   } else if start > 0 {
-    @paint(4, start, "#")
-    @paint(5, start - 2, "--#")
+    paint(edit @rows[4], start, "#")
+    paint(edit @rows[5], start - 2, "--#")
     coupling = :pulling_only
   }
 
