@@ -1,6 +1,6 @@
 import ./rounding { round_range }
 import ./testing/builders { group, item, loads_of, truck, vehicle }
-import ./testing/small_trains { Parcel, Plan, train_of }
+import ./testing/small_trains { Parcel, SmallVehicle, train_of }
 import ./train { Item, Span, Vehicle }
 import ./units { Increment }
 
@@ -242,14 +242,17 @@ fn expect_best_slide(train: Train, increment: Increment) {
   expect rounded == (first, kept[kept.size - 1].offset)
 }
 
-test "the search agrees with trying every millimeter" (plans: [Plan; 4]) {
-  expect_best_slide(train_of(plans), increment: 5)
+test "the search agrees with trying every millimeter" (vehicles: [SmallVehicle; 4]) {
+  expect_best_slide(train_of(vehicles), increment: 5)
 }
 
-test "the search agrees on 22 items at three levels" (plans: [Plan; 2], upper: [[Parcel; 10]; 2]) {
-  expect_best_slide(train_of(plans, upper_decks: upper), increment: 5)
+test "the search agrees on 22 items at three levels" (
+  vehicles: [SmallVehicle; 2],
+  upper: [[Parcel; 10]; 2],
+) {
+  expect_best_slide(train_of(vehicles, upper_decks: upper), increment: 5)
 }
 
-test "the search agrees on decks that are 13.6 m long" (plans: [Plan; 3]) {
-  expect_best_slide(train_of(plans, step: 272), increment: 50)
+test "the search agrees on decks that are 13.6 m long" (vehicles: [SmallVehicle; 3]) {
+  expect_best_slide(train_of(vehicles, step: 272), increment: 50)
 }

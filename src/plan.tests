@@ -1,6 +1,6 @@
 import ./slides { Slide }
 import ./testing/builders { group, item, loads_of, vehicle }
-import ./testing/small_trains { Parcel, Plan, train_of }
+import ./testing/small_trains { Parcel, SmallVehicle, train_of }
 import ./train { Item, Span, Vehicle }
 
 fn slides_of(train: Train, increment: Increment = 1) -> List<Slide> {
@@ -175,12 +175,15 @@ fn expect_best_plan(train: Train, increment: Increment) {
   expect model_step(now) is none
 }
 
-test "a plan agrees with trying every millimeter of every row" (plans: [Plan; 5]) {
-  expect_best_plan(train_of(plans), increment: each(1, 5))
+test "a plan agrees with trying every millimeter of every row" (vehicles: [SmallVehicle; 5]) {
+  expect_best_plan(train_of(vehicles), increment: each(1, 5))
 }
 
-test "a plan agrees on rows of up to ten items" (plans: [Plan; 3], upper: [[Parcel; 10]; 1]) {
-  expect_best_plan(train_of(plans, upper_decks: upper), increment: each(1, 5))
+test "a plan agrees on rows of up to ten items" (
+  vehicles: [SmallVehicle; 3],
+  upper: [[Parcel; 10]; 1],
+) {
+  expect_best_plan(train_of(vehicles, upper_decks: upper), increment: each(1, 5))
 }
 
 type Tare = Int where 40 <= it <= 360

@@ -1,10 +1,10 @@
 // These go all the way from a sketch's text to the numbers in its report.
 import ./sketch { read_train }
 import ./slides { Slide }
-import ./testing/builders { group, item, loads_of, vehicle }
+import ./testing/builders { Kind, group, item, loads_of, vehicle }
 import ./testing/drafting { paint }
 import ./testing/reading { report_on }
-import ./testing/sketcher { Drawn, Stretch, sketch_of }
+import ./testing/sketcher { Drawn, Layout, Stretch, sketch_of }
 import ./train { AxleGroup, Item, Span }
 
 // Returns the loads in the first table of axle groups, where each group is named "wheels".
@@ -14,31 +14,30 @@ fn printed_loads(text: Str) -> List<Int> {
   })
 }
 
-type Kind = semi | dolly | dog
 type Columns = Int where 0 <= it <= 5
 type Kilograms = Int where 0 <= it <= 40_000
 type Scale = Int where 1 <= it <= 400
-data Plan { kind: Kind, tare: Kilograms, cargo: Kilograms, indent: Columns, overhang: Columns }
+data Flatbed { kind: Kind, tare: Kilograms, cargo: Kilograms, indent: Columns, overhang: Columns }
 
 // Each vehicle is 25 columns long. It has a deck, and then a low tail for the next one's coupling.
-fn start_of(plans: [Plan], at: Size) -> Int {
-  plans[1..at + 1].sum(plan => if plan.kind is :semi { 23 } else { 27 })
+fn start_of(flatbeds: [Flatbed], at: Size) -> Int {
+  flatbeds[1..at + 1].sum(flatbed => if flatbed.kind is :semi { 23 } else { 27 })
 }
 
-fn draw(plans: [Plan], millimeters_per_column: Int) -> Text {
+fn draw(flatbeds: [Flatbed], millimeters_per_column: Int) -> Text {
   var rows: List<Text> = ["", "", "", "", ""], legend = ""
-  for at, plan in plans {
-    start = start_of(plans, at)
-    paint(edit rows[0], start + 3 * plan.indent, "[{at}]")
+  for at, flatbed in flatbeds {
+    start = start_of(flatbeds, at)
+    paint(edit rows[0], start + 3 * flatbed.indent, "[{at}]")
     paint(edit rows[1], start, "=".repeat(20) + "#")
-    paint(edit rows[2], start, if plan.kind is :semi { "V" } else { "#" })
+    paint(edit rows[2], start, if flatbed.kind is :semi { "V" } else { "#" })
     paint(edit rows[2], start + 20, "#")
-    if plan.kind is not :semi and at > 0 { paint(edit rows[3], start - 2, "--#") }
+    if flatbed.kind is not :semi and at > 0 { paint(edit rows[3], start - 2, "--#") }
     paint(edit rows[3], start + 20, "#####")
-    if plan.kind is :dog { paint(edit rows[4], start + 2, "O") }
-    paint(edit rows[4], start + 19 - plan.overhang, "O-O")
-    legend += "vehicle v{at}: {plan.tare} kg\ncargo {at}: {plan.cargo} kg\n"
-    legend += "limit wheels: 20 t\n".repeat(if plan.kind is :dog { 2 } else { 1 })
+    if flatbed.kind is :dog { paint(edit rows[4], start + 2, "O") }
+    paint(edit rows[4], start + 19 - flatbed.overhang, "O-O")
+    legend += "vehicle v{at}: {flatbed.tare} kg\ncargo {at}: {flatbed.cargo} kg\n"
+    legend += "limit wheels: 20 t\n".repeat(if flatbed.kind is :dog { 2 } else { 1 })
   }
 
   width = rows[3].size - 1
@@ -47,16 +46,16 @@ fn draw(plans: [Plan], millimeters_per_column: Int) -> Text {
 }
 
 // Works in columns from each vehicle's own front, so it needs no positions and no scale.
-fn model_loads(plans: [Plan]) -> List<Int> {
+fn model_loads(flatbeds: [Flatbed]) -> List<Int> {
   var loads = List<Int>(), on_tail = 0
-  for plan in reverse plans {
-    weights = [(plan.tare, 12), (plan.cargo, 3 * plan.indent + 1), (on_tail, 23)]
+  for flatbed in reverse flatbeds {
+    weights = [(flatbed.tare, 12), (flatbed.cargo, 3 * flatbed.indent + 1), (on_tail, 23)]
     total = weights.sum(((weight, _)) => weight)
-    (front_at, rear_at) = (if plan.kind is :dog { 2 } else { 0 }, 20 - plan.overhang)
+    (front_at, rear_at) = (if flatbed.kind is :dog { 2 } else { 0 }, 20 - flatbed.overhang)
     moment = weights.sum(((weight, at)) => weight * (at - front_at))
     rear = (F64(moment) / F64(rear_at - front_at) + 0.5).floor().to_int() else panic("it's small")
-    on_tail = if plan.kind is :semi { total - rear } else { 0 }
-    own: List<Int> = match plan.kind {
+    on_tail = if flatbed.kind is :semi { total - rear } else { 0 }
+    own: List<Int> = match flatbed.kind {
       :semi => [rear]
       :dolly => [total]
       :dog => [total - rear, rear]
@@ -68,12 +67,16 @@ fn model_loads(plans: [Plan]) -> List<Int> {
   loads
 }
 
-test "the printed loads match a model, and add up" (truck: Plan, towed: [Plan?; 6], scale: Scale) {
-  var plans: List<Plan> = [Plan { ..truck, kind: :dog }]
-  plans.append(towed.filter_map(plan => plan))
-  loads = printed_loads(report_on(draw(plans, scale)))
-  expect loads == model_loads(plans)
-  expect loads.sum() == plans.sum(plan => plan.tare + plan.cargo)
+test "the printed loads match a model, and add up" (
+  truck: Flatbed,
+  towed: [Flatbed?; 6],
+  scale: Scale,
+) {
+  var flatbeds: List<Flatbed> = [Flatbed { ..truck, kind: :dog }]
+  flatbeds.append(towed.filter_map(flatbed => flatbed))
+  loads = printed_loads(report_on(draw(flatbeds, scale)))
+  expect loads == model_loads(flatbeds)
+  expect loads.sum() == flatbeds.sum(flatbed => flatbed.tare + flatbed.cargo)
 }
 
 // Returns the lines that aren't blank, with one space between words.
@@ -215,10 +218,10 @@ fn is_overloaded(train: Train) -> Bool {
 }
 
 // The loads and the search are proved, so this relies on them, but gives them the train as it was
-// planned and not as it was read.
+// laid out and not as it was read.
 test "every line of the report fits the drawing" (
-  truck: sketcher.Plan,
-  towed: [sketcher.Plan?; 3],
+  truck: Layout,
+  towed: [Layout?; 3],
   scales: [Stretch; 5],
 ) {
   Drawn { text, train } = sketch_of(truck, towed, scales)
@@ -259,8 +262,8 @@ fn read_step(text: Str, train: Train) -> Slide? {
 }
 
 test "following the printed plan ends with just what it printed" (
-  truck: sketcher.Plan,
-  towed: [sketcher.Plan?; 3],
+  truck: Layout,
+  towed: [Layout?; 3],
   scales: [Stretch; 5],
 ) {
   Drawn { text, train } = sketch_of(truck, towed, scales)

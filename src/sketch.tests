@@ -1,6 +1,6 @@
 import ./testing/reading { item_ends, refusal }
 import ./testing/samples { flatbed }
-import ./testing/sketcher { Plan, Stretch, sketch_of }
+import ./testing/sketcher { Layout, Stretch, sketch_of }
 
 // A column is 500 mm.
 const road_train = """
@@ -51,7 +51,11 @@ test "an axle group runs from its first axle to its last" {
     == [(500, 500), (3000, 4000), (9000, 11_000), (15_000, 15_000), (18_500, 19_000)]
 }
 
-test "a train is read just as it was drawn" (truck: Plan, towed: [Plan?; 3], scales: [Stretch; 5]) {
+test "a train is read just as it was drawn" (
+  truck: Layout,
+  towed: [Layout?; 3],
+  scales: [Stretch; 5],
+) {
   drawn = sketch_of(truck, towed, scales)
   expect read_train(drawn.text) == drawn.train
 }

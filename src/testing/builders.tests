@@ -3,6 +3,12 @@ import ../loads { Bearing, weigh }
 import ../train { AxleGroup, Coupling, Deck, Item, Span, Train, Vehicle }
 import ../units { Length, Weight }
 
+// A dog is a trailer with wheels at both ends.
+pub type Kind = semi | dolly | dog
+
+// Only the last is fixed, so most cargo can move.
+pub type Hold = loose | strapped | wedged | bolted
+
 pub fn group(center: Length, limit: Weight = 20_000) -> AxleGroup {
   AxleGroup { name: "group", limit, center, span: Span { from: center, to: center } }
 }

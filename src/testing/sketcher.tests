@@ -1,4 +1,4 @@
-// Draws a generated road train, and works out from the plan what its sketch has to be read as.
+// Draws a generated road train, and works out from its layouts what its sketch has to be read as.
 //
 // Each vehicle is laid out like this, though its bays are longer, and its upper deck is optional:
 //
@@ -11,11 +11,9 @@
 //             O-O
 import ../train { AxleGroup, Coupling, Deck, Item, Span, Train, Vehicle }
 import ../units { Weight, max_kilograms }
-import ./builders { loads_of }
+import ./builders { Hold, Kind, loads_of }
 import ./drafting { Tick, halfway, paint }
 
-type Kind = semi | dolly | dog
-type Hold = loose | strapped | wedged | bolted  // Only the last is fixed, so most cargo can move.
 type Divider = absent | chassis | outline
 
 table Wheels | symbol: Str {
@@ -32,15 +30,15 @@ type Slack = Int where -400 <= it <= 3000
 
 data Parcel { blanks: Blanks, is_long: Bool, weight: Kilograms, hold: Hold }
 data Level { bays: [[Parcel?; 3]; 2], divider: Divider }
-data GroupPlan { wheels: Wheels, indent: Columns, slack: Slack }
+data GroupLayout { wheels: Wheels, indent: Columns, slack: Slack }
 
-pub data Plan {
+pub data Layout {
   kind: Kind,
   tare: Kilograms,
   star: Columns?,
   upper: Level?,
   lower: Level,
-  groups: [GroupPlan; 2],
+  groups: [GroupLayout; 2],
 }
 
 // One dimension. Its length is `scale` millimeters for each column, and `extra` more.
@@ -99,32 +97,32 @@ fn Canvas.draw_level(edit self, level: Level, row: Size, start: Int) -> List<Ite
   })
 }
 
-fn Canvas.draw_group(edit self, plan: GroupPlan, name: Str, column: Int) -> AxleGroup {
-  paint(edit @rows[6], column, plan.wheels.symbol)
-  last = column + plan.wheels.symbol.size - 1
+fn Canvas.draw_group(edit self, layout: GroupLayout, name: Str, column: Int) -> AxleGroup {
+  paint(edit @rows[6], column, layout.wheels.symbol)
+  last = column + layout.wheels.symbol.size - 1
   AxleGroup { name, limit: 0, center: halfway(@ticks, column, last), span: @span(column, last) }
 }
 
-fn Canvas.draw_vehicle(edit self, plan: Plan, name: Str, start: Int) -> Vehicle {
+fn Canvas.draw_vehicle(edit self, layout: Layout, name: Str, start: Int) -> Vehicle {
   var cargo = List<Item>()
-  if plan.upper is some(level) {
+  if layout.upper is some(level) {
     cargo = @draw_level(level, 1, start)
     paint(edit @rows[2], start + post_column, "#")
   }
 
-  cargo.append(@draw_level(plan.lower, 3, start))
+  cargo.append(@draw_level(layout.lower, 3, start))
   paint(edit @rows[4], start + post_column, "#")
   paint(edit @rows[5], start + post_column, "#####")
 
   body = @span(start, start + tail_column)
   var center = (body.from + body.to) / 2
-  if plan.star is some(indent) {
+  if layout.star is some(indent) {
     paint(edit @rows[3], start + 1 + indent, "*")
     center = halfway(@ticks, start + 1 + indent, start + 1 + indent)
   }
 
   var coupling = Coupling.leading
-  if plan.kind is :semi {
+  if layout.kind is :semi {
     paint(edit @rows[4], start, "V")
     coupling = :carrying(halfway(@ticks, start, start))
   } else if start > 0 {
@@ -134,19 +132,19 @@ fn Canvas.draw_vehicle(edit self, plan: Plan, name: Str, start: Int) -> Vehicle 
   }
 
   var groups = List<AxleGroup>()
-  var front = plan.groups[0], rear = plan.groups[1]
+  var front = layout.groups[0], rear = layout.groups[1]
 
   // A truck with more axles at the front would be refused, as facing right.
   if start == 0 and front.wheels.symbol.count("O") > rear.wheels.symbol.count("O") {
     swap(edit front.wheels, edit rear.wheels)
   }
 
-  if plan.kind is :dog {
+  if layout.kind is :dog {
     groups.push(@draw_group(front, "front", start + front.indent / 2))
   }
 
   groups.push(@draw_group(rear, "rear", start + 40 - rear.indent))
-  Vehicle { name, tare: plan.tare, center, coupling, groups, cargo }
+  Vehicle { name, tare: layout.tare, center, coupling, groups, cargo }
 }
 
 // Repeats the stretches until they reach the column `last`.
@@ -179,23 +177,23 @@ fn legend_of(vehicles: [Vehicle]) -> Text {
 pub data Drawn { text: Text, train: Train }
 
 // The limits are close to the loads, so that there's often an overload that a slide can cure.
-pub fn sketch_of(truck: Plan, towed: [Plan?], stretches: [Stretch]) -> Drawn {
-  var plans: List<Plan> = [Plan { ..truck, kind: :dog }], starts: List<Int> = [0]
-  for plan in towed.filter_map(plan => plan) {
-    plans.push(plan)
-    starts.push(starts[starts.size - 1] + tail_column + if plan.kind is :semi { -1 } else { 3 })
+pub fn sketch_of(truck: Layout, towed: [Layout?], stretches: [Stretch]) -> Drawn {
+  var layouts: List<Layout> = [Layout { ..truck, kind: :dog }], starts: List<Int> = [0]
+  for layout in towed.filter_map(layout => layout) {
+    layouts.push(layout)
+    starts.push(starts[starts.size - 1] + tail_column + if layout.kind is :semi { -1 } else { 3 })
   }
 
   var canvas = Canvas(stretches, starts[starts.size - 1] + tail_column), vehicles = List<Vehicle>()
-  for at, plan in plans {
-    vehicles.push(canvas.draw_vehicle(plan, "v{at}", starts[at]))
+  for at, layout in layouts {
+    vehicles.push(canvas.draw_vehicle(layout, "v{at}", starts[at]))
   }
 
   bearings = loads_of(Train { vehicles })
-  for at, plan in plans {
+  for at, layout in layouts {
     for index, load in bearings[at].axles {
       vehicles[at].groups[index].limit =
-        Weight.of(max(load + plan.groups[index].slack, 0)) else max_kilograms
+        Weight.of(max(load + layout.groups[index].slack, 0)) else max_kilograms
     }
   }
 

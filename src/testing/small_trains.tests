@@ -1,17 +1,15 @@
 // Generates trains that are small enough for a model to try every slide on them.
 import ../train { Deck, Item, Span, Train, Vehicle }
-import ./builders { group, loads_of, vehicle }
+import ./builders { Hold, Kind, group, loads_of, vehicle }
 
 // Lengths are in steps. With a step of a millimeter, the model can try every slide of many items.
 type Gap = Int where 0 <= it <= 12
 type Kilograms = Int where 0 <= it <= 60
 type Slack = Int where -12 <= it <= 20
-type Kind = semi | dolly | dog
-type Hold = loose | strapped | wedged | bolted  // Only the last is fixed, so most cargo can move.
 type ParcelLength = Int where 1 <= it <= 12
 pub data Parcel { gap: Gap, length: ParcelLength, weight: Kilograms, hold: Hold }
 
-pub data Plan {
+pub data SmallVehicle {
   kind: Kind,
   tare: Kilograms,
   hitch: Gap,
@@ -43,30 +41,34 @@ fn load_deck(parcels: [Parcel], level: Int, start: Int, step: Int) -> List<Item>
 
 // Builds a train whose limits are close to its loads, so that a slide often decides. Each vehicle
 // has its own parcels, and those of `upper_decks` above them.
-pub fn train_of(plans: [Plan], step: Int = 1, upper_decks: [[Parcel; 10]] = []) -> Train {
+pub fn train_of(
+  generated: [SmallVehicle],
+  step: Int = 1,
+  upper_decks: [[Parcel; 10]] = [],
+) -> Train {
   var vehicles = List<Vehicle>(), start = 0
-  for plan in plans {
-    front = start + plan.overhang * step
-    rear = front + (15 + plan.wheelbase + 40 * upper_decks.size) * step
-    var cargo = load_deck(plan.parcels, 0, start, step)
+  for small in generated {
+    front = start + small.overhang * step
+    rear = front + (15 + small.wheelbase + 40 * upper_decks.size) * step
+    var cargo = load_deck(small.parcels, 0, start, step)
     for at, parcels in upper_decks { cargo.append(load_deck(parcels, at + 1, start, step)) }
 
     center = (front + rear) / 2
-    vehicles.push(match plan.kind {
+    vehicles.push(match small.kind {
       _ if vehicles.is_empty() =>
-        vehicle(:leading, plan.tare, center, [group(front), group(rear)], cargo)
-      :semi => vehicle(:carrying(front), plan.tare, center, [group(rear)], cargo)
-      :dolly => vehicle(:pulling_only, plan.tare, center, [group(rear)], cargo)
-      :dog => vehicle(:pulling_only, plan.tare, center, [group(front), group(rear)], cargo)
+        vehicle(:leading, small.tare, center, [group(front), group(rear)], cargo)
+      :semi => vehicle(:carrying(front), small.tare, center, [group(rear)], cargo)
+      :dolly => vehicle(:pulling_only, small.tare, center, [group(rear)], cargo)
+      :dog => vehicle(:pulling_only, small.tare, center, [group(front), group(rear)], cargo)
     })
 
-    start += (5 + plan.hitch) * step
+    start += (5 + small.hitch) * step
   }
 
   bearings = loads_of(Train { vehicles })
-  for at, plan in plans {
+  for at, small in generated {
     for index, load in bearings[at].axles {
-      vehicles[at].groups[index].limit = max(load + plan.slack[index], 0)
+      vehicles[at].groups[index].limit = max(load + small.slack[index], 0)
     }
   }
 
