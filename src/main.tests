@@ -1,9 +1,7 @@
-// These tests run the real main on a simulated machine.
+// These run the real main on a simulated machine, to check its input and its exit codes. The tests
+// of each rule run it too, through `run_axles`.
 import server/scenarios { CommandResult, run_command, start_command }
-
-const rigid_truck: Str = embed "../examples/rigid-truck.txt"
-const road_train: Str = embed "../examples/road-train.txt"
-const two_overloads: Str = embed "../examples/two-overloads.txt"
+import ./testing/samples { rigid_truck, road_train, two_overloads }
 
 fn with_tool(scene: fn()) {
   scenarios.run(
@@ -12,6 +10,22 @@ fn with_tool(scene: fn()) {
     files: [("truck", rigid_truck), ("train", road_train)],
     scene,
   )
+}
+
+// Runs the command on a sketch, which has to get the same answer from a file as on standard input.
+pub fn run_axles(sketch: Str, options: Str = "") -> CommandResult {
+  var answer = CommandResult {}
+  with_tool(() => {
+    scenarios.write_file("sketch.txt", sketch)
+    answer = run_command("{options} sketch.txt")
+    expect run_command(options, input: sketch) == answer
+  })
+
+  answer
+}
+
+pub fn refused(message: Str) -> CommandResult {
+  CommandResult { exit_code: 2, stderr: "axles: {message}\n" }
 }
 
 const rigid_truck_report = """
@@ -90,42 +104,32 @@ test "a trailer's nose may reach as far forward as its dolly, or farther" with s
     "#        ==============================",
     "#{nose}==============*==============",
   )
-  with_tool(() => {
-    run = run_command("", input: sketch)
-    expect run.stderr == ""
-    expect run == run_command("", input: sketch.replace("#{nose}", "#        ="))
-  })
+  run = run_axles(sketch)
+  expect run.stderr == ""
+  expect run == run_axles(sketch.replace("#{nose}", "#        ="))
 }
 
 test "a load that's exactly at its limit is legal" with scenarios {
-  with_tool(() => {
-    expect run_command("", input: rigid_truck.replace("13 t", "9746 kg")).exit_code == 0
-    expect run_command("", input: rigid_truck.replace("13 t", "9745 kg")).exit_code == 1
-  })
+  expect run_axles(rigid_truck.replace("13 t", "9746 kg")).exit_code == 0
+  expect run_axles(rigid_truck.replace("13 t", "9745 kg")).exit_code == 1
 }
 
 test "a slide may go back, and may have no leeway" with scenarios {
-  with_tool(() => {
-    sketch = rigid_truck.replace("steer: 7 t", "steer: 5200 kg").replace("13 t", "9801 kg")
-    expect run_command("", input: sketch).stdout
-      .contains("Slide bricks (now at 3.941 m on truck) back by exactly 0.034 m.\n")
-  })
+  sketch = rigid_truck.replace("steer: 7 t", "steer: 5200 kg").replace("13 t", "9801 kg")
+  expect run_axles(sketch).stdout
+    .contains("Slide bricks (now at 3.941 m on truck) back by exactly 0.034 m.\n")
 }
 
 test "an overload that the slide leaves is listed again" with scenarios {
-  with_tool(() => {
-    run = run_command("", input: road_train.replace("tandem: 16500", "tandem: 2000"))
-    expect run.stdout.contains("Slide steel")
-    expect run.stdout.ends_with("59400 kg\n\nOverload: tandem on dolly is 9462 kg over.\n")
-  })
+  run = run_axles(road_train.replace("tandem: 16500", "tandem: 2000"))
+  expect run.stdout.contains("Slide steel")
+  expect run.stdout.ends_with("59400 kg\n\nOverload: tandem on dolly is 9462 kg over.\n")
 }
 
 test "it says so if no slide helps" with scenarios {
-  with_tool(() => {
-    run = run_command("", input: rigid_truck.replace("13 t", "7 t"))
-    expect run.exit_code == 1
-    expect run.stdout.ends_with("over.\n\nNo slide of one item safely cures an overload.\n")
-  })
+  run = run_axles(rigid_truck.replace("13 t", "7 t"))
+  expect run.exit_code == 1
+  expect run.stdout.ends_with("over.\n\nNo slide of one item safely cures an overload.\n")
 }
 
 test "an unstable train exits with 1, even if nothing is overloaded" with scenarios {
@@ -143,16 +147,14 @@ test "an unstable train exits with 1, even if nothing is overloaded" with scenar
     vehicle cart: 1 t
       limit single: 9 t
     """
-  with_tool(() => {
-    run = run_command("", input: tail_heavy)
-    expect run.exit_code == 1
-    expect run.stdout.contains("-2500 kg  9000 kg  LIFTS\n")
-    expect run.stdout.ends_with(
-      "\n\nUnstable: steer on truck lifts off the road.\n"
-        + "Unstable: semi pulls up on its coupling by 1000 kg.\n"
-        + "Unstable: cart isn't balanced over its only axle group.\n"
-    )
-  })
+  run = run_axles(tail_heavy)
+  expect run.exit_code == 1
+  expect run.stdout.contains("-2500 kg  9000 kg  LIFTS\n")
+  expect run.stdout.ends_with(
+    "\n\nUnstable: steer on truck lifts off the road.\n"
+      + "Unstable: semi pulls up on its coupling by 1000 kg.\n"
+      + "Unstable: cart isn't balanced over its only axle group.\n"
+  )
 }
 
 test "a dolly tips half a meter beyond its outer axles, and no sooner" with scenarios {
@@ -165,17 +167,9 @@ test "a dolly tips half a meter beyond its outer axles, and no sooner" with scen
   )
   legend =
     "vehicle truck: 6 t\nlimit steer: 9 t\nlimit drive: 9 t\nvehicle dolly: 2 t\nlimit tandem: 9 t"
-  with_tool(() => {
-    run = run_command("", input: "{frame}\nO   O       O-----O\n{dimensions}\n{legend}")
-    expect run.exit_code == exit_code
-    expect run.stdout.contains("dolly isn't balanced") == (exit_code == 1)
-  })
-}
-
-fn expect_report(sketch: Str, exit_code: u8, stdout: Str) {
-  with_tool(() => {
-    expect run_command("", input: sketch) == CommandResult { exit_code, stdout }
-  })
+  run = run_axles("{frame}\nO   O       O-----O\n{dimensions}\n{legend}")
+  expect run.exit_code == exit_code
+  expect run.stdout.contains("dolly isn't balanced") == (exit_code == 1)
 }
 
 test "a slide may add to a dolly that tips, which is still called unstable" with scenarios {
@@ -227,7 +221,7 @@ test "a slide may add to a dolly that tips, which is still called unstable" with
     Unstable: dolly isn't balanced over its only axle group.
 
     """
-  expect_report(sketch, 1, stdout)
+  expect run_axles(sketch) == CommandResult { exit_code: 1, stdout }
 }
 
 test "items that touch meet halfway, and neither is slid into the other" with scenarios {
@@ -258,7 +252,7 @@ test "items that touch meet halfway, and neither is slid into the other" with sc
     No slide of one item safely cures an overload.
 
     """
-  expect_report(sketch, 1, stdout)
+  expect run_axles(sketch) == CommandResult { exit_code: 1, stdout }
 }
 
 test "of a row of pallets that touch, only the last can slide back" with scenarios {
@@ -299,7 +293,7 @@ test "of a row of pallets that touch, only the last can slide back" with scenari
     Every axle group is within its limit.
 
     """
-  expect_report(sketch, 1, stdout)
+  expect run_axles(sketch) == CommandResult { exit_code: 1, stdout }
 }
 
 test "items that touch meet at a tick under the ]" with scenarios {
@@ -329,7 +323,7 @@ test "items that touch meet at a tick under the ]" with scenarios {
     Every axle group is within its limit.
 
     """
-  expect_report(sketch, 0, stdout)
+  expect run_axles(sketch) == CommandResult { stdout }
 }
 
 test "items that touch meet at a tick under the [" with scenarios {
@@ -359,7 +353,7 @@ test "items that touch meet at a tick under the [" with scenarios {
     Every axle group is within its limit.
 
     """
-  expect_report(sketch, 0, stdout)
+  expect run_axles(sketch) == CommandResult { stdout }
 }
 
 test "ticks under both brackets measure a gap, which an item can slide into" with scenarios {
@@ -400,7 +394,7 @@ test "ticks under both brackets measure a gap, which an item can slide into" wit
     Every axle group is within its limit.
 
     """
-  expect_report(sketch, 1, stdout)
+  expect run_axles(sketch) == CommandResult { exit_code: 1, stdout }
 }
 
 test "a blank between two items is a gap" with scenarios {
@@ -439,7 +433,7 @@ test "a blank between two items is a gap" with scenarios {
     Every axle group is within its limit.
 
     """
-  expect_report(sketch, 1, stdout)
+  expect run_axles(sketch) == CommandResult { exit_code: 1, stdout }
 }
 
 test "items on different rows don't touch" with scenarios {
@@ -480,7 +474,7 @@ test "items on different rows don't touch" with scenarios {
     Every axle group is within its limit.
 
     """
-  expect_report(sketch, 1, stdout)
+  expect run_axles(sketch) == CommandResult { exit_code: 1, stdout }
 }
 
 test "of two pallets at one place, it says which to slide" with scenarios {
@@ -498,15 +492,9 @@ test "of two pallets at one place, it says which to slide" with scenarios {
       limit drive: 12000 kg
     cargo P: 1500 kg
     """
-  with_tool(() => {
-    advice = run_command("", input: sketch).stdout.lines().filter(line => line.starts_with("Slide"))
-    expect advice
-      == ["Slide P (now at 2.000 m on truck, drawn on line 3) back by between 4.360 m and 5.400 m."]
-  })
-}
-
-fn refusal(message: Str) -> CommandResult {
-  CommandResult { exit_code: 2, stderr: "axles: {message}\n" }
+  advice = run_axles(sketch).stdout.lines().filter(line => line.starts_with("Slide"))
+  expect advice
+    == ["Slide P (now at 2.000 m on truck, drawn on line 3) back by between 4.360 m and 5.400 m."]
 }
 
 test "a sketch that can't be read exits with 2, and prints no loads" with scenarios {
@@ -519,15 +507,15 @@ test "a sketch that can't be read exits with 2, and prints no loads" with scenar
       limit drive: 9 t
     """
   with_tool(() => {
-    expect run_command("x") == refusal("\"x\": no such file or folder")
+    expect run_command("x") == refused("\"x\": no such file or folder")
     expect run_command("", input: rigid_truck.replace("O-O", "0-0"))
-      == refusal("line 4, column 20: \"0\" means nothing in a drawing")
+      == refused("line 4, column 20: \"0\" means nothing in a drawing")
     expect run_command("", input: "")
-      == refusal("the sketch has no dimension line, like |<- 3 m ->|")
+      == refused("the sketch has no dimension line, like |<- 3 m ->|")
     scenarios.write_file("binary", [u8(0xff)])
-    expect run_command("binary") == refusal("the sketch isn't UTF-8 text")
+    expect run_command("binary") == refused("the sketch isn't UTF-8 text")
     expect run_command("", input: lever)
-      == refusal("a load comes to over a billion tonnes, so check the dimensions")
+      == refused("a load comes to over a billion tonnes, so check the dimensions")
   })
 }
 
@@ -546,10 +534,8 @@ test "a trailer that rides on the truck's deck is refused" with scenarios {
     vehicle semi: 2 t
       limit single: 9 t
     """
-  with_tool(() => {
-    expect run_command("", input: sketch)
-      == refusal("line 3, column 20: these wheels are over another vehicle, and not on the road")
-  })
+  expect run_axles(sketch)
+    == refused("line 3, column 20: these wheels are over another vehicle, and not on the road")
 }
 
 const bricks = """
@@ -573,12 +559,10 @@ test "a point that could be between thousands is refused, wherever it is" with s
     (bricks.replace("-- 5 m ---", " 5.000 mm "), 5, 4),
     (bricks.replace("-- 5 m ---", " 1.200 cm "), 5, 4),
   )
-  with_tool(() => {
-    run = run_command("", input: sketch)
-    expect (run.exit_code, run.stdout) == (2, "")
-    expect run.stderr.starts_with("axles: line {line}, column {column}: ")
-    expect run.stderr.contains("thousands")
-  })
+  run = run_axles(sketch)
+  expect (run.exit_code, run.stdout) == (2, "")
+  expect run.stderr.starts_with("axles: line {line}, column {column}: ")
+  expect run.stderr.contains("thousands")
 }
 
 test "any other point is a decimal point" with scenarios {
@@ -610,7 +594,7 @@ test "any other point is a decimal point" with scenarios {
     No slide of one item safely cures an overload.
 
     """
-  expect_report(sketch, 1, stdout)
+  expect run_axles(sketch) == CommandResult { exit_code: 1, stdout }
 }
 
 test "a reader that goes away ends the tool with 141" with scenarios {
@@ -660,21 +644,12 @@ test "fixed cargo is marked, and the best of the rest is slid" with scenarios {
     Every axle group is within its limit.
 
     """
-  expect_report(fixed_press, 1, stdout)
+  expect run_axles(fixed_press) == CommandResult { exit_code: 1, stdout }
 }
 
 test "a fixed line that names nothing in the drawing is refused" with scenarios {
-  with_tool(() => {
-    expect run_command("", input: fixed_press.replace("fixed press", "fixed lathe"))
-      == refusal("line 9, column 1: the drawing has no item named lathe")
-  })
-}
-
-fn expect_plan(sketch: Str, stdout: Str) {
-  with_tool(() => {
-    scenarios.write_file("sketch.txt", sketch)
-    expect run_command("--plan sketch.txt") == CommandResult { exit_code: 1, stdout }
-  })
+  expect run_axles(fixed_press.replace("fixed press", "fixed lathe"))
+    == refused("line 9, column 1: the drawing has no item named lathe")
 }
 
 test "a tight row slides as one" with scenarios {
@@ -772,7 +747,7 @@ test "a tight row slides as one" with scenarios {
     Every axle group is within its limit.
 
     """
-  expect_plan(sketch, stdout)
+  expect run_axles(sketch, "--plan") == CommandResult { exit_code: 1, stdout }
 }
 
 test "each trailer gets its own step" with scenarios {
@@ -851,7 +826,7 @@ test "each trailer gets its own step" with scenarios {
     Every axle group is within its limit.
 
     """
-  expect_plan(sketch, stdout)
+  expect run_axles(sketch, "--plan") == CommandResult { exit_code: 1, stdout }
 }
 
 test "a plan leaves fixed cargo alone, and says that an overload is left" with scenarios {
@@ -932,7 +907,7 @@ test "a plan leaves fixed cargo alone, and says that an overload is left" with s
     No slide of a row safely cures an overload.
 
     """
-  expect_plan(sketch, stdout)
+  expect run_axles(sketch, "--plan") == CommandResult { exit_code: 1, stdout }
 }
 
 test "a row never reaches across fixed cargo" with scenarios {
@@ -988,7 +963,7 @@ test "a row never reaches across fixed cargo" with scenarios {
     Every axle group is within its limit.
 
     """
-  expect_plan(sketch, stdout)
+  expect run_axles(sketch, "--plan") == CommandResult { exit_code: 1, stdout }
 }
 
 test "a plan with no steps is one line" with scenarios {
@@ -1025,24 +1000,17 @@ test "a plan with no steps is one line" with scenarios {
     No slide of a row safely cures an overload.
 
     """
-  expect_plan(sketch, stdout)
+  expect run_axles(sketch, "--plan") == CommandResult { exit_code: 1, stdout }
 }
 
 test "with no overload, --plan changes nothing" with scenarios {
-  with_tool(() => {
-    expect run_command("--plan", input: rigid_truck) == CommandResult { stdout: rigid_truck_report }
-  })
+  expect run_axles(rigid_truck, "--plan") == CommandResult { stdout: rigid_truck_report }
 }
 
-// The report has to be as it is with no options as far as its last overload, and then have
-// `advice`.
-fn expect_advice(options: Str, sketch: Str, advice: Str) {
-  with_tool(() => {
-    (findings, _) = run_command("", input: sketch).stdout.cut_text("kg over.\n\n")
-    scenarios.write_file("sketch.txt", sketch)
-    expect run_command("{options} sketch.txt")
-      == CommandResult { exit_code: 1, stdout: "{findings}kg over.\n\n{advice}" }
-  })
+// The report is as it is with no options as far as its last overload, and then has `advice`.
+fn advised(sketch: Str, advice: Str) -> CommandResult {
+  printed = run_axles(sketch).stdout
+  CommandResult { exit_code: 1, stdout: "{printed.cut_text("kg over.\n\n").0}kg over.\n\n{advice}" }
 }
 
 fn lead_trailer_limited_to(kilograms: Int) -> Text {
@@ -1065,7 +1033,7 @@ test "--round narrows a range, and gives the loads for its shortest distance" wi
     Every axle group is within its limit.
 
     """
-  expect_advice("--round", road_train, advice)
+  expect run_axles(road_train, "--round") == advised(road_train, advice)
 }
 
 test "a range with one round distance in it gives exactly that" with scenarios {
@@ -1084,17 +1052,16 @@ test "a range with one round distance in it gives exactly that" with scenarios {
     Every axle group is within its limit.
 
     """
-  expect_advice("--round", lead_trailer_limited_to(19_400), advice)
+  sketch = lead_trailer_limited_to(19_400)
+  expect run_axles(sketch, "--round") == advised(sketch, advice)
 }
 
 test "a range with no round distance in it is given to the millimeter" with scenarios {
   // The steel would hit the hay at 1.450 m, and 1.400 m cures nothing.
   sketch = lead_trailer_limited_to(19_300)
-  with_tool(() => {
-    run = run_command("--round", input: sketch)
-    expect run.stdout.contains("forward by between 1.409 m and 1.440 m.\n")
-    expect run == run_command("", input: sketch)
-  })
+  run = run_axles(sketch, "--round")
+  expect run.stdout.contains("forward by between 1.409 m and 1.440 m.\n")
+  expect run == run_axles(sketch)
 }
 
 const hay_and_steel = """
@@ -1121,17 +1088,15 @@ test "a distance that's already round stays as it is" with scenarios {
     Every axle group is within its limit.
 
     """
-  expect_advice("--round", hay_and_steel, advice)
+  expect run_axles(hay_and_steel, "--round") == advised(hay_and_steel, advice)
 }
 
 test "with nothing to slide, --round changes nothing" with scenarios {
   touching = hay_and_steel.replace("2t] [", "2 t][")
   legal = touching.replace("8950", "9500").replace("vehicle", "          |<-2.4m->|\nvehicle")
-  expect_advice("--round", touching, "No slide of one item safely cures an overload.\n")
-  with_tool(() => {
-    expect run_command("--round --plan", input: legal)
-      == CommandResult { stdout: run_command("", input: legal).stdout }
-  })
+  expect run_axles(touching, "--round")
+    == advised(touching, "No slide of one item safely cures an overload.\n")
+  expect run_axles(legal, "--round --plan") == CommandResult { stdout: run_axles(legal).stdout }
 }
 
 test "--round rounds each step up, before or after --plan" with scenarios {
@@ -1166,7 +1131,8 @@ test "--round rounds each step up, before or after --plan" with scenarios {
     Every axle group is within its limit.
 
     """
-  expect_advice(each("--plan --round", "--round --plan"), two_overloads, advice)
+  expect run_axles(two_overloads, each("--plan --round", "--round --plan"))
+    == advised(two_overloads, advice)
 }
 
 test "each step is chosen for the train that the rounded one before it left" with scenarios {
@@ -1215,7 +1181,7 @@ test "each step is chosen for the train that the rounded one before it left" wit
     Every axle group is within its limit.
 
     """
-  expect_advice("--round --plan", sketch, advice)
+  expect run_axles(sketch, "--round --plan") == advised(sketch, advice)
 }
 
 test "a rounded plan leaves fixed cargo alone, and says that an overload is left" with scenarios {
@@ -1251,7 +1217,8 @@ test "a rounded plan leaves fixed cargo alone, and says that an overload is left
     No slide of a row safely cures an overload.
 
     """
-  expect_advice("--plan --round", "{two_overloads}fixed wool\n", advice)
+  sketch = "{two_overloads}fixed wool\n"
+  expect run_axles(sketch, "--plan --round") == advised(sketch, advice)
 }
 
 test "a tick for cargo between two measured axles doesn't move their group" with scenarios {
@@ -1289,7 +1256,7 @@ test "a tick for cargo between two measured axles doesn't move their group" with
     Every axle group is within its limit.
 
     """
-  expect_report(sketch, 1, stdout)
+  expect run_axles(sketch) == CommandResult { exit_code: 1, stdout }
 }
 
 test "a kingpin's tick in a measured group's middle column doesn't move it" with scenarios {
@@ -1327,7 +1294,7 @@ test "a kingpin's tick in a measured group's middle column doesn't move it" with
     No slide of one item safely cures an overload.
 
     """
-  expect_report(sketch, 1, stdout)
+  expect run_axles(sketch) == CommandResult { exit_code: 1, stdout }
 }
 
 test "a group with a tick under just one outer axle acts at its middle column" with scenarios {
@@ -1365,7 +1332,7 @@ test "a group with a tick under just one outer axle acts at its middle column" w
     Every axle group is within its limit.
 
     """
-  expect_report(sketch, 1, stdout)
+  expect run_axles(sketch) == CommandResult { exit_code: 1, stdout }
 }
 
 test "a truck that's drawn facing right is refused" with scenarios {
@@ -1379,12 +1346,10 @@ test "a truck that's drawn facing right is refused" with scenarios {
       limit steer: 7 t
       limit drive: 13 t
     """
-  with_tool(() => {
-    expect run_command("", input: sketch) == refusal(
-      "line 4, column 6: truck has more axles in its front group than in its rear one, "
-        + "so draw it facing left, with a twin steer as one O"
-    )
-  })
+  expect run_axles(sketch) == refused(
+    "line 4, column 6: truck has more axles in its front group than in its rear one, "
+      + "so draw it facing left, with a twin steer as one O"
+  )
 }
 
 test "a truck whose steer's limit comes second is refused" with scenarios {
@@ -1397,12 +1362,10 @@ test "a truck whose steer's limit comes second is refused" with scenarios {
       limit drive: 17 t
       limit Steer axle: 7 t
     """
-  with_tool(() => {
-    expect run_command("", input: sketch) == refusal(
-      "line 7, column 3: list the limits from the front, "
-        + "or if the rear group steers too, put \"steer\" in both names"
-    )
-  })
+  expect run_axles(sketch) == refused(
+    "line 7, column 3: list the limits from the front, "
+      + "or if the rear group steers too, put \"steer\" in both names"
+  )
 }
 
 test "a fixed line fixes an item whose accent is a character of its own" with scenarios {
@@ -1433,7 +1396,7 @@ test "a fixed line fixes an item whose accent is a character of its own" with sc
     No slide of one item safely cures an overload.
 
     """
-  expect_report(sketch, 1, stdout)
+  expect run_axles(sketch) == CommandResult { exit_code: 1, stdout }
 }
 
 test "a fixed line fixes an item with another kind of space, and an invisible character"
@@ -1465,7 +1428,7 @@ test "a fixed line fixes an item with another kind of space, and an invisible ch
     No slide of a row safely cures an overload.
 
     """
-  expect_plan(sketch, stdout)
+  expect run_axles(sketch, "--plan") == CommandResult { exit_code: 1, stdout }
 }
 
 test "a step stays in millimeters if rounding it would leave a dolly tipping" with scenarios {
@@ -1527,10 +1490,8 @@ test "a step stays in millimeters if rounding it would leave a dolly tipping" wi
     Every axle group is within its limit.
 
     """
-  with_tool(() => {
-    expect run_command(each("--plan", "--plan --round"), input: sketch)
-      == CommandResult { exit_code: 1, stdout }
-  })
+  expect run_axles(sketch, each("--plan", "--plan --round"))
+    == CommandResult { exit_code: 1, stdout }
 }
 
 test "a trailer with wheels at both ends passes nothing to its truck" with scenarios {
@@ -1568,7 +1529,7 @@ test "a trailer with wheels at both ends passes nothing to its truck" with scena
     Every axle group is within its limit.
 
     """
-  expect_report(sketch, 0, stdout)
+  expect run_axles(sketch) == CommandResult { stdout }
 }
 
 test "a train that lifts is unstable, and gets no slide for that alone" with scenarios {
@@ -1604,7 +1565,7 @@ test "a train that lifts is unstable, and gets no slide for that alone" with sce
     Unstable: trailer pulls up on its coupling by 13833 kg.
 
     """
-  expect_report(sketch, 1, stdout)
+  expect run_axles(sketch) == CommandResult { exit_code: 1, stdout }
 }
 
 test "of two pallets at one place, a step says which to slide" with scenarios {
@@ -1665,7 +1626,7 @@ test "of two pallets at one place, a step says which to slide" with scenarios {
     Every axle group is within its limit.
 
     """
-  expect_plan(sketch, stdout)
+  expect run_axles(sketch, "--plan") == CommandResult { exit_code: 1, stdout }
 }
 
 test "a range with no round distance in it gets the loads for its exact one" with scenarios {
@@ -1684,7 +1645,8 @@ test "a range with no round distance in it gets the loads for its exact one" wit
     Every axle group is within its limit.
 
     """
-  expect_advice("--round", lead_trailer_limited_to(19_300), advice)
+  sketch = lead_trailer_limited_to(19_300)
+  expect run_axles(sketch, "--round") == advised(sketch, advice)
 }
 
 test "a step stays in millimeters if rounding it would hit fixed cargo" with scenarios {
@@ -1718,7 +1680,8 @@ test "a step stays in millimeters if rounding it would hit fixed cargo" with sce
     Every axle group is within its limit.
 
     """
-  expect_advice("--plan --round", "{lead_trailer_limited_to(19_300)}fixed hay\n", advice)
+  sketch = "{lead_trailer_limited_to(19_300)}fixed hay\n"
+  expect run_axles(sketch, "--plan --round") == advised(sketch, advice)
 }
 
 test "the far end of a range may leave nothing on the steer" with scenarios {
@@ -1755,7 +1718,7 @@ test "the far end of a range may leave nothing on the steer" with scenarios {
     Every axle group is within its limit.
 
     """
-  expect_report(sketch, 1, stdout)
+  expect run_axles(sketch) == CommandResult { exit_code: 1, stdout }
 }
 
 test "a bar that's drawn down from a tick ends the deck that it stands on" with scenarios {
@@ -1785,7 +1748,7 @@ test "a bar that's drawn down from a tick ends the deck that it stands on" with 
     No slide of one item safely cures an overload.
 
     """
-  expect_report(sketch, 1, stdout)
+  expect run_axles(sketch) == CommandResult { exit_code: 1, stdout }
 }
 
 test "dimensions that disagree by a millimeter are refused" with scenarios {
@@ -1799,8 +1762,6 @@ test "dimensions that disagree by a millimeter are refused" with scenarios {
       limit steer: 7 t
       limit drive: 13 t
     """
-  with_tool(() => {
-    expect run_command("", input: sketch)
-      == refusal("line 5, column 1: this says 8001 mm, but the other dimensions give 8000 mm")
-  })
+  expect run_axles(sketch)
+    == refused("line 5, column 1: this says 8001 mm, but the other dimensions give 8000 mm")
 }

@@ -4,6 +4,7 @@ import ./slides { Slide }
 import ./testing/builders { Kind, group, item, loads_of, vehicle }
 import ./testing/drafting { paint }
 import ./testing/reading { report_on }
+import ./testing/samples { road_train }
 import ./testing/sketcher { Drawn, Layout, Stretch, sketch_of }
 import ./train { AxleGroup, Item, Span }
 
@@ -287,8 +288,6 @@ test "following the printed plan ends with just what it printed" (
   if is_overloaded(now) { expected.push("No slide of a row safely cures an overload.") }
   expect printed == expected
 }
-
-const road_train: Str = embed "../examples/road-train.txt"
 
 // Whatever one slip of the keyboard does to the picture, no weight goes missing.
 test "a damaged drawing is refused, or still adds up" {

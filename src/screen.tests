@@ -3,7 +3,7 @@ import unicode
 import ./mistakes { Place }
 import ./sketch { read_train }
 import ./testing/reading { item_ends }
-import ./testing/samples { flatbed }
+import ./testing/samples { flatbed, road_train }
 
 table Symbol       | text: Str {
   letter           | "a"
@@ -44,8 +44,6 @@ test "a blank between dimensions takes as many columns as on a screen" (symbols:
   dimensions = "{four_meters}\n|1m|{blank}{"|2 m".pad_end(40 - first)}|"
   expect item_ends(flatbed("{" ".repeat(first)}[P: 1 t]", dimensions, 41, legend: ""))[0].0 == 2000
 }
-
-const road_train: Str = embed "../examples/road-train.txt"
 
 // These are all the characters at which Unicode says that a line has to break, other than LF.
 test "no kind of line break lets a comment hide a line" {

@@ -1,5 +1,9 @@
 // Sketches that the tests of several rules start from.
 
+pub const rigid_truck: Str = embed "../../examples/rigid-truck.txt"
+pub const road_train: Str = embed "../../examples/road-train.txt"
+pub const two_overloads: Str = embed "../../examples/two-overloads.txt"
+
 // A truck that's all deck, with an axle under each end.
 pub fn flatbed(
   cargo: Str,
