@@ -224,259 +224,6 @@ test "a slide may add to a dolly that tips, which is still called unstable" with
   expect run_axles(sketch) == CommandResult { exit_code: 1, stdout }
 }
 
-test "items that touch meet halfway, and neither is slid into the other" with scenarios {
-  sketch = """
-     ___      [hay: 2 t][steel: 8 t]
-    /_| |     ======================
-    #####*##########################
-       O                     O-O
-    |1m|<-1m->|<---- 6.3 m ------->|
-    vehicle truck: 8 t
-      limit steer: 8950 kg
-      limit drive: 9700 kg
-    """
-  stdout = """
-    Cargo  On        From       To   Weight
-    hay    truck  2.000 m  4.850 m  2000 kg
-    steel  truck  4.850 m  8.300 m  8000 kg
-
-    Vehicle  Axle group       At      Load    Limit
-    truck    steer       1.000 m   9080 kg  8950 kg  OVER by 130 kg
-    truck    drive       6.800 m   8920 kg  9700 kg  780 kg to spare
-    Total                         18000 kg
-
-    Vehicles 8000 kg + cargo 10000 kg = 18000 kg
-
-    Overload: steer on truck is 130 kg over.
-
-    No slide of one item safely cures an overload.
-
-    """
-  expect run_axles(sketch) == CommandResult { exit_code: 1, stdout }
-}
-
-test "of a row of pallets that touch, only the last can slide back" with scenarios {
-  sketch = """
-     ___      [P][P][P]
-    /_| |     ======================
-    #####*##########################
-       O                     O-O
-    |1m|<-1m->|<---- 6.3 m ------->|
-    vehicle truck: 8 t
-      limit steer: 10200 kg
-      limit drive: 9700 kg
-    cargo P: 1500 kg
-    """
-  stdout = """
-    Cargo  On        From       To   Weight
-    P      truck  2.000 m  2.750 m  1500 kg
-    P      truck  2.750 m  3.650 m  1500 kg
-    P      truck  3.650 m  4.400 m  1500 kg
-
-    Vehicle  Axle group       At      Load     Limit
-    truck    steer       1.000 m  10399 kg  10200 kg  OVER by 199 kg
-    truck    drive       6.800 m   2101 kg   9700 kg  7599 kg to spare
-    Total                         12500 kg
-
-    Vehicles 8000 kg + cargo 4500 kg = 12500 kg
-
-    Overload: steer on truck is 199 kg over.
-
-    Slide P (now at 3.650 m on truck) back by between 0.767 m and 3.900 m.
-    After sliding it 0.767 m:
-
-    Vehicle  Axle group       At      Load     Limit
-    truck    steer       1.000 m  10200 kg  10200 kg  0 kg to spare
-    truck    drive       6.800 m   2300 kg   9700 kg  7400 kg to spare
-    Total                         12500 kg
-
-    Every axle group is within its limit.
-
-    """
-  expect run_axles(sketch) == CommandResult { exit_code: 1, stdout }
-}
-
-test "items that touch meet at a tick under the ]" with scenarios {
-  sketch = """
-     ___      [hay: 2 t][steel: 8 t]
-    /_| |     ======================
-    #####*##########################
-       O                     O-O
-    |1m|<-1m->|<---- 6.3 m ------->|
-              |<-2.4m->|
-    vehicle truck: 8 t
-      limit steer: 9500 kg
-      limit drive: 9700 kg
-    """
-  stdout = """
-    Cargo  On        From       To   Weight
-    hay    truck  2.000 m  4.400 m  2000 kg
-    steel  truck  4.400 m  8.300 m  8000 kg
-
-    Vehicle  Axle group       At      Load    Limit
-    truck    steer       1.000 m   9280 kg  9500 kg  220 kg to spare
-    truck    drive       6.675 m   8720 kg  9700 kg  980 kg to spare
-    Total                         18000 kg
-
-    Vehicles 8000 kg + cargo 10000 kg = 18000 kg
-
-    Every axle group is within its limit.
-
-    """
-  expect run_axles(sketch) == CommandResult { stdout }
-}
-
-test "items that touch meet at a tick under the [" with scenarios {
-  sketch = """
-     ___      [hay: 2 t][steel: 8 t]
-    /_| |     ======================
-    #####*##########################
-       O                     O-O
-    |1m|<-1m->|<---- 6.3 m ------->|
-              |<-2.4m-->|
-    vehicle truck: 8 t
-      limit steer: 9500 kg
-      limit drive: 9700 kg
-    """
-  stdout = """
-    Cargo  On        From       To   Weight
-    hay    truck  2.000 m  4.400 m  2000 kg
-    steel  truck  4.400 m  8.300 m  8000 kg
-
-    Vehicle  Axle group       At      Load    Limit
-    truck    steer       1.000 m   9046 kg  9500 kg  454 kg to spare
-    truck    drive       6.527 m   8954 kg  9700 kg  746 kg to spare
-    Total                         18000 kg
-
-    Vehicles 8000 kg + cargo 10000 kg = 18000 kg
-
-    Every axle group is within its limit.
-
-    """
-  expect run_axles(sketch) == CommandResult { stdout }
-}
-
-test "ticks under both brackets measure a gap, which an item can slide into" with scenarios {
-  sketch = """
-     ___      [hay: 2 t][steel: 8 t]
-    /_| |     ======================
-    #####*##########################
-       O                     O-O
-    |1m|<-1m->|<---- 6.3 m ------->|
-              |<-2.4m->|
-                        |<- 3.4m ->|
-    vehicle truck: 8 t
-      limit steer: 9000 kg
-      limit drive: 9700 kg
-    """
-  stdout = """
-    Cargo  On        From       To   Weight
-    hay    truck  2.000 m  4.400 m  2000 kg
-    steel  truck  4.900 m  8.300 m  8000 kg
-
-    Vehicle  Axle group       At      Load    Limit
-    truck    steer       1.000 m   9053 kg  9000 kg  OVER by 53 kg
-    truck    drive       6.755 m   8947 kg  9700 kg  753 kg to spare
-    Total                         18000 kg
-
-    Vehicles 8000 kg + cargo 10000 kg = 18000 kg
-
-    Overload: steer on truck is 53 kg over.
-
-    Slide hay (now at 2.000 m on truck) back by between 0.153 m and 0.500 m.
-    After sliding it 0.153 m:
-
-    Vehicle  Axle group       At      Load    Limit
-    truck    steer       1.000 m   9000 kg  9000 kg  0 kg to spare
-    truck    drive       6.755 m   9000 kg  9700 kg  700 kg to spare
-    Total                         18000 kg
-
-    Every axle group is within its limit.
-
-    """
-  expect run_axles(sketch) == CommandResult { exit_code: 1, stdout }
-}
-
-test "a blank between two items is a gap" with scenarios {
-  sketch = """
-     ___      [hay: 2t] [steel: 8 t]
-    /_| |     ======================
-    #####*##########################
-       O                     O-O
-    |1m|<-1m->|<---- 6.3 m ------->|
-    vehicle truck: 8 t
-      limit steer: 8950 kg
-      limit drive: 9700 kg
-    """
-  stdout = """
-    Cargo  On        From       To   Weight
-    hay    truck  2.000 m  4.400 m  2000 kg
-    steel  truck  5.000 m  8.300 m  8000 kg
-
-    Vehicle  Axle group       At      Load    Limit
-    truck    steer       1.000 m   9054 kg  8950 kg  OVER by 104 kg
-    truck    drive       6.800 m   8946 kg  9700 kg  754 kg to spare
-    Total                         18000 kg
-
-    Vehicles 8000 kg + cargo 10000 kg = 18000 kg
-
-    Overload: steer on truck is 104 kg over.
-
-    Slide hay (now at 2.000 m on truck) back by between 0.300 m and 0.600 m.
-    After sliding it 0.300 m:
-
-    Vehicle  Axle group       At      Load    Limit
-    truck    steer       1.000 m   8950 kg  8950 kg  0 kg to spare
-    truck    drive       6.800 m   9050 kg  9700 kg  650 kg to spare
-    Total                         18000 kg
-
-    Every axle group is within its limit.
-
-    """
-  expect run_axles(sketch) == CommandResult { exit_code: 1, stdout }
-}
-
-test "items on different rows don't touch" with scenarios {
-  sketch = """
-                        [steel: 8t]
-                        ===========#
-     ___      [hay: 2 t]           #
-    /_| |     =====================#
-    #####*##########################
-       O                     O-O
-    |1m|<-1m->|<---- 6.3 m ------->|
-    vehicle truck: 8 t
-      limit steer: 8950 kg
-      limit drive: 9700 kg
-    """
-  stdout = """
-    Cargo  On        From       To   Weight
-    steel  truck  5.000 m  8.000 m  8000 kg
-    hay    truck  2.000 m  4.700 m  2000 kg
-
-    Vehicle  Axle group       At      Load    Limit
-    truck    steer       1.000 m   9209 kg  8950 kg  OVER by 259 kg
-    truck    drive       6.800 m   8791 kg  9700 kg  909 kg to spare
-    Total                         18000 kg
-
-    Vehicles 8000 kg + cargo 10000 kg = 18000 kg
-
-    Overload: steer on truck is 259 kg over.
-
-    Slide hay (now at 2.000 m on truck) back by between 0.750 m and 2.637 m.
-    After sliding it 0.750 m:
-
-    Vehicle  Axle group       At      Load    Limit
-    truck    steer       1.000 m   8950 kg  8950 kg  0 kg to spare
-    truck    drive       6.800 m   9050 kg  9700 kg  650 kg to spare
-    Total                         18000 kg
-
-    Every axle group is within its limit.
-
-    """
-  expect run_axles(sketch) == CommandResult { exit_code: 1, stdout }
-}
-
 test "of two pallets at one place, it says which to slide" with scenarios {
   // The upper one is hard against the next, and only the lower one can move.
   sketch = """

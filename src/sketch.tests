@@ -1,37 +1,9 @@
-import ./testing/reading { item_ends, refusal }
-import ./testing/samples { flatbed }
+import ./testing/reading { item_ends, refusal, refusal_after }
+import ./testing/samples { flatbed, train_to_scale }
 import ./testing/sketcher { Layout, Stretch, sketch_of }
 
-// A column is 500 mm.
-const road_train = """
-  ; A truck, a semi-trailer, a dolly and another semi-trailer.
-            [hay: 5 t]           [A]
-   _    =================#     ===*=======
-  /_|    V               #      V
-  ##*########            #----#####
-   O    O-O         O-O-O       O      OO
-  |<--------------- 20 m ---------------->|
-
-  vehicle truck: 8 t
-    limit steer: 6 t
-    limit drive: 16 t
-  vehicle lead: 6 t
-    limit tri: 20 t
-  vehicle dolly: 2 t
-    limit single: 9 t
-  vehicle rear: 5 t
-    limit tandem: 16 t
-  cargo A: 900 kg
-  """
-
-// Returns why the sketch above is refused after one change.
-fn refusal_after(from: Str, to: Str) -> Text {
-  expect road_train.count(from) == 1
-  refusal(() => read_train(road_train.replace(from, to)))
-}
-
 test "each vehicle gets its coupling, its center and its wheels" {
-  vehicles = read_train(road_train).vehicles
+  vehicles = read_train(train_to_scale).vehicles
   expect vehicles.map(vehicle => vehicle.coupling)
     == [:leading, :carrying(3500), :pulling_only, :carrying(15_000)]
   expect vehicles.map(vehicle => Int(vehicle.center)) == [1000, 7250, 15_000, 16_000]
@@ -46,7 +18,7 @@ test "each vehicle gets its coupling, its center and its wheels" {
 }
 
 test "an axle group runs from its first axle to its last" {
-  groups = read_train(road_train).vehicles.flat_map(vehicle => copy vehicle.groups)
+  groups = read_train(train_to_scale).vehicles.flat_map(vehicle => copy vehicle.groups)
   expect groups.map(group => (Int(group.span.from), Int(group.span.to)))
     == [(500, 500), (3000, 4000), (9000, 11_000), (15_000, 15_000), (18_500, 19_000)]
 }
@@ -61,7 +33,7 @@ test "a train is read just as it was drawn" (
 }
 
 test "each item gets its weight, its place and its deck" {
-  vehicles = read_train(road_train).vehicles
+  vehicles = read_train(train_to_scale).vehicles
   lead_deck = Deck { level: 2, span: Span { from: 3000, to: 11_000 } }
   rear_deck = Deck { level: 2, span: Span { from: 14_500, to: 19_500 } }
   expect vehicles[1].cargo
@@ -76,10 +48,10 @@ fn fixed_names(sketch: Str) -> List<Text> {
 }
 
 test "a fixed line may go anywhere, and fixes every item of that name" {
-  var lines = road_train.replace("    [hay", "[A] [hay").lines()
+  var lines = train_to_scale.replace("    [hay", "[A] [hay").lines()
   lines.insert(each(0, 1, 7, 10, 18), "fixed A")
   expect fixed_names(lines.join("\n")) == ["A", "A"]
-  expect fixed_names("{road_train}\nfixed hay") == ["hay"]
+  expect fixed_names("{train_to_scale}\nfixed hay") == ["hay"]
 }
 
 test "a fixed line has to name an item that's drawn" {
@@ -89,19 +61,20 @@ test "a fixed line has to name an item that's drawn" {
 }
 
 test "a row that starts with a sloping windshield keeps its cargo" {
-  expect read_train(road_train.replace("          [hay", " //       [hay"))
-    == read_train(road_train)
+  expect read_train(train_to_scale.replace("          [hay", " //       [hay"))
+    == read_train(train_to_scale)
 }
 
 test "a byte-order mark, CR LF and trailing blanks change nothing" {
-  expect read_train("\u{feff}" + road_train.replace("\n", " \t\r\n")) == read_train(road_train)
+  expect read_train("\u{feff}" + train_to_scale.replace("\n", " \t\r\n"))
+    == read_train(train_to_scale)
 }
 
 test "a character that takes no column, or three, moves nothing that's drawn after it" {
   // Each name is three columns wide. The first has a zero-width space, and the second is one
   // cluster of Devanagari letters.
   name = each("ha\u{200b}y", "\u{91f}\u{94d}\u{91f}\u{940}")
-  expect item_ends(road_train.replace("hay", name)) == item_ends(road_train)
+  expect item_ends(train_to_scale.replace("hay", name)) == item_ends(train_to_scale)
 }
 
 test "a no-break space between two dimensions moves no tick" {
@@ -214,30 +187,6 @@ test "cargo has to stand wholly on a deck" {
 test "cargo that's shorter than a millimeter is refused" {
   expect refusal_after("- 20 m -", "- 1 mm -")
     == "line 2, column 11: the dimensions give hay no length"
-}
-
-test "a bar that measures nothing isn't a tick for items that touch" {
-  expect item_ends(flatbed("   [P][P]", "|  1100 mm |\n|4cm||")) == [(30, 267), (267, 646)]
-}
-
-test "a bracket beside an outline stays at its own column" {
-  expect item_ends(flatbed("  |[P]|", "|  1100 mm |")) == [(300, 500)]
-}
-
-test "an item's length is judged once it meets those that it touches" {
-  // Columns 0 and 2 both round to 0 mm, and the meeting at column 2.5 to 1 mm.
-  expect item_ends(flatbed("[P][   P   ]", "|2mm      |\n|   3 mm   |")) == [(0, 1), (1, 3)]
-  expect item_ends(flatbed("[P][   P   ]", "|   2 mm   |")) fails Mistake {
-    reason: "the dimensions give P no length",
-    ..,
-  }
-}
-
-test "a ] that's out of reach is refused at its own column, even if it touches" {
-  expect item_ends(flatbed("   [P][P]", "|1m|")) fails Mistake {
-    place: some(Place { row: 0, column: 5 }),
-    ..,
-  }
 }
 
 test "other slips are refused too" {

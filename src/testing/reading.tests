@@ -4,6 +4,7 @@ import ../report { report }
 import ../sketch { read_train }
 import ../units { Increment }
 import ./builders { loads_of }
+import ./samples { train_to_scale }
 
 // Returns the message that `attempt` is refused with, or else "accepted".
 pub fn refusal<T>(attempt: fn() -> T fails Mistake) -> Text {
@@ -20,4 +21,10 @@ pub fn report_on(sketch: Str, wants_plan: Bool = false, increment: Increment = 1
 pub fn item_ends(sketch: Str) -> List<(Int, Int)> {
   cargo = read_train(sketch).vehicles.flat_map(vehicle => vehicle.cargo)
   cargo.map(item => (Int(item.span.from), Int(item.span.to)))
+}
+
+// Returns why `train_to_scale` is refused after one change.
+pub fn refusal_after(from: Str, to: Str) -> Text {
+  expect train_to_scale.count(from) == 1
+  refusal(() => read_train(train_to_scale.replace(from, to)))
 }
