@@ -1,3 +1,5 @@
+import server/scenarios { CommandResult }
+import ./main { run_axles }
 import ./testing/reading { refusal }
 
 fn parts_of(line: Str) -> List<(Cell, Int, Int)> {
@@ -43,6 +45,36 @@ test "a deck ends at a chassis, a cab or another vehicle's overhang" {
   expect deck_of(["/_| [A]  ", "========="], 1, 4) == (3, 8)
   expect deck_of(["    ======", "      V", "========"], 2, 0) == (0, 3)
   expect deck_of(["##=="], 0, 1) is none
+}
+
+test "a bar that's drawn down from a tick ends the deck that it stands on" with scenarios {
+  sketch = """
+    |1m|<--- 3 m --->|<-2m->|<-2m>|
+       |             |      |
+       |    [a: 9 t] |      |
+    #####*=========================
+       O                   O-O
+    vehicle truck: 7 t
+      limit steer: 9 t
+      limit drive: 13 t
+    """
+  stdout = """
+    Cargo  On        From       To   Weight
+    a      truck  2.071 m  3.571 m  9000 kg
+
+    Vehicle  Axle group       At      Load     Limit
+    truck    steer       1.000 m  12122 kg   9000 kg  OVER by 3122 kg
+    truck    drive       6.000 m   3878 kg  13000 kg  9122 kg to spare
+    Total                         16000 kg
+
+    Vehicles 7000 kg + cargo 9000 kg = 16000 kg
+
+    Overload: steer on truck is 3122 kg over.
+
+    No slide of one item safely cures an overload.
+
+    """
+  expect run_axles(sketch) == CommandResult { exit_code: 1, stdout }
 }
 
 test "another vehicle's overhang ends a deck, however high it is" {

@@ -97,18 +97,6 @@ test "an overloaded road train exits with 1, and gets a suggestion" with scenari
   })
 }
 
-test "a trailer's nose may reach as far forward as its dolly, or farther" with scenarios {
-  // The * fixes where the trailer's own weight acts, so a longer nose changes no load.
-  nose = each("        =", "       ==", "    =====")
-  sketch = road_train.replace(
-    "#        ==============================",
-    "#{nose}==============*==============",
-  )
-  run = run_axles(sketch)
-  expect run.stderr == ""
-  expect run == run_axles(sketch.replace("#{nose}", "#        ="))
-}
-
 test "a load that's exactly at its limit is legal" with scenarios {
   expect run_axles(rigid_truck.replace("13 t", "9746 kg")).exit_code == 0
   expect run_axles(rigid_truck.replace("13 t", "9745 kg")).exit_code == 1
@@ -264,84 +252,6 @@ test "a sketch that can't be read exits with 2, and prints no loads" with scenar
     expect run_command("", input: lever)
       == refused("a load comes to over a billion tonnes, so check the dimensions")
   })
-}
-
-test "a trailer that rides on the truck's deck is refused" with scenarios {
-  // All 20 t are on the truck's wheels, so at least one of its groups is over.
-  sketch = """
-           [steel: 10 t]
-         ================
-         V             O
-    ######################
-    O                    O
-    |<------- 10 m ----->|
-    vehicle truck: 8 t
-      limit steer: 9 t
-      limit drive: 9 t
-    vehicle semi: 2 t
-      limit single: 9 t
-    """
-  expect run_axles(sketch)
-    == refused("line 3, column 20: these wheels are over another vehicle, and not on the road")
-}
-
-const bricks = """
-   ___
-  /_| |     [bricks: 8000 kg  ]
-  #####===*======================
-     O                   O-O
-  |1m|<------ 5 m ------->|<-2m>|
-  vehicle truck: 7 t
-    limit steer: 7 t
-    limit drive: 13 t
-
-  """
-
-test "a point that could be between thousands is refused, wherever it is" with scenarios {
-  (sketch, line, column) = each(
-    (bricks.replace("8000 kg  ", "18.000 kg"), 2, 11),
-    (bricks.replace(": 8000 kg", "         ") + "cargo bricks: 2.000kg\n", 9, 1),
-    (bricks.replace("truck: 7 t", "truck: 7.000 kg"), 6, 1),
-    (bricks.replace("13 t", "16.500 kg"), 8, 3),
-    (bricks.replace("-- 5 m ---", " 5.000 mm "), 5, 4),
-    (bricks.replace("-- 5 m ---", " 1.200 cm "), 5, 4),
-  )
-  run = run_axles(sketch)
-  expect (run.exit_code, run.stdout) == (2, "")
-  expect run.stderr.starts_with("axles: line {line}, column {column}: ")
-  expect run.stderr.contains("thousands")
-}
-
-test "any other point is a decimal point" with scenarios {
-  sketch = """
-    ; The docket says 18.000 kg.
-     ___
-    /_| |     [bricks: 18.000 t ]
-    #####===*======================
-       O                   O-O
-    |1m|<---- 5.000 m ----->|<-2m>|
-    vehicle truck: 7000.0 kg
-      limit steer: 7 t
-      limit drive: 13000.00 kg
-    """
-  stdout = """
-    Cargo   On        From       To    Weight
-    bricks  truck  2.667 m  7.333 m  18000 kg
-
-    Vehicle  Axle group       At      Load     Limit
-    truck    steer       1.000 m   8934 kg   7000 kg  OVER by 1934 kg
-    truck    drive       6.000 m  16066 kg  13000 kg  OVER by 3066 kg
-    Total                         25000 kg
-
-    Vehicles 7000 kg + cargo 18000 kg = 25000 kg
-
-    Overload: steer on truck is 1934 kg over.
-    Overload: drive on truck is 3066 kg over.
-
-    No slide of one item safely cures an overload.
-
-    """
-  expect run_axles(sketch) == CommandResult { exit_code: 1, stdout }
 }
 
 test "a reader that goes away ends the tool with 141" with scenarios {
@@ -968,120 +878,6 @@ test "a rounded plan leaves fixed cargo alone, and says that an overload is left
   expect run_axles(sketch, "--plan --round") == advised(sketch, advice)
 }
 
-test "a tick for cargo between two measured axles doesn't move their group" with scenarios {
-  sketch = """
-               [steel: 16 t]
-    #####*==========================
-       O            O-----------O
-    |1m|<--- 4 m -->|<- 1.4 m ->|1m|
-       |<-3m ->|<- 2.3 m ->|
-    vehicle truck: 7 t
-      limit steer: 9 t
-      limit drive: 15 t
-    """
-  stdout = """
-    Cargo  On        From       To    Weight
-    steel  truck  4.000 m  6.300 m  16000 kg
-
-    Vehicle  Axle group       At      Load     Limit
-    truck    steer       1.000 m   7755 kg   9000 kg  1245 kg to spare
-    truck    drive       5.700 m  15245 kg  15000 kg  OVER by 245 kg
-    Total                         23000 kg
-
-    Vehicles 7000 kg + cargo 16000 kg = 23000 kg
-
-    Overload: drive on truck is 245 kg over.
-
-    Slide steel (now at 4.000 m on truck) forward by between 0.072 m and 0.365 m.
-    After sliding it 0.072 m:
-
-    Vehicle  Axle group       At      Load     Limit
-    truck    steer       1.000 m   8000 kg   9000 kg  1000 kg to spare
-    truck    drive       5.700 m  15000 kg  15000 kg  0 kg to spare
-    Total                         23000 kg
-
-    Every axle group is within its limit.
-
-    """
-  expect run_axles(sketch) == CommandResult { exit_code: 1, stdout }
-}
-
-test "a kingpin's tick in a measured group's middle column doesn't move it" with scenarios {
-  sketch = """
-                             [steel: 20 t]
-                     ===================================
-                       V
-    #####*####################
-       O          O---------O                    O-O-O
-    |1m|<- 3.2m ->|40cm|
-                  |1601 mm  |<------ 7.2 m ------->|1.5m|
-    vehicle prime mover: 8 t
-      limit steer: 6500 kg
-      limit drive: 17 t
-    vehicle trailer: 6 t
-      limit tri-axle: 20 t
-    """
-  stdout = """
-    Cargo  On          From       To    Weight
-    steel  trailer  6.114 m  9.871 m  20000 kg
-
-    Coupling                           At  Passes on
-    trailer rests on prime mover  4.600 m   14553 kg
-
-    Vehicle      Axle group        At      Load     Limit
-    prime mover  steer        1.000 m   8295 kg   6500 kg  OVER by 1795 kg
-    prime mover  drive        5.001 m  14258 kg  17000 kg  2742 kg to spare
-    trailer      tri-axle    13.001 m  11447 kg  20000 kg  8553 kg to spare
-    Total                              34000 kg
-
-    Vehicles 14000 kg + cargo 20000 kg = 34000 kg
-
-    Overload: steer on prime mover is 1795 kg over.
-
-    No slide of one item safely cures an overload.
-
-    """
-  expect run_axles(sketch) == CommandResult { exit_code: 1, stdout }
-}
-
-test "a group with a tick under just one outer axle acts at its middle column" with scenarios {
-  sketch = """
-                [sand: 14 t]
-    #######*=========================
-       O-O             O-------O
-    |2m |<--- 4.2 m -->|<-- 3.3 m ->|
-        |<----- 4.7 m ---->|
-    vehicle truck: 10 t
-      limit Twin Steer: 11 t
-      limit drive and rear steer: 17 t
-    """
-  stdout = """
-    Cargo  On        From       To    Weight
-    sand   truck  4.240 m  6.700 m  14000 kg
-
-    Vehicle  Axle group                 At      Load     Limit
-    truck    Twin Steer            2.000 m  11877 kg  11000 kg  OVER by 877 kg
-    truck    drive and rear steer  6.700 m  12123 kg  17000 kg  4877 kg to spare
-    Total                                   24000 kg
-
-    Vehicles 10000 kg + cargo 14000 kg = 24000 kg
-
-    Overload: Twin Steer on truck is 877 kg over.
-
-    Slide sand (now at 4.240 m on truck) back by between 0.295 m and 1.637 m.
-    After sliding it 0.295 m:
-
-    Vehicle  Axle group                 At      Load     Limit
-    truck    Twin Steer            2.000 m  10998 kg  11000 kg  2 kg to spare
-    truck    drive and rear steer  6.700 m  13002 kg  17000 kg  3998 kg to spare
-    Total                                   24000 kg
-
-    Every axle group is within its limit.
-
-    """
-  expect run_axles(sketch) == CommandResult { exit_code: 1, stdout }
-}
-
 test "a truck that's drawn facing right is refused" with scenarios {
   sketch = """
                            ___
@@ -1466,49 +1262,4 @@ test "the far end of a range may leave nothing on the steer" with scenarios {
 
     """
   expect run_axles(sketch) == CommandResult { exit_code: 1, stdout }
-}
-
-test "a bar that's drawn down from a tick ends the deck that it stands on" with scenarios {
-  sketch = """
-    |1m|<--- 3 m --->|<-2m->|<-2m>|
-       |             |      |
-       |    [a: 9 t] |      |
-    #####*=========================
-       O                   O-O
-    vehicle truck: 7 t
-      limit steer: 9 t
-      limit drive: 13 t
-    """
-  stdout = """
-    Cargo  On        From       To   Weight
-    a      truck  2.071 m  3.571 m  9000 kg
-
-    Vehicle  Axle group       At      Load     Limit
-    truck    steer       1.000 m  12122 kg   9000 kg  OVER by 3122 kg
-    truck    drive       6.000 m   3878 kg  13000 kg  9122 kg to spare
-    Total                         16000 kg
-
-    Vehicles 7000 kg + cargo 9000 kg = 16000 kg
-
-    Overload: steer on truck is 3122 kg over.
-
-    No slide of one item safely cures an overload.
-
-    """
-  expect run_axles(sketch) == CommandResult { exit_code: 1, stdout }
-}
-
-test "dimensions that disagree by a millimeter are refused" with scenarios {
-  sketch = """
-                 [bricks: 8 t]
-    #####===*==================
-       O               O-O
-    |1m|<---- 5 m ----->|<-2m>|
-    |<------- 8.001 m ------->|
-    vehicle truck: 7 t
-      limit steer: 7 t
-      limit drive: 13 t
-    """
-  expect run_axles(sketch)
-    == refused("line 5, column 1: this says 8001 mm, but the other dimensions give 8000 mm")
 }

@@ -1,4 +1,6 @@
 // A number has to be read as it was meant, or else refused, wherever a sketch has one.
+import server/scenarios { CommandResult }
+import ./main { run_axles }
 import ./mistakes { Mistake, Place }
 import ./sketch { read_train }
 
@@ -56,6 +58,18 @@ fn read_at(spot: Spot, text: Str) -> Int {
 type Leading = Int where 1 <= it <= 9999
 type Zeros = Int where 0 <= it <= 6
 
+const bricks = """
+   ___
+  /_| |     [bricks: 8000 kg  ]
+  #####===*======================
+     O                   O-O
+  |1m|<------ 5 m ------->|<-2m>|
+  vehicle truck: 7 t
+    limit steer: 7 t
+    limit drive: 13 t
+
+  """
+
 test "points between thousands never shrink a number" (leading: Leading, zeros: Zeros) {
   spot = each(Spot.all)
   unit = each_unit(spot)
@@ -106,4 +120,51 @@ test "a name may look like a number with a point between its thousands" {
   expect truck.name == "7.000 kg"
   expect truck.groups.map(group => group.name) == ["6.500 kg", "1.200 cm"]
   expect truck.cargo.map(item => "{item.name}={item.weight}") == ["18.000 kg=1000", "2.000 mm=3000"]
+}
+
+test "a point that could be between thousands is refused, wherever it is" with scenarios {
+  (sketch, line, column) = each(
+    (bricks.replace("8000 kg  ", "18.000 kg"), 2, 11),
+    (bricks.replace(": 8000 kg", "         ") + "cargo bricks: 2.000kg\n", 9, 1),
+    (bricks.replace("truck: 7 t", "truck: 7.000 kg"), 6, 1),
+    (bricks.replace("13 t", "16.500 kg"), 8, 3),
+    (bricks.replace("-- 5 m ---", " 5.000 mm "), 5, 4),
+    (bricks.replace("-- 5 m ---", " 1.200 cm "), 5, 4),
+  )
+  run = run_axles(sketch)
+  expect (run.exit_code, run.stdout) == (2, "")
+  expect run.stderr.starts_with("axles: line {line}, column {column}: ")
+  expect run.stderr.contains("thousands")
+}
+
+test "any other point is a decimal point" with scenarios {
+  sketch = """
+    ; The docket says 18.000 kg.
+     ___
+    /_| |     [bricks: 18.000 t ]
+    #####===*======================
+       O                   O-O
+    |1m|<---- 5.000 m ----->|<-2m>|
+    vehicle truck: 7000.0 kg
+      limit steer: 7 t
+      limit drive: 13000.00 kg
+    """
+  stdout = """
+    Cargo   On        From       To    Weight
+    bricks  truck  2.667 m  7.333 m  18000 kg
+
+    Vehicle  Axle group       At      Load     Limit
+    truck    steer       1.000 m   8934 kg   7000 kg  OVER by 1934 kg
+    truck    drive       6.000 m  16066 kg  13000 kg  OVER by 3066 kg
+    Total                         25000 kg
+
+    Vehicles 7000 kg + cargo 18000 kg = 25000 kg
+
+    Overload: steer on truck is 1934 kg over.
+    Overload: drive on truck is 3066 kg over.
+
+    No slide of one item safely cures an overload.
+
+    """
+  expect run_axles(sketch) == CommandResult { exit_code: 1, stdout }
 }

@@ -1,3 +1,5 @@
+import server/scenarios
+import ./main { refused, run_axles }
 import ./testing/reading { refusal }
 
 fn ruler_of(lines: [Str]) -> Ruler {
@@ -37,6 +39,21 @@ test "dimensions that don't fit together are refused" {
   expect refusal(() => ruler_of(["|0m|"])).contains("at or ahead of")
   expect refusal(() => ruler_of(["|6000m|6000m|"]))
     == "line 1, column 13: the dimensions add up to over 10 km"
+}
+
+test "dimensions that disagree by a millimeter are refused" with scenarios {
+  sketch = """
+                 [bricks: 8 t]
+    #####===*==================
+       O               O-O
+    |1m|<---- 5 m ----->|<-2m>|
+    |<------- 8.001 m ------->|
+    vehicle truck: 7 t
+      limit steer: 7 t
+      limit drive: 13 t
+    """
+  expect run_axles(sketch)
+    == refused("line 5, column 1: this says 8001 mm, but the other dimensions give 8000 mm")
 }
 
 test "a sketch may be exactly 10 km long" {

@@ -1,9 +1,9 @@
 // A sketch has to be measured as it looks on a screen, whatever characters it's written in.
 import unicode
-import ./mistakes { Place }
+import ./mistakes { Mistake, Place }
 import ./sketch { read_train }
 import ./testing/reading { item_ends }
-import ./testing/samples { flatbed, road_train }
+import ./testing/samples { flatbed, road_train, train_to_scale }
 
 table Symbol       | text: Str {
   letter           | "a"
@@ -45,6 +45,19 @@ test "a blank between dimensions takes as many columns as on a screen" (symbols:
   expect item_ends(flatbed("{" ".repeat(first)}[P: 1 t]", dimensions, 41, legend: ""))[0].0 == 2000
 }
 
+test "a character that takes no column, or three, moves nothing that's drawn after it" {
+  // Each name is three columns wide. The first has a zero-width space, and the second is one
+  // cluster of Devanagari letters.
+  name = each("ha\u{200b}y", "\u{91f}\u{94d}\u{91f}\u{940}")
+  expect item_ends(train_to_scale.replace("hay", name)) == item_ends(train_to_scale)
+}
+
+test "a no-break space between two dimensions moves no tick" {
+  dimensions = "|1m|2m|\n|  3.1m|\n|1m|  |5 m |"
+  expect item_ends(flatbed("       [P]", dimensions.replace("|  |", "|\u{a0} |")))
+    == item_ends(flatbed("       [P]", dimensions))
+}
+
 // These are all the characters at which Unicode says that a line has to break, other than LF.
 test "no kind of line break lets a comment hide a line" {
   line_break = each("\r", "\u{b}", "\u{c}", "\u{85}", "\u{2028}", "\u{2029}")
@@ -64,4 +77,18 @@ test "no kind of line break lets a comment hide a line" {
 test "a comment may hold anything else" (symbols: [Symbol?; 8]) {
   comment = "\t; {text_of(symbols)}\t\u{200f}[hay: 5 t] \u{c}\r"
   expect read_train("{road_train}\n{comment}\n") == read_train(road_train)
+}
+
+test "a comment that ends in a lone CR doesn't swallow the cargo below it" {
+  sketch = "; Load 7\r[hay: 9 t]\n==========\nO        O\n|  9 m   |\n"
+  legend = "vehicle truck: 1 t\nlimit steer: 1 t\nlimit drive: 1 t"
+  expect read_train(sketch + legend) fails Mistake {
+    place: some(Place { row: 0, column: 8 }),
+    reason: "end this comment with an ordinary line break",
+  }
+}
+
+test "a byte-order mark, CR LF and trailing blanks change nothing" {
+  expect read_train("\u{feff}" + train_to_scale.replace("\n", " \t\r\n"))
+    == read_train(train_to_scale)
 }

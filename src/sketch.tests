@@ -1,5 +1,5 @@
-import ./testing/reading { item_ends, refusal, refusal_after }
-import ./testing/samples { flatbed, train_to_scale }
+import ./testing/reading { refusal, refusal_after }
+import ./testing/samples { train_to_scale }
 import ./testing/sketcher { Layout, Stretch, sketch_of }
 
 test "each vehicle gets its coupling, its center and its wheels" {
@@ -65,33 +65,6 @@ test "a row that starts with a sloping windshield keeps its cargo" {
     == read_train(train_to_scale)
 }
 
-test "a byte-order mark, CR LF and trailing blanks change nothing" {
-  expect read_train("\u{feff}" + train_to_scale.replace("\n", " \t\r\n"))
-    == read_train(train_to_scale)
-}
-
-test "a character that takes no column, or three, moves nothing that's drawn after it" {
-  // Each name is three columns wide. The first has a zero-width space, and the second is one
-  // cluster of Devanagari letters.
-  name = each("ha\u{200b}y", "\u{91f}\u{94d}\u{91f}\u{940}")
-  expect item_ends(train_to_scale.replace("hay", name)) == item_ends(train_to_scale)
-}
-
-test "a no-break space between two dimensions moves no tick" {
-  dimensions = "|1m|2m|\n|  3.1m|\n|1m|  |5 m |"
-  expect item_ends(flatbed("       [P]", dimensions.replace("|  |", "|\u{a0} |")))
-    == item_ends(flatbed("       [P]", dimensions))
-}
-
-test "a comment that ends in a lone CR doesn't swallow the cargo below it" {
-  sketch = "; Load 7\r[hay: 9 t]\n==========\nO        O\n|  9 m   |\n"
-  legend = "vehicle truck: 1 t\nlimit steer: 1 t\nlimit drive: 1 t"
-  expect read_train(sketch + legend) fails Mistake {
-    place: some(Place { row: 0, column: 8 }),
-    reason: "end this comment with an ordinary line break",
-  }
-}
-
 test "frames, wheels and cargo have to match the legend" {
   expect refusal_after("cargo A", "vehicle spare: 1 t\ncargo A")
     == "line 18, column 1: the sketch has 4 frames but 5 vehicle lines"
@@ -102,16 +75,6 @@ test "frames, wheels and cargo have to match the legend" {
     == "line 18, column 1: the drawing has no [B]"
   expect refusal_after("cargo A: 900 kg", "")
     .starts_with("line 2, column 32: expected a name, a colon")
-}
-
-test "a coupling has to join one vehicle to the next, once" {
-  expect refusal_after("#----#", "#--- #")
-    == "line 5, column 25: a drawbar has to touch one vehicle and then the next"
-  expect refusal_after("#----#", "#    #")
-    == "line 5, column 29: dolly needs a coupling to the vehicle ahead, V or ---"
-  expect refusal_after("/_|    V ", "/_|    VV")
-    == "line 4, column 9: these two vehicles already have a coupling"
-  expect refusal_after("/_|    V", "/_| V   ").starts_with("line 4, column 5: a V needs a trailer")
 }
 
 test "a vehicle has to stand on supports that statics can solve" {

@@ -1,13 +1,16 @@
-// These draw trains whose frames overhang one another. Each semi-trailer is a step higher than the
-// vehicle that carries it:
+// Which vehicle tows which. The generated trains have frames that overhang one another. Each
+// semi-trailer is a step higher than the vehicle that carries it:
 //
 //            ##################
 //                        V  O-O
 //     ##########----##########
 //      O     O           O-O
+import server/scenarios
+import ./main { refused, run_axles }
 import ./sketch { read_train }
 import ./testing/drafting { paint }
-import ./testing/reading { refusal }
+import ./testing/reading { refusal, refusal_after }
+import ./testing/samples { road_train }
 import ./train { Coupling }
 
 type Columns = Int where 0 <= it <= 30
@@ -98,4 +101,45 @@ test "couplings that don't make one train are refused" {
   )
   legend = "vehicle v: 1 t\n".repeat(frame_count)
   expect refusal(() => read_train("{drawing}\n|4m |\n{legend}")).starts_with(complaint)
+}
+
+test "a coupling has to join one vehicle to the next, once" {
+  expect refusal_after("#----#", "#--- #")
+    == "line 5, column 25: a drawbar has to touch one vehicle and then the next"
+  expect refusal_after("#----#", "#    #")
+    == "line 5, column 29: dolly needs a coupling to the vehicle ahead, V or ---"
+  expect refusal_after("/_|    V ", "/_|    VV")
+    == "line 4, column 9: these two vehicles already have a coupling"
+  expect refusal_after("/_|    V", "/_| V   ").starts_with("line 4, column 5: a V needs a trailer")
+}
+
+test "a trailer's nose may reach as far forward as its dolly, or farther" with scenarios {
+  // The * fixes where the trailer's own weight acts, so a longer nose changes no load.
+  nose = each("        =", "       ==", "    =====")
+  sketch = road_train.replace(
+    "#        ==============================",
+    "#{nose}==============*==============",
+  )
+  run = run_axles(sketch)
+  expect run.stderr == ""
+  expect run == run_axles(sketch.replace("#{nose}", "#        ="))
+}
+
+test "a trailer that rides on the truck's deck is refused" with scenarios {
+  // All 20 t are on the truck's wheels, so at least one of its groups is over.
+  sketch = """
+           [steel: 10 t]
+         ================
+         V             O
+    ######################
+    O                    O
+    |<------- 10 m ----->|
+    vehicle truck: 8 t
+      limit steer: 9 t
+      limit drive: 9 t
+    vehicle semi: 2 t
+      limit single: 9 t
+    """
+  expect run_axles(sketch)
+    == refused("line 3, column 20: these wheels are over another vehicle, and not on the road")
 }
