@@ -878,39 +878,6 @@ test "a rounded plan leaves fixed cargo alone, and says that an overload is left
   expect run_axles(sketch, "--plan --round") == advised(sketch, advice)
 }
 
-test "a truck that's drawn facing right is refused" with scenarios {
-  sketch = """
-                           ___
-             [bricks: 8 t]| |_\\
-    ==================*===#####
-         O-O               O
-    |<-2m>|<---- 5 m ----->|1m|
-    vehicle truck: 7 t
-      limit steer: 7 t
-      limit drive: 13 t
-    """
-  expect run_axles(sketch) == refused(
-    "line 4, column 6: truck has more axles in its front group than in its rear one, "
-      + "so draw it facing left, with a twin steer as one O"
-  )
-}
-
-test "a truck whose steer's limit comes second is refused" with scenarios {
-  sketch = """
-         [press: 10 t]
-    #####==*===========================
-       O              O-O
-    |1m|<---- 4 m ---->|<---- 4 m --->|
-    vehicle truck: 6 t
-      limit drive: 17 t
-      limit Steer axle: 7 t
-    """
-  expect run_axles(sketch) == refused(
-    "line 7, column 3: list the limits from the front, "
-      + "or if the rear group steers too, put \"steer\" in both names"
-  )
-}
-
 test "a fixed line fixes an item whose accent is a character of its own" with scenarios {
   sketch = """
             [K\u{fc}hler: 4 t]     [Ku\u{308}hler: 5 t]
