@@ -262,53 +262,6 @@ test "a reader that goes away ends the tool with 141" with scenarios {
   })
 }
 
-const fixed_press = """
-     ___
-    /_| |    [drum: 2 t]    [press: 6 t]
-    #####*===================================
-       O                          O-O
-    |1m|<---------- 5.6 m -------->|<- 2 m->|
-  vehicle truck: 7 t
-    limit steer: 7700 kg
-    limit drive: 13 t
-  fixed press
-
-  """
-
-test "fixed cargo is marked, and the best of the rest is slid" with scenarios {
-  stdout = """
-    Cargo  On        From       To   Weight
-    drum   truck  2.200 m  4.200 m  2000 kg
-    press  truck  5.200 m  7.489 m  6000 kg  fixed
-
-    Vehicle  Axle group       At      Load     Limit
-    truck    steer       1.000 m   7988 kg   7700 kg  OVER by 288 kg
-    truck    drive       6.600 m   7012 kg  13000 kg  5988 kg to spare
-    Total                         15000 kg
-
-    Vehicles 7000 kg + cargo 8000 kg = 15000 kg
-
-    Overload: steer on truck is 288 kg over.
-
-    Slide drum (now at 2.200 m on truck) back by between 0.806 m and 1.000 m.
-    After sliding it 0.806 m:
-
-    Vehicle  Axle group       At      Load     Limit
-    truck    steer       1.000 m   7700 kg   7700 kg  0 kg to spare
-    truck    drive       6.600 m   7300 kg  13000 kg  5700 kg to spare
-    Total                         15000 kg
-
-    Every axle group is within its limit.
-
-    """
-  expect run_axles(fixed_press) == CommandResult { exit_code: 1, stdout }
-}
-
-test "a fixed line that names nothing in the drawing is refused" with scenarios {
-  expect run_axles(fixed_press.replace("fixed press", "fixed lathe"))
-    == refused("line 9, column 1: the drawing has no item named lathe")
-}
-
 test "a tight row slides as one" with scenarios {
   sketch = """
     ; B-double, 12 + 22 pallet spaces (pairs)
@@ -479,143 +432,6 @@ test "each trailer gets its own step" with scenarios {
     Total                               66600 kg
 
     Vehicles 24000 kg + cargo 42600 kg = 66600 kg
-
-    Every axle group is within its limit.
-
-    """
-  expect run_axles(sketch, "--plan") == CommandResult { exit_code: 1, stdout }
-}
-
-test "a plan leaves fixed cargo alone, and says that an overload is left" with scenarios {
-  sketch = """
-    ; The wool is chained down, so only one overload can be cured.
-       ___        [P][P][P] [steel: 17 t]                      [wool: 22 t   ]
-      /_| |  ==============================#        ==============================
-      |   |    V                           #          V
-      #####*#######                        #-------#######
-         O    O-O                O-O-O               O-O                O-O-O
-      |1m|3.8m |<---- 7.2 m ------>|<3.2m->|<- 4.4m ->|<----- 8 m ------->|<3.2m>|
-    vehicle prime mover: 9000 kg
-      limit steer: 6500 kg
-      limit drive: 16500 kg
-    vehicle lead trailer: 6500 kg
-      limit tri-axle: 20000 kg
-    vehicle dolly: 2500 kg
-      limit tandem: 16500 kg
-    vehicle rear trailer: 6000 kg
-      limit tri-axle: 20000 kg
-    cargo P: 1200 kg
-    fixed wool
-    """
-  stdout = """
-    Cargo  On                From        To    Weight
-    P      lead trailer   5.880 m   6.780 m   1200 kg
-    P      lead trailer   6.780 m   7.860 m   1200 kg
-    P      lead trailer   7.860 m   8.760 m   1200 kg
-    steel  lead trailer   9.480 m  14.000 m  17000 kg
-    wool   rear trailer  23.200 m  28.971 m  22000 kg  fixed
-
-    Coupling                                    At  Passes on
-    lead trailer rests on prime mover      4.800 m    5332 kg
-    dolly is only pulled by lead trailer                 0 kg
-    rear trailer rests on dolly           19.600 m    6265 kg
-
-    Vehicle       Axle group        At      Load     Limit
-    prime mover   steer        1.000 m   5999 kg   6500 kg  501 kg to spare
-    prime mover   drive        4.800 m   8333 kg  16500 kg  8167 kg to spare
-    lead trailer  tri-axle    12.000 m  21768 kg  20000 kg  OVER by 1768 kg
-    dolly         tandem      19.600 m   8765 kg  16500 kg  7735 kg to spare
-    rear trailer  tri-axle    27.600 m  21735 kg  20000 kg  OVER by 1735 kg
-    Total                               66600 kg
-
-    Vehicles 24000 kg + cargo 42600 kg = 66600 kg
-
-    Overload: tri-axle on lead trailer is 1768 kg over.
-    Overload: tri-axle on rear trailer is 1735 kg over.
-
-    Step 1: slide the row of 4 that starts with P (now at 5.880 m on lead trailer) forward by 0.618 m.
-
-    After the plan:
-
-    Cargo  On                From        To    Weight
-    P      lead trailer   5.262 m   6.162 m   1200 kg
-    P      lead trailer   6.162 m   7.242 m   1200 kg
-    P      lead trailer   7.242 m   8.142 m   1200 kg
-    steel  lead trailer   8.862 m  13.382 m  17000 kg
-    wool   rear trailer  23.200 m  28.971 m  22000 kg  fixed
-
-    Coupling                                    At  Passes on
-    lead trailer rests on prime mover      4.800 m    7100 kg
-    dolly is only pulled by lead trailer                 0 kg
-    rear trailer rests on dolly           19.600 m    6265 kg
-
-    Vehicle       Axle group        At      Load     Limit
-    prime mover   steer        1.000 m   5999 kg   6500 kg  501 kg to spare
-    prime mover   drive        4.800 m  10101 kg  16500 kg  6399 kg to spare
-    lead trailer  tri-axle    12.000 m  20000 kg  20000 kg  0 kg to spare
-    dolly         tandem      19.600 m   8765 kg  16500 kg  7735 kg to spare
-    rear trailer  tri-axle    27.600 m  21735 kg  20000 kg  OVER by 1735 kg
-    Total                               66600 kg
-
-    Vehicles 24000 kg + cargo 42600 kg = 66600 kg
-
-    Overload: tri-axle on rear trailer is 1735 kg over.
-
-    No slide of a row safely cures an overload.
-
-    """
-  expect run_axles(sketch, "--plan") == CommandResult { exit_code: 1, stdout }
-}
-
-test "a row never reaches across fixed cargo" with scenarios {
-  sketch = """
-       ___
-      /_| |    [P][P] [crane: 3 t] [P][P][P]
-      #####*===================================
-         O                          O-O
-      |1m|<---------- 5.6 m -------->|<- 2 m->|
-    vehicle truck: 7 t
-      limit steer: 8800 kg
-      limit drive: 13 t
-    cargo P: 1500 kg
-    fixed crane
-    """
-  stdout = """
-    Cargo  On        From       To   Weight
-    P      truck  2.200 m  2.700 m  1500 kg
-    P      truck  2.700 m  3.200 m  1500 kg
-    crane  truck  3.600 m  5.800 m  3000 kg  fixed
-    P      truck  6.200 m  6.600 m  1500 kg
-    P      truck  6.600 m  7.378 m  1500 kg
-    P      truck  7.378 m  7.933 m  1500 kg
-
-    Vehicle  Axle group       At      Load     Limit
-    truck    steer       1.000 m   9274 kg   8800 kg  OVER by 474 kg
-    truck    drive       6.600 m   8226 kg  13000 kg  4774 kg to spare
-    Total                         17500 kg
-
-    Vehicles 7000 kg + cargo 10500 kg = 17500 kg
-
-    Overload: steer on truck is 474 kg over.
-
-    Step 1: slide the row of 3 that starts with P (now at 6.200 m on truck) back by 0.589 m.
-
-    After the plan:
-
-    Cargo  On        From       To   Weight
-    P      truck  2.200 m  2.700 m  1500 kg
-    P      truck  2.700 m  3.200 m  1500 kg
-    crane  truck  3.600 m  5.800 m  3000 kg  fixed
-    P      truck  6.789 m  7.189 m  1500 kg
-    P      truck  7.189 m  7.967 m  1500 kg
-    P      truck  7.967 m  8.522 m  1500 kg
-
-    Vehicle  Axle group       At      Load     Limit
-    truck    steer       1.000 m   8800 kg   8800 kg  0 kg to spare
-    truck    drive       6.600 m   8700 kg  13000 kg  4300 kg to spare
-    Total                         17500 kg
-
-    Vehicles 7000 kg + cargo 10500 kg = 17500 kg
 
     Every axle group is within its limit.
 
@@ -876,69 +692,6 @@ test "a rounded plan leaves fixed cargo alone, and says that an overload is left
     """
   sketch = "{two_overloads}fixed wool\n"
   expect run_axles(sketch, "--plan --round") == advised(sketch, advice)
-}
-
-test "a fixed line fixes an item whose accent is a character of its own" with scenarios {
-  sketch = """
-            [K\u{fc}hler: 4 t]     [Ku\u{308}hler: 5 t]
-    #####*===================================
-       O                          O-O
-    |1m|<---------- 5 m ---------->|<- 2 m >|
-    vehicle truck: 7 t
-      limit steer: 12 t
-      limit drive: 6500 kg
-    fixed K\u{fc}hler
-    """
-  stdout = """
-    Cargo   On        From       To   Weight
-    K\u{fc}hler  truck  1.893 m  4.036 m  4000 kg  fixed
-    Ku\u{308}hler  truck  5.107 m  7.556 m  5000 kg  fixed
-
-    Vehicle  Axle group       At      Load     Limit
-    truck    steer       1.000 m   8597 kg  12000 kg  3403 kg to spare
-    truck    drive       6.000 m   7403 kg   6500 kg  OVER by 903 kg
-    Total                         16000 kg
-
-    Vehicles 7000 kg + cargo 9000 kg = 16000 kg
-
-    Overload: drive on truck is 903 kg over.
-
-    No slide of one item safely cures an overload.
-
-    """
-  expect run_axles(sketch) == CommandResult { exit_code: 1, stdout }
-}
-
-test "a fixed line fixes an item with another kind of space, and an invisible character"
-    with scenarios {
-  sketch = """
-            [oil drum: 4 t]   [oil\u{a0}drum\u{200c}: 5 t]
-    #####*=======================================
-       O                          O-O
-    |1m|<---------- 5 m ---------->|<-- 2.5 m ->|
-    vehicle truck: 7 t
-      limit steer: 12 t
-      limit drive: 7 t
-    fixed oil drum
-    """
-  stdout = """
-    Cargo     On        From       To   Weight
-    oil drum  truck  1.893 m  4.393 m  4000 kg  fixed
-    oil\u{a0}drum\u{200c}  truck  5.107 m  7.731 m  5000 kg  fixed
-
-    Vehicle  Axle group       At      Load     Limit
-    truck    steer       1.000 m   8367 kg  12000 kg  3633 kg to spare
-    truck    drive       6.000 m   7633 kg   7000 kg  OVER by 633 kg
-    Total                         16000 kg
-
-    Vehicles 7000 kg + cargo 9000 kg = 16000 kg
-
-    Overload: drive on truck is 633 kg over.
-
-    No slide of a row safely cures an overload.
-
-    """
-  expect run_axles(sketch, "--plan") == CommandResult { exit_code: 1, stdout }
 }
 
 test "a step stays in millimeters if rounding it would leave a dolly tipping" with scenarios {

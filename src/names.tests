@@ -1,6 +1,8 @@
 // Two names are generated letter by letter, and each is then encoded in a way of its own. Wherever
 // they're compared, they have to be the same just when their letters are.
 import unicode
+import server/scenarios { CommandResult }
+import ./main { run_axles }
 import ./sketch { read_train }
 import ./testing/reading { refusal, report_on }
 
@@ -143,4 +145,67 @@ test "a name that isn't drawn is refused as it was written" {
     .ends_with("no item named {name}")
   expect refusal(() => read_train(draw("P: 1 t", "P: 1 t", "cargo {name}: 1 t")))
     .ends_with("has no [{name}]")
+}
+
+test "a fixed line fixes an item whose accent is a character of its own" with scenarios {
+  sketch = """
+            [K\u{fc}hler: 4 t]     [Ku\u{308}hler: 5 t]
+    #####*===================================
+       O                          O-O
+    |1m|<---------- 5 m ---------->|<- 2 m >|
+    vehicle truck: 7 t
+      limit steer: 12 t
+      limit drive: 6500 kg
+    fixed K\u{fc}hler
+    """
+  stdout = """
+    Cargo   On        From       To   Weight
+    K\u{fc}hler  truck  1.893 m  4.036 m  4000 kg  fixed
+    Ku\u{308}hler  truck  5.107 m  7.556 m  5000 kg  fixed
+
+    Vehicle  Axle group       At      Load     Limit
+    truck    steer       1.000 m   8597 kg  12000 kg  3403 kg to spare
+    truck    drive       6.000 m   7403 kg   6500 kg  OVER by 903 kg
+    Total                         16000 kg
+
+    Vehicles 7000 kg + cargo 9000 kg = 16000 kg
+
+    Overload: drive on truck is 903 kg over.
+
+    No slide of one item safely cures an overload.
+
+    """
+  expect run_axles(sketch) == CommandResult { exit_code: 1, stdout }
+}
+
+test "a fixed line fixes an item with another kind of space, and an invisible character"
+    with scenarios {
+  sketch = """
+            [oil drum: 4 t]   [oil\u{a0}drum\u{200c}: 5 t]
+    #####*=======================================
+       O                          O-O
+    |1m|<---------- 5 m ---------->|<-- 2.5 m ->|
+    vehicle truck: 7 t
+      limit steer: 12 t
+      limit drive: 7 t
+    fixed oil drum
+    """
+  stdout = """
+    Cargo     On        From       To   Weight
+    oil drum  truck  1.893 m  4.393 m  4000 kg  fixed
+    oil\u{a0}drum\u{200c}  truck  5.107 m  7.731 m  5000 kg  fixed
+
+    Vehicle  Axle group       At      Load     Limit
+    truck    steer       1.000 m   8367 kg  12000 kg  3633 kg to spare
+    truck    drive       6.000 m   7633 kg   7000 kg  OVER by 633 kg
+    Total                         16000 kg
+
+    Vehicles 7000 kg + cargo 9000 kg = 16000 kg
+
+    Overload: drive on truck is 633 kg over.
+
+    No slide of a row safely cures an overload.
+
+    """
+  expect run_axles(sketch, "--plan") == CommandResult { exit_code: 1, stdout }
 }

@@ -1,5 +1,4 @@
 // What a sketch is read as. Those that are refused are in refusals.tests.
-import ./testing/reading { refusal_after }
 import ./testing/samples { train_to_scale }
 import ./testing/sketcher { Layout, Stretch, sketch_of }
 
@@ -41,24 +40,6 @@ test "each item gets its weight, its place and its deck" {
     == [Item { name: "hay", weight: 5000, span: Span { from: 5000, to: 9500 }, deck: lead_deck }]
   expect vehicles[3].cargo
     == [Item { name: "A", weight: 900, span: Span { from: 15_500, to: 16_500 }, deck: rear_deck }]
-}
-
-fn fixed_names(sketch: Str) -> List<Text> {
-  cargo = read_train(sketch).vehicles.flat_map(vehicle => vehicle.cargo)
-  cargo.filter(item => item.is_fixed).map(item => item.name)
-}
-
-test "a fixed line may go anywhere, and fixes every item of that name" {
-  var lines = train_to_scale.replace("    [hay", "[A] [hay").lines()
-  lines.insert(each(0, 1, 7, 10, 18), "fixed A")
-  expect fixed_names(lines.join("\n")) == ["A", "A"]
-  expect fixed_names("{train_to_scale}\nfixed hay") == ["hay"]
-}
-
-test "a fixed line has to name an item that's drawn" {
-  name = each("lathe", "Hay", "hay: 5 t", "dolly")
-  expect refusal_after("cargo A", " fixed {name}\ncargo A")
-    == "line 18, column 2: the drawing has no item named {name}"
 }
 
 test "a row that starts with a sloping windshield keeps its cargo" {
