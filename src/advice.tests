@@ -1,38 +1,30 @@
-import ./rounding { round_range }
 import ./testing/builders { group, item, loads_of, truck, vehicle }
+import ./testing/sliding { range_of }
 import ./testing/small_trains { Parcel, SmallVehicle, train_of }
-import ./train { Item, Span, Vehicle }
+import ./train { Span }
 import ./units { Increment }
-
-// Returns the shortest slide, and the farthest one's offset.
-fn advice(vehicles: [Vehicle], increment: Increment = 1) -> (Slide, Int)? {
-  train = Train { vehicles: copy vehicles }
-  before = loads_of(train)
-  found = round_range(train, before, try suggest(train, before), increment)
-  (found.shortest.slide, found.farthest.slide.offset)
-}
 
 const deck = (0, 8000)
 
 test "a slide goes far enough to cure one group, and stops before it overloads another" {
   cargo = [item(4000, 3000, 5000, deck)]
-  expect advice([truck(cargo, 3800, 2700)]) == (Slide { vehicle: 0, item: 0, offset: -300 }, -800)
-  expect advice([truck(cargo, 2700, 3300)]) == (Slide { vehicle: 0, item: 0, offset: 300 }, 300)
+  expect range_of([truck(cargo, 3800, 2700)]) == (Slide { vehicle: 0, item: 0, offset: -300 }, -800)
+  expect range_of([truck(cargo, 2700, 3300)]) == (Slide { vehicle: 0, item: 0, offset: 300 }, 300)
 }
 
 test "nothing is suggested if nothing is over, or if the overload would only move" {
   (front_limit, rear_limit) = each((3000, 3000), (2700, 3299), (2700, 2700))
-  expect advice([truck([item(4000, 3000, 5000, deck)], front_limit, rear_limit)]) is none
+  expect range_of([truck([item(4000, 3000, 5000, deck)], front_limit, rear_limit)]) is none
 }
 
 test "an item that's boxed in is passed over for one that can move" {
   cargo = [item(2000, 2000, 4000, deck), item(4000, 4000, 6000, deck)]
-  expect advice([truck(cargo, 9000, 4400)])?.0 == Slide { vehicle: 0, item: 0, offset: -200 }
+  expect range_of([truck(cargo, 9000, 4400)])?.0 == Slide { vehicle: 0, item: 0, offset: -200 }
 }
 
 test "nothing is suggested if only a row could cure the overload" {
   cargo = [item(2000, 100, 4000, deck), item(2000, 4000, 7900, deck)]
-  expect advice([truck(cargo, 9000, 2900)]) is none
+  expect range_of([truck(cargo, 9000, 2900)]) is none
 }
 
 test "curing two overloads beats a shorter slide that cures one" {
@@ -40,10 +32,12 @@ test "curing two overloads beats a shorter slide that cures one" {
   semi = vehicle(:carrying(4000), 0, 8000, [group(12_000)], towed)
   last = [item(4000, 15_000, 17_000, (14_000, 18_000))]
   dog = vehicle(:pulling_only, 0, 16_000, [group(14_000), group(18_000, 1990)], last)
-  expect advice([truck([], 2000, 2000), semi, dog])?.0 == Slide { vehicle: 2, item: 0, offset: -10 }
+  expect range_of([truck([], 2000, 2000), semi, dog])?.0
+    == Slide { vehicle: 2, item: 0, offset: -10 }
 
   // It takes 200 kg off the kingpin, where 199.5 kg rounds to that.
-  expect advice([truck([], 1900, 1900), semi, dog])?.0 == Slide { vehicle: 1, item: 0, offset: 399 }
+  expect range_of([truck([], 1900, 1900), semi, dog])?.0
+    == Slide { vehicle: 1, item: 0, offset: 399 }
 }
 
 test "a slide may run the whole length of a deck" {
@@ -56,7 +50,7 @@ test "a slide may run the whole length of a deck" {
     direction = if at == 0 { 1 } else { -1 }
 
     // Three quarters of the weight has to move, less the half kilogram that rounding takes.
-    (shortest, farthest) = advice([loaded]) else panic("a slide cures it")
+    (shortest, farthest) = range_of([loaded]) else panic("a slide cures it")
     travel = length - 1000
     expect (direction * shortest.offset - travel * 5999 / 8000) is 0 | 1
     expect farthest == direction * travel
@@ -71,15 +65,17 @@ test "any one of a full deck of pallets is found" {
   })
 
   rear_load = 1060 + 100 * heavy
-  expect advice([truck(pallets, 9000, rear_load - 5)])
+  expect range_of([truck(pallets, 9000, rear_load - 5)])
     == (Slide { vehicle: 0, item: heavy, offset: -5 }, -20)
 }
 
 test "of two slides that are as short, the lighter item's is suggested" {
   // The rear group has 3000 + 1001.5 kg, so a millimeter is enough for either item.
   (heavy, light) = (item(4000, 3000, 5000, deck), item(1000, 5506, 6506, deck))
-  expect advice([truck([heavy, light], 9000, 4001)])?.0 == Slide { vehicle: 0, item: 1, offset: -1 }
-  expect advice([truck([light, heavy], 9000, 4001)])?.0 == Slide { vehicle: 0, item: 0, offset: -1 }
+  expect range_of([truck([heavy, light], 9000, 4001)])?.0
+    == Slide { vehicle: 0, item: 1, offset: -1 }
+  expect range_of([truck([light, heavy], 9000, 4001)])?.0
+    == Slide { vehicle: 0, item: 0, offset: -1 }
 }
 
 test "a range stops short of tipping the dolly, unless that already tips" {
@@ -88,7 +84,7 @@ test "a range stops short of tipping the dolly, unless that already tips" {
   dolly = vehicle(:pulling_only, 1000, 9000, [group(9000)])
   cargo = [item(4000, kingpin + 3000, kingpin + 4000, (kingpin, kingpin + 4000))]
   semi = vehicle(:carrying(kingpin), 0, kingpin, [group(kingpin + 4000, 3400)], cargo)
-  expect advice([truck([], 9000, 9000), dolly, semi])
+  expect range_of([truck([], 9000, 9000), dolly, semi])
     == (Slide { vehicle: 2, item: 0, offset: -100 }, farthest)
 }
 
@@ -99,50 +95,8 @@ test "a range stops short of tipping a dolly that its shortest slide balances" {
   dolly = vehicle(:pulling_only, 1000, 7000, [group(9000)])
   cargo = [item(4000, 13_500, 14_500, (10_500, 14_500))]
   semi = vehicle(:carrying(10_500), 0, 10_500, [group(14_500, 3500 + shortest)], cargo)
-  expect advice([truck([], 9000, 9000), dolly, semi])
+  expect range_of([truck([], 9000, 9000), dolly, semi])
     == (Slide { vehicle: 2, item: 0, offset: shortest }, farthest)
-}
-
-test "a range is rounded inward, whichever way it goes" {
-  // Each millimeter moves a kilogram, so the limits set the two ends.
-  (least, most, rounded) = each(
-    (301, 799, (350, 750)),
-    (300, 800, (300, 800)),
-    (1, 99, (50, 50)),
-    (349, 350, (350, 350)),
-    (350, 399, (350, 350)),
-  )
-  cargo = [item(4000, 3000, 5000, deck)]
-  expect advice([truck(cargo, 3000 - least, 3000 + most)], increment: 50)
-    == (Slide { vehicle: 0, item: 0, offset: rounded.0 }, rounded.1)
-  expect advice([truck(cargo, 3000 + most, 3000 - least)], increment: 50)
-    == (Slide { vehicle: 0, item: 0, offset: -rounded.0 }, -rounded.1)
-}
-
-test "a range with no round distance in it is left as it is" {
-  // At 350 mm, it would overload the rear group, leave its deck, or hit a fixed item.
-  steel = item(4000, 3000, 5000, deck)
-  loaded = each(
-    truck([steel], 2699, 3349),
-    truck([item(4000, 3000, 5000, (0, 5349))], 2699, 9000),
-    truck([steel, Item { ..item(0, 5349, 6000, deck), is_fixed: true }], 2699, 9000),
-  )
-  expect advice([loaded], increment: 50) == (Slide { vehicle: 0, item: 0, offset: 301 }, 349)
-}
-
-test "a rounded range stops short of tipping a dolly that its own shortest slide balances" {
-  // As above, but the dolly weighs 1010 kg, and is balanced from 258 mm to 2025 mm.
-  (exact, rounded) = each(
-    (-250, (-250, -3000)),
-    (-251, (-300, -2000)),
-    (-2001, (-2001, -2025)),
-    (-2026, (-2050, -3000)),
-  )
-  dolly = vehicle(:pulling_only, 1010, 7000, [group(9000)])
-  cargo = [item(4000, 13_500, 14_500, (10_500, 14_500))]
-  semi = vehicle(:carrying(10_500), 0, 10_500, [group(14_500, 3500 + exact)], cargo)
-  expect advice([truck([], 9000, 9000), dolly, semi], increment: 50)
-    == (Slide { vehicle: 2, item: 0, offset: rounded.0 }, rounded.1)
 }
 
 // Pushes an item a millimeter at a time until it meets something, and lists each offset that does
@@ -206,7 +160,7 @@ fn expect_best_slide(train: Train, increment: Increment) {
     }
   }
 
-  found = advice(train.vehicles)
+  found = range_of(train.vehicles)
   (best, most) = options.min_by(((slide, cures)) => {
     (-cures, slide.offset.abs(), train.vehicles[slide.vehicle].cargo[slide.item].weight)
   }) else {
@@ -228,7 +182,7 @@ fn expect_best_slide(train: Train, increment: Increment) {
   expect alike.size == (last - best.offset).abs() + 1
 
   // Rounding keeps the multiples in that range, if it has any.
-  rounded = advice(train.vehicles, increment)
+  rounded = range_of(train.vehicles, increment)
   multiples = alike.map(((slide, _)) => slide).filter(slide => slide.offset % increment == 0)
   first = multiples.first() else {
     expect rounded == found

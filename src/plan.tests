@@ -1,11 +1,8 @@
 import ./slides { Slide }
-import ./testing/builders { group, item, loads_of, vehicle }
+import ./testing/builders { group, item, loads_of, vehicle, weightless_truck }
+import ./testing/sliding { slides_of }
 import ./testing/small_trains { Parcel, SmallVehicle, train_of }
-import ./train { Item, Span, Vehicle }
-
-fn slides_of(train: Train, increment: Increment = 1) -> List<Slide> {
-  plan(train, loads_of(train), increment).map(step => step.slide)
-}
+import ./train { Item, Span }
 
 test "an item may move in several steps" {
   // The truck's groups share 2000 kg from the kingpin, and each millimeter back takes 1 kg off
@@ -27,44 +24,6 @@ test "a step that would only make room for a cure is never taken" {
   lead = vehicle(:carrying(4000), 0, 0, [group(8000, 4050)], [item(4000, 5000, 7000, (4000, 8000))])
   last = vehicle(:carrying(8000), 0, 0, [group(12_000)], [item(4000, 9000, 11_000, (8000, 12_000))])
   expect slides_of(Train { vehicles: [truck, lead, last] }).is_empty()
-}
-
-// The item is halfway between the groups, and each millimeter back moves a kilogram to the rear.
-fn truck_with(cargo: [Item], front_limit: Int, rear_limit: Int) -> Vehicle {
-  vehicle(:leading, 0, 0, [group(2000, front_limit), group(6000, rear_limit)], cargo)
-}
-
-test "a step is rounded up only if the extra distance is safe" {
-  // It needs 301 mm. What stops it is the rear group's limit, the deck's end, or a fixed item.
-  (room, offset) = each((301, 301), (349, 301), (350, 350), (900, 350))
-  steel = item(4000, 3000, 5000, (0, 8000))
-  post = Item { ..item(0, 5000 + room, 6000, (0, 8000)), is_fixed: true }
-  truck = each(
-    truck_with([steel], 1699, 2000 + room),
-    truck_with([item(4000, 3000, 5000, (0, 5000 + room))], 1699, 9000),
-    truck_with([steel, post], 1699, 9000),
-  )
-  expect slides_of(Train { vehicles: [truck] }, increment: 50)
-    == [Slide { vehicle: 0, item: 0, offset }]
-}
-
-test "a plan goes on after a step that can't be rounded" {
-  tight = truck_with([item(4000, 3000, 5000, (0, 8000))], 1990, 2010)
-  cargo = [item(4000, 15_000, 17_000, (14_000, 18_000))]
-  dog = vehicle(:pulling_only, 0, 0, [group(14_000), group(18_000, 1980)], cargo)
-  expect slides_of(Train { vehicles: [tight, dog] }, increment: 50)
-    == [Slide { vehicle: 0, item: 0, offset: 10 }, Slide { vehicle: 1, item: 0, offset: -50 }]
-}
-
-test "a step is never rounded past the balance of a dolly, even one that tipped before it" {
-  // The dolly is balanced from 258 mm to 2025 mm, and the trailer needs 2001 mm.
-  dolly = vehicle(:pulling_only, 1010, 7000, [group(9000)])
-  cargo = [item(4000, 13_500, 14_500, (10_500, 14_500))]
-  semi = vehicle(:carrying(10_500), 0, 10_500, [group(14_500, 1499)], cargo)
-  train = Train { vehicles: [truck_with([], 9000, 9000), dolly, semi] }
-  (increment, offset) = each((1, -2001), (25, -2025), (50, -2001))
-  steps = plan(train, loads_of(train), increment)
-  expect steps.map(step => (step.slide.offset, step.bearings[1].tips)) == [(offset, false)]
 }
 
 // Pushes a row a millimeter. Returns false if an item would leave its deck or overlap another.
@@ -197,7 +156,7 @@ test "a plan agrees on a dolly that's near its balance" (tare: Tare, excess: Exc
   dolly = vehicle(:pulling_only, tare, center, [group(9000)])
   cargo = [item(400, kingpin + 150, kingpin + 250, (kingpin, kingpin + 400))]
   semi = vehicle(:carrying(kingpin), 0, kingpin, [group(kingpin + 400)], cargo)
-  var train = Train { vehicles: [truck_with([], 9000, 9000), dolly, semi] }
+  var train = Train { vehicles: [weightless_truck([], 9000, 9000), dolly, semi] }
   overloaded = each(1, 2)
   train.vehicles[overloaded].groups[0].limit = loads_of(train)[overloaded].axles[0] - excess
   expect_best_plan(train, increment: 50)

@@ -36,3 +36,8 @@ pub fn truck(cargo: [Item], front_limit: Weight = 20_000, rear_limit: Weight = 2
 pub fn loads_of(train: Train) -> List<Bearing> {
   weigh(train) else panic("these loads are in range")
 }
+
+// It weighs nothing. A 4000 kg item moves a kilogram to the rear for each millimeter back.
+pub fn weightless_truck(cargo: [Item], front_limit: Int, rear_limit: Int) -> Vehicle {
+  vehicle(:leading, 0, 0, [group(2000, front_limit), group(6000, rear_limit)], cargo)
+}
