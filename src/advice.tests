@@ -1,7 +1,11 @@
+// Which slide of one item is suggested. A slow model, at the end, tries every millimeter.
+import server/scenarios { CommandResult }
+import ./main { run_axles }
 import ./testing/builders { group, item, loads_of, truck, vehicle }
+import ./testing/samples { rigid_truck, road_train }
 import ./testing/sliding { range_of }
 import ./testing/small_trains { Parcel, SmallVehicle, train_of }
-import ./train { Span }
+import ./train { Span, Vehicle }
 import ./units { Increment }
 
 const deck = (0, 8000)
@@ -97,6 +101,61 @@ test "a range stops short of tipping a dolly that its shortest slide balances" {
   semi = vehicle(:carrying(10_500), 0, 10_500, [group(14_500, 3500 + shortest)], cargo)
   expect range_of([truck([], 9000, 9000), dolly, semi])
     == (Slide { vehicle: 2, item: 0, offset: shortest }, farthest)
+}
+
+test "a slide may go back, and may have no leeway" with scenarios {
+  sketch = rigid_truck.replace("steer: 7 t", "steer: 5200 kg").replace("13 t", "9801 kg")
+  expect run_axles(sketch).stdout
+    .contains("Slide bricks (now at 3.941 m on truck) back by exactly 0.034 m.\n")
+}
+
+test "an overload that the slide leaves is listed again" with scenarios {
+  run = run_axles(road_train.replace("tandem: 16500", "tandem: 2000"))
+  expect run.stdout.contains("Slide steel")
+  expect run.stdout.ends_with("59400 kg\n\nOverload: tandem on dolly is 9462 kg over.\n")
+}
+
+test "it says so if no slide helps" with scenarios {
+  run = run_axles(rigid_truck.replace("13 t", "7 t"))
+  expect run.exit_code == 1
+  expect run.stdout.ends_with("over.\n\nNo slide of one item safely cures an overload.\n")
+}
+
+test "the far end of a range may leave nothing on the steer" with scenarios {
+  sketch = """
+         [press: 10 t]
+    #####==*===========================
+       O              O-O
+    |1m|<---- 4 m ---->|<---- 4 m --->|
+    vehicle truck: 6 t
+      limit steer: 7 t
+      limit drive: 17 t
+    """
+  stdout = """
+    Cargo  On        From       To    Weight
+    press  truck  1.500 m  4.500 m  10000 kg
+
+    Vehicle  Axle group       At      Load     Limit
+    truck    steer       1.000 m   9500 kg   7000 kg  OVER by 2500 kg
+    truck    drive       5.000 m   6500 kg  17000 kg  10500 kg to spare
+    Total                         16000 kg
+
+    Vehicles 6000 kg + cargo 10000 kg = 16000 kg
+
+    Overload: steer on truck is 2500 kg over.
+
+    Slide press (now at 1.500 m on truck) back by between 1.000 m and 3.800 m.
+    After sliding it 1.000 m:
+
+    Vehicle  Axle group       At      Load     Limit
+    truck    steer       1.000 m   7000 kg   7000 kg  0 kg to spare
+    truck    drive       5.000 m   9000 kg  17000 kg  8000 kg to spare
+    Total                         16000 kg
+
+    Every axle group is within its limit.
+
+    """
+  expect run_axles(sketch) == CommandResult { exit_code: 1, stdout }
 }
 
 // Pushes an item a millimeter at a time until it meets something, and lists each offset that does

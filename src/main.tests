@@ -102,24 +102,6 @@ test "a load that's exactly at its limit is legal" with scenarios {
   expect run_axles(rigid_truck.replace("13 t", "9745 kg")).exit_code == 1
 }
 
-test "a slide may go back, and may have no leeway" with scenarios {
-  sketch = rigid_truck.replace("steer: 7 t", "steer: 5200 kg").replace("13 t", "9801 kg")
-  expect run_axles(sketch).stdout
-    .contains("Slide bricks (now at 3.941 m on truck) back by exactly 0.034 m.\n")
-}
-
-test "an overload that the slide leaves is listed again" with scenarios {
-  run = run_axles(road_train.replace("tandem: 16500", "tandem: 2000"))
-  expect run.stdout.contains("Slide steel")
-  expect run.stdout.ends_with("59400 kg\n\nOverload: tandem on dolly is 9462 kg over.\n")
-}
-
-test "it says so if no slide helps" with scenarios {
-  run = run_axles(rigid_truck.replace("13 t", "7 t"))
-  expect run.exit_code == 1
-  expect run.stdout.ends_with("over.\n\nNo slide of one item safely cures an overload.\n")
-}
-
 test "an unstable train exits with 1, even if nothing is overloaded" with scenarios {
   tail_heavy = """
           ======*-*####
@@ -262,220 +244,6 @@ test "a reader that goes away ends the tool with 141" with scenarios {
   })
 }
 
-test "a tight row slides as one" with scenarios {
-  sketch = """
-    ; B-double, 12 + 22 pallet spaces (pairs)
-       ___   [A][A][A][A][A][A]
-      /_| |  ==================#     [B][B][B][B][B][B][B][B][B][B][B]
-      |   |    V               #     ===================================
-      #####*#######            #       V
-         O    O-O              ###########
-                                  O-O-O                       O-O-O
-      |1m|3.9m |<------ 7.6 m ------>|
-                                     |<------------- 13.6 m ---------->|
-    vehicle prime mover: 9000 kg
-      limit steer: 6500 kg
-      limit drive: 16500 kg
-    vehicle A trailer: 6000 kg
-      limit tri: 20000 kg
-    vehicle B trailer: 7000 kg
-      limit tri: 20000 kg
-    cargo A: 2000 kg
-    cargo B: 2100 kg
-    """
-  stdout = """
-    Cargo  On             From        To   Weight
-    A      A trailer   3.600 m   4.900 m  2000 kg
-    A      A trailer   4.900 m   6.109 m  2000 kg
-    A      A trailer   6.109 m   7.145 m  2000 kg
-    A      A trailer   7.145 m   8.182 m  2000 kg
-    A      A trailer   8.182 m   9.218 m  2000 kg
-    A      A trailer   9.218 m  10.082 m  2000 kg
-    B      B trailer  12.500 m  13.500 m  2100 kg
-    B      B trailer  13.500 m  14.700 m  2100 kg
-    B      B trailer  14.700 m  15.900 m  2100 kg
-    B      B trailer  15.900 m  17.100 m  2100 kg
-    B      B trailer  17.100 m  18.300 m  2100 kg
-    B      B trailer  18.300 m  19.500 m  2100 kg
-    B      B trailer  19.500 m  20.700 m  2100 kg
-    B      B trailer  20.700 m  21.900 m  2100 kg
-    B      B trailer  21.900 m  23.100 m  2100 kg
-    B      B trailer  23.100 m  24.300 m  2100 kg
-    B      B trailer  24.300 m  25.300 m  2100 kg
-
-    Coupling                              At  Passes on
-    A trailer rests on prime mover   4.900 m    9105 kg
-    B trailer rests on A trailer    13.300 m   12964 kg
-
-    Vehicle      Axle group        At      Load     Limit
-    prime mover  steer        1.000 m   6000 kg   6500 kg  500 kg to spare
-    prime mover  drive        4.900 m  12105 kg  16500 kg  4395 kg to spare
-    A trailer    tri         12.155 m  21859 kg  20000 kg  OVER by 1859 kg
-    B trailer    tri         23.300 m  17136 kg  20000 kg  2864 kg to spare
-    Total                              57100 kg
-
-    Vehicles 22000 kg + cargo 35100 kg = 57100 kg
-
-    Overload: tri on A trailer is 1859 kg over.
-
-    Step 1: slide the row of 11 that starts with B (now at 12.500 m on B trailer) back by 0.696 m.
-
-    After the plan:
-
-    Cargo  On             From        To   Weight
-    A      A trailer   3.600 m   4.900 m  2000 kg
-    A      A trailer   4.900 m   6.109 m  2000 kg
-    A      A trailer   6.109 m   7.145 m  2000 kg
-    A      A trailer   7.145 m   8.182 m  2000 kg
-    A      A trailer   8.182 m   9.218 m  2000 kg
-    A      A trailer   9.218 m  10.082 m  2000 kg
-    B      B trailer  13.196 m  14.196 m  2100 kg
-    B      B trailer  14.196 m  15.396 m  2100 kg
-    B      B trailer  15.396 m  16.596 m  2100 kg
-    B      B trailer  16.596 m  17.796 m  2100 kg
-    B      B trailer  17.796 m  18.996 m  2100 kg
-    B      B trailer  18.996 m  20.196 m  2100 kg
-    B      B trailer  20.196 m  21.396 m  2100 kg
-    B      B trailer  21.396 m  22.596 m  2100 kg
-    B      B trailer  22.596 m  23.796 m  2100 kg
-    B      B trailer  23.796 m  24.996 m  2100 kg
-    B      B trailer  24.996 m  25.996 m  2100 kg
-
-    Coupling                              At  Passes on
-    A trailer rests on prime mover   4.900 m    9359 kg
-    B trailer rests on A trailer    13.300 m   11356 kg
-
-    Vehicle      Axle group        At      Load     Limit
-    prime mover  steer        1.000 m   6000 kg   6500 kg  500 kg to spare
-    prime mover  drive        4.900 m  12359 kg  16500 kg  4141 kg to spare
-    A trailer    tri         12.155 m  19997 kg  20000 kg  3 kg to spare
-    B trailer    tri         23.300 m  18744 kg  20000 kg  1256 kg to spare
-    Total                              57100 kg
-
-    Vehicles 22000 kg + cargo 35100 kg = 57100 kg
-
-    Every axle group is within its limit.
-
-    """
-  expect run_axles(sketch, "--plan") == CommandResult { exit_code: 1, stdout }
-}
-
-test "each trailer gets its own step" with scenarios {
-  sketch = """
-    ; Both tri-axles are over, and each trailer needs its own step.
-       ___        [P][P][P] [steel: 17 t]                      [wool: 22 t   ]
-      /_| |  ==============================#        ==============================
-      |   |    V                           #          V
-      #####*#######                        #-------#######
-         O    O-O                O-O-O               O-O                O-O-O
-      |1m|3.8m |<---- 7.2 m ------>|<3.2m->|<- 4.4m ->|<----- 8 m ------->|<3.2m>|
-    vehicle prime mover: 9000 kg
-      limit steer: 6500 kg
-      limit drive: 16500 kg
-    vehicle lead trailer: 6500 kg
-      limit tri-axle: 20000 kg
-    vehicle dolly: 2500 kg
-      limit tandem: 16500 kg
-    vehicle rear trailer: 6000 kg
-      limit tri-axle: 20000 kg
-    cargo P: 1200 kg
-    """
-  stdout = """
-    Cargo  On                From        To    Weight
-    P      lead trailer   5.880 m   6.780 m   1200 kg
-    P      lead trailer   6.780 m   7.860 m   1200 kg
-    P      lead trailer   7.860 m   8.760 m   1200 kg
-    steel  lead trailer   9.480 m  14.000 m  17000 kg
-    wool   rear trailer  23.200 m  28.971 m  22000 kg
-
-    Coupling                                    At  Passes on
-    lead trailer rests on prime mover      4.800 m    5332 kg
-    dolly is only pulled by lead trailer                 0 kg
-    rear trailer rests on dolly           19.600 m    6265 kg
-
-    Vehicle       Axle group        At      Load     Limit
-    prime mover   steer        1.000 m   5999 kg   6500 kg  501 kg to spare
-    prime mover   drive        4.800 m   8333 kg  16500 kg  8167 kg to spare
-    lead trailer  tri-axle    12.000 m  21768 kg  20000 kg  OVER by 1768 kg
-    dolly         tandem      19.600 m   8765 kg  16500 kg  7735 kg to spare
-    rear trailer  tri-axle    27.600 m  21735 kg  20000 kg  OVER by 1735 kg
-    Total                               66600 kg
-
-    Vehicles 24000 kg + cargo 42600 kg = 66600 kg
-
-    Overload: tri-axle on lead trailer is 1768 kg over.
-    Overload: tri-axle on rear trailer is 1735 kg over.
-
-    Step 1: slide the row of 4 that starts with P (now at 5.880 m on lead trailer) forward by 0.618 m.
-    Step 2: slide wool (now at 23.200 m on rear trailer) forward by 0.631 m.
-
-    After the plan:
-
-    Cargo  On                From        To    Weight
-    P      lead trailer   5.262 m   6.162 m   1200 kg
-    P      lead trailer   6.162 m   7.242 m   1200 kg
-    P      lead trailer   7.242 m   8.142 m   1200 kg
-    steel  lead trailer   8.862 m  13.382 m  17000 kg
-    wool   rear trailer  22.569 m  28.340 m  22000 kg
-
-    Coupling                                    At  Passes on
-    lead trailer rests on prime mover      4.800 m    7100 kg
-    dolly is only pulled by lead trailer                 0 kg
-    rear trailer rests on dolly           19.600 m    8000 kg
-
-    Vehicle       Axle group        At      Load     Limit
-    prime mover   steer        1.000 m   5999 kg   6500 kg  501 kg to spare
-    prime mover   drive        4.800 m  10101 kg  16500 kg  6399 kg to spare
-    lead trailer  tri-axle    12.000 m  20000 kg  20000 kg  0 kg to spare
-    dolly         tandem      19.600 m  10500 kg  16500 kg  6000 kg to spare
-    rear trailer  tri-axle    27.600 m  20000 kg  20000 kg  0 kg to spare
-    Total                               66600 kg
-
-    Vehicles 24000 kg + cargo 42600 kg = 66600 kg
-
-    Every axle group is within its limit.
-
-    """
-  expect run_axles(sketch, "--plan") == CommandResult { exit_code: 1, stdout }
-}
-
-test "a plan with no steps is one line" with scenarios {
-  sketch = """
-       ___
-      /_| |    [P][P] [crane: 3 t] [P][P][P]
-      #####*===================================
-         O                          O-O
-      |1m|<---------- 5.6 m -------->|<- 2 m->|
-    vehicle truck: 7 t
-      limit steer: 8200 kg
-      limit drive: 13 t
-    cargo P: 1500 kg
-    fixed crane
-    """
-  stdout = """
-    Cargo  On        From       To   Weight
-    P      truck  2.200 m  2.700 m  1500 kg
-    P      truck  2.700 m  3.200 m  1500 kg
-    crane  truck  3.600 m  5.800 m  3000 kg  fixed
-    P      truck  6.200 m  6.600 m  1500 kg
-    P      truck  6.600 m  7.378 m  1500 kg
-    P      truck  7.378 m  7.933 m  1500 kg
-
-    Vehicle  Axle group       At      Load     Limit
-    truck    steer       1.000 m   9274 kg   8200 kg  OVER by 1074 kg
-    truck    drive       6.600 m   8226 kg  13000 kg  4774 kg to spare
-    Total                         17500 kg
-
-    Vehicles 7000 kg + cargo 10500 kg = 17500 kg
-
-    Overload: steer on truck is 1074 kg over.
-
-    No slide of a row safely cures an overload.
-
-    """
-  expect run_axles(sketch, "--plan") == CommandResult { exit_code: 1, stdout }
-}
-
 test "with no overload, --plan changes nothing" with scenarios {
   expect run_axles(rigid_truck, "--plan") == CommandResult { stdout: rigid_truck_report }
 }
@@ -613,41 +381,4 @@ test "of two pallets at one place, a step says which to slide" with scenarios {
 
     """
   expect run_axles(sketch, "--plan") == CommandResult { exit_code: 1, stdout }
-}
-
-test "the far end of a range may leave nothing on the steer" with scenarios {
-  sketch = """
-         [press: 10 t]
-    #####==*===========================
-       O              O-O
-    |1m|<---- 4 m ---->|<---- 4 m --->|
-    vehicle truck: 6 t
-      limit steer: 7 t
-      limit drive: 17 t
-    """
-  stdout = """
-    Cargo  On        From       To    Weight
-    press  truck  1.500 m  4.500 m  10000 kg
-
-    Vehicle  Axle group       At      Load     Limit
-    truck    steer       1.000 m   9500 kg   7000 kg  OVER by 2500 kg
-    truck    drive       5.000 m   6500 kg  17000 kg  10500 kg to spare
-    Total                         16000 kg
-
-    Vehicles 6000 kg + cargo 10000 kg = 16000 kg
-
-    Overload: steer on truck is 2500 kg over.
-
-    Slide press (now at 1.500 m on truck) back by between 1.000 m and 3.800 m.
-    After sliding it 1.000 m:
-
-    Vehicle  Axle group       At      Load     Limit
-    truck    steer       1.000 m   7000 kg   7000 kg  0 kg to spare
-    truck    drive       5.000 m   9000 kg  17000 kg  8000 kg to spare
-    Total                         16000 kg
-
-    Every axle group is within its limit.
-
-    """
-  expect run_axles(sketch) == CommandResult { exit_code: 1, stdout }
 }

@@ -1,8 +1,12 @@
+// Which steps a plan has. A slow model, at the end, tries every millimeter of every row.
+import server/scenarios { CommandResult }
+import ./main { run_axles }
 import ./slides { Slide }
 import ./testing/builders { group, item, loads_of, vehicle, weightless_truck }
+import ./testing/samples { two_overloads }
 import ./testing/sliding { slides_of }
 import ./testing/small_trains { Parcel, SmallVehicle, train_of }
-import ./train { Item, Span }
+import ./train { Item, Span, Vehicle }
 
 test "an item may move in several steps" {
   // The truck's groups share 2000 kg from the kingpin, and each millimeter back takes 1 kg off
@@ -24,6 +28,201 @@ test "a step that would only make room for a cure is never taken" {
   lead = vehicle(:carrying(4000), 0, 0, [group(8000, 4050)], [item(4000, 5000, 7000, (4000, 8000))])
   last = vehicle(:carrying(8000), 0, 0, [group(12_000)], [item(4000, 9000, 11_000, (8000, 12_000))])
   expect slides_of(Train { vehicles: [truck, lead, last] }).is_empty()
+}
+
+test "a tight row slides as one" with scenarios {
+  sketch = """
+    ; B-double, 12 + 22 pallet spaces (pairs)
+       ___   [A][A][A][A][A][A]
+      /_| |  ==================#     [B][B][B][B][B][B][B][B][B][B][B]
+      |   |    V               #     ===================================
+      #####*#######            #       V
+         O    O-O              ###########
+                                  O-O-O                       O-O-O
+      |1m|3.9m |<------ 7.6 m ------>|
+                                     |<------------- 13.6 m ---------->|
+    vehicle prime mover: 9000 kg
+      limit steer: 6500 kg
+      limit drive: 16500 kg
+    vehicle A trailer: 6000 kg
+      limit tri: 20000 kg
+    vehicle B trailer: 7000 kg
+      limit tri: 20000 kg
+    cargo A: 2000 kg
+    cargo B: 2100 kg
+    """
+  stdout = """
+    Cargo  On             From        To   Weight
+    A      A trailer   3.600 m   4.900 m  2000 kg
+    A      A trailer   4.900 m   6.109 m  2000 kg
+    A      A trailer   6.109 m   7.145 m  2000 kg
+    A      A trailer   7.145 m   8.182 m  2000 kg
+    A      A trailer   8.182 m   9.218 m  2000 kg
+    A      A trailer   9.218 m  10.082 m  2000 kg
+    B      B trailer  12.500 m  13.500 m  2100 kg
+    B      B trailer  13.500 m  14.700 m  2100 kg
+    B      B trailer  14.700 m  15.900 m  2100 kg
+    B      B trailer  15.900 m  17.100 m  2100 kg
+    B      B trailer  17.100 m  18.300 m  2100 kg
+    B      B trailer  18.300 m  19.500 m  2100 kg
+    B      B trailer  19.500 m  20.700 m  2100 kg
+    B      B trailer  20.700 m  21.900 m  2100 kg
+    B      B trailer  21.900 m  23.100 m  2100 kg
+    B      B trailer  23.100 m  24.300 m  2100 kg
+    B      B trailer  24.300 m  25.300 m  2100 kg
+
+    Coupling                              At  Passes on
+    A trailer rests on prime mover   4.900 m    9105 kg
+    B trailer rests on A trailer    13.300 m   12964 kg
+
+    Vehicle      Axle group        At      Load     Limit
+    prime mover  steer        1.000 m   6000 kg   6500 kg  500 kg to spare
+    prime mover  drive        4.900 m  12105 kg  16500 kg  4395 kg to spare
+    A trailer    tri         12.155 m  21859 kg  20000 kg  OVER by 1859 kg
+    B trailer    tri         23.300 m  17136 kg  20000 kg  2864 kg to spare
+    Total                              57100 kg
+
+    Vehicles 22000 kg + cargo 35100 kg = 57100 kg
+
+    Overload: tri on A trailer is 1859 kg over.
+
+    Step 1: slide the row of 11 that starts with B (now at 12.500 m on B trailer) back by 0.696 m.
+
+    After the plan:
+
+    Cargo  On             From        To   Weight
+    A      A trailer   3.600 m   4.900 m  2000 kg
+    A      A trailer   4.900 m   6.109 m  2000 kg
+    A      A trailer   6.109 m   7.145 m  2000 kg
+    A      A trailer   7.145 m   8.182 m  2000 kg
+    A      A trailer   8.182 m   9.218 m  2000 kg
+    A      A trailer   9.218 m  10.082 m  2000 kg
+    B      B trailer  13.196 m  14.196 m  2100 kg
+    B      B trailer  14.196 m  15.396 m  2100 kg
+    B      B trailer  15.396 m  16.596 m  2100 kg
+    B      B trailer  16.596 m  17.796 m  2100 kg
+    B      B trailer  17.796 m  18.996 m  2100 kg
+    B      B trailer  18.996 m  20.196 m  2100 kg
+    B      B trailer  20.196 m  21.396 m  2100 kg
+    B      B trailer  21.396 m  22.596 m  2100 kg
+    B      B trailer  22.596 m  23.796 m  2100 kg
+    B      B trailer  23.796 m  24.996 m  2100 kg
+    B      B trailer  24.996 m  25.996 m  2100 kg
+
+    Coupling                              At  Passes on
+    A trailer rests on prime mover   4.900 m    9359 kg
+    B trailer rests on A trailer    13.300 m   11356 kg
+
+    Vehicle      Axle group        At      Load     Limit
+    prime mover  steer        1.000 m   6000 kg   6500 kg  500 kg to spare
+    prime mover  drive        4.900 m  12359 kg  16500 kg  4141 kg to spare
+    A trailer    tri         12.155 m  19997 kg  20000 kg  3 kg to spare
+    B trailer    tri         23.300 m  18744 kg  20000 kg  1256 kg to spare
+    Total                              57100 kg
+
+    Vehicles 22000 kg + cargo 35100 kg = 57100 kg
+
+    Every axle group is within its limit.
+
+    """
+  expect run_axles(sketch, "--plan") == CommandResult { exit_code: 1, stdout }
+}
+
+test "each trailer gets its own step" with scenarios {
+  stdout = """
+    Cargo  On                From        To    Weight
+    P      lead trailer   5.880 m   6.780 m   1200 kg
+    P      lead trailer   6.780 m   7.860 m   1200 kg
+    P      lead trailer   7.860 m   8.760 m   1200 kg
+    steel  lead trailer   9.480 m  14.000 m  17000 kg
+    wool   rear trailer  23.200 m  28.971 m  22000 kg
+
+    Coupling                                    At  Passes on
+    lead trailer rests on prime mover      4.800 m    5332 kg
+    dolly is only pulled by lead trailer                 0 kg
+    rear trailer rests on dolly           19.600 m    6265 kg
+
+    Vehicle       Axle group        At      Load     Limit
+    prime mover   steer        1.000 m   5999 kg   6500 kg  501 kg to spare
+    prime mover   drive        4.800 m   8333 kg  16500 kg  8167 kg to spare
+    lead trailer  tri-axle    12.000 m  21768 kg  20000 kg  OVER by 1768 kg
+    dolly         tandem      19.600 m   8765 kg  16500 kg  7735 kg to spare
+    rear trailer  tri-axle    27.600 m  21735 kg  20000 kg  OVER by 1735 kg
+    Total                               66600 kg
+
+    Vehicles 24000 kg + cargo 42600 kg = 66600 kg
+
+    Overload: tri-axle on lead trailer is 1768 kg over.
+    Overload: tri-axle on rear trailer is 1735 kg over.
+
+    Step 1: slide the row of 4 that starts with P (now at 5.880 m on lead trailer) forward by 0.618 m.
+    Step 2: slide wool (now at 23.200 m on rear trailer) forward by 0.631 m.
+
+    After the plan:
+
+    Cargo  On                From        To    Weight
+    P      lead trailer   5.262 m   6.162 m   1200 kg
+    P      lead trailer   6.162 m   7.242 m   1200 kg
+    P      lead trailer   7.242 m   8.142 m   1200 kg
+    steel  lead trailer   8.862 m  13.382 m  17000 kg
+    wool   rear trailer  22.569 m  28.340 m  22000 kg
+
+    Coupling                                    At  Passes on
+    lead trailer rests on prime mover      4.800 m    7100 kg
+    dolly is only pulled by lead trailer                 0 kg
+    rear trailer rests on dolly           19.600 m    8000 kg
+
+    Vehicle       Axle group        At      Load     Limit
+    prime mover   steer        1.000 m   5999 kg   6500 kg  501 kg to spare
+    prime mover   drive        4.800 m  10101 kg  16500 kg  6399 kg to spare
+    lead trailer  tri-axle    12.000 m  20000 kg  20000 kg  0 kg to spare
+    dolly         tandem      19.600 m  10500 kg  16500 kg  6000 kg to spare
+    rear trailer  tri-axle    27.600 m  20000 kg  20000 kg  0 kg to spare
+    Total                               66600 kg
+
+    Vehicles 24000 kg + cargo 42600 kg = 66600 kg
+
+    Every axle group is within its limit.
+
+    """
+  expect run_axles(two_overloads, "--plan") == CommandResult { exit_code: 1, stdout }
+}
+
+test "a plan with no steps is one line" with scenarios {
+  sketch = """
+       ___
+      /_| |    [P][P] [crane: 3 t] [P][P][P]
+      #####*===================================
+         O                          O-O
+      |1m|<---------- 5.6 m -------->|<- 2 m->|
+    vehicle truck: 7 t
+      limit steer: 8200 kg
+      limit drive: 13 t
+    cargo P: 1500 kg
+    fixed crane
+    """
+  stdout = """
+    Cargo  On        From       To   Weight
+    P      truck  2.200 m  2.700 m  1500 kg
+    P      truck  2.700 m  3.200 m  1500 kg
+    crane  truck  3.600 m  5.800 m  3000 kg  fixed
+    P      truck  6.200 m  6.600 m  1500 kg
+    P      truck  6.600 m  7.378 m  1500 kg
+    P      truck  7.378 m  7.933 m  1500 kg
+
+    Vehicle  Axle group       At      Load     Limit
+    truck    steer       1.000 m   9274 kg   8200 kg  OVER by 1074 kg
+    truck    drive       6.600 m   8226 kg  13000 kg  4774 kg to spare
+    Total                         17500 kg
+
+    Vehicles 7000 kg + cargo 10500 kg = 17500 kg
+
+    Overload: steer on truck is 1074 kg over.
+
+    No slide of a row safely cures an overload.
+
+    """
+  expect run_axles(sketch, "--plan") == CommandResult { exit_code: 1, stdout }
 }
 
 // Pushes a row a millimeter. Returns false if an item would leave its deck or overlap another.

@@ -1,3 +1,4 @@
+// Which row the search chooses. The models in advice.tests and plan.tests check it further.
 import ./testing/builders { item, loads_of, truck }
 import ./train { Vehicle }
 
