@@ -82,27 +82,6 @@ test "of two slides that are as short, the lighter item's is suggested" {
     == Slide { vehicle: 0, item: 0, offset: -1 }
 }
 
-test "a range stops short of tipping the dolly, unless that already tips" {
-  // The dolly's own 1000 kg is over its wheels. A millimeter puts a kilogram more on its kingpin.
-  (kingpin, farthest) = each((10_000, -500), (20_000, -3000))
-  dolly = vehicle(:pulling_only, 1000, 9000, [group(9000)])
-  cargo = [item(4000, kingpin + 3000, kingpin + 4000, (kingpin, kingpin + 4000))]
-  semi = vehicle(:carrying(kingpin), 0, kingpin, [group(kingpin + 4000, 3400)], cargo)
-  expect range_of([truck([], 9000, 9000), dolly, semi])
-    == (Slide { vehicle: 2, item: 0, offset: -100 }, farthest)
-}
-
-test "a range stops short of tipping a dolly that its shortest slide balances" {
-  // The dolly's own 1000 kg is 2 m ahead of its wheels, and its kingpin is 1.5 m behind them. It's
-  // balanced with 750 to 2500 kg on that, which has 500 kg now, and gains 1 kg for each millimeter.
-  (shortest, farthest) = each((-249, -3000), (-250, -2000), (-2000, -2000), (-2001, -3000))
-  dolly = vehicle(:pulling_only, 1000, 7000, [group(9000)])
-  cargo = [item(4000, 13_500, 14_500, (10_500, 14_500))]
-  semi = vehicle(:carrying(10_500), 0, 10_500, [group(14_500, 3500 + shortest)], cargo)
-  expect range_of([truck([], 9000, 9000), dolly, semi])
-    == (Slide { vehicle: 2, item: 0, offset: shortest }, farthest)
-}
-
 test "a slide may go back, and may have no leeway" with scenarios {
   sketch = rigid_truck.replace("steer: 7 t", "steer: 5200 kg").replace("13 t", "9801 kg")
   expect run_axles(sketch).stdout

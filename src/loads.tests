@@ -1,3 +1,5 @@
+import server/scenarios { CommandResult }
+import ./main { run_axles }
 import ./testing/builders { group, item, loads_of, vehicle }
 import ./train { AxleGroup, Span }
 
@@ -33,6 +35,44 @@ test "a trailer with wheels at both ends carries itself" {
   expect axle_loads([truck(), trailer]) == [6000, 2000, 1000, 2000]
 }
 
+test "a trailer with wheels at both ends passes nothing to its truck" with scenarios {
+  sketch = """
+    ; A rigid truck and a trailer with wheels at both ends.
+     ___
+    /_| |  [sand: 9 t]            [gravel: 12 t]
+    #####*===============#-----======================
+       O           O-O          O-O             O-O
+    |1m|<- 450 cm ->|<- 4500mm ->|<---- 4 m ---->|1m|
+    vehicle truck: 8 t
+      limit steer: 10 t
+      limit drive: 16.5 t
+    vehicle dog: 4 t
+      limit front: 12 t
+      limit rear: 12 t
+    """
+  stdout = """
+    Cargo   On         From        To    Weight
+    sand    truck   2.385 m   5.846 m   9000 kg
+    gravel  dog    10.250 m  13.500 m  12000 kg
+
+    Coupling                     At  Passes on
+    dog is only pulled by truck           0 kg
+
+    Vehicle  Axle group        At      Load     Limit
+    truck    steer        1.000 m   9539 kg  10000 kg  461 kg to spare
+    truck    drive        5.500 m   7461 kg  16500 kg  9039 kg to spare
+    dog      front       10.000 m   8221 kg  12000 kg  3779 kg to spare
+    dog      rear        14.000 m   7779 kg  12000 kg  4221 kg to spare
+    Total                          33000 kg
+
+    Vehicles 12000 kg + cargo 21000 kg = 33000 kg
+
+    Every axle group is within its limit.
+
+    """
+  expect run_axles(sketch) == CommandResult { stdout }
+}
+
 test "an odd half kilogram goes to the rear, and isn't counted twice" {
   expect axle_loads([vehicle(:leading, 1001, 500, [group(0), group(1000)])]) == [500, 501]
 }
@@ -52,6 +92,21 @@ test "a tandem's half meter starts at its outer axles" {
   tandem = AxleGroup { ..group(9000), span: Span { from: 8300, to: 9700 } }
   (center, tips) = each((7799, true), (7800, false), (10_200, false), (10_201, true))
   expect weighed([truck(), vehicle(:pulling_only, 2000, center, [tandem])])[1].tips == tips
+}
+
+test "a dolly tips half a meter beyond its outer axles, and no sooner" with scenarios {
+  // The dolly's weight is at its *. Its axles are 1.3 m apart, and the * is `reach` from the
+  // nearer.
+  (reach, exit_code) = each((500, 0), (501, 1))
+  (frame, dimensions) = each(
+    ("#####-*##################", "| 5 m |{reach}mm|1.3 m| 2 m |"),
+    ("#####-##################*", "| 5 m | 2 m |1.3 m|{reach}mm|"),
+  )
+  legend =
+    "vehicle truck: 6 t\nlimit steer: 9 t\nlimit drive: 9 t\nvehicle dolly: 2 t\nlimit tandem: 9 t"
+  run = run_axles("{frame}\nO   O       O-----O\n{dimensions}\n{legend}")
+  expect run.exit_code == exit_code
+  expect run.stdout.contains("dolly isn't balanced") == (exit_code == 1)
 }
 
 test "a trailer's weight counts toward tipping its dolly" {

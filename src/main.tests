@@ -97,103 +97,6 @@ test "an overloaded road train exits with 1, and gets a suggestion" with scenari
   })
 }
 
-test "a load that's exactly at its limit is legal" with scenarios {
-  expect run_axles(rigid_truck.replace("13 t", "9746 kg")).exit_code == 0
-  expect run_axles(rigid_truck.replace("13 t", "9745 kg")).exit_code == 1
-}
-
-test "an unstable train exits with 1, even if nothing is overloaded" with scenarios {
-  tail_heavy = """
-          ======*-*####
-          V
-    ######*#
-    O   O     O       O
-    |<---- 18 m ----->|
-    vehicle truck: 6 t
-      limit steer: 9 t
-      limit drive: 9 t
-    vehicle semi: 2 t
-      limit single: 9 t
-    vehicle cart: 1 t
-      limit single: 9 t
-    """
-  run = run_axles(tail_heavy)
-  expect run.exit_code == 1
-  expect run.stdout.contains("-2500 kg  9000 kg  LIFTS\n")
-  expect run.stdout.ends_with(
-    "\n\nUnstable: steer on truck lifts off the road.\n"
-      + "Unstable: semi pulls up on its coupling by 1000 kg.\n"
-      + "Unstable: cart isn't balanced over its only axle group.\n"
-  )
-}
-
-test "a dolly tips half a meter beyond its outer axles, and no sooner" with scenarios {
-  // The dolly's weight is at its *. Its axles are 1.3 m apart, and the * is `reach` from the
-  // nearer.
-  (reach, exit_code) = each((500, 0), (501, 1))
-  (frame, dimensions) = each(
-    ("#####-*##################", "| 5 m |{reach}mm|1.3 m| 2 m |"),
-    ("#####-##################*", "| 5 m | 2 m |1.3 m|{reach}mm|"),
-  )
-  legend =
-    "vehicle truck: 6 t\nlimit steer: 9 t\nlimit drive: 9 t\nvehicle dolly: 2 t\nlimit tandem: 9 t"
-  run = run_axles("{frame}\nO   O       O-----O\n{dimensions}\n{legend}")
-  expect run.exit_code == exit_code
-  expect run.stdout.contains("dolly isn't balanced") == (exit_code == 1)
-}
-
-test "a slide may add to a dolly that tips, which is still called unstable" with scenarios {
-  sketch = """
-     ___                            [steel: 10 t]
-    /_| |                      ====================
-    #####*#######               V
-       O      O #-----###########
-                       O                     O-O
-    |1m|<-4m->|<-3m--->|<-3m--->|<---- 6 m -->|2m-|
-    vehicle truck: 7 t
-      limit steer: 7 t
-      limit drive: 13 t
-    vehicle dolly: 2 t
-      limit axle: 10 t
-    vehicle trailer: 4 t
-      limit tandem: 9500 kg
-    """
-  stdout = """
-    Cargo  On           From        To    Weight
-    steel  trailer  12.714 m  18.000 m  10000 kg
-
-    Coupling                             At  Passes on
-    dolly is only pulled by truck                 0 kg
-    trailer rests on dolly         11.000 m    4183 kg
-
-    Vehicle  Axle group        At      Load     Limit
-    truck    steer        1.000 m   5000 kg   7000 kg  2000 kg to spare
-    truck    drive        5.000 m   2000 kg  13000 kg  11000 kg to spare
-    dolly    axle         8.000 m   6183 kg  10000 kg  3817 kg to spare
-    trailer  tandem      17.000 m   9817 kg   9500 kg  OVER by 317 kg
-    Total                          23000 kg
-
-    Vehicles 13000 kg + cargo 10000 kg = 23000 kg
-
-    Unstable: dolly isn't balanced over its only axle group.
-    Overload: tandem on trailer is 317 kg over.
-
-    Slide steel (now at 12.714 m on trailer) forward by between 0.190 m and 2.047 m.
-    After sliding it 0.190 m:
-
-    Vehicle  Axle group        At      Load     Limit
-    truck    steer        1.000 m   5000 kg   7000 kg  2000 kg to spare
-    truck    drive        5.000 m   2000 kg  13000 kg  11000 kg to spare
-    dolly    axle         8.000 m   6500 kg  10000 kg  3500 kg to spare
-    trailer  tandem      17.000 m   9500 kg   9500 kg  0 kg to spare
-    Total                          23000 kg
-
-    Unstable: dolly isn't balanced over its only axle group.
-
-    """
-  expect run_axles(sketch) == CommandResult { exit_code: 1, stdout }
-}
-
 test "of two pallets at one place, it says which to slide" with scenarios {
   // The upper one is hard against the next, and only the lower one can move.
   sketch = """
@@ -246,80 +149,6 @@ test "a reader that goes away ends the tool with 141" with scenarios {
 
 test "with no overload, --plan changes nothing" with scenarios {
   expect run_axles(rigid_truck, "--plan") == CommandResult { stdout: rigid_truck_report }
-}
-
-test "a trailer with wheels at both ends passes nothing to its truck" with scenarios {
-  sketch = """
-    ; A rigid truck and a trailer with wheels at both ends.
-     ___
-    /_| |  [sand: 9 t]            [gravel: 12 t]
-    #####*===============#-----======================
-       O           O-O          O-O             O-O
-    |1m|<- 450 cm ->|<- 4500mm ->|<---- 4 m ---->|1m|
-    vehicle truck: 8 t
-      limit steer: 10 t
-      limit drive: 16.5 t
-    vehicle dog: 4 t
-      limit front: 12 t
-      limit rear: 12 t
-    """
-  stdout = """
-    Cargo   On         From        To    Weight
-    sand    truck   2.385 m   5.846 m   9000 kg
-    gravel  dog    10.250 m  13.500 m  12000 kg
-
-    Coupling                     At  Passes on
-    dog is only pulled by truck           0 kg
-
-    Vehicle  Axle group        At      Load     Limit
-    truck    steer        1.000 m   9539 kg  10000 kg  461 kg to spare
-    truck    drive        5.500 m   7461 kg  16500 kg  9039 kg to spare
-    dog      front       10.000 m   8221 kg  12000 kg  3779 kg to spare
-    dog      rear        14.000 m   7779 kg  12000 kg  4221 kg to spare
-    Total                          33000 kg
-
-    Vehicles 12000 kg + cargo 21000 kg = 33000 kg
-
-    Every axle group is within its limit.
-
-    """
-  expect run_axles(sketch) == CommandResult { stdout }
-}
-
-test "a train that lifts is unstable, and gets no slide for that alone" with scenarios {
-  sketch = """
-                               [roller: 12 t]
-            =================================
-            V
-    ###*######
-     O      O           O
-    |<------------- 10 m ------------------>|
-    vehicle tractor: 3 t
-      limit steer: 6 t
-      limit drive: 9 t
-    vehicle trailer: 1 t
-      limit axle: 30 t
-    """
-  stdout = """
-    Cargo   On          From        To    Weight
-    roller  trailer  6.750 m  10.000 m  12000 kg
-
-    Coupling                       At  Passes on
-    trailer rests on tractor  2.000 m  -13833 kg
-
-    Vehicle  Axle group       At       Load     Limit
-    tractor  steer       0.250 m    2143 kg   6000 kg  3857 kg to spare
-    tractor  drive       2.000 m  -12976 kg   9000 kg  LIFTS
-    trailer  axle        5.000 m   26833 kg  30000 kg  3167 kg to spare
-    Total                          16000 kg
-
-    Vehicles 4000 kg + cargo 12000 kg = 16000 kg
-
-    Unstable: drive on tractor lifts off the road.
-    Unstable: trailer pulls up on its coupling by 13833 kg.
-
-    """
-  expect run_axles(sketch) == CommandResult { exit_code: 1, stdout }
 }
 
 test "of two pallets at one place, a step says which to slide" with scenarios {

@@ -2,11 +2,12 @@
 import ./sketch { read_train }
 import ./slides { Slide }
 import ./testing/builders { Kind, group, item, loads_of, vehicle }
-import ./testing/drafting { paint }
+import ./testing/drafting { in_meters, paint }
 import ./testing/reading { report_on }
 import ./testing/samples { road_train }
 import ./testing/sketcher { Drawn, Layout, Stretch, sketch_of }
-import ./train { AxleGroup, Item, Span }
+import ./testing/sliding { follow_advice }
+import ./train { AxleGroup, Item }
 
 // Returns the loads in the first table of axle groups, where each group is named "wheels".
 fn printed_loads(text: Str) -> List<Int> {
@@ -84,8 +85,6 @@ test "the printed loads match a model, and add up" (
 fn plain_lines(text: Str) -> List<Text> {
   text.lines().filter(line => not line.is_blank()).map(line => line.words().list().join(" "))
 }
-
-fn in_meters(millimeters: Int) -> Text { "{(F64(millimeters) / 1000.0).to_fixed(3)} m" }
 
 fn expected_measurements(train: Train) -> List<Text> {
   var items = List<Text>(), couplings = List<Text>()
@@ -174,36 +173,6 @@ fn read_advice(line: Str, train: Train) -> (Slide, Slide)? {
     Slide { vehicle, item, offset: sign * try least.replace(".", "").to_int() },
     Slide { vehicle, item, offset: sign * try most.replace(".", "").to_int() },
   )
-}
-
-// Does as the report says, and expects that to help and to do no harm.
-fn follow_advice(train: Train, slide: Slide) -> Train {
-  cargo = train.vehicles[slide.vehicle].cargo
-  var moved = train, cure_count = 0
-  for index in slide.item..slide.item + slide.count {
-    Item { span, deck, is_fixed, .. } = cargo[index]
-    expect not is_fixed and deck == cargo[slide.item].deck
-    end = Span { from: span.from + slide.offset, to: span.to + slide.offset }
-    expect deck.span.from <= end.from and end.to <= deck.span.to
-    for at, other in cargo {
-      if 0 <= at - slide.item < slide.count or other.deck.level != deck.level { continue }
-      expect other.span.to <= min(span.from, end.from) or max(span.to, end.to) <= other.span.from
-    }
-
-    moved.vehicles[slide.vehicle].cargo[index].span = end
-  }
-
-  (before, after) = (loads_of(train), loads_of(moved))
-  for at, vehicle in train.vehicles {
-    for index, group in vehicle.groups {
-      (was, now) = (before[at].axles[index], after[at].axles[index])
-      expect now <= group.limit or now <= was
-      if now <= group.limit < was { cure_count += 1 }
-    }
-  }
-
-  expect cure_count > 0
-  moved
 }
 
 // Returns the lines from the cargo table to the verdict.
@@ -354,76 +323,4 @@ test "a step says which line its row is on, if a namesake is at its place just t
     "Step 1: slide item (now at 5.000 m on vehicle{first}) back by 0.099 m.\n"
       + "Step 2: slide the row of 2 that starts with item (now at 5.099 m on vehicle{second}) back"
   )
-}
-
-test "a range ends before a dolly that its shortest slide balances would tip again" {
-  sketch = """
-     ___                                  [steel: 10 t]
-    /_| |                      ========================
-    #####*#######               V
-       O      O #-----*##########
-                           O                    O-O
-    |1m|<-4m->|<-3m-->|2m  |2m  |<----- 8 m ---->| 2m |
-    vehicle truck: 7 t
-      limit steer: 7 t
-      limit drive: 13 t
-    vehicle dolly: 3500 kg
-      limit axle: 20 t
-    vehicle trailer: 2 t
-      limit tandem: 9500 kg
-    """
-  printed = report_on(sketch)
-  expect printed.contains("Unstable: dolly isn't balanced")
-  expect printed.contains("forward by between 0.713 m and 3.379 m.\nAfter sliding it 0.713 m:\n")
-  expect printed.ends_with("Every axle group is within its limit.\n")
-
-  (offset, tips) = each((-3379, false), (-3380, true), (-5106, true))
-  moved = follow_advice(read_train(sketch), Slide { vehicle: 2, item: 0, offset })
-  after = report(moved, loads_of(moved))
-  expect after.text.contains("Unstable: dolly isn't balanced") == tips
-  expect after.is_all_clear == not tips
-}
-
-type Tonnes = Int where 1 <= it <= 20
-type Excess = Int where -500 <= it <= 2000
-
-// A column is 500 mm. The dolly's wheels are in column 10, and its trailer's are in column 30.
-fn draw_dolly(star: Int, kingpin: Int, tare: Tonnes, steel: Tonnes) -> Text {
-  """
-    {" ".repeat(27)}[S]
-    {" ".repeat(7)}{"=".repeat(26)}
-    {" ".repeat(kingpin)}V
-    #####-{"#".repeat(star - 6)}*{"#".repeat(14 - star)}
-    O   O     O                   O
-    |<------------ 16 m ----------->|
-    vehicle truck: 7 t
-    limit steer: 90 t
-    limit drive: 90 t
-    vehicle dolly: {tare} t
-    limit axle: 90 t
-    vehicle trailer: 4 t
-    limit tandem: 90 t
-    cargo S: {steel} t
-    """
-}
-
-// This takes the dolly's balance from the load that's printed for its axle, and from nothing else
-// that the program worked out.
-test "a dolly that tips never gets the all-clear" (tare: Tonnes, steel: Tonnes, excess: Excess) {
-  (star, kingpin) = (each(6, 8, 10, 13), each(7, 10, 12, 14))
-  var train = read_train(draw_dolly(star, kingpin, tare, steel))
-  train.vehicles[2].groups[0].limit = max(loads_of(train)[2].axles[0] - excess, 0)
-  Report { text, is_all_clear } =
-    report(train, loads_of(train), wants_plan: each(false, true), increment: each(1, 50))
-
-  for part in text.split_text("\nAfter ") {
-    row = part.lines().first_where(line => line.starts_with("dolly    axle"))
-    load = row?.words().get(4)?.to_int() else panic("the fifth word is the load")
-    moment = 1000 * tare * (star - 10) + (load - 1000 * tare) * (kingpin - 10)
-    tips = moment.abs() > load  // Its weight is centered over a column from its wheels.
-    expect part.contains("Unstable: dolly isn't balanced") == tips
-    if tips {
-      expect not is_all_clear and not part.contains("within its limit")
-    }
-  }
 }

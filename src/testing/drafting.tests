@@ -17,3 +17,5 @@ pub fn halfway(ticks: [Tick], a: Int, b: Int) -> Int {
   left.position
     + ((right.position - left.position) * (a + b - 2 * left.column) + columns) / (2 * columns)
 }
+
+pub fn in_meters(millimeters: Int) -> Text { "{(F64(millimeters) / 1000.0).to_fixed(3)} m" }
