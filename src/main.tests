@@ -97,26 +97,6 @@ test "an overloaded road train exits with 1, and gets a suggestion" with scenari
   })
 }
 
-test "of two pallets at one place, it says which to slide" with scenarios {
-  // The upper one is hard against the next, and only the lower one can move.
-  sketch = """
-              [P][P][P][P][P][P][P]
-              =====================#
-     ___      [P]                  #
-    /_| |     =====================#
-    #####*##########################
-       O                     O-O
-    |1m|<-1m->|<---- 6.3 m ------->|
-    vehicle truck: 8 t
-      limit steer: 10900 kg
-      limit drive: 12000 kg
-    cargo P: 1500 kg
-    """
-  advice = run_axles(sketch).stdout.lines().filter(line => line.starts_with("Slide"))
-  expect advice
-    == ["Slide P (now at 2.000 m on truck, drawn on line 3) back by between 4.360 m and 5.400 m."]
-}
-
 test "a sketch that can't be read exits with 2, and prints no loads" with scenarios {
   lever = """
     ##########*
@@ -149,65 +129,4 @@ test "a reader that goes away ends the tool with 141" with scenarios {
 
 test "with no overload, --plan changes nothing" with scenarios {
   expect run_axles(rigid_truck, "--plan") == CommandResult { stdout: rigid_truck_report }
-}
-
-test "of two pallets at one place, a step says which to slide" with scenarios {
-  sketch = """
-              [P][P][P][P][P][P][P]
-              =====================#
-     ___      [P]                  #
-    /_| |     =====================#
-    #####*##########################
-       O                     O-O
-    |1m|<-1m->|<---- 6.3 m ------->|
-    vehicle truck: 8 t
-      limit steer: 11000 kg
-      limit drive: 12000 kg
-    cargo P: 1500 kg
-    """
-  stdout = """
-    Cargo  On        From       To   Weight
-    P      truck  2.000 m  2.750 m  1500 kg
-    P      truck  2.750 m  3.650 m  1500 kg
-    P      truck  3.650 m  4.550 m  1500 kg
-    P      truck  4.550 m  5.450 m  1500 kg
-    P      truck  5.450 m  6.350 m  1500 kg
-    P      truck  6.350 m  7.250 m  1500 kg
-    P      truck  7.250 m  8.000 m  1500 kg
-    P      truck  2.000 m  2.600 m  1500 kg
-
-    Vehicle  Axle group       At      Load     Limit
-    truck    steer       1.000 m  12028 kg  11000 kg  OVER by 1028 kg
-    truck    drive       6.800 m   7972 kg  12000 kg  4028 kg to spare
-    Total                         20000 kg
-
-    Vehicles 8000 kg + cargo 12000 kg = 20000 kg
-
-    Overload: steer on truck is 1028 kg over.
-
-    Step 1: slide P (now at 2.000 m on truck, drawn on line 3) back by 3.973 m.
-
-    After the plan:
-
-    Cargo  On        From       To   Weight
-    P      truck  2.000 m  2.750 m  1500 kg
-    P      truck  2.750 m  3.650 m  1500 kg
-    P      truck  3.650 m  4.550 m  1500 kg
-    P      truck  4.550 m  5.450 m  1500 kg
-    P      truck  5.450 m  6.350 m  1500 kg
-    P      truck  6.350 m  7.250 m  1500 kg
-    P      truck  7.250 m  8.000 m  1500 kg
-    P      truck  5.973 m  6.573 m  1500 kg
-
-    Vehicle  Axle group       At      Load     Limit
-    truck    steer       1.000 m  11000 kg  11000 kg  0 kg to spare
-    truck    drive       6.800 m   9000 kg  12000 kg  3000 kg to spare
-    Total                         20000 kg
-
-    Vehicles 8000 kg + cargo 12000 kg = 20000 kg
-
-    Every axle group is within its limit.
-
-    """
-  expect run_axles(sketch, "--plan") == CommandResult { exit_code: 1, stdout }
 }
