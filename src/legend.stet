@@ -1,5 +1,6 @@
 // Reads the lines that give names and weights, such as `vehicle dolly: 2500 kg`.
 import unicode
+import ./back_to_front { check_limit_order }
 import ./mistakes { Place }
 import ./names { NameKey, key_of }
 import ./screen { visible }
@@ -44,17 +45,6 @@ pub fn read_label(text: Str, place: Place) -> Label {
   Label { place, name, weight }
 }
 
-fn Label.says_steer(self) -> Bool { @name.lower_ascii().contains("steer") }
-
-// In the wrong order, a truck's steer would be held against its drive's limit.
-fn check_order(front: Label, rear: Label) {
-  if rear.says_steer() and not front.says_steer() {
-    fail rear.place.mistake(
-      "list the limits from the front, or if the rear group steers too, put \"steer\" in both names"
-    )
-  }
-}
-
 // Takes in a line of the sketch, or returns false if it isn't one of the legend's.
 pub fn Legend.read_line(edit self, line: Str, row: Int) -> Bool {
   text = line.trim_start()
@@ -64,12 +54,7 @@ pub fn Legend.read_line(edit self, line: Str, row: Int) -> Bool {
   details = rest else ""
   match keyword {
     :vehicle => @vehicles.push(ListedVehicle { label: read_label(details, place), limits: [] })
-    :limit => {
-      label = read_label(details, place)
-      if @vehicles.is_empty() { fail place.mistake("a limit goes below its vehicle's line") }
-      if @vehicles is [truck] and truck.limits is [front] { check_order(front, label) }
-      @vehicles[@vehicles.size - 1].limits.push(label)
-    }
+    :limit => @add_limit(read_label(details, place))
     :cargo => {
       label = read_label(details, place)
       key = key_of(label.name)
@@ -89,4 +74,15 @@ pub fn Legend.read_line(edit self, line: Str, row: Int) -> Bool {
   }
 
   true
+}
+
+fn Legend.add_limit(edit self, limit: Label) {
+  if @vehicles.is_empty() {
+    fail limit.place.mistake("a limit goes below its vehicle's line")
+  }
+
+  is_truck = @vehicles.size == 1
+  edit limits = @vehicles[@vehicles.size - 1].limits
+  limits.push(limit)
+  if is_truck and limits.size == 2 { check_limit_order(limits[0], limits[1]) }
 }

@@ -1,5 +1,6 @@
 // Puts a sketch's drawing, dimensions and legend together into a train.
 import unicode
+import ./back_to_front { check_facing }
 import ./drawing { Drawing, Extent, Part }
 import ./legend { Legend, ListedVehicle, read_label }
 import ./mistakes { Mistake, Place }
@@ -247,16 +248,6 @@ fn Sketch.vehicle(self, extent: Extent, listed: ListedVehicle, found: Findings) 
   body = @span(extent.place, extent.last)
   center = found.center else (body.from + body.to) / 2
   Vehicle { name, tare: listed.label.weight, center, coupling, groups, cargo: found.cargo }
-}
-
-// A truck that faces right would have its steer's load held against its drive's limit.
-fn check_facing(truck: Str, front: Part, rear: Part) {
-  if front.text.count("O") > rear.text.count("O") {
-    fail front.place.mistake(
-      "{truck} has more axles in its front group than in its rear one, "
-        + "so draw it facing left, with a twin steer as one O"
-    )
-  }
 }
 
 table supports_needed(coupling: Coupling) -> Str {
