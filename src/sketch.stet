@@ -2,11 +2,15 @@
 import unicode
 import ./back_to_front { check_facing }
 import ./drawing { Drawing, Extent, Part }
-import ./legend { Legend, ListedVehicle, read_label }
-import ./mistakes { Mistake, Place }
+import ./legend { Label, Legend, ListedVehicle, read_label }
+import ./mistakes { Place }
 import ./names { NameKey, key_of }
+import ./refusals {
+  check_can_stand, check_comment, check_limit_count, check_names_are_drawn, check_on_the_road,
+  check_printable, check_vehicle_count,
+}
 import ./ruler { Dimension, Ruler, is_dimension_line, read_dimensions }
-import ./train { AxleGroup, Coupling, Deck, Item, Span, Train, Vehicle, can_stand }
+import ./train { AxleGroup, Coupling, Deck, Item, Span, Train, Vehicle }
 import ./units { Length }
 
 type Sketch { drawing: Drawing, ruler: Ruler, legend: Legend }
@@ -19,27 +23,18 @@ type Findings {
   cargo: List<Item> = [],
 }
 
+// A sketch with several mistakes is refused for the first that this comes to, so the order of its
+// steps matters.
 pub fn read_train(text: Str) -> Train {
   sketch = read_sketch(text.trim_prefix("\u{feff}"))
   extents = sketch.drawing.extents
   listed = sketch.legend.vehicles
-  if extents.is_empty() {
-    fail Mistake { place: none, reason: "the sketch has no vehicle, whose frame is drawn as ##==" }
-  }
-
-  if extents.size != listed.size {
-    place = extents.get(listed.size)?.place else listed[extents.size].label.place
-    fail place.mistake(
-      "the sketch has {extents.size.with_noun("frame", "frames")} "
-        + "but {listed.size.with_noun("vehicle line", "vehicle lines")}"
-    )
-  }
+  check_vehicle_count(extents, listed)
 
   var findings = List.filled(extents.size, Findings {})
   findings[0].coupling = :leading
   for part in sketch.drawing.parts { sketch.attach(part, edit findings) }
-  sketch.check_listed_cargo()
-  sketch.check_fixed_cargo(findings)
+  check_names_are_drawn(sketch.legend, sketch.bracket_keys(), item_keys(findings))
 
   var vehicles = List<Vehicle>()
   for at, found in findings {
@@ -68,30 +63,6 @@ fn read_sketch(text: Str) -> Sketch {
   }
 
   Sketch { drawing: Drawing(drawn), ruler: Ruler(dimensions), legend }
-}
-
-// Returns the place of a line's first character that `is_wanted` accepts.
-fn locate(line: Str, row: Int, is_wanted: fn(Char) -> Bool) -> Place? {
-  (before, rest) = unicode.split_prefix_where(line, c => not is_wanted(c))
-  if rest.is_empty() { none } else { Place { row, column: unicode.display_width(before) } }
-}
-
-// A tab's width depends on the editor, and other control characters could garble the report.
-fn check_printable(line: Str, row: Int) {
-  if locate(line, row, c => c.is_unsafe_to_print()) is some(place) {
-    fail place.mistake("use spaces here, and not a tab or another control character")
-  }
-}
-
-fn is_line_break(c: Char) -> Bool {
-  c is '\r' | '\u{b}' | '\u{c}' | '\u{85}' | '\u{2028}' | '\u{2029}'
-}
-
-// An editor may show the rest of a comment as a line of its own, which would then be left out.
-fn check_comment(line: Str, row: Int) {
-  if locate(line.trim_end(), row, is_line_break) is some(place) {
-    fail place.mistake("end this comment with an ordinary line break")
-  }
 }
 
 // Adds a part to the vehicle that it belongs to.
@@ -185,73 +156,49 @@ fn Sketch.item(self, part: Part) -> Item {
   )
 }
 
-// A listed item that isn't drawn would be left out of the loads.
-fn Sketch.check_listed_cargo(self) {
-  var drawn = Set<NameKey>()
-  for part in @drawing.parts {
-    if part.kind is :cargo { drawn.add(key_of(between_brackets(part))) }
-  }
-
-  for key, label in @legend.cargo {
-    if not drawn.has(key) {
-      fail label.place.mistake("the drawing has no [{label.name}]")
-    }
-  }
+fn Sketch.bracket_keys(self) -> Set<NameKey> {
+  Set.of(@drawing.parts.filter_map(part => {
+    if part.kind is :cargo { key_of(between_brackets(part)) } else { none }
+  }))
 }
 
-// A misspelled name would leave the real item free to be slid.
-fn Sketch.check_fixed_cargo(self, findings: [Findings]) {
-  var drawn = Set<NameKey>()
-  for found in findings {
-    for item in found.cargo { drawn.add(key_of(item.name)) }
-  }
-
-  for key, line in @legend.fixed {
-    if not drawn.has(key) {
-      fail line.place.mistake("the drawing has no item named {line.name}")
-    }
-  }
+fn item_keys(findings: [Findings]) -> Set<NameKey> {
+  Set.of(findings.flat_map(found => found.cargo.map(item => key_of(item.name))))
 }
 
 fn Sketch.vehicle(self, extent: Extent, listed: ListedVehicle, found: Findings) -> Vehicle {
-  name = listed.label.name
-  coupling = found.coupling
-    else fail extent.place.mistake("{name} needs a coupling to the vehicle ahead, V or ---")
-  if found.wheels.size != listed.limits.size {
-    fail listed.label.place.mistake(
-      "{name} has {found.wheels.size.with_noun("axle group", "axle groups")} "
-        + "but {listed.limits.size.with_noun("limit", "limits")}"
-    )
-  }
-
-  drawn = found.wheels.sorted_by(part => part.place.column)
-  var groups = List<AxleGroup>()
-  for at, wheels in drawn {
-    groups.push(AxleGroup {
-      name: listed.limits[at].name,
-      limit: listed.limits[at].weight,
-      center: @ruler.group_center(wheels.place, wheels.last),
-      span: @span(wheels.place, wheels.last),
-    })
-  }
-
-  if not can_stand(coupling, groups) {
-    fail extent.place.mistake("{name} has to stand on {supports_needed(coupling)}")
-  }
-
-  if found.wheels.first_where(wheels => not @drawing.is_on_the_road(wheels)) is some(wheels) {
-    fail wheels.place.mistake("these wheels are over another vehicle, and not on the road")
-  }
-
-  if coupling is :leading { check_facing(name, drawn[0], drawn[1]) }
-
+  (coupling, groups) = @supports(extent.place, listed, found)
+  Label { name, weight: tare, .. } = listed.label
   body = @span(extent.place, extent.last)
   center = found.center else (body.from + body.to) / 2
-  Vehicle { name, tare: listed.label.weight, center, coupling, groups, cargo: found.cargo }
+  Vehicle { name, tare, center, coupling, groups, cargo: found.cargo }
 }
 
-table supports_needed(coupling: Coupling) -> Str {
-  :leading      => "two axle groups, one behind the other"
-  :pulling_only => "one axle group, or two with one behind the other"
-  :carrying(_)  => "its V and one axle group behind that"
+// Returns what holds a vehicle up, or refuses it. `nose` is its frame's leftmost cell.
+fn Sketch.supports(
+  self,
+  nose: Place,
+  listed: ListedVehicle,
+  found: Findings,
+) -> (Coupling, List<AxleGroup>) {
+  name = listed.label.name
+  coupling =
+    found.coupling else fail nose.mistake("{name} needs a coupling to the vehicle ahead, V or ---")
+  wheels = found.wheels.sorted_by(part => part.place.column)
+  check_limit_count(listed, wheels)
+
+  groups = List.filled_by(wheels.size, at => @axle_group(wheels[at], listed.limits[at]))
+  check_can_stand(name, nose, coupling, groups)
+  check_on_the_road(@drawing, found.wheels)
+  if coupling is :leading { check_facing(name, wheels[0], wheels[1]) }
+  (coupling, groups)
+}
+
+fn Sketch.axle_group(self, wheels: Part, limit: Label) -> AxleGroup {
+  AxleGroup {
+    name: limit.name,
+    limit: limit.weight,
+    center: @ruler.group_center(wheels.place, wheels.last),
+    span: @span(wheels.place, wheels.last),
+  }
 }
