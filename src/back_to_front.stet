@@ -2,13 +2,15 @@
 // load would be held against its drive's limit.
 import ./drawing { Part }
 import ./legend { Label }
+import ./mistakes { mistake_at }
 
 // Takes the wheels of the truck's two groups, from the left.
 pub fn check_facing(truck: Str, front: Part, rear: Part) {
   if front.text.count("O") > rear.text.count("O") {
-    fail front.place.mistake(
+    fail mistake_at(
+      front.place,
       "{truck} has more axles in its front group than in its rear one, "
-        + "so draw it facing left, with a twin steer as one O"
+        + "so draw it facing left, with a twin steer as one O",
     )
   }
 }
@@ -17,8 +19,9 @@ pub fn check_facing(truck: Str, front: Part, rear: Part) {
 // reported before any mistake in a later line.
 pub fn check_limit_order(front: Label, rear: Label) {
   if says_steer(rear) and not says_steer(front) {
-    fail rear.place.mistake(
-      "list the limits from the front, or if the rear group steers too, put \"steer\" in both names"
+    fail mistake_at(
+      rear.place,
+      "list the limits from the front, or if the rear group steers too, put \"steer\" in both names",
     )
   }
 }

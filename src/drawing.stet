@@ -1,5 +1,6 @@
 // Recognizes the parts in the drawing, and which frame cells make up one vehicle.
-import ./mistakes { Place }
+import ./mistakes { mistake_at }
+import ./places { Place }
 import ./screen { screen_columns }
 
 pub type Cell =
@@ -48,7 +49,9 @@ fn part_end(kind: Cell, columns: [Str], place: Place) -> Int {
     :cargo => {
       while columns[last] != "]" {
         last += 1
-        if last == columns.size or columns[last] == "[" { fail place.mistake("this [ has no ]") }
+        if last == columns.size or columns[last] == "[" {
+          fail mistake_at(place, "this [ has no ]")
+        }
       }
     }
     :wheels => while columns[last + 1..].find_where(symbol => symbol != "-") is some(dashes)
@@ -80,7 +83,7 @@ fn Drawing.add_row(edit self, columns: [Str]) {
   while row.size < columns.size {
     place = Place { row: @cells.size, column: row.size }
     symbol = columns[place.column]
-    kind = cell_for(symbol) else fail place.mistake("\"{symbol}\" means nothing in a drawing")
+    kind = cell_for(symbol) else fail mistake_at(place, "\"{symbol}\" means nothing in a drawing")
     last = part_end(kind, columns, place)
     row.grow_to(last + 1, kind)
     if kind is not :blank | :outline {

@@ -1,8 +1,9 @@
 // Reads the lines that give names and weights, such as `vehicle dolly: 2500 kg`.
 import unicode
 import ./back_to_front { check_limit_order }
-import ./mistakes { Place }
+import ./mistakes { mistake_at }
 import ./names { NameKey, key_of }
+import ./places { Place }
 import ./screen { visible }
 import ./units { UnclearPoint, Weight, parse_weight }
 
@@ -29,18 +30,20 @@ pub fn read_label(text: Str, place: Place) -> Label {
   (before, after) = text.cut(':')
   name = read_name(before)
   if name.is_empty() or after is none {
-    fail place.mistake("expected a name, a colon and a weight, as in hay: 900 kg")
+    fail mistake_at(place, "expected a name, a colon and a weight, as in hay: 900 kg")
   }
 
   found = parse_weight(unicode.trim(text[before.size + 1..])) catch UnclearPoint(_) {
-    fail place.mistake(
+    fail mistake_at(
+      place,
       "the point could be taken as one between thousands, "
-        + "so write whole kilograms with no point, as in 18000 kg or 18 kg"
+        + "so write whole kilograms with no point, as in 18000 kg or 18 kg",
     )
   }
 
-  weight = found else fail place.mistake(
-    "expected a weight such as 9500 kg or 9.5 t, in whole kilograms up to a million tonnes"
+  weight = found else fail mistake_at(
+    place,
+    "expected a weight such as 9500 kg or 9.5 t, in whole kilograms up to a million tonnes",
   )
   Label { place, name, weight }
 }
@@ -58,17 +61,20 @@ pub fn Legend.read_line(edit self, line: Str, row: Int) -> Bool {
     :cargo => {
       label = read_label(details, place)
       key = key_of(label.name)
-      if @cargo.has(key) { fail place.mistake("{label.name} already has a cargo line") }
+      if @cargo.has(key) {
+        fail mistake_at(place, "{label.name} already has a cargo line")
+      }
+
       @cargo[key] = label
     }
     :fixed => {
       name = read_name(details)
       if name.is_empty() {
-        fail place.mistake("expected an item's name, as in fixed crane")
+        fail mistake_at(place, "expected an item's name, as in fixed crane")
       }
 
       key = key_of(name)
-      if @fixed.has(key) { fail place.mistake("{name} already has a fixed line") }
+      if @fixed.has(key) { fail mistake_at(place, "{name} already has a fixed line") }
       @fixed[key] = FixedLine { place, name }
     }
   }
@@ -78,7 +84,7 @@ pub fn Legend.read_line(edit self, line: Str, row: Int) -> Bool {
 
 fn Legend.add_limit(edit self, limit: Label) {
   if @vehicles.is_empty() {
-    fail limit.place.mistake("a limit goes below its vehicle's line")
+    fail mistake_at(limit.place, "a limit goes below its vehicle's line")
   }
 
   is_truck = @vehicles.size == 1

@@ -1,7 +1,8 @@
 // A number has to be read as it was meant, or else refused, wherever a sketch has one.
 import server/scenarios { CommandResult }
 import ./main { run_axles }
-import ./mistakes { Mistake, Place }
+import ./mistakes { Mistake }
+import ./places { Place }
 import ./sketch { read_train }
 
 // Each place that takes a number, and where a mistake in it is reported.

@@ -2,21 +2,22 @@
 import unicode
 import ./drawing { Drawing, Extent, Part }
 import ./legend { Legend, ListedVehicle }
-import ./mistakes { Mistake, Place }
+import ./mistakes { Mistake, mistake_at }
 import ./names { NameKey }
+import ./places { Place }
 import ./train { AxleGroup, Coupling, can_stand }
 
 // A tab's width depends on the editor, and other control characters could garble the report.
 pub fn check_printable(line: Str, row: Int) {
   if locate(line, row, c => c.is_unsafe_to_print()) is some(place) {
-    fail place.mistake("use spaces here, and not a tab or another control character")
+    fail mistake_at(place, "use spaces here, and not a tab or another control character")
   }
 }
 
 // An editor may show the rest of a comment as a line of its own, which would then be left out.
 pub fn check_comment(line: Str, row: Int) {
   if locate(line.trim_end(), row, is_line_break) is some(place) {
-    fail place.mistake("end this comment with an ordinary line break")
+    fail mistake_at(place, "end this comment with an ordinary line break")
   }
 }
 
@@ -37,9 +38,10 @@ pub fn check_vehicle_count(frames: [Extent], listed: [ListedVehicle]) {
 
   if frames.size != listed.size {
     place = frames.get(listed.size)?.place else listed[frames.size].label.place
-    fail place.mistake(
+    fail mistake_at(
+      place,
       "the sketch has {frames.size.with_noun("frame", "frames")} "
-        + "but {listed.size.with_noun("vehicle line", "vehicle lines")}"
+        + "but {listed.size.with_noun("vehicle line", "vehicle lines")}",
     )
   }
 }
@@ -48,11 +50,11 @@ pub fn check_vehicle_count(frames: [Extent], listed: [ListedVehicle]) {
 // out of the loads. A `fixed` line has to match an item's name, or the real one could be slid.
 pub fn check_names_are_drawn(legend: Legend, in_brackets: Set<NameKey>, items: Set<NameKey>) {
   if first_undrawn(legend.cargo, in_brackets) is some(line) {
-    fail line.place.mistake("the drawing has no [{line.name}]")
+    fail mistake_at(line.place, "the drawing has no [{line.name}]")
   }
 
   if first_undrawn(legend.fixed, items) is some(line) {
-    fail line.place.mistake("the drawing has no item named {line.name}")
+    fail mistake_at(line.place, "the drawing has no item named {line.name}")
   }
 }
 
@@ -66,16 +68,17 @@ fn first_undrawn<Line>(lines: Map<NameKey, Line>, drawn: Set<NameKey>) -> read L
 
 pub fn check_limit_count(listed: ListedVehicle, wheels: [Part]) {
   if wheels.size != listed.limits.size {
-    fail listed.label.place.mistake(
+    fail mistake_at(
+      listed.label.place,
       "{listed.label.name} has {wheels.size.with_noun("axle group", "axle groups")} "
-        + "but {listed.limits.size.with_noun("limit", "limits")}"
+        + "but {listed.limits.size.with_noun("limit", "limits")}",
     )
   }
 }
 
 pub fn check_can_stand(name: Str, nose: Place, coupling: Coupling, groups: [AxleGroup]) {
   if not can_stand(coupling, groups) {
-    fail nose.mistake("{name} has to stand on {supports_needed(coupling)}")
+    fail mistake_at(nose, "{name} has to stand on {supports_needed(coupling)}")
   }
 }
 
@@ -87,6 +90,6 @@ table supports_needed(coupling: Coupling) -> Str {
 
 pub fn check_on_the_road(drawing: Drawing, wheels: [Part]) {
   if wheels.first_where(group => not drawing.is_on_the_road(group)) is some(group) {
-    fail group.place.mistake("these wheels are over another vehicle, and not on the road")
+    fail mistake_at(group.place, "these wheels are over another vehicle, and not on the road")
   }
 }

@@ -1,6 +1,7 @@
 // Reads dimension lines, such as `|<-- 3.8 m -->|<- 9 m ->|`, and turns columns into positions.
 import unicode
-import ./mistakes { Mistake, Place }
+import ./mistakes { Mistake, mistake_at }
+import ./places { Place }
 import ./units { Length, UnclearPoint, max_millimeters, parse_length }
 
 part proofs/ruler
@@ -32,16 +33,22 @@ pub fn read_dimensions(line: Str, row: Int) -> List<Dimension> {
     start += between.size + 1
     column += unicode.display_width(between) + 1
     if between.is_blank() { continue }
-    if rest is none { fail place.mistake("this dimension needs a | at its end") }
+    if rest is none {
+      fail mistake_at(place, "this dimension needs a | at its end")
+    }
+
     found = parse_length(between.trim_chars(arrow_parts)) catch UnclearPoint(_) {
-      fail place.mistake(
+      fail mistake_at(
+        place,
         "the point could be taken as one between thousands, "
-          + "so write whole centimeters or millimeters with no point, as in 1200 cm or 12 mm"
+          + "so write whole centimeters or millimeters with no point, as in 1200 cm or 12 mm",
       )
     }
 
-    length = found
-      else fail place.mistake("expected a length such as 3.8 m, in whole millimeters up to 10 km")
+    length = found else fail mistake_at(
+      place,
+      "expected a length such as 3.8 m, in whole millimeters up to 10 km",
+    )
     dimensions.push(Dimension { place, last: column, length })
   }
 
@@ -57,10 +64,13 @@ pub fn Ruler.new(dimensions: [Dimension]) -> Ruler {
   var ticks = List<Tick>()
   for (place, position) in locate_ticks(leftmost.place, dimensions) {
     if ticks.last() is some(previous) and position <= previous.position {
-      fail place.mistake("the dimensions put this tick at or ahead of one to its left")
+      fail mistake_at(place, "the dimensions put this tick at or ahead of one to its left")
     }
 
-    if position > max_millimeters { fail place.mistake("the dimensions add up to over 10 km") }
+    if position > max_millimeters {
+      fail mistake_at(place, "the dimensions add up to over 10 km")
+    }
+
     ticks.push(Tick { column: place.column, position })
   }
 
@@ -79,13 +89,16 @@ fn locate_ticks(origin: Place, dimensions: [Dimension]) -> List<(Place, Int)> {
         (none, some(to)) => known[place.column] = (place, to - length)
         (none, none) => loose.push(dimension)
         (some(from), some(to)) => if to - from != length {
-          fail place.mistake("this says {length} mm, but the other dimensions give {to - from} mm")
+          fail mistake_at(
+            place,
+            "this says {length} mm, but the other dimensions give {to - from} mm",
+          )
         }
       }
     }
 
     if loose.size == waiting.size {
-      fail loose[0].place.mistake("no chain of dimensions ties this one to the leftmost tick")
+      fail mistake_at(loose[0].place, "no chain of dimensions ties this one to the leftmost tick")
     }
 
     waiting = loose
@@ -123,8 +136,8 @@ pub fn Ruler.middle(self, first: Place, last: Int) -> Length {
   claim succeeds == (@ticks[0].column <= first.column and last <= @ticks[@ticks.size - 1].column)
   claim if succeeds { @measures(first.column + last, result) }
 
-  if first.column < @ticks[0].column { fail first.mistake(out_of_reach) }
-  if last > @ticks[@ticks.size - 1].column { fail first.in_column(last).mistake(out_of_reach) }
+  if first.column < @ticks[0].column { fail mistake_at(first, out_of_reach) }
+  if last > @ticks[@ticks.size - 1].column { fail mistake_at(first.in_column(last), out_of_reach) }
 
   half_columns = first.column + last
   next = max(@ticks.partition_point(tick => 2 * tick.column < half_columns), 1)

@@ -1,6 +1,7 @@
 // A sketch has to be measured as it looks on a screen, whatever characters it's written in.
 import unicode
-import ./mistakes { Mistake, Place }
+import ./mistakes { Mistake }
+import ./places { Place }
 import ./sketch { read_train }
 import ./testing/reading { item_ends }
 import ./testing/samples { flatbed, road_train, train_to_scale }

@@ -3,8 +3,9 @@ import unicode
 import ./back_to_front { check_facing }
 import ./drawing { Drawing, Extent, Part }
 import ./legend { Label, Legend, ListedVehicle, read_label }
-import ./mistakes { Place }
+import ./mistakes { mistake_at }
 import ./names { NameKey, key_of }
+import ./places { Place }
 import ./refusals {
   check_can_stand, check_comment, check_limit_count, check_names_are_drawn, check_on_the_road,
   check_printable, check_vehicle_count,
@@ -73,7 +74,7 @@ fn Sketch.attach(self, part: Part, edit findings: [Findings]) {
     :blank | :outline | :deck | :chassis => {}
     :center => {
       edit found = findings[@drawing.frame_at(place) else panic("a * is part of a frame")]
-      if found.center is not none { fail place.mistake("this vehicle already has a *") }
+      if found.center is not none { fail mistake_at(place, "this vehicle already has a *") }
       found.center = @ruler.position(place)
     }
     :wheels => {
@@ -81,17 +82,19 @@ fn Sketch.attach(self, part: Part, edit findings: [Findings]) {
       if frame is some(at) and frame == @drawing.frame_over(end) {
         findings[at].wheels.push(part)
       } else {
-        fail place.mistake("these wheels have to be under one vehicle's frame")
+        fail mistake_at(place, "these wheels have to be under one vehicle's frame")
       }
     }
     :kingpin => {
-      at = @trailer_of(part)
-        else fail place.mistake("a V needs a trailer just above, and the vehicle ahead just below")
+      at = @trailer_of(part) else fail mistake_at(
+        place,
+        "a V needs a trailer just above, and the vehicle ahead just below",
+      )
       findings[at].couple(:carrying(@ruler.position(place)), place)
     }
     :drawbar => {
       at = @trailer_of(part)
-        else fail place.mistake("a drawbar has to touch one vehicle and then the next")
+        else fail mistake_at(place, "a drawbar has to touch one vehicle and then the next")
       findings[at].couple(:pulling_only, place)
     }
     :cargo => {
@@ -110,7 +113,7 @@ fn Sketch.trailer_of(self, coupling: Part) -> Size? {
 
 fn Findings.couple(edit self, coupling: Coupling, place: Place) {
   if @coupling is not none {
-    fail place.mistake("these two vehicles already have a coupling")
+    fail mistake_at(place, "these two vehicles already have a coupling")
   }
 
   @coupling = coupling
@@ -139,20 +142,21 @@ fn Sketch.item(self, part: Part) -> Item {
     (front, rear) = (part.place, part.place.in_column(part.last))
     span = Span { from: @item_end(front, front.left()), to: @item_end(rear, rear.right()) }
     if span.from == span.to {
-      fail part.place.mistake("the dimensions give {label.name} no length")
+      fail mistake_at(part.place, "the dimensions give {label.name} no length")
     }
 
     return Item {
       name: label.name,
       weight: label.weight,
       span,
-      deck: Deck { level: deck.place.row, span: @span(deck.place, deck.last) },
+      deck: Deck { level: part.place.line_number(), span: @span(deck.place, deck.last) },
       is_fixed: @legend.fixed.has(key_of(label.name)),
     }
   }
 
-  fail part.place.mistake(
-    "all of {label.name} has to stand on a deck (===) with no trailer over it"
+  fail mistake_at(
+    part.place,
+    "all of {label.name} has to stand on a deck (===) with no trailer over it",
   )
 }
 
@@ -182,8 +186,8 @@ fn Sketch.supports(
   found: Findings,
 ) -> (Coupling, List<AxleGroup>) {
   name = listed.label.name
-  coupling =
-    found.coupling else fail nose.mistake("{name} needs a coupling to the vehicle ahead, V or ---")
+  coupling = found.coupling
+    else fail mistake_at(nose, "{name} needs a coupling to the vehicle ahead, V or ---")
   wheels = found.wheels.sorted_by(part => part.place.column)
   check_limit_count(listed, wheels)
 

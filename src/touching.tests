@@ -3,7 +3,8 @@
 import server/scenarios { CommandResult }
 import ./advice { suggest }
 import ./main { run_axles }
-import ./mistakes { Mistake, Place }
+import ./mistakes { Mistake }
+import ./places { Place }
 import ./sketch { read_train }
 import ./testing/builders { loads_of }
 import ./testing/drafting { Tick, halfway }
