@@ -19,12 +19,12 @@ pub data Part { kind: Cell, place: Place, last: Int, text: Text }
 
 pub type Drawing {
   cells: List<List<Cell>>,
-  frames: Map<Place, Size>,
-  pub readonly parts: List<Part>,      // In reading order, and without blanks and outlines.
-  pub readonly extents: List<Extent>,  // One for each frame, from the front, in towing order.
+  frame_numbers: Map<Place, Size>,
+  pub readonly parts: List<Part>,     // In reading order, and without blanks and outlines.
+  pub readonly frames: List<Extent>,  // From the front, in towing order.
 }
 
-// A frame's leftmost cell, and the last column that it reaches.
+// The columns that a frame or a deck takes up, from its leftmost cell to the column `last`.
 pub data Extent { place: Place, last: Int }
 
 table cell_for(symbol: Str) -> Cell? {
@@ -69,7 +69,7 @@ fn part_end(kind: Cell, columns: [Str], place: Place) -> Int {
 
 // There's a line for each row of the sketch. Those that aren't part of the drawing are empty.
 pub fn Drawing.new(lines: [Str]) -> Drawing {
-  var drawing = Drawing { cells: [], frames: Map(), parts: [], extents: [] }
+  var drawing = Drawing { cells: [], frame_numbers: Map(), parts: [], frames: [] }
   for line in lines { drawing.add_row(screen_columns(line)) }
 
   starts = drawing.parts.filter(part => part.kind.is_frame()).map(part => part.place)
@@ -96,10 +96,10 @@ fn Drawing.add_row(edit self, columns: [Str]) {
 
 // Numbers the frames afresh, in the order that `starts` comes to them.
 fn Drawing.number_frames(edit self, starts: [Place]) {
-  @frames = Map()
-  @extents = []
+  @frame_numbers = Map()
+  @frames = []
   for start in starts {
-    if not @frames.has(start) { @add_frame(start) }
+    if not @frame_numbers.has(start) { @add_frame(start) }
   }
 }
 
@@ -112,10 +112,10 @@ fn Drawing.towing_order(self) -> List<Place> {
   }
 
   var order = List<Place>(), seen = Set<Size>()
-  for frame in 0..@extents.size {
+  for frame in 0..@frames.size {
     var chain = List<Place>(), next: Size? = frame
     while next is some(at) and seen.add(at) {
-      chain.push(@extents[at].place)
+      chain.push(@frames[at].place)
       next = towed_by.get(at)
     }
 
@@ -129,13 +129,13 @@ fn Drawing.towing_order(self) -> List<Place> {
 fn Drawing.add_frame(edit self, start: Place) {
   var waiting: List<Place> = [start], last = start.column
   while waiting.pop() is some(place) {
-    if not @cell(place).is_frame() or @frames.has(place) { continue }
-    @frames[place] = @extents.size
+    if not @cell(place).is_frame() or @frame_numbers.has(place) { continue }
+    @frame_numbers[place] = @frames.size
     last = max(last, place.column)
     waiting.extend([place.above(), place.below(), place.left(), place.right()])
   }
 
-  @extents.push(Extent { place: start, last })
+  @frames.push(Extent { place: start, last })
 }
 
 pub fn Drawing.cell(self, place: Place) -> Cell {
@@ -144,7 +144,7 @@ pub fn Drawing.cell(self, place: Place) -> Cell {
 }
 
 // Returns the number of the vehicle whose frame is drawn here, counting from the front.
-pub fn Drawing.frame_at(self, place: Place) -> Size? { @frames.get(place) }
+pub fn Drawing.frame_at(self, place: Place) -> Size? { @frame_numbers.get(place) }
 
 // Returns the vehicles ahead of and behind a coupling, if it touches a frame at each end.
 pub fn Drawing.joined_by(self, part: Part) -> (Size, Size)? {

@@ -31,7 +31,7 @@ test "a frame may step down, and frames are numbered from the front" {
     "  V   #   V  ",
     "###   ##*##  ",
   ])
-  expect drawing.extents.map(extent => (extent.place.column, extent.last))
+  expect drawing.frames.map(frame => (frame.place.column, frame.last))
     == [(0, 2), (2, 10), (10, 12)]
   expect drawing.frame_over(Place { row: 3, column: 10 }) == 1
   expect drawing.frame_over(Place { row: 3, column: 4 }) == 1

@@ -11,7 +11,7 @@ import ./units { Length }
 pub const max_load = 1_000_000_000_000
 pub type Load = Int where -max_load <= it <= max_load
 
-// How far beyond the outer axles of a lone group its load may be centered. See NOTES.md.
+// How far beyond the outer axles of a lone group its load may be centered, in millimeters.
 const tipping_margin = 500
 
 // What holds one vehicle up.

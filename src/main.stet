@@ -6,7 +6,7 @@ import cli
 import io
 import system
 import ./loads { weigh }
-import ./report { report }
+import ./report { Report, report }
 import ./sketch { read_train }
 
 const forklift_increment = 50  // This is in millimeters.
@@ -35,10 +35,11 @@ fn main() -> u8 {
   bearings = weigh(train)
     else return complain(2, "a load comes to over a billion tonnes, so check the dimensions")
   increment = if options.round { forklift_increment } else { 1 }
-  outcome = report(train, bearings, wants_plan: options.plan, increment: increment)
-  io.with_stdout(print => print(outcome.text)) catch e {
+  Report { text: printed, is_all_clear } =
+    report(train, bearings, wants_plan: options.plan, increment: increment)
+  io.with_stdout(print => print(printed)) catch e {
     return complain(3, "the report is incomplete: {e.text()}")
   }
 
-  if outcome.is_all_clear { 0 } else { 1 }
+  if is_all_clear { 0 } else { 1 }
 }

@@ -28,19 +28,17 @@ type Findings {
 // steps matters.
 pub fn read_train(text: Str) -> Train {
   sketch = read_sketch(text.trim_prefix("\u{feff}"))
-  extents = sketch.drawing.extents
+  frames = sketch.drawing.frames
   listed = sketch.legend.vehicles
-  check_vehicle_count(extents, listed)
+  check_vehicle_count(frames, listed)
 
-  var findings = List.filled(extents.size, Findings {})
+  var findings = List.filled(frames.size, Findings {})
   findings[0].coupling = :leading
   for part in sketch.drawing.parts { sketch.attach(part, edit findings) }
   check_names_are_drawn(sketch.legend, sketch.bracket_keys(), item_keys(findings))
 
   var vehicles = List<Vehicle>()
-  for at, found in findings {
-    vehicles.push(sketch.vehicle(extents[at], listed[at], found))
-  }
+  for at, found in findings { vehicles.push(sketch.vehicle(frames[at], listed[at], found)) }
 
   Train { vehicles }
 }
@@ -170,10 +168,10 @@ fn item_keys(findings: [Findings]) -> Set<NameKey> {
   Set.of(findings.flat_map(found => found.cargo.map(item => key_of(item.name))))
 }
 
-fn Sketch.vehicle(self, extent: Extent, listed: ListedVehicle, found: Findings) -> Vehicle {
-  (coupling, groups) = @supports(extent.place, listed, found)
+fn Sketch.vehicle(self, frame: Extent, listed: ListedVehicle, found: Findings) -> Vehicle {
+  (coupling, groups) = @supports(frame.place, listed, found)
   Label { name, weight: tare, .. } = listed.label
-  body = @span(extent.place, extent.last)
+  body = @span(frame.place, frame.last)
   center = found.center else (body.from + body.to) / 2
   Vehicle { name, tare, center, coupling, groups, cargo: found.cargo }
 }

@@ -25,10 +25,14 @@ pub spec fn stands_on_one_group(vehicle: Vehicle) -> Bool {
   vehicle.coupling is :pulling_only and vehicle.groups.size == 1
 }
 
+// The claims have their own copy of the margin in loads.stet, so that a slip in one can't change
+// both.
+const half_a_meter = 500
+
 // The weight is centered no more than half a meter beyond the outer axles. A negative weight lifts
 // the vehicle, and isn't centered anywhere.
 pub spec fn is_centered(weight: Int, moment: Int, axles: Span) -> Bool {
-  2 * weight * (axles.from - 500) <= moment <= 2 * weight * (axles.to + 500)
+  2 * weight * (axles.from - half_a_meter) <= moment <= 2 * weight * (axles.to + half_a_meter)
 }
 
 // `front` and `rear` are on the first and last axle groups, which may be the same one.

@@ -81,8 +81,8 @@ proof fn solutions_lie_between(
 
   groups = vehicle.groups
   if stands_on_one_group(vehicle) {
-    moments_lie_between(a, b, c, place, groups[0].span.from - 500)
-    moments_lie_between(a, b, c, place, groups[0].span.to + 500)
+    moments_lie_between(a, b, c, place, groups[0].span.from - half_a_meter)
+    moments_lie_between(a, b, c, place, groups[0].span.to + half_a_meter)
   } else {
     front_at = if vehicle.coupling is :carrying(kingpin) { kingpin } else { groups[0].center }
     rear_at = groups[groups.size - 1].center
