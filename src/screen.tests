@@ -3,7 +3,7 @@ import unicode
 import ./mistakes { Mistake }
 import ./places { Place }
 import ./sketch { read_train }
-import ./testing/reading { item_ends }
+import ./testing/reading { item_ends, refusal }
 import ./testing/samples { flatbed, road_train, train_to_scale }
 
 table Symbol       | text: Str {
@@ -51,6 +51,16 @@ test "a character that takes no column, or three, moves nothing that's drawn aft
   // cluster of Devanagari letters.
   name = each("ha\u{200b}y", "\u{91f}\u{94d}\u{91f}\u{940}")
   expect item_ends(train_to_scale.replace("hay", name)) == item_ends(train_to_scale)
+}
+
+test "a warning sign that's shown as an emoji takes two columns" {
+  expect item_ends(flatbed("[\u{26a0}\u{fe0f}: 1 t] [P]", "|  1600 mm      |", 17))
+    == [(0, 800), (1000, 1200)]
+}
+
+test "a [ that's directly followed by a zero-width non-joiner is refused" {
+  expect refusal(() => read_train(flatbed("[\u{200c}P]", "|  1100 mm |")))
+    == "line 1, column 1: \"[\u{200c}\" means nothing in a drawing"
 }
 
 test "a no-break space between two dimensions moves no tick" {
