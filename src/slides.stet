@@ -162,6 +162,7 @@ fn is_no_worse(vehicle: Vehicle, before: Bearing, after: Bearing) -> Bool {
 
 // Returns none unless the slide is safe. `before` has the loads as they are now.
 pub fn try_slide(train: Train, before: [Bearing], slide: Slide) -> Outcome? {
+  require before.size == train.vehicles.size  // This saves testing each index below.
   proved require are_loads_of(train, before)
   claim if result is some(outcome) { outcome.slide == slide and is_outcome_of(outcome, train) }
   claim (result is not none) == is_safe(train, slide)
