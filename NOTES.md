@@ -25,44 +25,55 @@
     point between its thousands.
 
 ## Other rules
+
+### Loads
 - Each vehicle's rear support is rounded to the nearest kilogram, with a half going up, and its front
   support takes the rest. The rounded coupling load is what the vehicle ahead carries.
-- Positions are in whole millimeters from the leftmost tick.
-- A vehicle with no `*` has its weight halfway between its measured ends, rounded toward the front.
 - A load that's exactly at its limit is legal.
 - A negative load on an axle group or a coupling is printed as it is, and reported as unstable. No
-  slide is suggested for that alone, and a slide never starts it, adds to it, or tips a vehicle.
-- A vehicle on one axle group behind a pulling-only coupling (a dolly) can't be balanced by a
-  lever. Its group takes all of its weight, and it's reported as tipping if that weight is centered
-  more than 0.5 m beyond the group's outer axles, or if it's negative.
-- A slide may put more weight off center on a dolly that already tips, since that dolly has to be
-  put right anyway. The report after the slide goes on calling it unstable, as long as it tips.
-- Where the shortest slide balances a dolly that tipped as drawn, the range stops at the last
-  millimeter at which it's still balanced. Once a step of a plan balances one, no later step tips it.
-- With `--round`, a range's shortest distance is rounded up to a multiple of 5 cm, and its longest
-  down. If it's only the rounded shortest distance that balances a dolly, the range stops at the last
-  multiple at which that's still balanced.
-- With `--round`, a step's distance is rounded up if that's safe and keeps rule 18, and the next step
-  is chosen for the train that it leaves.
-- Of the slides that cure the most overloads, the shortest is suggested, and then the lightest item.
-- A row is on one deck, so it never reaches past a `#` or an outline. Fixed cargo on another level
-  doesn't break a row.
-- A `fixed` line has just a name. `fixed crane: 3 t` is refused, since no item has that name.
-- Equivalent spellings are Unicode's canonical ones, so `m²` isn't `m2`, and `Ａ` isn't `A`. Invisible
-  characters are its default ignorable ones, which include the soft hyphen. A mark that changes the
-  direction of text is refused, except in a comment.
-- An item that gets its weight from a `cargo` line is printed with that line's spelling of its name.
-- An accent belongs to the letter before it, even if an invisible character comes between them.
-- A deck ends at a `#`, under an outline that stands on it, and where another vehicle overhangs it.
-  A `*` is part of a deck only if it has a `=` on each side.
-- A vehicle may have decks at several heights. Cargo can't be stacked, so draw a stack as one item.
-- Columns are counted as a terminal shows them: two for `鋼`, and none for a zero-width space.
-- Lines end in LF or CR LF. Any other line break before more text is refused, even in a comment.
+  slide is suggested for that alone.
+- A vehicle on one axle group behind a pulling-only coupling (a dolly) can't be balanced by a lever,
+  so its group takes all of its weight.
+
+### Slides and plans
+- Of the safe slides that cure the most overloads, the shortest is chosen. Further ties go to the
+  fewest items, the lightest row, the row that starts earliest in the cargo table, and then forward.
+- A row is on one deck, so it never reaches past a `#` or an outline. Nor does it reach across fixed
+  cargo, though fixed cargo on another level doesn't break it. An item may move in several steps.
+- If an overload is left after a plan, the last line is "No slide of a row safely cures an overload."
+- `--round` never chooses another item, row or direction for the sake of a round distance.
+- If an item on another deck has the same name and position, a slide or a step also says which line
+  its own is drawn on.
+
+### Measuring
+- Positions are in whole millimeters from the leftmost tick, with a half going up. But a vehicle with
+  no `*` has its weight halfway between its measured ends, rounded toward the front.
+- Items touch where a `]` is directly followed by a `[`. If neither bracket has a tick, they meet
+  halfway between the two columns. If just one has, they meet at that tick. If both have, each stays
+  at its own. Every other bracket is measured at its own column, even beside a `#` or an outline.
 - A `|` is a tick only if a dimension starts or ends at it, so a stray one doesn't move a bracket.
-- Only cargo touches cargo: a bracket beside a `#` or an outline stays at its own column.
+- Columns are counted as a terminal shows them: two for `鋼`, and none for a zero-width space.
+- A deck ends at a `#`, and where another vehicle overhangs it. A `*` is part of a deck only if it has
+  a `=` on each side. A vehicle may have decks at several heights.
+- Vehicles are in the order that they're towed, even if a trailer's nose reaches ahead of its dolly.
+
+### Names
+- Two items' names are the same if they differ only in Unicode's equivalent spellings of a letter, in
+  the kind of space, or in invisible characters. That holds for `fixed` lines, `cargo` lines, repeats
+  of either, and "drawn on line". Capitals, accents and the number of spaces between words still tell
+  names apart.
+- Equivalent spellings are Unicode's canonical ones, so `m²` isn't `m2`, and `Ａ` isn't `A`. Invisible
+  characters are its default ignorable ones, which include the soft hyphen.
+- An accent belongs to the letter before it, even if an invisible character comes between them.
+- An item that gets its weight from a `cargo` line is printed with that line's spelling of its name.
+
+### Refusals
+- A `fixed` line may go anywhere that a `cargo` line may, and has just a name. So `fixed crane: 3 t` is
+  refused. Either line is refused if it has no name, repeats another, or names nothing that's drawn.
+- Dimensions that disagree, even by a millimeter, are refused.
 - An item that the dimensions give no length, even once it meets those that it touches, is refused.
-- A vehicle on three supports is refused, since its loads would depend on its springs.
-- Wheels that are over another vehicle's frame are refused. Draw a carried trailer as an item.
-- Dimensions that disagree, even by a millimeter, are refused. So is a `cargo` line that isn't drawn.
-- Numbers have no commas, and are never rounded as they're read. So that the arithmetic stays exact,
-  a weight is at most a million tonnes, a load a billion tonnes, and a sketch 10 km.
+- Wheels that are over another vehicle's frame are refused.
+- Numbers have no commas, and are never rounded as they're read. A comment or a name may hold text that
+  would be refused as a number.
+- Lines end in LF or CR LF. Any other line break before more text is refused, even in a comment.
+- A mark that changes the direction of text is refused, except in a comment.

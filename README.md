@@ -1,13 +1,53 @@
 # axles
 
-Reads a side view of a truck and its trailers, drawn in plain text, and finds the load on every axle
-group. It compares the loads with your own limits, and suggests sliding one item to cure an overload,
-or gives a plan that slides whole rows.
+A truck can be within its total weight limit and still overload one set of wheels. You draw the truck
+and its trailers from the side, in plain text, and `axles` finds the load on every axle group. It
+compares those loads with your own limits, and tells you which cargo to slide to cure an overload.
+Read [its limits](#limits-that-you-have-to-know) before you rely on it.
 
-    stet release -o out/axles              # builds it
-    out/axles examples/road-train.txt      # with no file, it reads standard input
+## A first example
 
-That sketch is:
+The file examples/rigid-truck.txt has this sketch, of a 7 t truck that carries 8 t of bricks:
+
+```
+ ___
+/_| |        [bricks: 8 t]
+#####===*==================
+   O               O-O
+|1m|<---- 5 m ----->|<-2m>|
+
+vehicle truck: 7 t
+  limit steer: 7 t
+  limit drive: 13 t
+```
+
+Build the program, and run it on that file:
+
+    stet release -o out/axles
+    out/axles examples/rigid-truck.txt
+
+It prints this report, whose positions are measured from the front:
+
+```
+Cargo   On        From       To   Weight
+bricks  truck  3.941 m  7.667 m  8000 kg
+
+Vehicle  Axle group       At      Load     Limit
+truck    steer       1.000 m   5254 kg   7000 kg  1746 kg to spare
+truck    drive       6.000 m   9746 kg  13000 kg  3254 kg to spare
+Total                         15000 kg
+
+Vehicles 7000 kg + cargo 8000 kg = 15000 kg
+
+Every axle group is within its limit.
+```
+
+Check the positions against the real truck, since every load follows from them.
+
+## Drawing a truck
+
+Draw the truck facing left, with spaces and not tabs. The file examples/road-train.txt has a longer
+one, which uses most of what you can draw:
 
 ```
 ; A prime mover, a semi-trailer, a dolly and a second semi-trailer.
@@ -31,240 +71,158 @@ vehicle rear trailer: 6000 kg
 cargo P: 1200 kg
 ```
 
-The report lists where each item was measured to be and what each coupling passes on. Then it says:
+| Symbol | What it means |
+|-|-|
+| `===` | This is a deck, which can take cargo. |
+| `###` | This is the rest of a frame. Any `=`, `#` and `*` that touch, side by side or one above the other, are one vehicle. |
+| `*` | The empty vehicle's weight acts here. Without one it acts at the middle of the frame, so give a truck one, nearer its engine. |
+| `O`, `OO`, `O-O-O` | Each is one axle group, which holds up the nearest frame above it. |
+| `V` | This coupling carries weight. The trailer is just above it, and the vehicle ahead is just below. |
+| `---` | This coupling only pulls. It touches a frame at each end. |
+| `[steel: 18 t]` | This item stands just above a deck. It runs from bracket to bracket, and its weight acts at its middle. Items such as `[P][P]` touch. |
+| `_ / \ \|` | These draw an outline, such as a cab, which weighs nothing. |
+| `; words` | This is a comment, on a line of its own. |
+
+The truck stands on two axle groups, and a semi-trailer on its `V` and one group. A vehicle that's
+only pulled stands on two groups, or on one, as a dolly does.
+
+**Dimension lines,** such as `|<- 3.8 m ->|90cm|`, give the distance from one tick (`|`) to the next,
+in m, cm or mm. They have to reach from the front of the drawing to its tail. Each stretch between
+ticks has its own scale, so put a tick under whatever you've measured. For an axle group, that's its
+middle column, or else both of its outer axles. Further lines can add ticks, if a tick in the same
+column ties them to the others.
+
+**The legend** gives names and weights, in kg or t. Write `18000 kg` or `18 t`, with nothing between
+the thousands.
+- A `vehicle` line gives a vehicle's empty weight. List them from the front, with a dolly before the
+  trailer that rests on it.
+- Below each, a `limit` line gives the limit for each of its axle groups, also from the front.
+- A line such as `cargo P: 1200 kg` gives the weight of every item that's drawn as `[P]`.
+- A line such as `fixed crane` says that no item of that name may be slid. Fixed cargo still weighs,
+  and is still in the way. The cargo table has `fixed` after its weight.
+
+A sketch that can't be read is refused, with the reason and, where it has one, the line and column.
+NOTES.md has the finer rules of measuring, names and ties.
+
+## Options
+
+    out/axles [--plan] [--round] [SKETCH]
+
+With no file, the program reads standard input. If a group is overloaded, it suggests sliding the one
+item that cures the most overloads, and gives the loads after the shortest distance. For the road
+train above, it says:
 
 ```
-Vehicle       Axle group        At      Load     Limit
-prime mover   steer        1.000 m   5999 kg   6500 kg  501 kg to spare
-prime mover   drive        4.800 m  10679 kg  16500 kg  5821 kg to spare
-lead trailer  tri-axle    12.000 m  22822 kg  20000 kg  OVER by 2822 kg
-dolly         tandem      19.600 m  11462 kg  16500 kg  5038 kg to spare
-rear trailer  tri-axle    27.600 m   8438 kg  20000 kg  11562 kg to spare
-Total                               59400 kg
-
-Vehicles 24000 kg + cargo 35400 kg = 59400 kg
-
-Overload: tri-axle on lead trailer is 2822 kg over.
-
 Slide steel (now at 9.480 m on lead trailer) forward by between 1.129 m and 1.440 m.
 ```
 
-It ends with the loads after the shortest of those slides. It picks the slide that cures the most
-overloads, so if some are left, ask for a plan. If an item on another deck has
-the same name and position, it also says which line of the sketch the one to slide is drawn on.
-
-If a dolly tips as drawn and the shortest slide balances it, the range stops at the last millimeter
-at which it's still balanced.
-
-The exit code is 0 if all is well, 1 if the train is overloaded or unstable, 2 if the sketch can't be
-read, and 3 if the report can't be written. If it's piped to a program that has stopped reading, the
-code is 141, as for other commands.
-
-## A loading plan
-
-    out/axles --plan examples/two-overloads.txt
-
-With `--plan`, the report has numbered steps in place of the suggested slide:
+**`--plan`** gives numbered steps in place of that slide, and then the whole report for the train that
+they leave. Each step slides a row, which is one item, or several that follow one another on a deck,
+touching or not. A row is named by its front item, where that stands just before the step, so follow
+the steps in order. For examples/two-overloads.txt, they are:
 
 ```
 Step 1: slide the row of 4 that starts with P (now at 5.880 m on lead trailer) forward by 0.618 m.
 Step 2: slide wool (now at 23.200 m on rear trailer) forward by 0.631 m.
 ```
 
-A row is one item, or several that follow one another on one deck, touching or not. They all go the
-same distance. It's named by its front item, where that stands just before the step, so follow the
-steps in order. An item may move in several of them.
+**`--round`** gives distances in multiples of 5 cm, for a forklift. A range is rounded inward, so the
+steel above is slid by between 1.150 m and 1.400 m. A step is rounded up, so the later steps may
+differ. The positions and loads are always for the distances that were printed.
 
-Each step is the safe slide that cures the most overloads. Ties go to the shortest distance, then
-the fewest items, the lightest row, the row that starts earliest in the cargo table, and forward.
-The plan ends when no overload is left, or no slide cures one, so it has no step that only makes
-room for another. Then comes "After the plan:" and the whole report for the train as it then stands.
-If an overload is left, the last line is "No slide of a row safely cures an overload." The exit code
-is always for the train as drawn.
+The exit code is for the train as drawn. It's 0 if all is well, 1 if the train is overloaded or
+unstable, 2 if the sketch can't be read, and 3 if the report can't be written. It's 141 if the report
+is piped to a program that has stopped reading.
 
-To keep the wool where it is, add the line `fixed wool` to that sketch. The plan is then just step 1.
+## Limits that you have to know
 
-## Distances for a forklift
+**An all-clear doesn't cover everything.**
+- There's no gross limit, and no least load for a steer axle. The far end of a suggested range can
+  leave 0 kg on the steer, and the report shows the loads only for the near end.
+- A truck that faces right is refused only if its left group has more axles (`O`s) than its right one.
+  Any other isn't caught, and its loads are held against the wrong limits. Draw a twin steer ahead of
+  a single axle as one `O`.
+- Limits in the wrong order are refused only if the truck's second one has "steer" in its name, in any
+  capitals, and its first doesn't. No other order is checked.
+- Some emoji, such as U+26A0 U+FE0F, count as two columns but take one in some terminals. The cargo
+  after them is then measured farther back than it looks, which can hide an overload.
 
-    out/axles --round examples/road-train.txt
+**Advice may not make the train fit to drive,** so read the verdict that follows it.
+- Other overloads may be left. A plan may cure what one slide can't, but it has no step that only
+  makes room for another.
+- A dolly that already tips may be left tipping, or made worse.
+- With `--round`, a distance that can't be rounded safely is still given to the millimeter, with no
+  warning. Don't round it yourself.
+- An outline that stands on a deck ends the deck there, even a `|` that's drawn down from a tick. No
+  item is slid past it.
+- A plan takes about 2 s for five trailers with 40 items each. That grows quickly, to about half a
+  minute for 15 such trailers that each need a step.
 
-`--round` gives the distances to slide in multiples of 5 cm, with or without `--plan`. The item and
-its direction are the same, but the range's shortest distance is rounded up, and its longest down:
+**Some sketches are refused.**
+- A vehicle can't stand on three supports, since its loads would depend on its springs.
+- Cargo can't be stacked, so draw a stack as one item. Draw a carried trailer as an item too.
+- A number in kg, cm or mm can't have exactly three digits after its point, since `18.000 kg` could
+  mean 18 t. Any other point is a decimal point.
+- A `[` that's directly followed by U+200C is refused.
+- A weight is at most a million tonnes, a load a billion tonnes, and a sketch 10 km.
 
-```
-Slide steel (now at 9.480 m on lead trailer) forward by between 1.150 m and 1.400 m.
-After sliding it 1.150 m:
-```
+## What's proved
 
-In a plan, each step is chosen as above and then rounded up, so 0.618 m becomes 0.650 m. The next step
-is chosen for the train that this leaves, so the later steps, and how the plan ends, may differ. The
-positions and loads are never rounded, and are always for the distances that were printed.
+These proofs start from the train as it was measured, and end at the numbers that go into the report.
+The claims on slides and plans are written in the few words that src/vocabulary.stet defines.
 
-**A distance that can't be rounded safely is still given to the millimeter,** so don't round it
-yourself. That's a range with no multiple of 5 cm in it, such as 1.409 m to 1.440 m, or a step whose
-extra distance wouldn't be safe, as when it would hit other cargo or overload another group. A step
-also stays in millimeters if a dolly would tip after the rounded distance, but not after the exact
-one. No other item or row is chosen for the sake of a round distance.
-
-If it takes the rounded distance to balance a dolly, the range also stops before that tips again.
-
-## Drawing a sketch
-
-Draw the truck facing left, with spaces and not tabs. examples/rigid-truck.txt is a small start.
-
-A sketch is refused if the first vehicle's front group has more axles (`O`s) than its rear group.
-**Other trucks that face right aren't caught,** and their loads are held against the wrong limits.
-Draw a twin steer ahead of a single axle as one `O`.
-
-| Draw | For |
-|-|-|
-| `===` | A deck, which can take cargo |
-| `###` | The rest of a frame. Any `=`, `#` and `*` that touch, side by side or one above the other, are one vehicle |
-| `*` | Where the empty vehicle's weight acts. Without one it's the middle of the frame, so give a truck one, nearer its engine |
-| `O`, `OO`, `O-O-O` | One axle group, which holds up the nearest frame above it. `O-O` gives a tandem a middle column to measure to |
-| `V` | A coupling that carries weight, with the trailer just above it and the vehicle ahead just below |
-| `---` | A coupling that only pulls, touching a frame at each end |
-| `[steel: 18 t]` | An item, just above a deck. It runs from bracket to bracket, and its weight acts at its middle |
-| `[P]` | An item whose weight is on a line such as `cargo P: 1200 kg`. Several may share that line |
-| `_ / \ \|` | An outline, such as a cab. It weighs nothing |
-| `; words` | A comment, on a line of its own |
-
-**Dimension lines,** such as `|<- 3.8 m ->|90cm|`, give the distance between ticks, in m, cm or mm.
-They have to reach from the front of the drawing to its tail. The sketch needn't be to scale, since
-each stretch between ticks has its own, so put a tick under whatever you've measured. Further lines
-can add ticks, if they're tied to the others by a tick in the same column.
-
-**An axle group** whose first and last axles both have ticks acts halfway between those two, to the
-nearest millimeter, with a half going up. No tick between them changes that, even one in its middle
-column. Any other group acts at its middle column.
-
-**Items touch** where a `]` is directly followed by a `[` on the same row, as in `[P][P]`. One ends
-exactly where the other begins, so neither can slide toward the other, unless they go as a row.
-- If neither bracket has a tick in its column, they meet halfway between the two columns, to the
-  nearest millimeter, with a half going up.
-- If just one has a tick, they meet at that tick.
-- If both have ticks, you've measured a gap, and each stays at its own tick.
-
-Every other bracket is measured at its own column.
-
-**The legend** has a `vehicle` line for each frame, from the front, with its empty weight in kg or t.
-A dolly comes before the trailer that rests on it, even if that trailer's nose reaches ahead of it.
-Below each goes a `limit` line for each of its axle groups, also from the front. A sketch is refused
-if the name in the first vehicle's second `limit` line contains "steer", in any capitals, and the name
-in its first doesn't. **No other order is checked.**
-
-**Fixed cargo** has a line such as `fixed crane`, which may go anywhere that a `cargo` line may. It
-fixes every item of that name, on every vehicle. A fixed item still weighs and is still in the way,
-but it's never slid, and no row reaches across it. The cargo table has `fixed` after its weight. A
-`fixed` line is refused if it has no name, repeats another, or names no item in the drawing.
-
-**Two items' names are the same** if they differ only in Unicode's equivalent spellings of a letter,
-such as `ü` and `u` with U+0308, in the kind of space, or in invisible characters. That holds for
-`fixed` lines, `cargo` lines, repeats of either, and "drawn on line". Capitals, accents and the number
-of spaces between words still tell names apart.
-
-**Numbers** have nothing between their thousands, so write `18000 kg` or `18 t`. A number in kg, cm
-or mm with exactly three digits after its point, such as `18.000 kg`, is refused, since the point
-could be taken as one between thousands. Any other point is a decimal point, so `18.000 t` is 18
-tonnes, `5.000 m` is 5 meters and `7000.0 kg` is 7000 kg. Comments and names may hold such text.
-
-The truck stands on two axle groups. A semi-trailer stands on its `V` and one group. A vehicle that's
-only pulled stands on two groups, or on one, as a dolly does.
-
-## What's proved, and what's tested
-
-The proofs of loads and slides start from the train as it was measured, and end at the numbers that
-go into the report. Reading the sketch and wording the report are only tested, except as said below.
-
-Proved of the loads, for every train:
-- It gets its loads, unless one of them would be over a billion tonnes.
+Of the loads, it's proved that:
+- Every train gets its loads, unless one of them would be over a billion tonnes.
 - The axle loads add up exactly to the vehicles plus their cargo.
-- A pulling-only coupling passes on nothing: the axles behind it carry exactly what's behind it.
-- A vehicle on two supports shares its load by the lever rule, to the nearest kilogram, with a half
-  going to the rear.
-- A dolly is found to tip just when its load is negative, or is centered more than 0.5 m beyond its
-  outer axles. No other vehicle is.
+- A pulling-only coupling passes on nothing.
+- A vehicle on two supports shares its load by the lever rule, to the nearest kilogram.
+- A dolly tips just when its load is negative, or is centered more than 0.5 m beyond its outer axles.
 - The train is judged fit to drive just when nothing is over its limit, lifts or tips.
 
-Below, a slide is **safe** if all of these hold:
-- Nothing that moves is fixed, and it stays on its deck and clear of the other cargo there, all the way.
-- No overload is created, and none gets worse.
-- No axle group or coupling starts to lift, or lifts more, and no dolly starts to tip.
-- No load goes past a billion tonnes.
+A slide is **safe** if it moves nothing that's fixed, and stays on its deck and clear of other cargo
+all the way. It also mustn't start or add to an overload or a lift, start a dolly tipping, or take a
+load past a billion tonnes. A **cure** is a safe slide that brings an overloaded group within its limit.
 
-So a safe slide needn't leave the train fit to drive. Other overloads may be left, and **a dolly that
-already tips may be left tipping, or made worse.** Read the verdict that follows the slide or the plan.
+Of a suggested range, it's proved that:
+- The search always finishes, and finds a range if any slide of one item is a cure. Before rounding,
+  no such slide cures more than its shortest, or as many in less distance.
+- Every distance in it is a cure, of as many overloads, and the loads at its two ends are right.
+- A dolly that's balanced at the shortest distance is balanced at all of them. Before rounding, that's
+  the only reason for which it leaves out a safe distance that way which cures as many.
+- Rounding adds no distance to it. It keeps every round one, unless that would tip a dolly which the
+  first of them balances. A range with no round distance is unchanged.
 
-Proved of a suggested range, rounded or not:
-- Every distance in it is a safe slide of the same item, the same way. So the item never moves toward
-  one that was measured to be right against it.
-- Every distance cures the same number of overloads, and at least one.
-- A dolly that's balanced at the shortest distance is balanced at all of them.
-- The loads that are worked out for its two ends are right.
+Of a plan, rounded or not, it's proved that:
+- Each step is a cure that slides one row from where the steps before left it, and the positions and
+  loads after it are right.
+- Fixed cargo never moves, and no group is ever over its limit by more than it was as drawn.
+- Before a step is rounded, no safe slide of any row is better, by the order of ties in NOTES.md.
+- A step is rounded up just when that's safe, and leaves no dolly tipping that the exact distance
+  would have balanced. It still cures as many.
+- The plan always ends, but never while a slide of some row is a cure.
 
-Proved of the search for that range, before any rounding:
-- It always finishes, and if any safe slide of one item cures an overload, it finds a range.
-- No safe slide of one item is better than the range's shortest: none cures more, or as many in less
-  distance, or as many in the same distance with a lighter item. A row may do better.
-- The range has every safe distance that way which cures as many, except those that would tip a dolly
-  which the shortest one balances.
+Of measuring, once the ticks have their positions, it's proved that:
+- Every column between the outer ticks is measured to scale, and never ahead of one to its left. A
+  column with a tick is measured at that tick.
+- An axle group with ticks at both outer axles acts halfway between them, whatever other ticks there
+  are. Any other group acts at its middle column.
+- Two touching brackets are never given different positions, unless both have ticks.
 
-Proved of rounding that range:
-- Rounding never adds a distance to it. If it has no round distance, it's unchanged.
-- Otherwise it starts at the first round distance, and ends at the last one that doesn't tip a dolly
-  which the first balances.
+The proofs rely on three things that are checked as the program runs. The ticks are in order, every
+item has a length, and every vehicle stands on supports that a lever can solve.
 
-Proved of a plan, rounded or not, where a row is items on one deck that follow one another in the
-cargo table:
-- Each step is a safe slide of one row, from where the steps before left it, and cures an overload.
-  Nothing else moves, and the row never reaches across an item that isn't in it.
-- The positions and loads that are worked out after each step are right.
-- Fixed cargo is always just where it was drawn. No group is ever over its limit by more than it was
-  as drawn.
-- Before a step is rounded, no safe slide of any row is better, by the order of ties given above.
-- A step is rounded up just when the longer slide is safe, and leaves no dolly tipping that the exact
-  one would have balanced. It still cures as many.
-- The plan never goes on forever, and never ends while a safe slide of some row would cure an overload.
+## What's only tested
 
-Proved of measuring, once the ticks have their positions:
-- No column between the outer ticks is refused. Its position is to scale between the ticks on either
-  side, to the nearest millimeter, and a column with a tick is measured at that tick.
-- A column is never measured to be ahead of one to its left.
-- An axle group with ticks at its first and last columns acts halfway between those two, whatever
-  other ticks there are. Any other group acts at its middle column, to scale.
-- Whenever two touching brackets both get a position, it's the same one, unless both have ticks.
+- Reading the sketch is tested, mostly on generated ones. That covers its numbers, ticks, vehicles,
+  decks and items, which brackets touch, which names are the same, and what's refused.
+- So is finding which items are fixed, and listing each deck's items in order from the front. The
+  proofs of a plan rely on both.
+- Printing the report is tested. For generated trains, every line is checked, and the printed slide or
+  plan is followed, with and without `--round`. A dolly that tips has to be called unstable.
+- The exit codes, the time that a plan takes, and that `--round` means 5 cm are tested on examples.
+- That the program doesn't crash as it reads, measures, plans or prints is tested. Working out the
+  loads, and finding and rounding a range, are proved not to.
 
-Checked as it runs, and relied on by the proofs: the ticks are in order, every item has a length,
-and every vehicle stands on supports that a lever can solve.
-
-Only tested:
-- Reading the sketch: its numbers, the ticks' positions, the vehicles, their wheels and couplings,
-  the ends of each deck and item, and what's refused. Generated trains with several scales, two
-  levels and split decks have to be read just as they were drawn. So do trains whose frames overhang
-  one another, axle groups with ticks under any of their columns, and names with wide or invisible
-  characters.
-- Which items a `fixed` line fixes, and that the cargo table lists each deck's items together, from
-  the front. The proofs of a plan rely on both, and those generated trains check them.
-- Which names are the same. Generated names are encoded in several ways, and tried everywhere that
-  names are compared.
-- Refusing a truck with more axles at the front, or with its steer's limit second, on generated wheels
-  and names.
-- Refusing a point that could be between thousands. Generated numbers, in every unit and every place
-  that takes one, have to be read as they were meant or else refused.
-- Finding which brackets touch, where they meet, that the items' ends are put there, and that a
-  measured gap is kept. Generated decks are compared with a model.
-- Printing the report, which includes asking for a slide when there's an overload. Every line is
-  checked for those generated trains, and the printed slide is tried on the deck as it was drawn.
-  Among generated pallets that share a name, its words have to fit just one.
-- Printing a plan. On those generated trains, the printed steps are followed in order, and have to
-  end with every line of the printed report. "Drawn on line" in a step has fixed examples.
-- That `--round` means 5 cm, that nothing is rounded without it, and that the rounded distances are the
-  ones printed. The generated slides and plans above are followed both with it and without.
-- That the program doesn't crash while it reads, measures, plans or prints. Working out the loads, and
-  finding and rounding a range, are proved not to.
-- The time that a plan takes, which is about 2 s for five trailers with 40 items each. It grows
-  quickly beyond that, to about half a minute for 15 such trailers that each need a step.
-- That the printed report calls a dolly unstable, and gives no all-clear, whenever it tips as drawn,
-  after the shortest slide or after a plan. Generated dollies are checked against their printed
-  loads.
-- The exit codes, on fixed examples.
+To run every check, use `stet prove --thorough` and then `stet test --thorough --scripts`. Each
+`.tests` file in src/ is named for the module or the rule that it checks, and src/testing/ has the
+helpers that they share. The scripts in test/ run the built program.

@@ -28,6 +28,8 @@ pub fn refused(message: Str) -> CommandResult {
   CommandResult { exit_code: 2, stderr: "axles: {message}\n" }
 }
 
+const readme: Str = embed "../README.md"
+
 const rigid_truck_report = """
   Cargo   On        From       To   Weight
   bricks  truck  3.941 m  7.667 m  8000 kg
@@ -89,6 +91,11 @@ test "a legal truck exits with 0, from a file or standard input" with scenarios 
     expect run_command("", input: rigid_truck) == CommandResult { stdout: rigid_truck_report }
     expect run_command("-", input: rigid_truck) == CommandResult { stdout: rigid_truck_report }
   })
+}
+
+test "the README shows its first example and that one's whole report" {
+  expect readme.contains("```\n{rigid_truck}```")
+  expect readme.contains("```\n{rigid_truck_report}```")
 }
 
 test "an overloaded road train exits with 1, and gets a suggestion" with scenarios {
