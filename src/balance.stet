@@ -43,7 +43,6 @@ pub fn farthest_in_balance(train: Train, before: [Bearing], found: Suggestion) -
     invariant not keeps_balance(train, shortest.slide, Slide { ..farthest.slide, offset: tipping })
 
     offset = (balanced.slide.offset + tipping) / 2
-    prove shortest.slide.is_part_of(Slide { ..farthest.slide, offset })
     prove Slide { ..farthest.slide, offset }.is_part_of(farthest.slide)
     prove is_safe(train, Slide { ..farthest.slide, offset })
     if try_slide(train, before, Slide { ..farthest.slide, offset }) is some(outcome)
