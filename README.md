@@ -189,8 +189,8 @@ Of a suggested range, it's proved that:
 - Every distance in it is a cure, of as many overloads, and the loads at its two ends are right.
 - A dolly that's balanced at the shortest distance is balanced at all of them. Before rounding, that's
   the only reason for which it leaves out a safe distance that way which cures as many.
-- Rounding adds no distance to it. It keeps every round one, unless that would tip a dolly which the
-  first of them balances. A range with no round distance is unchanged.
+- Rounding adds no distance to it. It then runs from its first round distance to the last that doesn't
+  tip a dolly which the first balances. A range with no round distance is unchanged.
 
 Of a plan, rounded or not, it's proved that:
 - Each step is a cure that slides one row from where the steps before left it, and the positions and
